@@ -9,10 +9,13 @@ import server/config
 import server/http
 import server/members
 import server/saved_state
+import ./access { Role }
+import ./api/accounts
 import ./api/payment_types
 import ./state { database }
 
 fn add_routes(edit router: http.Router<Text>) {
+  accounts.add_routes(edit router)
   payment_types.add_routes(edit router)
   router.health("/healthz", () => true)
 }
@@ -27,12 +30,14 @@ fn main() {
   port = settings.port("PORT") else 8080
   http_config = http.Config {
     max_body: 65_536,
+    staff_role: Role.admin.number,
     logged_params: ["id"],  // The log shows each write's :id, so it mustn't be a secret.
   }
 
   // Check the settings first, since opening the data may upgrade it, and that can't be undone.
   http_config.validate(host)
   with saved_state.Store = database.open() {
+    members.add_admin_from_env("ADMIN_NAME", "ADMIN_PASSWORD", database, role: Role.admin.number)
     cores.each(config.core_count(port), _ => {
       http.serve(
         host,
