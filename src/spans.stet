@@ -8,7 +8,7 @@ pub data Span { start: Minute, end: Minute } where start < end
 pub fn Span.has(self, minute: Int) -> Bool { @start <= minute < @end }
 
 pub spec fn covers(spans: [Span], minute: Int) -> Bool {
-  any span in spans { span.start <= minute < span.end }
+  any span in spans { span.has(minute) }
 }
 
 // The spans are in order, and no two of them overlap or touch.
@@ -67,6 +67,22 @@ pub fn MinuteSet.intersection(self, other: MinuteSet) -> MinuteSet {
   @without(other.complement())
 }
 
+pub fn in_any(sets: [MinuteSet]) -> MinuteSet {
+  claim every minute: Int {
+    result.has(minute) == any set in sets { set.has(minute) }
+  }
+
+  MinuteSet.of(sets.flat_map(set => set.spans))
+}
+
+pub fn in_all(sets: [MinuteSet]) -> MinuteSet {
+  claim every minute: Int {
+    result.has(minute) == (0 <= minute < no_end and every set in sets { set.has(minute) })
+  }
+
+  in_any(sets.map(set => set.complement())).complement()
+}
+
 fn MinuteSet.complement(self) -> MinuteSet {
   claim every minute: Int {
     result.has(minute) == (0 <= minute < no_end and not @has(minute))
@@ -88,16 +104,16 @@ fn MinuteSet.complement(self) -> MinuteSet {
   MinuteSet { spans: gaps }
 }
 
-pub fn MinuteSet.within(self, window: Span) -> MinuteSet {
+// The minutes of `window` that are in any of `spans`.
+pub fn MinuteSet.within(spans: [Span], window: Span) -> MinuteSet {
   claim every minute: Int {
-    result.has(minute) == (@has(minute) and window.start <= minute < window.end)
+    result.has(minute) == (covers(spans, minute) and window.has(minute))
   }
 
   var clipped = List<Span>()
-  for at, span in @spans {
+  for at, span in spans {
     invariant every minute: Int {
-      covers(clipped, minute)
-        == (covers(@spans[..at], minute) and window.start <= minute < window.end)
+      covers(clipped, minute) == (covers(spans[..at], minute) and window.has(minute))
     }
 
     (start, end) = (max(span.start, window.start), min(span.end, window.end))

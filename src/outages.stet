@@ -1,0 +1,134 @@
+// Works out when a payment type was degraded or unavailable, from its map and the systems' faults.
+import json { Json }
+import ./names { Slug }
+import ./spans { MinuteSet, Span, covers }
+
+// A period in which one system was down.
+pub data Fault { system: Slug, span: Span }
+
+// A system that a route can't do without, unless one of its backups takes over.
+pub data Requirement is Json { system: Slug, backups: Backups = [] }
+
+// One way to carry a payment.
+pub data Route is Json { requires: Requirements }
+
+pub type Backups = List<Slug> where it.size <= 4
+pub type Requirements = List<Requirement> where 1 <= it.size <= 20
+
+// With no routes at all, "every route was down" would always be true.
+pub type Routes = List<Route> where 1 <= it.size <= 10
+
+// The routes that a payment type had for a time. A fault is judged by the routes of its own time,
+// so a backup that's added today doesn't undo last month's outage.
+pub data Era { span: Span, routes: Routes }
+
+// Each era begins as the one before it ends.
+pub type Eras = List<Era>
+  where it.size >= 1 and every at in 1..it.size { it[at - 1].span.end == it[at].span.start }
+
+// When each system was down.
+pub type Downtime { by_system: Map<Text, List<Span>> }
+
+pub fn Downtime.of(faults: [Fault]) -> Downtime {
+  claim every system: Text, minute: Int {
+    result.is_down(system, minute)
+      == any fault in faults { fault.system == system and fault.span.has(minute) }
+  }
+
+  var by_system = Map<Text, List<Span>>()
+  for fault in faults { by_system.get_or_insert(fault.system, []).push(fault.span) }
+  Downtime { by_system }
+}
+
+pub spec fn Downtime.is_down(self, system: Str, minute: Int) -> Bool {
+  @by_system.get(system) is some(faults) and covers(faults, minute)
+}
+
+pub spec fn Downtime.can_meet(self, requirement: Requirement, minute: Int) -> Bool {
+  not @is_down(requirement.system, minute)
+    or any backup in requirement.backups { not @is_down(backup, minute) }
+}
+
+pub spec fn Downtime.can_carry(self, route: Route, minute: Int) -> Bool {
+  every requirement in route.requires { @can_meet(requirement, minute) }
+}
+
+pub spec fn Downtime.is_normal(self, route: Route, minute: Int) -> Bool {
+  every requirement in route.requires { not @is_down(requirement.system, minute) }
+}
+
+// When a payment type wasn't working as it should.
+pub data Outages { unavailable: MinuteSet, degraded: MinuteSet }
+
+pub fn derive(eras: [Era], downtime: Downtime) -> Outages {
+  // It's unavailable just when none of the routes of that time could carry it.
+  claim every minute: Int {
+    result.unavailable.has(minute) == any era in eras {
+      era.span.has(minute) and every route in era.routes { not downtime.can_carry(route, minute) }
+    }
+  }
+
+  // Otherwise it's degraded just when a system that a route normally uses was down.
+  claim every minute: Int {
+    result.degraded.has(minute)
+      == (not result.unavailable.has(minute) and any era in eras {
+        era.span.has(minute) and any route in era.routes { not downtime.is_normal(route, minute) }
+      })
+  }
+
+  unavailable = spans.in_any(eras.map(era => downtime.all_routes_down(era)))
+  disturbed = spans.in_any(eras.map(era => downtime.any_route_disturbed(era)))
+  Outages { degraded: disturbed.without(unavailable), unavailable }
+}
+
+fn Downtime.all_routes_down(self, era: Era) -> MinuteSet {
+  claim every minute: Int {
+    result.has(minute)
+      == (era.span.has(minute) and every route in era.routes { not @can_carry(route, minute) })
+  }
+
+  spans.in_all(era.routes.map(route => @route_down(route, era.span)))
+}
+
+fn Downtime.route_down(self, route: Route, window: Span) -> MinuteSet {
+  claim every minute: Int {
+    result.has(minute) == (window.has(minute) and not @can_carry(route, minute))
+  }
+
+  spans.in_any(route.requires.map(requirement => @unmet(requirement, window)))
+}
+
+fn Downtime.unmet(self, requirement: Requirement, window: Span) -> MinuteSet {
+  claim every minute: Int {
+    result.has(minute) == (window.has(minute) and not @can_meet(requirement, minute))
+  }
+
+  no_backup = spans.in_all(requirement.backups.map(backup => @system_down(backup, window)))
+  @system_down(requirement.system, window).intersection(no_backup)
+}
+
+fn Downtime.any_route_disturbed(self, era: Era) -> MinuteSet {
+  claim every minute: Int {
+    result.has(minute)
+      == (era.span.has(minute) and any route in era.routes { not @is_normal(route, minute) })
+  }
+
+  spans.in_any(era.routes.map(route => @route_disturbed(route, era.span)))
+}
+
+fn Downtime.route_disturbed(self, route: Route, window: Span) -> MinuteSet {
+  claim every minute: Int {
+    result.has(minute) == (window.has(minute) and not @is_normal(route, minute))
+  }
+
+  spans.in_any(route.requires.map(requirement => @system_down(requirement.system, window)))
+}
+
+fn Downtime.system_down(self, system: Str, window: Span) -> MinuteSet {
+  claim every minute: Int {
+    result.has(minute) == (window.has(minute) and @is_down(system, minute))
+  }
+
+  faults = @by_system.get(system) else return MinuteSet.of([])
+  MinuteSet.within(faults, window)
+}
