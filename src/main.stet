@@ -12,11 +12,14 @@ import server/saved_state
 import ./access { Role }
 import ./api/accounts
 import ./api/payment_types
+import ./api/refusals
+import ./api/systems
 import ./state { database }
 
 fn add_routes(edit router: http.Router<Text>) {
   accounts.add_routes(edit router)
   payment_types.add_routes(edit router)
+  systems.add_routes(edit router)
   router.health("/healthz", () => true)
 }
 
@@ -44,7 +47,7 @@ fn main() {
         port,
         http_config,
         sign_in,
-        http.coded_errors,
+        refusals.respond,
         add_routes,
         store: database.upkeep(),
       )

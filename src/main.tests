@@ -60,3 +60,61 @@ test "a new password replaces the one that the admin chose" {
     expect anonymous().post("/login", "name=eve&password=only+eve+knows", :form).status() == 200
   })
 }
+
+fn add_payment_type(
+  by: TestClient,
+  id: Str,
+  name: Str,
+  tracked_from: Str = "2027-01-01T00:00:00Z",
+) -> Reply {
+  body = json.object().put("id", id).put("name", name).put("tracked_from", tracked_from)
+  by.post("/payment-types", body.finish())
+}
+
+// Runs a scene with an engineer and an officer, at a bank that takes card payments.
+fn with_bank(scene: fn(TestClient, TestClient)) {
+  with_server(() => {
+    (engineer, officer) = (hire("eve", "engineer"), hire("olga", "officer"))
+    expect add_payment_type(officer, "cards", "Card payments").status() == 201
+    expect engineer.put("/systems/ledger", `{"aliases":["Big Iron"]}`).status() == 200
+    for system in ["standby", "atlas", "hermes"] {
+      expect engineer.put("/systems/{system}", `{}`).status() == 200
+    }
+
+    scene(engineer, officer)
+  })
+}
+
+test "a public name and an internal one can't clash, whichever comes first" {
+  with_bank((engineer, officer) => {
+    expect add_payment_type(officer, "atlas-pay", "Transfers").status() == 422
+    expect add_payment_type(officer, "transfers", "BigIron Pay").json_at("names") == `["Big Iron"]`
+    expect officer.patch("/payment-types/cards", `{"name":"Hermes cards"}`).status() == 422
+    expect engineer.put("/systems/card", `{}`).status() == 422
+    expect engineer.put("/systems/zeus", `{"aliases":["Payments"]}`).status() == 422
+
+    expect officer.patch("/payment-types/cards", `{"name":"Debit cards"}`).status() == 200
+    expect anonymous().get("/payment-types").json_at("payment_types")
+      == `[{"id":"cards","name":"Debit cards","tracked_from":"2027-01-01T00:00:00Z"}]`
+  })
+}
+
+test "a payment type can't be replaced, or tracked from the future" {
+  with_bank((_, officer) => {
+    expect add_payment_type(officer, "cards", "Cards", "2027-02-01T00:00:00Z").status() == 409
+    expect add_payment_type(officer, "cash", "Cash", "2027-03-02T00:00:00Z").status() == 400
+  })
+}
+
+test "a system or a payment type that was added by mistake can be removed" {
+  with_bank((engineer, officer) => {
+    expect engineer.put("/systems/Zeus", `{}`).status() == 400
+    expect engineer.put("/systems/zeus", `{}`).status() == 200
+    expect engineer.delete("/systems/zeus").status() == 204
+    expect not engineer.get("/systems").contains("zeus")
+
+    expect add_payment_type(officer, "cash", "Cash").status() == 201
+    expect officer.delete("/payment-types/cash").status() == 204
+    expect officer.delete("/payment-types/cash").status() == 404
+  })
+}

@@ -1,27 +1,61 @@
 // The stored data, and the rules that every change to it has to pass.
 import server/saved_state { Tx }
 import server/store
+import ./access { Role }
 import ./minutes { Minute }
-import ./names { Name, Slug }
+import ./names { Name }
 
 // A kind of payment, as the public knows it. Nothing is reported of it before `tracked_from`.
 pub data PaymentType { name: Name, tracked_from: Minute }
 
-pub type State { pub payment_types: store.Table<Text, PaymentType> = store.Table() }
+// An internal system. Its id and its aliases are all names that the public mustn't see.
+pub data System { aliases: Aliases }
+pub type Aliases = List<Name> where it.size <= 10
+
+pub type State {
+  // What the engineers keep, which is private.
+  pub systems: store.Table<Text, System> = store.Table(),
+
+  // What the officers have published, which anyone may read.
+  pub payment_types: store.Table<Text, PaymentType> = store.Table(),
+}
 
 pub State is store.Tables
 
 pub const database = saved_state.Database<State>.new()
+
+pub fn System.names(self, id: Str) -> List<Text> {
+  var all: List<Text> = [id]
+  for alias in @aliases { all.push(alias) }
+  all
+}
+
+pub fn State.internal_names(self) -> List<Text> {
+  @systems.all().to_list().flat_map(((id, system)) => system.names(id))
+}
 
 pub State is saved_state.Stored {
   keeps_members = true
 
   fn rules(before: State, after: State, edit tx: Tx) {
     // A new table won't compile until it's listed here.
-    State { payment_types } = after
+    State { systems, payment_types } = after
+
+    is_engineer = tx.role == Role.engineer.number
+    by_engineer = systems.all_changes(before.systems, (_, _, _) => is_engineer)
+    tx.guard_rule("only an engineer changes what's private", by_engineer)
+
+    is_officer = tx.role == Role.officer.number
+    by_officer = payment_types.all_changes(before.payment_types, (_, _, _) => is_officer)
+    tx.guard_rule("only an officer changes what's public", by_officer)
 
     tx.guard_rule(
-      "there are at most 100 payment types",
+      "the quota of systems",
+      systems.size() <= 2_000,
+      message: "There are too many systems.",
+    )
+    tx.guard_rule(
+      "the quota of payment types",
       payment_types.size() <= 100,
       message: "There are too many payment types.",
     )

@@ -1,11 +1,20 @@
 // The routes for the public list of payment types.
+import error
 import json { Json }
-import server/http { Anyone, Request }
+import server/http { Anyone, Request, Response }
 import server/verbs { Verbs }
+import /src/access { Officer }
 import /src/minutes { Stamp }
+import /src/names { Name, Slug }
 import /src/state { database, PaymentType }
+import ./refusals
 
-pub fn add_routes(edit router: http.Router<Text>) { router.read("GET /payment-types", list) }
+pub fn add_routes(edit router: http.Router<Text>) {
+  router.read("GET /payment-types", list)
+  router.write("POST /payment-types", add)
+  router.write("PATCH /payment-types/:id", rename)
+  router.write("DELETE /payment-types/:id", remove)
+}
 
 data PaymentTypeView is Json { id: Text, name: Text, tracked_from: Stamp }
 data PaymentTypeList is Json { payment_types: List<PaymentTypeView> }
@@ -23,5 +32,41 @@ fn list(_: Anyone, request: Request) -> PaymentTypeList {
     PaymentTypeList {
       payment_types: state.payment_types.all().to_list().map(((id, row)) => view_of(id, row)),
     }
+  })
+}
+
+data NewPaymentType is Json { id: Slug, name: Name, tracked_from: Stamp }
+
+fn add(officer: Officer, request: Request, new: NewPaymentType) -> Response {
+  payment_type = PaymentType { name: new.name, tracked_from: new.tracked_from.minute }
+  database.write(request, officer.caller, (state, tx) => {
+    has_begun = payment_type.tracked_from <= minutes.containing(tx.now)
+    error.check(has_begun, "Tracking can't begin in the future.", code: "in_future")
+    if state.payment_types.has(new.id) { fail error.conflict("That id is in use.", code: "taken") }
+
+    internal_names = state.internal_names()
+    refusals.keep_out(internal_names, new.id)
+    refusals.keep_out(internal_names, new.name)
+    state.payment_types.insert(new.id, payment_type)
+    http.json_of(201, view_of(new.id, payment_type))
+  })
+}
+
+data NewName is Json { name: Name }
+
+fn rename(officer: Officer, request: Request, id: Str, new: NewName) -> Response {
+  database.write(request, officer.caller, (state, _) => {
+    payment_type = PaymentType { ..error.found(state.payment_types.get(id)), name: new.name }
+    refusals.keep_out(state.internal_names(), new.name)
+    state.payment_types.put(id, payment_type)
+    http.json_of(200, view_of(id, payment_type))
+  })
+}
+
+fn remove(officer: Officer, request: Request, id: Str) -> Response {
+  database.write(request, officer.caller, (state, _) => {
+    _ = error.found(state.payment_types.get(id))
+    state.payment_types.remove(id)
+    http.empty(204)
   })
 }
