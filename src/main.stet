@@ -14,12 +14,14 @@ import ./api/accounts
 import ./api/payment_types
 import ./api/refusals
 import ./api/systems
+import ./api/maps
 import ./state { database }
 
 fn add_routes(edit router: http.Router<Text>) {
   accounts.add_routes(edit router)
   payment_types.add_routes(edit router)
   systems.add_routes(edit router)
+  maps.add_routes(edit router)
   router.health("/healthz", () => true)
 }
 

@@ -81,6 +81,7 @@ fn with_bank(scene: fn(TestClient, TestClient)) {
       expect engineer.put("/systems/{system}", `{}`).status() == 200
     }
 
+    expect engineer.put("/maps/cards", `{"routes":` + card_routes + `}`).status() == 200
     scene(engineer, officer)
   })
 }
@@ -116,5 +117,49 @@ test "a system or a payment type that was added by mistake can be removed" {
     expect add_payment_type(officer, "cash", "Cash").status() == 201
     expect officer.delete("/payment-types/cash").status() == 204
     expect officer.delete("/payment-types/cash").status() == 404
+  })
+}
+
+// Cards go through atlas or hermes. Either way they need the ledger, or else its standby.
+const card_routes = `[{"requires":[{"system":"atlas","backups":[]},`
+  + `{"system":"ledger","backups":["standby"]}]},`
+  + `{"requires":[{"system":"hermes","backups":[]},{"system":"ledger","backups":["standby"]}]}]`
+
+// A map that has only the route through atlas until `from`.
+fn map_with_change(from: Str) -> Text {
+  `{"routes":[{"requires":[{"system":"atlas","backups":[]}]}],"changes":[{"from":"`
+    + from
+    + `","routes":`
+    + card_routes
+    + `}]}`
+}
+
+test "a map reads back with its changes" {
+  with_bank((engineer, _) => {
+    map = map_with_change("2027-02-01T00:00:00Z")
+    expect engineer.put("/maps/cards", map).status() == 200
+    expect engineer.get("/maps/cards").body == map
+  })
+}
+
+test "a map needs routes of listed systems, and changes that are in order" {
+  with_bank((engineer, _) => {
+    bad_maps: List<Text> = [
+      `{"routes":[]}`,
+      `{"routes":[{"requires":[]}]}`,
+      `{"routes":[{"requires":[{"system":"atlas","backups":["zeus"]}]}]}`,
+      map_with_change("2027-01-01T00:00:00Z"),
+    ]
+
+    for map in bad_maps { expect engineer.put("/maps/cards", map).status() == 400 }
+  })
+}
+
+test "what a map refers to can't be removed" {
+  with_bank((engineer, officer) => {
+    expect engineer.delete("/systems/standby").status() == 409
+    expect officer.delete("/payment-types/cards").status() == 409
+    expect engineer.delete("/maps/cards").status() == 204
+    expect engineer.delete("/systems/standby").status() == 204
   })
 }

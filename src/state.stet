@@ -4,6 +4,7 @@ import server/store
 import ./access { Role }
 import ./minutes { Minute }
 import ./names { Name }
+import ./outages { Eras }
 
 // A kind of payment, as the public knows it. Nothing is reported of it before `tracked_from`.
 pub data PaymentType { name: Name, tracked_from: Minute }
@@ -12,9 +13,13 @@ pub data PaymentType { name: Name, tracked_from: Minute }
 pub data System { aliases: Aliases }
 pub type Aliases = List<Name> where it.size <= 10
 
+// The routes that could carry a payment type, over all the time that it has been tracked.
+pub data RouteMap { eras: Eras }
+
 pub type State {
   // What the engineers keep, which is private.
   pub systems: store.Table<Text, System> = store.Table(),
+  pub maps: store.Table<Text, RouteMap> = store.Table(),  // by payment type
 
   // What the officers have published, which anyone may read.
   pub payment_types: store.Table<Text, PaymentType> = store.Table(),
@@ -30,6 +35,26 @@ pub fn System.names(self, id: Str) -> List<Text> {
   all
 }
 
+pub fn RouteMap.systems(self) -> Set<Text> {
+  var systems = Set<Text>()
+  for era in @eras {
+    for route in era.routes {
+      for requirement in route.requires {
+        systems.add(requirement.system)
+        for backup in requirement.backups { systems.add(backup) }
+      }
+    }
+  }
+
+  systems
+}
+
+pub fn State.uses_system(self, id: Str) -> Bool {
+  @maps.all().values().any(map => map.systems().has(id))
+}
+
+pub fn State.uses_payment_type(self, id: Str) -> Bool { @maps.has(id) }
+
 pub fn State.internal_names(self) -> List<Text> {
   @systems.all().to_list().flat_map(((id, system)) => system.names(id))
 }
@@ -39,10 +64,11 @@ pub State is saved_state.Stored {
 
   fn rules(before: State, after: State, edit tx: Tx) {
     // A new table won't compile until it's listed here.
-    State { systems, payment_types } = after
+    State { systems, maps, payment_types } = after
 
     is_engineer = tx.role == Role.engineer.number
     by_engineer = systems.all_changes(before.systems, (_, _, _) => is_engineer)
+      and maps.all_changes(before.maps, (_, _, _) => is_engineer)
     tx.guard_rule("only an engineer changes what's private", by_engineer)
 
     is_officer = tx.role == Role.officer.number

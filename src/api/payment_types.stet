@@ -66,6 +66,10 @@ fn rename(officer: Officer, request: Request, id: Str, new: NewName) -> Response
 fn remove(officer: Officer, request: Request, id: Str) -> Response {
   database.write(request, officer.caller, (state, _) => {
     _ = error.found(state.payment_types.get(id))
+    if state.uses_payment_type(id) {
+      fail error.conflict("That payment type is in use.", code: "in_use")
+    }
+
     state.payment_types.remove(id)
     http.empty(204)
   })

@@ -4,6 +4,10 @@ import json { Json }
 import server/http { Request, Response }
 import /src/screening
 
+pub fn unknown_system() -> error.Error {
+  error.bad_request("A system has to be listed before it's used.", code: "unknown_system")
+}
+
 // Fails with 422 if `text` has any of `names` in it.
 pub fn keep_out(names: [Text], text: Str) {
   claim if succeeds {

@@ -44,6 +44,10 @@ fn save(engineer: Engineer, request: Request, id: Str, form: SystemForm) -> Resp
 fn remove(engineer: Engineer, request: Request, id: Str) -> Response {
   database.write(request, engineer.caller, (state, _) => {
     _ = error.found(state.systems.get(id))
+    if state.uses_system(id) {
+      fail error.conflict("That system is in use.", code: "in_use")
+    }
+
     state.systems.remove(id)
     http.empty(204)
   })
