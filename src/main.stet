@@ -15,6 +15,7 @@ import ./api/payment_types
 import ./api/refusals
 import ./api/systems
 import ./api/maps
+import ./api/faults
 import ./state { database }
 
 fn add_routes(edit router: http.Router<Text>) {
@@ -22,6 +23,7 @@ fn add_routes(edit router: http.Router<Text>) {
   payment_types.add_routes(edit router)
   systems.add_routes(edit router)
   maps.add_routes(edit router)
+  faults.add_routes(edit router)
   router.health("/healthz", () => true)
 }
 

@@ -163,3 +163,48 @@ test "what a map refers to can't be removed" {
     expect engineer.delete("/systems/standby").status() == 204
   })
 }
+
+// A time in 2027, from text such as "02-10T09:30".
+fn at(time: Str) -> Text { "2027-{time}:00Z" }
+
+fn post_fault(engineer: TestClient, system: Str, start: Str, end: Str? = none) -> Reply {
+  var body = json.object().put("system", system).put("start", at(start))
+  if end is some(time) { body = body.put("end", at(time)) }
+  engineer.post("/faults", body.finish())
+}
+
+// Returns the new fault's path.
+fn add_fault(engineer: TestClient, system: Str, start: Str, end: Str? = none) -> Text {
+  "/faults/{post_fault(engineer, system, start, end).text_at("id")}"
+}
+
+fn set_end(engineer: TestClient, fault: Str, end: Str) {
+  expect engineer.patch(fault, json.object().put("end", at(end)).finish()).status() == 200
+}
+
+test "a fault is entered, ended, reopened and removed" {
+  with_bank((engineer, _) => {
+    expect engineer.put("/systems/zeus", `{}`).status() == 200
+    fault = add_fault(engineer, "zeus", "03-01T08:00")
+    _ = add_fault(engineer, "atlas", "03-01T09:00")
+    set_end(engineer, fault, "03-01T08:30")
+    expect engineer.get("/faults?system=zeus").text_at("faults.0.end") == at("03-01T08:30")
+    expect engineer.patch(fault, `{"end":null}`).json_at("end") == "null"
+    expect engineer.delete("/systems/zeus").status() == 409
+    expect engineer.delete(fault).status() == 204
+    expect engineer.get("/faults").int_at("faults.size") == 1
+  })
+}
+
+test "a fault is of a listed system, in whole minutes that have already come" {
+  with_bank((engineer, _) => {
+    expect post_fault(engineer, "zeus", "02-10T09:00").text_at("error") == "unknown_system"
+    expect post_fault(engineer, "atlas", "02-10T09:00", "02-10T09:00").text_at("error")
+      == "bad_order"
+    expect post_fault(engineer, "atlas", "03-01T10:00").text_at("error") == "in_future"
+
+    fault = add_fault(engineer, "atlas", "02-10T09:00")
+    expect engineer.patch(fault, `{"end":"9999-12-31T23:59:00Z"}`).text_at("error") == "in_future"
+    expect engineer.patch(fault, `{"end":"2027-02-10T09:30:15Z"}`).text_at("field") == "end"
+  })
+}

@@ -15,6 +15,10 @@ pub fn start_of(minute: Minute) -> Moment { Moment.from_seconds(minute * 60) }
 // A minute in a request or a reply, as RFC 3339 text.
 pub data Stamp { minute: Minute }
 
+pub fn Stamp.of_end(end: Minute) -> Stamp? {
+  if end == no_end { none } else { Stamp { minute: end } }
+}
+
 pub Stamp is Shown {
   fn text(self) -> Text { "{time.Timestamp.of(start_of(@minute))}" }
 }

@@ -4,7 +4,7 @@ import server/store
 import ./access { Role }
 import ./minutes { Minute }
 import ./names { Name }
-import ./outages { Eras }
+import ./outages { Eras, Fault }
 
 // A kind of payment, as the public knows it. Nothing is reported of it before `tracked_from`.
 pub data PaymentType { name: Name, tracked_from: Minute }
@@ -20,6 +20,7 @@ pub type State {
   // What the engineers keep, which is private.
   pub systems: store.Table<Text, System> = store.Table(),
   pub maps: store.Table<Text, RouteMap> = store.Table(),  // by payment type
+  pub faults: store.Table<Text, Fault> = store.Table(),
 
   // What the officers have published, which anyone may read.
   pub payment_types: store.Table<Text, PaymentType> = store.Table(),
@@ -51,6 +52,7 @@ pub fn RouteMap.systems(self) -> Set<Text> {
 
 pub fn State.uses_system(self, id: Str) -> Bool {
   @maps.all().values().any(map => map.systems().has(id))
+    or @faults.all().values().any(fault => fault.system == id)
 }
 
 pub fn State.uses_payment_type(self, id: Str) -> Bool { @maps.has(id) }
@@ -64,11 +66,12 @@ pub State is saved_state.Stored {
 
   fn rules(before: State, after: State, edit tx: Tx) {
     // A new table won't compile until it's listed here.
-    State { systems, maps, payment_types } = after
+    State { systems, maps, faults, payment_types } = after
 
     is_engineer = tx.role == Role.engineer.number
     by_engineer = systems.all_changes(before.systems, (_, _, _) => is_engineer)
       and maps.all_changes(before.maps, (_, _, _) => is_engineer)
+      and faults.all_changes(before.faults, (_, _, _) => is_engineer)
     tx.guard_rule("only an engineer changes what's private", by_engineer)
 
     is_officer = tx.role == Role.officer.number
@@ -79,6 +82,11 @@ pub State is saved_state.Stored {
       "the quota of systems",
       systems.size() <= 2_000,
       message: "There are too many systems.",
+    )
+    tx.guard_rule(
+      "the quota of faults",
+      faults.size() <= 100_000,
+      message: "There are too many faults.",
     )
     tx.guard_rule(
       "the quota of payment types",
