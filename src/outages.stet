@@ -60,6 +60,23 @@ pub spec fn Downtime.is_normal(self, route: Route, minute: Int) -> Bool {
 // When a payment type wasn't working as it should.
 pub data Outages { unavailable: MinuteSet, degraded: MinuteSet }
 
+pub type Status = degraded | unavailable
+pub data Period { span: Span, status: Status }
+
+// Lists the outages in order.
+pub fn Outages.periods(self) -> List<Period> {
+  claim every period in result {
+    match period.status {
+      :unavailable => @unavailable.spans.has(period.span)
+      :degraded => @degraded.spans.has(period.span)
+    }
+  }
+
+  unavailable = @unavailable.spans.map(span => Period { span, status: :unavailable })
+  degraded = @degraded.spans.map(span => Period { span, status: :degraded })
+  (unavailable + degraded).sorted_by(period => period.span.start)
+}
+
 pub fn derive(eras: [Era], downtime: Downtime) -> Outages {
   // It's unavailable just when none of the routes of that time could carry it.
   claim every minute: Int {

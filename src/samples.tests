@@ -1,5 +1,6 @@
 // Small generated values for the tests. The minutes are few, so that spans often overlap or touch.
 import ./minutes { no_end }
+import ./outages { Period }
 import ./spans { Span }
 
 // Nothing changes from this minute on.
@@ -16,3 +17,11 @@ pub fn SmallSpan.span(self) -> Span {
 }
 
 pub fn between(start: Int, end: Int) -> Span { Span { start, end } }
+
+pub fn degraded(start: Int, end: Int) -> Period {
+  Period { span: between(start, end), status: :degraded }
+}
+
+pub fn unavailable(start: Int, end: Int) -> Period {
+  Period { span: between(start, end), status: :unavailable }
+}
