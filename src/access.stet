@@ -39,6 +39,18 @@ pub Officer is verbs.Caller<Text> {
   }
 }
 
+// A caller who may read the drafts, to release them or to see what a fault has led to.
+pub check Reviewer {}
+
+pub Reviewer is verbs.Caller<Text> {
+  checks = ["engineer_or_officer"]
+
+  fn admit(take by: SignedIn<Text>, _given: (), edit _tx: verbs.NoDatabase) -> Reviewer {
+    require_role(by, [:engineer, :officer])
+    Reviewer {}
+  }
+}
+
 fn require_role(caller: SignedIn<Text>, allowed: [Role]) {
   if not allowed.any(role => role.number == caller.role) {
     fail error.forbidden("Your role doesn't allow this.", code: "wrong_role")

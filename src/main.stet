@@ -16,6 +16,7 @@ import ./api/refusals
 import ./api/systems
 import ./api/maps
 import ./api/faults
+import ./api/releases
 import ./state { database }
 
 fn add_routes(edit router: http.Router<Text>) {
@@ -24,6 +25,7 @@ fn add_routes(edit router: http.Router<Text>) {
   systems.add_routes(edit router)
   maps.add_routes(edit router)
   faults.add_routes(edit router)
+  releases.add_routes(edit router)
   router.health("/healthz", () => true)
 }
 

@@ -208,3 +208,35 @@ test "a fault is of a listed system, in whole minutes that have already come" {
     expect engineer.patch(fault, `{"end":"2027-02-10T09:30:15Z"}`).text_at("field") == "end"
   })
 }
+
+test "faults become a draft under the public name" {
+  with_bank((engineer, officer) => {
+    _ = add_fault(engineer, "atlas", "02-10T09:00", "02-10T10:00")
+    _ = add_fault(engineer, "hermes", "02-10T09:30", "02-10T10:00")
+    _ = add_fault(engineer, "standby", "02-12T09:00", "02-12T10:00")
+
+    reply = officer.get("/drafts")
+    expect reply.int_at("drafts.size") == 1 and reply.text_at("drafts.0.kind") == "original"
+    expect reply.text_at("drafts.0.message")
+      .starts_with("Card payments: unavailable for 30 minutes and degraded for 30 minutes")
+    expect reply.json_at("drafts.0.periods.1")
+      == `{"status":"unavailable","start":"2027-02-10T09:30:00Z","end":"2027-02-10T10:00:00Z"}`
+  })
+}
+
+test "one fault has a draft for each payment type, and they come in pages" {
+  with_bank((engineer, officer) => {
+    expect add_payment_type(officer, "cash", "Cash").status() == 201
+    expect engineer.put("/maps/cash", `{"routes":[{"requires":[{"system":"atlas"}]}]}`).status()
+      == 200
+    _ = add_fault(engineer, "atlas", "02-10T09:00", "02-10T10:00")
+    _ = add_fault(engineer, "atlas", "02-11T09:00")
+
+    first = officer.get("/drafts?limit=3")
+    second = officer.get("/drafts?from={first.text_at("next")}")
+    expect first.int_at("drafts.size") == 3 and first.json_at("drafts.0.periods.0.end") == "null"
+    expect second.int_at("drafts.size") == 1 and second.json_at("next") == "null"
+    expect second.json_at("drafts.0")
+      == engineer.get("/drafts?payment_type=cards").json_at("drafts.1")
+  })
+}

@@ -63,6 +63,15 @@ pub data Outages { unavailable: MinuteSet, degraded: MinuteSet }
 pub type Status = degraded | unavailable
 pub data Period { span: Span, status: Status }
 
+pub fn minutes_with(periods: [Period], status: Status) -> MinuteSet {
+  claim every minute: Int {
+    result.has(minute)
+      == any period in periods { period.status == status and period.span.has(minute) }
+  }
+
+  MinuteSet.of(periods.filter(period => period.status == status).map(period => period.span))
+}
+
 // Lists the outages in order.
 pub fn Outages.periods(self) -> List<Period> {
   claim every period in result {

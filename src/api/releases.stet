@@ -1,0 +1,60 @@
+// The routes by which drafts are read and released.
+import error
+import json { Json }
+import server/http { Request }
+import server/verbs { Verbs }
+import /src/access { Reviewer }
+import /src/drafts { Kind }
+import /src/publishing { Pending }
+import /src/state { database }
+import /src/wording
+import ./paging { PageSize }
+import ./views { PeriodView }
+
+pub fn add_routes(edit router: http.Router<Text>) { router.read("GET /drafts", list) }
+
+data DraftView {
+  id: Text,
+  payment_type: Text,
+  name: Text,
+  kind: Kind,
+  replaces: List<Text>,
+  message: Text,
+  periods: List<PeriodView>,
+}
+
+data DraftPage { drafts: List<DraftView>, next: Text? }
+DraftPage is Json { writes_null = true }
+
+fn view_of(pending: Pending) -> DraftView {
+  Pending { payment_type, name, draft } = pending
+  DraftView {
+    id: pending.id(),
+    payment_type,
+    name,
+    kind: draft.kind(),
+    replaces: draft.replaces.map(notice => notice.id),
+    message: wording.message(name, draft.periods),
+    periods: draft.periods.map(PeriodView.of),
+  }
+}
+
+data Wanted is http.Query { payment_type: Text?, from: Text?, limit: PageSize = paging.usual_size }
+
+fn list(_: Reviewer, request: Request, wanted: Wanted) -> DraftPage {
+  database.read(request, state => {
+    ids = state.payment_types.all()
+      .keys()
+      .filter(id => wanted.payment_type is none or wanted.payment_type == id)
+    var waiting = publishing.pending(state, ids)
+    if wanted.from is some(cursor) {
+      first = error.check_field("from", publishing.place_in(cursor), "must be a page's `next`")
+      waiting.retain(pending => pending.place() <= first)
+    }
+
+    DraftPage {
+      drafts: waiting.first_items(wanted.limit).map(view_of),
+      next: waiting.get(wanted.limit)?.id(),
+    }
+  })
+}

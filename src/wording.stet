@@ -1,0 +1,31 @@
+// The message that's proposed for a notice. An officer may release other words instead.
+import time
+import ./minutes { Minute, no_end }
+import ./outages { Period, Status }
+
+// `periods` have to be in order. With none, it's the message of a withdrawal.
+pub fn message(public_name: Str, periods: [Period]) -> Text {
+  last = periods.last()
+    else return "{public_name}: this notice is withdrawn. There was no disruption at the times it gave."
+
+  began = clock_time(periods[0].span.start)
+  if last.span.end == no_end {
+    now = "{public_name}: {last.status.name} since {clock_time(last.span.start)}."
+    return if periods.size == 1 { now } else { "{now} The disruption began at {began}." }
+  }
+
+  times = "{began} to {clock_time(last.span.end)}"
+  totals = Status.all.reversed().filter_map(status => total(periods, status)).join(" and ")
+  "{public_name}: {totals} in the period from {times}."
+}
+
+fn total(periods: [Period], status: Status) -> Text? {
+  count = outages.minutes_with(periods, status).size()
+  if count == 0 { none } else { "{status.name} for {count.with_noun("minute", "minutes")}" }
+}
+
+fn clock_time(minute: Minute) -> Text {
+  moment = minutes.start_of(minute)
+  clock = time.time_of_day(moment)
+  "{clock.hour.zero_pad(2)}:{clock.minute.zero_pad(2)} UTC on {time.date(moment)}"
+}

@@ -1,0 +1,17 @@
+import ./samples { degraded, unavailable }
+
+test "a finished incident has a total for each status" {
+  expect message("Cards", [degraded(0, 5), unavailable(5, 6), degraded(60, 65)])
+    == "Cards: unavailable for 1 minute and degraded for 10 minutes in the period "
+      + "from 00:00 UTC on 1970-01-01 to 01:05 UTC on 1970-01-01."
+}
+
+test "an ongoing incident begins with how things are now" {
+  expect message("Cards", [degraded(5, no_end)]) == "Cards: degraded since 00:05 UTC on 1970-01-01."
+  expect message("Cards", [unavailable(0, 5), degraded(5, no_end)])
+    == "Cards: degraded since 00:05 UTC on 1970-01-01. "
+      + "The disruption began at 00:00 UTC on 1970-01-01."
+}
+
+expect not message("Cards", [degraded(0, 5)]).contains("unavailable")
+expect message("Cards", []).contains("withdrawn")
