@@ -17,6 +17,7 @@ import ./api/systems
 import ./api/maps
 import ./api/faults
 import ./api/releases
+import ./api/notices
 import ./state { database }
 
 fn add_routes(edit router: http.Router<Text>) {
@@ -26,6 +27,7 @@ fn add_routes(edit router: http.Router<Text>) {
   maps.add_routes(edit router)
   faults.add_routes(edit router)
   releases.add_routes(edit router)
+  notices.add_routes(edit router)
   router.health("/healthz", () => true)
 }
 

@@ -240,3 +240,89 @@ test "one fault has a draft for each payment type, and they come in pages" {
       == engineer.get("/drafts?payment_type=cards").json_at("drafts.1")
   })
 }
+
+// The path that releases the newest draft.
+fn release_path(officer: TestClient) -> Text {
+  "/drafts/{officer.get("/drafts").text_at("drafts.0.id")}/release"
+}
+
+// Releases the newest draft as it's worded, and returns its notice's path.
+fn release(officer: TestClient) -> Text {
+  "/notices/{officer.post(release_path(officer), `{}`).text_at("id")}"
+}
+
+fn notice_count() -> Int { anonymous().get("/notices").int_at("notices.size") }
+
+test "a notice is public only once an officer has released it" {
+  with_bank((engineer, officer) => {
+    _ = add_fault(engineer, "atlas", "02-10T09:00", "02-10T10:00")
+    drafted = officer.get("/drafts").text_at("drafts.0.message")
+    expect engineer.post(release_path(officer), `{}`).status() == 403
+    expect notice_count() == 0
+
+    expect anonymous().get(release(officer)).text_at("message") == drafted
+    expect officer.get("/drafts").int_at("drafts.size") == 0
+    expect anonymous().get("/notices?payment_type=cards").int_at("notices.size") == 1
+    expect anonymous().get("/notices?payment_type=card").int_at("notices.size") == 0
+  })
+}
+
+test "a notice with an internal name isn't released, even if the name was listed after its draft" {
+  with_bank((engineer, officer) => {
+    _ = add_fault(engineer, "ledger", "02-10T09:00", "02-10T10:00")
+    path = release_path(officer)
+    refusal = officer.post(path, `{"message":"BIG-IRON failed, so Atlas was slow."}`)
+    expect refusal.status() == 422 and refusal.json_at("names") == `["atlas","Big Iron"]`
+
+    // This word is in the drafted message.
+    expect engineer.put("/systems/period", `{}`).status() == 200
+    expect officer.post(path, `{}`).status() == 422 and notice_count() == 0
+    expect officer.post(path, `{"message":"Cards were slow."}`).text_at("message")
+      == "Cards were slow."
+  })
+}
+
+test "a draft that has changed since it was read isn't released" {
+  with_bank((engineer, officer) => {
+    fault = add_fault(engineer, "atlas", "02-10T09:00", "02-10T10:00")
+    path = release_path(officer)
+    set_end(engineer, fault, "02-10T10:01")
+    expect officer.post(path, `{}`).text_at("error") == "stale_draft" and notice_count() == 0
+  })
+}
+
+test "a notice is amended and then withdrawn, and every version stays readable" {
+  with_bank((engineer, officer) => {
+    fault = add_fault(engineer, "atlas", "02-10T09:00")
+    notice = release(officer)
+    original = anonymous().get(notice).body
+    set_end(engineer, fault, "02-10T10:00")
+    expect anonymous().get(notice).body == original
+    expect release(officer) == notice
+    expect engineer.delete(fault).status() == 204
+    expect release(officer) == notice
+
+    expect anonymous().get("{notice}/versions/1").body == original
+    expect anonymous().get("{notice}/versions/2").text_at("periods.0.end") == at("02-10T10:00")
+    expect anonymous().get("{notice}/versions/3").text_at("kind") == "withdrawal"
+    expect anonymous().get("{notice}/versions/4").status() == 404
+
+    expect engineer.delete("/maps/cards").status() == 204
+    expect officer.delete("/payment-types/cards").status() == 409
+  })
+}
+
+test "a fault that joins two incidents merges their notices" {
+  with_bank((engineer, officer) => {
+    _ = add_fault(engineer, "atlas", "02-10T09:00", "02-10T10:00")
+    _ = add_fault(engineer, "atlas", "02-10T11:00", "02-10T12:00")
+    (later, earlier) = (release(officer), release(officer))
+    _ = add_fault(engineer, "hermes", "02-10T10:00", "02-10T11:00")
+    expect release(officer) == earlier
+
+    expect anonymous().get(earlier).text_at("periods.0.end") == at("02-10T12:00")
+    merged = anonymous().get(later)
+    expect merged.text_at("kind") == "merger" and merged.int_at("periods.size") == 0
+    expect "/notices/{merged.text_at("merged_into")}" == earlier
+  })
+}

@@ -1,9 +1,12 @@
 // The one way from the private timeline to the public record: a draft, and then its release.
 import codec
+import error
 import sha256
-import ./drafts { Draft }
+import server/saved_state { Tx }
+import ./drafts { Draft, Standing }
 import ./outages { Downtime, Period }
-import ./state { State }
+import ./screening
+import ./state { Notice, State }
 
 // A draft that's waiting for an officer. `name` is its payment type's public one.
 pub data Pending { payment_type: Text, name: Text, draft: Draft }
@@ -28,7 +31,7 @@ pub fn pending(state: State, payment_types: [Text]) -> List<Pending> {
   downtime = Downtime.of(state.faults.all().values())
   var waiting = List<Pending>()
   for (id, payment_type) in state.payment_types.get_all(payment_types) {
-    for draft in drafts.needed(actual_periods(state, id, downtime), []) {
+    for draft in drafts.needed(actual_periods(state, id, downtime), standing_notices(state, id)) {
       waiting.push(Pending { payment_type: id, name: payment_type.name, draft })
     }
   }
@@ -41,4 +44,55 @@ pub fn pending(state: State, payment_types: [Text]) -> List<Pending> {
 fn actual_periods(state: State, payment_type: Str, downtime: Downtime) -> List<Period> {
   map = state.maps.get(payment_type) else return []
   outages.derive(map.eras, downtime).periods()
+}
+
+fn standing_notices(state: State, payment_type: Str) -> List<Standing> {
+  rows = state.notices.all_by(it => it.payment_type).under(payment_type).to_list()
+  rows.filter_map(((id, notice)) => {
+    if notice.periods.is_empty() { return none }
+    Standing { id, version: notice.version, periods: notice.periods }
+  })
+}
+
+// Fails with 409 if the draft has changed or been released since it was given this id.
+pub fn find(state: State, draft_id: Str) -> Pending {
+  place = error.found(place_in(draft_id))
+  waiting = pending(state, [place.1])
+  waiting.first_where(entry => entry.place() == place and entry.id() == draft_id)
+    else fail error.conflict("That draft has changed or been released.", code: "stale_draft")
+}
+
+// Publishes a draft with this message, and returns its notice's id. The earliest of the notices
+// that it replaces is amended, and any others are merged into that one.
+pub fn release(edit state: State, edit tx: Tx, chosen: Pending, message: Str) -> Text {
+  claim if succeeds {
+    every name in (old state).internal_names() {
+      not message.contains(name)
+        and not chosen.name.contains(name)
+        and not chosen.payment_type.contains(name)
+    }
+  }
+
+  Pending { payment_type, name, draft } = chosen
+  internal_names = state.internal_names()
+  screening.keep_out(internal_names, message)
+  screening.keep_out(internal_names, name)
+  screening.keep_out(internal_names, payment_type)
+
+  id = draft.replaces.first()?.id else tx.new_id()
+  notice = Notice {
+    payment_type,
+    name,
+    kind: draft.kind(),
+    released_at: tx.now,
+    message,
+    periods: draft.periods,
+  }
+
+  state.add_version(id, notice)
+  for other in draft.replaces.filter(replaced => replaced.id != id) {
+    state.add_version(other.id, Notice { ..notice, kind: :merger, periods: [], merged_into: id })
+  }
+
+  id
 }

@@ -1,6 +1,24 @@
 // Finds internal names in text that's meant for the public.
+import error
 import text_search
 import unicode
+
+// Fails with 422 if `text` has any of `names` in it.
+pub fn keep_out(names: [Text], text: Str) {
+  claim if succeeds {
+    every name in names { not text.contains(name) }
+  }
+
+  found = names_in(text, names)
+  if found.is_empty() { return }
+
+  // A sentence's values reach the caller, but not the log.
+  fail error.with_sentence(
+    error.new(422, code: "internal_name"),
+    "The public would see an internal system's name.",
+    found.map(name => (copy "name", name)),
+  )
+}
 
 // Returns those of `names` that are in `text`, whatever their case, accents or separators. So
 // "core-db" is found in "Core DB", "CORE_DB2" and "c.o.r.e.d.b".

@@ -2,9 +2,10 @@
 import server/saved_state { Tx }
 import server/store
 import ./access { Role }
+import ./drafts { Kind }
 import ./minutes { Minute }
 import ./names { Name }
-import ./outages { Eras, Fault }
+import ./outages { Eras, Fault, Period }
 
 // A kind of payment, as the public knows it. Nothing is reported of it before `tracked_from`.
 pub data PaymentType { name: Name, tracked_from: Minute }
@@ -16,6 +17,31 @@ pub type Aliases = List<Name> where it.size <= 10
 // The routes that could carry a payment type, over all the time that it has been tracked.
 pub data RouteMap { eras: Eras }
 
+// One version of a public notice. `name` is what its payment type was called at the time. A
+// withdrawal or a merger has no periods.
+pub data Notice {
+  payment_type: Text,
+  name: Text,
+  version: Int = 1,
+  kind: Kind,
+  released_at: Moment,
+  message: Text,
+  periods: List<Period>,
+  merged_into: Text? = none,
+}
+
+pub data NoticeIndexes {
+  released_at: store.Index<Moment>,
+  payment_type: store.Index<(Text, Moment)>,
+}
+
+pub NoticeIndexes is store.Indexes<Text, Notice> {
+  fn add_keys(edit self, _id: Text, notice: Notice) {
+    @released_at.add(notice.released_at)
+    @payment_type.add((notice.payment_type, notice.released_at))
+  }
+}
+
 pub type State {
   // What the engineers keep, which is private.
   pub systems: store.Table<Text, System> = store.Table(),
@@ -24,6 +50,8 @@ pub type State {
 
   // What the officers have published, which anyone may read.
   pub payment_types: store.Table<Text, PaymentType> = store.Table(),
+  pub notices: store.Table<Text, Notice, store.InMemory, NoticeIndexes> = store.Table(),
+  pub earlier_versions: store.Table<(Text, Int), Notice> = store.Table(),  // by id and version
 }
 
 pub State is store.Tables
@@ -55,7 +83,19 @@ pub fn State.uses_system(self, id: Str) -> Bool {
     or @faults.all().values().any(fault => fault.system == id)
 }
 
-pub fn State.uses_payment_type(self, id: Str) -> Bool { @maps.has(id) }
+pub fn State.uses_payment_type(self, id: Str) -> Bool {
+  @maps.has(id) or @notices.all_by(it => it.payment_type).under(id).count() > 0
+}
+
+// Saves `notice` as the next version under `id`, and keeps the one that it replaces.
+pub fn State.add_version(edit self, id: Str, take notice: Notice) {
+  if @notices.get(id) is some(earlier) {
+    notice.version = earlier.version + 1
+    @earlier_versions.insert((id, earlier.version), earlier)
+  }
+
+  @notices.put(id, notice)
+}
 
 pub fn State.internal_names(self) -> List<Text> {
   @systems.all().to_list().flat_map(((id, system)) => system.names(id))
@@ -66,7 +106,7 @@ pub State is saved_state.Stored {
 
   fn rules(before: State, after: State, edit tx: Tx) {
     // A new table won't compile until it's listed here.
-    State { systems, maps, faults, payment_types } = after
+    State { systems, maps, faults, payment_types, notices, earlier_versions } = after
 
     is_engineer = tx.role == Role.engineer.number
     by_engineer = systems.all_changes(before.systems, (_, _, _) => is_engineer)
@@ -76,6 +116,8 @@ pub State is saved_state.Stored {
 
     is_officer = tx.role == Role.officer.number
     by_officer = payment_types.all_changes(before.payment_types, (_, _, _) => is_officer)
+      and notices.all_changes(before.notices, (_, _, _) => is_officer)
+      and earlier_versions.all_changes(before.earlier_versions, (_, _, _) => is_officer)
     tx.guard_rule("only an officer changes what's public", by_officer)
 
     tx.guard_rule(

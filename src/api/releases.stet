@@ -1,17 +1,21 @@
 // The routes by which drafts are read and released.
 import error
 import json { Json }
-import server/http { Request }
+import unicode
+import server/http { Request, Response }
 import server/verbs { Verbs }
-import /src/access { Reviewer }
+import /src/access { Officer, Reviewer }
 import /src/drafts { Kind }
 import /src/publishing { Pending }
 import /src/state { database }
 import /src/wording
 import ./paging { PageSize }
-import ./views { PeriodView }
+import ./views { NoticeView, PeriodView }
 
-pub fn add_routes(edit router: http.Router<Text>) { router.read("GET /drafts", list) }
+pub fn add_routes(edit router: http.Router<Text>) {
+  router.read("GET /drafts", list)
+  router.write("POST /drafts/:id/release", release)
+}
 
 data DraftView {
   id: Text,
@@ -56,5 +60,22 @@ fn list(_: Reviewer, request: Request, wanted: Wanted) -> DraftPage {
       drafts: waiting.first_items(wanted.limit).map(view_of),
       next: waiting.get(wanted.limit)?.id(),
     }
+  })
+}
+
+type Message = Text
+  where it.size <= 4_000 and not unicode.trim(it).is_empty(),
+    "can't be blank, or longer than 4,000 bytes"
+
+// Without a `message`, the draft's own is released.
+data ReleaseForm is Json { message: Message? }
+
+fn release(officer: Officer, request: Request, id: Str, form: ReleaseForm) -> Response {
+  database.write(request, officer.caller, (state, tx) => {
+    pending = publishing.find(state, id)
+    message: Text = form.message else wording.message(pending.name, pending.draft.periods)
+    notice_id = publishing.release(edit state, edit tx, pending, message)
+    notice = state.notices.get(notice_id) else panic("it has just been saved")
+    http.json_of(201, NoticeView.of(notice_id, notice))
   })
 }

@@ -5,8 +5,8 @@ import server/http { Request, Response }
 import server/verbs { Verbs }
 import /src/access { Engineer }
 import /src/names { Slug }
+import /src/screening
 import /src/state { Aliases, System, database }
-import ./refusals
 
 pub fn add_routes(edit router: http.Router<Text>) {
   router.read("GET /systems", list)
@@ -32,8 +32,8 @@ fn save(engineer: Engineer, request: Request, id: Str, form: SystemForm) -> Resp
   database.write(request, engineer.caller, (state, _) => {
     // A payment type's id and name are in each of its notices, so a clash would block them all.
     for (public_id, payment_type) in state.payment_types.all().to_list() {
-      refusals.keep_out(system.names(id), public_id)
-      refusals.keep_out(system.names(id), payment_type.name)
+      screening.keep_out(system.names(id), public_id)
+      screening.keep_out(system.names(id), payment_type.name)
     }
 
     state.systems.put(id, system)

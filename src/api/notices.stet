@@ -1,0 +1,50 @@
+// The routes for the public notices.
+import error
+import json { Json }
+import server/http { Anyone, Request }
+import server/verbs { Verbs }
+import /src/state { database }
+import ./paging { PageSize }
+import ./views { NoticeView }
+
+pub fn add_routes(edit router: http.Router<Text>) {
+  router.read("GET /notices", list)
+  router.read("GET /notices/:id", show)
+  router.read("GET /notices/:id/versions/:version", show_version)
+}
+
+data Wanted is http.Query {
+  payment_type: Text?,
+  from: Text = "",
+  limit: PageSize = paging.usual_size,
+}
+
+data NoticePage { notices: List<NoticeView>, next: Text? }
+NoticePage is Json { writes_null = true }
+
+// The latest release comes first, so an amendment brings an old notice back to the top.
+fn list(_: Anyone, request: Request, wanted: Wanted) -> NoticePage {
+  database.read(request, state => {
+    page = if wanted.payment_type is some(payment_type) {
+      rows = state.notices.all_by(it => it.payment_type).under(payment_type)
+      rows.reversed().page(wanted.from, wanted.limit, (id, notice) => NoticeView.of(id, notice))
+    } else {
+      rows = state.notices.all_by(it => it.released_at)
+      rows.reversed().page(wanted.from, wanted.limit, (id, notice) => NoticeView.of(id, notice))
+    }
+
+    NoticePage { notices: page.items, next: page.next }
+  })
+}
+
+fn show(_: Anyone, request: Request, id: Str) -> NoticeView {
+  database.read(request, state => NoticeView.of(id, error.found(state.notices.get(id))))
+}
+
+fn show_version(_: Anyone, request: Request, id: Str, version: Int) -> NoticeView {
+  database.read(request, state => {
+    latest = error.found(state.notices.get(id))
+    if version == latest.version { return NoticeView.of(id, latest) }
+    NoticeView.of(id, error.found(state.earlier_versions.get((id, version))))
+  })
+}
