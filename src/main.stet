@@ -18,6 +18,7 @@ import ./api/maps
 import ./api/faults
 import ./api/releases
 import ./api/notices
+import ./api/availability
 import ./state { database }
 
 fn add_routes(edit router: http.Router<Text>) {
@@ -28,6 +29,7 @@ fn add_routes(edit router: http.Router<Text>) {
   faults.add_routes(edit router)
   releases.add_routes(edit router)
   notices.add_routes(edit router)
+  availability.add_routes(edit router)
   router.health("/healthz", () => true)
 }
 

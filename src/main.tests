@@ -1,7 +1,7 @@
 // These tests run the real server on a simulated network, disk and clock. Each begins just after
 // 09:00 UTC on 2027-03-01.
 import json
-import server/scenarios { Reply, TestClient, anonymous, as_user }
+import server/scenarios { Reply, TestClient, anonymous, as_user, wait }
 
 with scenarios
 
@@ -324,5 +324,60 @@ test "a fault that joins two incidents merges their notices" {
     merged = anonymous().get(later)
     expect merged.text_at("kind") == "merger" and merged.int_at("periods.size") == 0
     expect "/notices/{merged.text_at("merged_into")}" == earlier
+  })
+}
+
+fn take_ledgers_down(engineer: TestClient, start: Str, end: Str? = none) -> Text {
+  _ = add_fault(engineer, "standby", start, end)
+  add_fault(engineer, "ledger", start, end)
+}
+
+fn card_month(month: Str) -> Reply { anonymous().get("/availability/cards/2027-{month}") }
+
+test "overlapping faults are counted once, and a correction visibly amends the figure" {
+  with_bank((engineer, officer) => {
+    _ = take_ledgers_down(engineer, "01-31T23:30", "02-01T00:40")
+    fault = take_ledgers_down(engineer, "02-01T00:20", "02-01T01:00")
+    notice = release(officer)
+    set_end(engineer, fault, "02-01T00:45")
+    expect card_month("02").int_at("figure.unavailable_minutes") == 60
+
+    _ = release(officer)
+    february = card_month("02")
+    expect february.json_at("figure")
+      == `{"percent_available":99.888,"tracked_minutes":40320,`
+        + `"unavailable_minutes":45,"degraded_minutes":0}`
+    expect february.int_at("amendments.0.before.unavailable_minutes") == 60
+    expect february.json_at("amendments.0.after") == february.json_at("figure")
+    expect "/notices/{february.text_at("amendments.0.notice")}" == notice
+    expect february.int_at("amendments.0.version") == 2
+
+    // From March back to January, whose 30 minutes the correction didn't touch.
+    months = anonymous().get("/availability/cards")
+    expect [0, 1, 2].map(i => months.int_at("months.{i}.times_amended")) == [0, 2, 1]
+    expect months.int_at("months.2.figure.unavailable_minutes") == 30
+  })
+}
+
+test "an ongoing outage keeps counting, and its late end amends each month that it ran into" {
+  with_bank((engineer, officer) => {
+    fault = take_ledgers_down(engineer, "02-28T23:00")
+    _ = release(officer)
+    wait(1h)
+    expect card_month("03").int_at("figure.unavailable_minutes") == 600
+
+    set_end(engineer, fault, "02-28T23:10")
+    _ = release(officer)
+    expect card_month("02").int_at("amendments.0.after.unavailable_minutes") == 10
+    expect card_month("03").int_at("amendments.0.before.unavailable_minutes") == 600
+    expect card_month("03").int_at("figure.unavailable_minutes") == 0
+  })
+}
+
+test "there's no figure for a month that isn't tracked" {
+  with_bank((_, _) => {
+    for month in ["0000-01", "2026-12", "2027-04", "9999-12", "soon"] {
+      expect anonymous().get("/availability/cards/{month}").status() == 404
+    }
   })
 }

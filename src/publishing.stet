@@ -4,9 +4,11 @@ import error
 import sha256
 import server/saved_state { Tx }
 import ./drafts { Draft, Standing }
+import ./figures
+import ./minutes
 import ./outages { Downtime, Period }
 import ./screening
-import ./state { Notice, State }
+import ./state { FigureAmendment, Notice, State }
 
 // A draft that's waiting for an officer. `name` is its payment type's public one.
 pub data Pending { payment_type: Text, name: Text, draft: Draft }
@@ -79,6 +81,7 @@ pub fn release(edit state: State, edit tx: Tx, chosen: Pending, message: Str) ->
   screening.keep_out(internal_names, name)
   screening.keep_out(internal_names, payment_type)
 
+  periods_before = state.released_periods(payment_type)
   id = draft.replaces.first()?.id else tx.new_id()
   notice = Notice {
     payment_type,
@@ -94,5 +97,30 @@ pub fn release(edit state: State, edit tx: Tx, chosen: Pending, message: Str) ->
     state.add_version(other.id, Notice { ..notice, kind: :merger, periods: [], merged_into: id })
   }
 
+  amend_figures(edit state, chosen, id, periods_before)
   id
+}
+
+// Records each monthly figure that has just been changed by releasing `chosen` as this notice.
+fn amend_figures(edit state: State, chosen: Pending, notice_id: Str, periods_before: [Period]) {
+  notice = state.notices.get(notice_id) else panic("it has just been saved")
+  payment_type = state.payment_types.get(chosen.payment_type) else panic("it has a draft")
+  periods_after = state.released_periods(chosen.payment_type)
+  now = minutes.containing(notice.released_at)
+  extent = chosen.draft.extent
+
+  for month in figures.months(extent.start, min(extent.end, now)) {
+    before = figures.for_month(periods_before, month, payment_type.tracked_from, now)
+    after = figures.for_month(periods_after, month, payment_type.tracked_from, now)
+    if before == after { continue }
+
+    number = state.figure_amendments.count_under((chosen.payment_type, month)) + 1
+    state.figure_amendments.insert((chosen.payment_type, month, number), FigureAmendment {
+      amended_at: notice.released_at,
+      notice: notice_id,
+      version: notice.version,
+      before,
+      after,
+    })
+  }
 }

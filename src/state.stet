@@ -1,8 +1,10 @@
 // The stored data, and the rules that every change to it has to pass.
+import time { YearMonth }
 import server/saved_state { Tx }
 import server/store
 import ./access { Role }
 import ./drafts { Kind }
+import ./figures { Figure }
 import ./minutes { Minute }
 import ./names { Name }
 import ./outages { Eras, Fault, Period }
@@ -42,6 +44,18 @@ pub NoticeIndexes is store.Indexes<Text, Notice> {
   }
 }
 
+// How one version of a notice changed a month's figure.
+pub data FigureAmendment {
+  amended_at: Moment,
+  notice: Text,
+  version: Int,
+  before: Figure,
+  after: Figure,
+}
+
+// A payment type, a month, and which of that month's amendments it is.
+pub type AmendmentKey = (Text, YearMonth, Int)
+
 pub type State {
   // What the engineers keep, which is private.
   pub systems: store.Table<Text, System> = store.Table(),
@@ -52,6 +66,7 @@ pub type State {
   pub payment_types: store.Table<Text, PaymentType> = store.Table(),
   pub notices: store.Table<Text, Notice, store.InMemory, NoticeIndexes> = store.Table(),
   pub earlier_versions: store.Table<(Text, Int), Notice> = store.Table(),  // by id and version
+  pub figure_amendments: store.Table<AmendmentKey, FigureAmendment> = store.Table(),
 }
 
 pub State is store.Tables
@@ -87,6 +102,15 @@ pub fn State.uses_payment_type(self, id: Str) -> Bool {
   @maps.has(id) or @notices.all_by(it => it.payment_type).under(id).count() > 0
 }
 
+// All that the latest versions of a payment type's notices report.
+pub fn State.released_periods(self, payment_type: Str) -> List<Period> {
+  @notices
+    .all_by(it => it.payment_type)
+    .under(payment_type)
+    .values()
+    .flat_map(notice => notice.periods)
+}
+
 // Saves `notice` as the next version under `id`, and keeps the one that it replaces.
 pub fn State.add_version(edit self, id: Str, take notice: Notice) {
   if @notices.get(id) is some(earlier) {
@@ -106,7 +130,8 @@ pub State is saved_state.Stored {
 
   fn rules(before: State, after: State, edit tx: Tx) {
     // A new table won't compile until it's listed here.
-    State { systems, maps, faults, payment_types, notices, earlier_versions } = after
+    State { systems, maps, faults, payment_types, notices, earlier_versions, figure_amendments } =
+      after
 
     is_engineer = tx.role == Role.engineer.number
     by_engineer = systems.all_changes(before.systems, (_, _, _) => is_engineer)
@@ -118,6 +143,7 @@ pub State is saved_state.Stored {
     by_officer = payment_types.all_changes(before.payment_types, (_, _, _) => is_officer)
       and notices.all_changes(before.notices, (_, _, _) => is_officer)
       and earlier_versions.all_changes(before.earlier_versions, (_, _, _) => is_officer)
+      and figure_amendments.all_changes(before.figure_amendments, (_, _, _) => is_officer)
     tx.guard_rule("only an officer changes what's public", by_officer)
 
     tx.guard_rule(

@@ -1,0 +1,95 @@
+// The routes for the public monthly figures, which add up the released notices.
+import error
+import json { Json }
+import time { YearMonth }
+import server/http { Anyone, Request }
+import server/verbs { Verbs }
+import /src/figures { Figure, Percent }
+import /src/minutes { Minute }
+import /src/state { FigureAmendment, State, database }
+import ./paging { PageSize }
+
+pub fn add_routes(edit router: http.Router<Text>) {
+  router.read("GET /availability/:id", list)
+  router.read("GET /availability/:id/:month", show)
+}
+
+data FigureView {
+  percent_available: Percent?,
+  tracked_minutes: Int,
+  unavailable_minutes: Int,
+  degraded_minutes: Int,
+}
+
+FigureView is Json { writes_null = true }
+
+fn FigureView.of(figure: Figure) -> FigureView {
+  Figure { tracked_minutes, unavailable_minutes, degraded_minutes } = figure
+  FigureView {
+    percent_available: figure.percent_available(),
+    tracked_minutes,
+    unavailable_minutes,
+    degraded_minutes,
+  }
+}
+
+data MonthSummary { month: YearMonth, figure: FigureView, times_amended: Int }
+data MonthList is Json { months: List<MonthSummary> }
+
+fn list(_: Anyone, request: Request, id: Str) -> MonthList {
+  now = minutes.containing(Clock.now())
+  database.read(request, state => {
+    tracked_from = error.found(state.payment_types.get(id)).tracked_from
+    periods = state.released_periods(id)
+    months = figures.months(tracked_from, now).reversed().map(month => MonthSummary {
+      month,
+      figure: FigureView.of(figures.for_month(periods, month, tracked_from, now)),
+      times_amended: state.figure_amendments.count_under((id, month)),
+    })
+
+    MonthList { months }
+  })
+}
+
+data AmendmentView {
+  amended_at: Moment,
+  notice: Text,
+  version: Int,
+  before: FigureView,
+  after: FigureView,
+}
+
+fn AmendmentView.of(amendment: FigureAmendment) -> AmendmentView {
+  FigureAmendment { amended_at, notice, version, before, after } = amendment
+  AmendmentView {
+    amended_at,
+    notice,
+    version,
+    before: FigureView.of(before),
+    after: FigureView.of(after),
+  }
+}
+
+data MonthView {
+  month: YearMonth,
+  figure: FigureView,
+  amendments: List<AmendmentView>,
+  next: Text?,
+}
+
+MonthView is Json { writes_null = true }
+
+data Wanted is http.Query { from: Text = "", limit: PageSize = paging.usual_size }
+
+fn show(_: Anyone, request: Request, id: Str, month: YearMonth, wanted: Wanted) -> MonthView {
+  now = minutes.containing(Clock.now())
+  database.read(request, state => {
+    tracked_from = error.found(state.payment_types.get(id)).tracked_from
+    if not figures.months(tracked_from, now).has(month) { fail error.not_found() }
+
+    figure = figures.for_month(state.released_periods(id), month, tracked_from, now)
+    rows = state.figure_amendments.all().under((id, month)).reversed()
+    page = rows.page(wanted.from, wanted.limit, (_, amendment) => AmendmentView.of(amendment))
+    MonthView { month, figure: FigureView.of(figure), amendments: page.items, next: page.next }
+  })
+}
