@@ -114,8 +114,8 @@ fn amend_figures(edit state: State, chosen: Pending, notice_id: Str, periods_bef
     after = figures.for_month(periods_after, month, payment_type.tracked_from, now)
     if before == after { continue }
 
-    number = state.figure_amendments.count_under((chosen.payment_type, month)) + 1
-    state.figure_amendments.insert((chosen.payment_type, month, number), FigureAmendment {
+    number = state.figure_amendments.count_under((chosen.payment_type, "{month}")) + 1
+    state.figure_amendments.insert((chosen.payment_type, "{month}", number), FigureAmendment {
       amended_at: notice.released_at,
       notice: notice_id,
       version: notice.version,

@@ -1,5 +1,4 @@
 // The stored data, and the rules that every change to it has to pass.
-import time { YearMonth }
 import server/saved_state { Tx }
 import server/store
 import ./access { Role }
@@ -8,6 +7,7 @@ import ./figures { Figure }
 import ./minutes { Minute }
 import ./names { Name }
 import ./outages { Eras, Fault, Period }
+import ./screening
 
 // A kind of payment, as the public knows it. Nothing is reported of it before `tracked_from`.
 pub data PaymentType { name: Name, tracked_from: Minute }
@@ -53,8 +53,8 @@ pub data FigureAmendment {
   after: Figure,
 }
 
-// A payment type, a month, and which of that month's amendments it is.
-pub type AmendmentKey = (Text, YearMonth, Int)
+// A payment type, a month such as "2027-01", and which of that month's amendments it is.
+pub type AmendmentKey = (Text, Text, Int)
 
 pub type State {
   // What the engineers keep, which is private.
@@ -146,6 +146,28 @@ pub State is saved_state.Stored {
       and figure_amendments.all_changes(before.figure_amendments, (_, _, _) => is_officer)
     tx.guard_rule("only an officer changes what's public", by_officer)
 
+    history = earlier_versions.all_old_rows(before.earlier_versions, _ => false)
+      and figure_amendments.all_old_rows(before.figure_amendments, _ => false)
+    kept_history =
+      tx.keeps_rule("earlier versions and amendments are never edited or removed", history)
+    proved require kept_history
+
+    versions = notices.all_changes(before.notices, (id, previous, latest) => {
+      earlier = previous else return true
+      latest is some(notice)
+        and notice.version > earlier.version
+        and earlier_versions.get((id, earlier.version)) == earlier
+    })
+
+    kept_versions =
+      tx.keeps_rule("a notice changes only by a new version, and the old one is kept", versions)
+    proved require kept_versions
+
+    tx.guard_rule(
+      "no new version of a notice has an internal name in it",
+      new_notices_are_clean(before, after),
+    )
+
     tx.guard_rule(
       "the quota of systems",
       systems.size() <= 2_000,
@@ -162,4 +184,18 @@ pub State is saved_state.Stored {
       message: "There are too many payment types.",
     )
   }
+}
+
+fn new_notices_are_clean(before: State, after: State) -> Bool {
+  // A merger gives many notices the same words, so each text is screened just once.
+  var texts = Set<Text>()
+  _ = after.notices.all_changes(before.notices, (_, _, latest) => {
+    if latest is some(notice) {
+      texts.extend([notice.payment_type, notice.name, notice.message])
+    }
+
+    true
+  })
+
+  texts.all(text => screening.names_in(text, after.internal_names()).is_empty())
 }

@@ -44,7 +44,7 @@ fn list(_: Anyone, request: Request, id: Str) -> MonthList {
     months = figures.months(tracked_from, now).reversed().map(month => MonthSummary {
       month,
       figure: FigureView.of(figures.for_month(periods, month, tracked_from, now)),
-      times_amended: state.figure_amendments.count_under((id, month)),
+      times_amended: state.figure_amendments.count_under((id, "{month}")),
     })
 
     MonthList { months }
@@ -88,7 +88,7 @@ fn show(_: Anyone, request: Request, id: Str, month: YearMonth, wanted: Wanted) 
     if not figures.months(tracked_from, now).has(month) { fail error.not_found() }
 
     figure = figures.for_month(state.released_periods(id), month, tracked_from, now)
-    rows = state.figure_amendments.all().under((id, month)).reversed()
+    rows = state.figure_amendments.all().under((id, "{month}")).reversed()
     page = rows.page(wanted.from, wanted.limit, (_, amendment) => AmendmentView.of(amendment))
     MonthView { month, figure: FigureView.of(figure), amendments: page.items, next: page.next }
   })

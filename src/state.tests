@@ -1,0 +1,70 @@
+// These tests break each rule in `State.rules` on purpose. The routes never do, so nothing else
+// would notice if a rule were weakened.
+import ./samples { between }
+
+const amendment_key: AmendmentKey = ("cards", "2027-01", 1)
+
+fn notice_saying(message: Str) -> Notice {
+  Notice {
+    payment_type: "cards",
+    name: "Cards",
+    kind: :original,
+    released_at: Moment.epoch(),
+    message,
+    periods: [],
+  }
+}
+
+// One system, and one notice that has been amended.
+fn sample_state() -> State {
+  var state = State {}
+  state.systems.put("atlas", System { aliases: [] })
+  state.payment_types.put("cards", PaymentType { name: "Cards", tracked_from: 0 })
+  for message in ["Down", "Up"] { state.add_version("n", notice_saying(message)) }
+
+  figure = Figure { tracked_minutes: 9, unavailable_minutes: 1, degraded_minutes: 0 }
+  state.figure_amendments.put(amendment_key, FigureAmendment {
+    amended_at: Moment.epoch(),
+    notice: "n",
+    version: 2,
+    before: figure,
+    after: figure,
+  })
+
+  state
+}
+
+fn is_allowed(role: Role, make_edit: fn(edit State)) -> Bool {
+  before = sample_state()
+  var after = copy before, tx = saved_state.fake_tx("someone", Moment.epoch(), role: role.number)
+  make_edit(edit after)
+  saved_state.run_rules(before, after, edit tx)
+  tx.broken_rule is none
+}
+
+test "only an engineer changes what's private" {
+  role = each(Role.all)
+  fault = Fault { system: "atlas", span: between(0, 5) }
+  expect is_allowed(role, state => state.faults.put("f", fault)) == (role is :engineer)
+  expect is_allowed(role, state => state.systems.remove("atlas")) == (role is :engineer)
+}
+
+test "only an officer changes what's public" {
+  role = each(Role.all)
+  expect is_allowed(role, state => state.add_version("m", notice_saying("Slow")))
+    == (role is :officer)
+  expect is_allowed(role, state => state.payment_types.remove("cards")) == (role is :officer)
+}
+
+test "not even an officer can rewrite what was released" {
+  rewritten = Notice { ..notice_saying("Fine"), version: each(2, 3) }
+  expect not is_allowed(:officer, state => state.notices.put("n", rewritten))
+  expect not is_allowed(:officer, state => state.notices.remove("n"))
+  expect not is_allowed(:officer, state => state.earlier_versions.put(("n", 1), rewritten))
+  expect not is_allowed(:officer, state => state.figure_amendments.remove(amendment_key))
+}
+
+test "a notice with an internal name in it can't be saved" {
+  id = each("n", "m")
+  expect not is_allowed(:officer, state => state.add_version(id, notice_saying("ATLAS failed")))
+}
