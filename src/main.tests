@@ -1,7 +1,11 @@
 // These tests run the real server on a simulated network, disk and clock. Each begins just after
 // 09:00 UTC on 2027-03-01.
 import json
+import tasks
+import server/access_test { Customer }
+import server/request_search
 import server/scenarios { Reply, TestClient, anonymous, as_user, wait }
+import server/two_worlds
 
 with scenarios
 
@@ -71,17 +75,22 @@ fn add_payment_type(
   by.post("/payment-types", body.finish())
 }
 
-// Runs a scene with an engineer and an officer, at a bank that takes card payments.
+// Returns the engineer and the officer of a bank that takes card payments.
+fn set_up_bank() -> (TestClient, TestClient) {
+  (engineer, officer) = (hire("eve", "engineer"), hire("olga", "officer"))
+  expect add_payment_type(officer, "cards", "Card payments").status() == 201
+  expect engineer.put("/systems/ledger", `{"aliases":["Big Iron"]}`).status() == 200
+  for system in ["standby", "atlas", "hermes"] {
+    expect engineer.put("/systems/{system}", `{}`).status() == 200
+  }
+
+  expect engineer.put("/maps/cards", `{"routes":` + card_routes + `}`).status() == 200
+  (engineer, officer)
+}
+
 fn with_bank(scene: fn(TestClient, TestClient)) {
   with_server(() => {
-    (engineer, officer) = (hire("eve", "engineer"), hire("olga", "officer"))
-    expect add_payment_type(officer, "cards", "Card payments").status() == 201
-    expect engineer.put("/systems/ledger", `{"aliases":["Big Iron"]}`).status() == 200
-    for system in ["standby", "atlas", "hermes"] {
-      expect engineer.put("/systems/{system}", `{}`).status() == 200
-    }
-
-    expect engineer.put("/maps/cards", `{"routes":` + card_routes + `}`).status() == 200
+    (engineer, officer) = set_up_bank()
     scene(engineer, officer)
   })
 }
@@ -380,4 +389,100 @@ test "there's no figure for a month that isn't tracked" {
       expect anonymous().get("/availability/cards/{month}").status() == 404
     }
   })
+}
+
+test "when two officers release a draft while it's corrected, at most one notice comes of it" {
+  with_bank((engineer, officer) => {
+    officers = [officer, hire("otto", "officer")]
+    fault = take_ledgers_down(engineer, "02-10T09:00", "02-10T10:00")
+    path = release_path(officer)
+    statuses = simulate(only: [], () => tasks.map_index(3, i => {
+      if i < 2 { return officers[i].post(path, `{}`).status() }
+      engineer.patch(fault, `{"end":"2027-02-10T09:10:00Z"}`).status()
+    }))
+
+    expect statuses is [201, 409, 200] | [409, 201, 200] | [409, 409, 200]
+
+    // What was released is what the officers read, and not the correction.
+    released = statuses.count(status => status == 201)
+    expect notice_count() == released
+    expect card_month("02").int_at("figure.unavailable_minutes") == 60 * released
+  })
+}
+
+test "whatever fails, a notice and its figure's amendment are saved together, and once" {
+  with_bank((engineer, officer) => {
+    _ = take_ledgers_down(engineer, "02-10T09:00", "02-10T10:00")
+    path = release_path(officer)
+    reply = simulate(() => officer.post(path, `{}`))
+    if reply.end is :status(201) { expect notice_count() == 1 }
+    expect card_month("02").int_at("amendments.size") == notice_count()
+
+    _ = officer.post(path, `{}`)
+    expect notice_count() == 1 and card_month("02").int_at("amendments.size") == 1
+  })
+}
+
+test "the public can't tell that a fault has been entered" {
+  two_worlds.run(with_server, worlds => {
+    (engineer, officer) = set_up_bank()
+    _ = add_fault(engineer, "atlas", "02-10T09:00", "02-10T10:00")
+    _ = release(officer)
+    _ = worlds.secretly(
+      owner: engineer,
+      outsiders: [anonymous()],
+      () => post_fault(engineer, "hermes", "02-10T09:30"),
+    )
+
+    worlds.also_get(["/availability/cards", "/availability/cards/2027-02"])
+  })
+}
+
+// Gives the next two tests, which find every route by themselves, a working request for each.
+fn set_up_team(name: Str) -> Customer {
+  root = log_in("root")
+  (engineer, officer) = (hire("{name}-eve", "engineer"), hire("{name}-olga", "officer"))
+
+  // The access test knows a leak by the team's name, so only what's private has that in it.
+  id = "type-{anonymous().get("/payment-types").int_at("payment_types.size")}"
+  system = "{name}-switch"
+  expect add_payment_type(officer, id, "Card payments").status() == 201
+  expect engineer.put("/systems/{system}", `{}`).status() == 200
+  map = `{"routes":[{"requires":[{"system":"` + system + `"}]}]}`
+  expect engineer.put("/maps/{id}", map).status() == 200
+
+  fault = add_fault(engineer, system, "02-10T09:00", "02-10T09:30")
+  notice = release(officer)
+  set_end(engineer, fault, "02-10T10:00")
+  expect officer.get("/drafts?from={officer.get("/drafts").text_at("drafts.0.id")}").status() == 200
+  expect anonymous().get("{notice}/versions/1").status() == 200
+  expect anonymous().get("/availability/{id}/2027-02").status() == 200
+
+  Customer {
+    people: [root, engineer, officer],
+    refused: [
+      (root, "/systems/*"),
+      (root, "/maps/*"),
+      (root, "/faults/*"),
+      (root, "/drafts/*"),
+      (root, "POST PATCH DELETE /payment-types/*"),
+      (officer, "/systems/*"),
+      (officer, "/maps/*"),
+      (officer, "/faults/*"),
+      (officer, "/staff/*"),
+      (engineer, "POST /drafts/*"),
+      (engineer, "POST PATCH DELETE /payment-types/*"),
+      (engineer, "/staff/*"),
+    ],
+  }
+}
+
+test "each role keeps to its own routes, and the public sees nothing private" {
+  set_time_limit(5m)
+  access_test.run(with_server, set_up_team, [:shared("/*")])
+}
+
+test "no sequence of requests breaks a rule or gets a 500" (seed: request_search.Seed) {
+  set_time_limit(5m)
+  request_search.run(with_server, seed, set_up_team)
 }
