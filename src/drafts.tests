@@ -20,7 +20,7 @@ test "a change of time or of status amends the notice" {
     and draft.periods == [actual]
 }
 
-test "an incident that moves right away is withdrawn and told anew" {
+test "an incident that moves clear of its notice has that withdrawn, and gets a new one" {
   drafts = needed([degraded(20, 25)], [notice("a", [degraded(0, 5)])])
   expect drafts.map(draft => draft.kind()) == [Kind.withdrawal, Kind.original]
 }

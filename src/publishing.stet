@@ -28,19 +28,27 @@ pub fn place_in(draft_id: Str) -> Place? {
   some((try start.to_int(), copy payment_type))
 }
 
-// Returns the drafts of these payment types, newest first.
-pub fn pending(state: State, payment_types: [Text]) -> List<Pending> {
+// Returns the drafts of these payment types, newest first, starting at `from` if that's given.
+pub fn pending(
+  state: State,
+  payment_types: [Text],
+  limit: Size,
+  from: Place? = none,
+) -> List<Pending> {
   downtime = Downtime.of(state.faults.all().values())
   var waiting = List<Pending>()
   for (id, payment_type) in state.payment_types.get_all(payment_types) {
-    for draft in drafts.needed(actual_periods(state, id, downtime), standing_notices(state, id)) {
-      waiting.push(Pending { payment_type: id, name: payment_type.name, draft })
-    }
+    needed = drafts.needed(actual_periods(state, id, downtime), standing_notices(state, id))
+    wanted = needed
+      .map(draft => Pending { payment_type: id, name: payment_type.name, draft })
+      .filter(entry => if from is some(first) { entry.place() <= first } else { true })
+
+    // Every payment type may have a draft for every fault, which is too many to hold at once.
+    waiting.extend(wanted.last_items(limit))
   }
 
-  waiting.sort_by(entry => (entry.draft.extent.start, entry.payment_type[..]))
-  waiting.reverse()
-  waiting
+  waiting.sort_by(entry => entry.place())
+  waiting.last_items(limit).reversed()
 }
 
 fn actual_periods(state: State, payment_type: Str, downtime: Downtime) -> List<Period> {
@@ -59,8 +67,8 @@ fn standing_notices(state: State, payment_type: Str) -> List<Standing> {
 // Fails with 409 if the draft has changed or been released since it was given this id.
 pub fn find(state: State, draft_id: Str) -> Pending {
   place = error.found(place_in(draft_id))
-  waiting = pending(state, [place.1])
-  waiting.first_where(entry => entry.place() == place and entry.id() == draft_id)
+  waiting = pending(state, [place.1], limit: 1, from: place)
+  waiting.first_where(entry => entry.id() == draft_id)
     else fail error.conflict("That draft has changed or been released.", code: "stale_draft")
 }
 

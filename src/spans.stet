@@ -128,6 +128,7 @@ pub spec fn count_covered(spans: [Span], end: Int) -> Int {
   if end <= 0 { 0 } else { count_covered(spans, end - 1) + Int(covers(spans, end - 1)) }
 }
 
+// The number of minutes in the set.
 pub fn MinuteSet.size(self) -> Int {
   claim result == count_covered(@spans, no_end)
 

@@ -5,7 +5,7 @@ import time { YearMonth }
 import server/http { Anyone, Request }
 import server/verbs { Verbs }
 import /src/figures { Figure, Percent }
-import /src/minutes { Minute }
+import /src/minutes
 import /src/state { FigureAmendment, State, database }
 import ./paging { PageSize }
 

@@ -14,7 +14,10 @@ import ./views { NoticeView, PeriodView }
 
 pub fn add_routes(edit router: http.Router<Text>) {
   router.read("GET /drafts", list)
-  router.write("POST /drafts/:id/release", release)
+
+  // A release derives its draft again, which can take seconds if a much-used system has most of
+  // the faults that the quota allows.
+  router.with(http.Options { cpu: 20s }, group => group.write("POST /drafts/:id/release", release))
 }
 
 data DraftView {
@@ -46,16 +49,14 @@ fn view_of(pending: Pending) -> DraftView {
 data Wanted is http.Query { payment_type: Text?, from: Text?, limit: PageSize = paging.usual_size }
 
 fn list(_: Reviewer, request: Request, wanted: Wanted) -> DraftPage {
+  from = wanted.from.map(
+    cursor => error.check_field("from", publishing.place_in(cursor), "must be a page's `next`")
+  )
   database.read(request, state => {
     ids = state.payment_types.all()
       .keys()
       .filter(id => wanted.payment_type is none or wanted.payment_type == id)
-    var waiting = publishing.pending(state, ids)
-    if wanted.from is some(cursor) {
-      first = error.check_field("from", publishing.place_in(cursor), "must be a page's `next`")
-      waiting.retain(pending => pending.place() <= first)
-    }
-
+    waiting = publishing.pending(state, ids, wanted.limit + 1, from)
     DraftPage {
       drafts: waiting.first_items(wanted.limit).map(view_of),
       next: waiting.get(wanted.limit)?.id(),
