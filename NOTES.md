@@ -13,3 +13,16 @@
 4. The public learns nothing about faults or the map until a communications officer releases it, and only engineers change those.
 5. What was released is never rewritten in silence: every earlier version of a notice stays readable, and so does every figure that a release changed.
 6. The monthly figures agree with the released notices.
+
+## Other rules
+- A system's id and each of its aliases are internal names. One is found whatever its case, accents, separators or invisible characters, and even inside a longer word, so a system called "ace" blocks "replace". A look-alike letter from another script isn't recognized.
+- Names are screened at release. Listing a name later doesn't alter the notices that are already public.
+- A system can't be listed under a name that's in a payment type's id or name, nor the other way round (422).
+- A fault can't start or end in the future. A time with seconds is refused, since rounding could make two faults overlap that never did.
+- An unbroken stretch of degraded or unavailable time is one incident. If a correction splits it, it keeps its one notice. If it moves clear of its notice, that's withdrawn and a new one is drafted.
+- A percentage is rounded down to three places. It covers the part of the month between `tracked_from` and now, and is null if that's empty.
+- A notice that's ongoing keeps adding to the figures until its end is released. The passing of time isn't an amendment, but a notice's first release is one, if it changes a figure.
+- A payment type's id and `tracked_from` are fixed. With no map, it has no outages. A notice keeps the name that it was released under.
+- A system can't be removed while a map or a fault names it, nor a payment type that has a map or a notice (409).
+- Each account has one role, which never changes. Admins come only from the server's settings. An admin chooses an account's first password, and so could act in either role through an account that they add.
+- The quotas are 100 payment types, 2,000 systems and 100,000 faults (409). A system has up to 10 aliases, a payment type up to 10 routes at a time, a route up to 20 required systems, and each of those up to 4 backups. A map may take 256 KiB, and a message 4,000 bytes.
