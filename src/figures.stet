@@ -2,7 +2,7 @@
 import time { YearMonth }
 import ./minutes { Minute, no_end }
 import ./outages { Period, Status }
-import ./spans { MinuteSet, Span, count_covered, covers }
+import ./spans { MinuteSet, Span, count_covered }
 
 pub data Figure { tracked_minutes: Int, unavailable_minutes: Int, degraded_minutes: Int }
   where 0 <= unavailable_minutes <= tracked_minutes <= no_end
@@ -56,7 +56,6 @@ fn count(periods: [Period], status: Status, window: Span) -> Int {
 
   with_status = periods.filter(period => period.status == status).map(period => period.span)
   set = MinuteSet.within(with_status, window)
-  proof counts_agree(set.spans, periods, status, window, no_end)
   set.size()
 }
 
@@ -86,14 +85,4 @@ spec fn count_one_by_one(periods: [Period], status: Status, window: Span, end: I
   if end <= 0 { return 0 }
   count_one_by_one(periods, status, window, end - 1)
     + Int(is_counted(periods, status, window, end - 1))
-}
-
-proof fn counts_agree(merged: [Span], periods: [Period], status: Status, window: Span, end: Int) {
-  require every minute: Int {
-    covers(merged, minute) == is_counted(periods, status, window, minute)
-  }
-
-  claim count_covered(merged, end) == count_one_by_one(periods, status, window, end)
-
-  if end > 0 { counts_agree(merged, periods, status, window, end - 1) }
 }

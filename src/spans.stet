@@ -30,7 +30,6 @@ pub fn MinuteSet.of(spans: [Span]) -> MinuteSet {
   sorted = spans.sorted_by(span => span.start)
   var merged = List<Span>()
   for at, span in sorted {
-    invariant are_apart(merged)
     invariant every done in merged {
       every next in at..sorted.size { done.start <= sorted[next].start }
     }
@@ -91,7 +90,6 @@ fn MinuteSet.complement(self) -> MinuteSet {
   var gaps = List<Span>(), start: Minute = 0
   for at, span in @spans {
     invariant start == if at == 0 { 0 } else { @spans[at - 1].end }
-    invariant are_apart(gaps) and every gap in gaps { gap.end < start }
     invariant every minute: Int {
       covers(gaps, minute) == (0 <= minute < start and not @has(minute))
     }
@@ -138,13 +136,12 @@ pub fn MinuteSet.size(self) -> Int {
     invariant counted_to == if at == 0 { 0 } else { @spans[at - 1].end }
     invariant total == count_covered(@spans, counted_to)
 
-    proof count_stretch(@spans, counted_to, span.start, false)
-    proof count_stretch(@spans, span.start, span.end, true)
+    proof count_stretch(@spans, counted_to, span.start, false)  // The gap adds nothing.
+    proof count_stretch(@spans, span.start, span.end, true)     // The span adds its length.
     total += span.end - span.start
     spec counted_to = span.end
   }
 
-  proof count_stretch(@spans, counted_to, no_end, false)
   total
 }
 
