@@ -82,7 +82,7 @@ Checked by the store on every change, and tested:
 
 Only tested:
 - Gathering the faults, notices and internal names from the store, the months' bounds, the drafted words and the replies' JSON.
-- Every difference between the timeline and the notices gets a draft, no two notices report the same minute, the figures agree with the notices, and each release that changes a figure records an amendment.
+- Every difference between the timeline and the notices gets a draft that can be released, no two notices report the same minute, the figures agree with the notices, and each release that changes a figure records an amendment.
 - Only the right roles read the private data, and a fault that hasn't been released changes nothing that the public sees.
 - Races, crashes and the quotas' sizes.
 
