@@ -4,6 +4,7 @@
 - **What is "degraded"?** Here, a system that one of the payment type's routes normally uses was down, but payments could still get through by a backup or another route. A fault in an idle backup isn't reported, since merchants couldn't notice it.
 - **Do degraded minutes count against availability?** Here they don't, since payments could be taken. They're shown beside it.
 - **Does a correction reach the public by itself?** Here it doesn't. It drafts an amendment, and the notice and the figures change together when an officer releases that. So an outage whose notice is never released is missing from the figures.
+- **Does "at midnight" contain the name "atm"?** Here it doesn't, or short names would block many ordinary sentences. The price is that "ledger" isn't found in "led gers", though it is in "led ger" and "led-gers".
 - **Whose month?** Months are in UTC.
 
 ## Rules that must always hold
@@ -15,7 +16,7 @@
 6. The monthly figures agree with the released notices.
 
 ## Other rules
-- A system's id and each of its aliases are internal names. One is found whatever its case, accents, separators or invisible characters, and even inside a longer word, so a system called "ace" blocks "replace". A look-alike letter from another script isn't recognized.
+- A system's id and each of its aliases are internal names. One is found whatever its case, accents, separators or invisible characters, and even inside a longer word, or all of those at once. So "ace" blocks "replace", and "core-db-main" blocks "xcore-dbmain". The exception is a one-word name whose letters only meet across the space between two words, and leave out some letters of either, as "atm" does in "at midnight". A look-alike letter from another script isn't recognized.
 - Names are screened at release. Listing a name later doesn't alter the notices that are already public.
 - A system can't be listed under a name that's in a payment type's id or name, nor the other way round (422).
 - A fault can't start or end in the future. A time with seconds is refused, since rounding could make two faults overlap that never did.

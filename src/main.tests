@@ -260,6 +260,10 @@ fn release(officer: TestClient) -> Text {
   "/notices/{officer.post(release_path(officer), `{}`).text_at("id")}"
 }
 
+fn release_saying(officer: TestClient, message: Str) -> Reply {
+  officer.post(release_path(officer), json.object().put("message", message).finish())
+}
+
 fn notice_count() -> Int { anonymous().get("/notices").int_at("notices.size") }
 
 test "a notice is public only once an officer has released it" {
@@ -288,6 +292,20 @@ test "a notice with an internal name isn't released, even if the name was listed
     expect officer.post(path, `{}`).status() == 422 and notice_count() == 0
     expect officer.post(path, `{"message":"Cards were slow."}`).text_at("message")
       == "Cards were slow."
+  })
+}
+
+test "a name with other separators isn't released inside a longer word" {
+  with_bank((engineer, officer) => {
+    expect engineer.put("/systems/core-db-main", `{}`).status() == 200
+    _ = add_fault(engineer, "ledger", "02-10T09:00", "02-10T10:00")
+    for message in ["coredb-main2", "xcore-dbmain"] {
+      refusal = release_saying(officer, message)
+      expect refusal.status() == 422 and refusal.json_at("names") == `["core-db-main"]`
+    }
+
+    expect notice_count() == 0
+    expect release_saying(officer, "Cards work at last.").status() == 201
   })
 }
 

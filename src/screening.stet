@@ -33,9 +33,9 @@ pub fn names_in(text: Str, names: [Text]) -> List<Text> {
 
 // A text's words, without their case, accents or invisible characters.
 type Wording {
-  spaced: Text,      // with one space between words
   joined: Text,      // with nothing between them
-  breaks: Set<Int>,  // where in `joined` a word begins or ends
+  breaks: Set<Int>,  // where in `joined` one word ends and another begins
+  spaces: Set<Int>,  // those breaks that had white space in them
 }
 
 fn Wording.of(text: Str) -> Wording {
@@ -45,26 +45,37 @@ fn Wording.of(text: Str) -> Wording {
   }
 
   folded = text_search.fold(unicode.fold_full(unicode.nfkc(visible)))
-  words = unicode
-    .split_where(folded, c => not unicode.is_letter(c) and not unicode.is_digit(c))
-    .filter(word => not word.is_empty())
-
-  var joined = "", breaks = Set.of([0])
-  for word in words {
-    joined.add(word)
-    breaks.add(joined.size)
+  var joined = "", breaks = Set<Int>(), spaces = Set<Int>()
+  for c in unicode.trim_where(folded, is_separator).chars {
+    if is_separator(c) { breaks.add(joined.size) } else { joined.push_char(c) }
+    if c.is_space() { spaces.add(joined.size) }
   }
 
-  Wording { spaced: words.join(" "), joined, breaks }
+  Wording { joined, breaks, spaces }
 }
+
+fn is_separator(c: Char) -> Bool { not unicode.is_letter(c) and not unicode.is_digit(c) }
 
 fn Wording.mentions(self, name: Wording) -> Bool {
   if name.joined.is_empty() or not @joined.contains(name.joined) { return false }
-  @spaced.contains(name.spaced) or @spaced.contains(name.joined) or @spells(name.joined)
+  if not name.breaks.is_empty() { return true }
+  any at in 0..@joined.size {
+    @joined.bytes[at..].starts_with(name.joined) and not @is_coincidence(at, at + name.joined.size)
+  }
 }
 
-// Whether some whole words run together into `letters`. Parts of words don't count here, or "atm"
-// would be found in "at midnight".
-fn Wording.spells(self, letters: Str) -> Bool {
-  @breaks.any(at => @breaks.has(at + letters.size) and @joined[at..].starts_with(letters))
+// Whether these letters only meet across the space between two words, and leave out a part of one,
+// as "atm" does in "at midnight". Ordinary sentences are full of those.
+fn Wording.is_coincidence(self, start: Int, end: Int) -> Bool {
+  inside = List.filled_by(end - start - 1, i => start + 1 + i)
+  [gap] = inside.filter(at => @breaks.has(at)) else return false
+  @spaces.has(gap) and not (@is_edge(start) and @is_edge(end))
+}
+
+// Whether a word or a number begins or ends here.
+fn Wording.is_edge(self, at: Int) -> Bool {
+  at == 0
+    or at == @joined.size
+    or @breaks.has(at)
+    or @joined[at - 1].is_digit() != @joined[at].is_digit()
 }

@@ -22,6 +22,45 @@ test "a name isn't made up from parts of other words" {
   expect not is_found("esb", "It failed at times between 9 and 10.")
 }
 
+test "a name is found with other separators and inside a longer word at once" {
+  text = each("coredb-main2", "xcore-dbmain", "xcoredb mainx", "xco re d bma inx")
+  expect is_found("core-db-main", text)
+}
+
+test "a one-word name is found when it's broken up" {
+  text = each("led ger", "led-gers", "xl.e.d.g.e.rx", "xl e d g e rx", "led ger2", "eu1led ger")
+  expect is_found("ledger", text)
+}
+
+test "a coincidence doesn't hide a real mention" {
+  expect is_found("atm", each("At midnight, the ATMs failed.", "The ATMs failed at midnight."))
+}
+
+table Separator | written: Str {
+  nothing       | ""
+  space         | " "
+  hyphen        | "-"
+  comma         | ", "
+  new_line      | "\n"
+  dash          | "—"
+  invisible     | "\u{200b}"
+  accent        | "\u{301}"
+}
+
+test "a name is found with any separators and case, in any surroundings" (
+  before: Text,
+  styles: [(Separator, Bool); 10],
+  after: Text,
+) {
+  var text = copy before
+  for at, (separator, is_capital) in styles {
+    letters = if is_capital { "COREDBMAIN" } else { "coredbmain" }
+    text.add("{letters[at..at + 1]}{separator.written}")
+  }
+
+  expect is_found("core-db-main", text + after)
+}
+
 test "a name with nothing visible in it doesn't block every text" {
   expect not is_found("\u{3164}", "Card payments")
 }
