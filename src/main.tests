@@ -309,6 +309,25 @@ test "a name with other separators isn't released inside a longer word" {
   })
 }
 
+test "text that only displays as an internal name isn't made public" {
+  with_bank((engineer, officer) => {
+    _ = add_fault(engineer, "ledger", "02-10T09:00", "02-10T10:00")
+    for text in ["\u{202e}regdel", "led\u{202e}reg\u{202c}"] {
+      replies = [
+        release_saying(officer, text),
+        add_payment_type(officer, "cash", text),
+        officer.patch("/payment-types/cards", json.object().put("name", text).finish()),
+      ]
+
+      expect replies.all(
+        reply => reply.status() == 422 and reply.text_at("error") == "text_direction"
+      )
+    }
+
+    expect notice_count() == 0
+  })
+}
+
 test "a draft that has changed since it was read isn't released" {
   with_bank((engineer, officer) => {
     fault = add_fault(engineer, "atlas", "02-10T09:00", "02-10T10:00")

@@ -85,9 +85,9 @@ pub fn release(edit state: State, edit tx: Tx, chosen: Pending, message: Str) ->
 
   Pending { payment_type, name, draft } = chosen
   internal_names = state.internal_names()
-  screening.keep_out(internal_names, message)
-  screening.keep_out(internal_names, name)
-  screening.keep_out(internal_names, payment_type)
+  screening.check_public(internal_names, message)
+  screening.check_public(internal_names, name)
+  screening.check_public(internal_names, payment_type)
 
   periods_before = state.released_periods(payment_type)
   id = draft.replaces.first()?.id else tx.new_id()

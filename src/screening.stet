@@ -3,6 +3,38 @@ import error
 import text_search
 import unicode
 
+// Fails with 422 unless the public may be shown `text`.
+pub fn check_public(names: [Text], text: Str) {
+  claim succeeds == is_clean(names, text)
+
+  if has_direction_control(text) {
+    fail error.new(
+      422,
+      "Public text can't have a character that sets its direction.",
+      code: "text_direction",
+    )
+  }
+
+  keep_out(names, text)
+}
+
+pub fn is_clean(names: [Text], text: Str) -> Bool {
+  claim if result {
+    every name in names { not text.contains(name) }
+  }
+
+  not has_direction_control(text) and names_in(text, names).is_empty()
+}
+
+// These are Unicode's Bidi_Control characters, which have a text shown in another order than it's
+// written in. After U+202E, "regdel" reads as "ledger". They can be nested, and can turn round any
+// part of a word, so it wouldn't be enough to search backwards as well.
+fn has_direction_control(text: Str) -> Bool {
+  text.char_list().any(c => {
+    c is '\u{61c}' | '\u{200e}' | '\u{200f}' | '\u{202a}'..='\u{202e}' | '\u{2066}'..='\u{2069}'
+  })
+}
+
 // Fails with 422 if `text` has any of `names` in it.
 pub fn keep_out(names: [Text], text: Str) {
   claim if succeeds {

@@ -70,3 +70,22 @@ expect names_in("Atlas and Hermes", ["hermes", "zeus", "atlas"]) == ["hermes", "
 test "a name in capitals is found in any surroundings" (before: Text, after: Text) {
   expect is_found("core-db", "{before}CORE DB{after}")
 }
+
+test "each of Unicode's direction controls is refused" {
+  ranges = unicode.property_ranges("Bidi_Control") else panic("Unicode has that property")
+  var count = 0
+  for range in ranges.chunks(2) {
+    for code in range[0]..=range[1] {
+      control = Char.of(u32(code)) else panic("it's a character")
+      expect check_public([], "Cards {control}failed") fails error.Error { status: 422, .. }
+      count += 1
+    }
+  }
+
+  expect count == 12
+}
+
+test "right-to-left scripts, joiners and new lines may be public" {
+  text = each("התשלומים חזרו", "پرداخت\u{200c}ها", "Cards work.\nSorry.")
+  expect check_public(["ledger"], text) succeeds
+}

@@ -197,5 +197,5 @@ fn new_notices_are_clean(before: State, after: State) -> Bool {
     true
   })
 
-  texts.all(text => screening.names_in(text, after.internal_names()).is_empty())
+  texts.all(text => screening.is_clean(after.internal_names(), text))
 }

@@ -66,5 +66,12 @@ test "not even an officer can rewrite what was released" {
 
 test "a notice with an internal name in it can't be saved" {
   id = each("n", "m")
-  expect not is_allowed(:officer, state => state.add_version(id, notice_saying("ATLAS failed")))
+  text = each("ATLAS failed", "\u{202e}salta")
+  notice = each(
+    notice_saying(text),
+    Notice { ..notice_saying("Slow"), name: text },
+    Notice { ..notice_saying("Slow"), payment_type: text },
+  )
+
+  expect not is_allowed(:officer, state => state.add_version(id, notice))
 }

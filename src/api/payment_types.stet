@@ -45,8 +45,8 @@ fn add(officer: Officer, request: Request, new: NewPaymentType) -> Response {
     if state.payment_types.has(new.id) { fail error.conflict("That id is in use.", code: "taken") }
 
     internal_names = state.internal_names()
-    screening.keep_out(internal_names, new.id)
-    screening.keep_out(internal_names, new.name)
+    screening.check_public(internal_names, new.id)
+    screening.check_public(internal_names, new.name)
     state.payment_types.insert(new.id, payment_type)
     http.json_of(201, view_of(new.id, payment_type))
   })
@@ -57,7 +57,7 @@ data NewName is Json { name: Name }
 fn rename(officer: Officer, request: Request, id: Str, new: NewName) -> Response {
   database.write(request, officer.caller, (state, _) => {
     payment_type = PaymentType { ..error.found(state.payment_types.get(id)), name: new.name }
-    screening.keep_out(state.internal_names(), new.name)
+    screening.check_public(state.internal_names(), new.name)
     state.payment_types.put(id, payment_type)
     http.json_of(200, view_of(id, payment_type))
   })
