@@ -129,8 +129,10 @@ fn Downtime.unmet(self, requirement: Requirement, window: Span) -> MinuteSet {
     result.has(minute) == (window.has(minute) and not @can_meet(requirement, minute))
   }
 
+  down = @system_down(requirement.system, window)
+  if requirement.backups.is_empty() { return down }
   no_backup = spans.in_all(requirement.backups.map(backup => @system_down(backup, window)))
-  @system_down(requirement.system, window).intersection(no_backup)
+  down.intersection(no_backup)
 }
 
 fn Downtime.any_route_disturbed(self, era: Era) -> MinuteSet {
@@ -139,15 +141,22 @@ fn Downtime.any_route_disturbed(self, era: Era) -> MinuteSet {
       == (era.span.has(minute) and any route in era.routes { not @is_normal(route, minute) })
   }
 
-  spans.in_any(era.routes.map(route => @route_disturbed(route, era.span)))
+  spans.in_any(usual_systems(era.routes).map(system => @system_down(system, era.span)))
 }
 
-fn Downtime.route_disturbed(self, route: Route, window: Span) -> MinuteSet {
-  claim every minute: Int {
-    result.has(minute) == (window.has(minute) and not @is_normal(route, minute))
+// The systems that these routes normally use. One that several of them share is listed once.
+fn usual_systems(routes: [Route]) -> List<Slug> {
+  claim every system in result {
+    any route in routes {
+      any requirement in route.requires { requirement.system == system }
+    }
   }
 
-  spans.in_any(route.requires.map(requirement => @system_down(requirement.system, window)))
+  claim every route in routes {
+    every requirement in route.requires { result.has(requirement.system) }
+  }
+
+  Set.of(routes.flat_map(route => route.requires).map(requirement => requirement.system)).keys()
 }
 
 fn Downtime.system_down(self, system: Str, window: Span) -> MinuteSet {

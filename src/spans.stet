@@ -57,13 +57,32 @@ pub fn MinuteSet.without(self, other: MinuteSet) -> MinuteSet {
     result.has(minute) == (@has(minute) and not other.has(minute))
   }
 
-  @complement().union(other).complement()
+  @intersection(other.complement())
 }
 
 pub fn MinuteSet.intersection(self, other: MinuteSet) -> MinuteSet {
   claim every minute: Int { result.has(minute) == (@has(minute) and other.has(minute)) }
 
-  @without(other.complement())
+  var both = List<Span>(), left: Size = 0, right: Size = 0
+  while left < @spans.size and right < other.spans.size {
+    invariant left <= @spans.size and right <= other.spans.size and are_apart(both)
+    invariant if left < @spans.size and right < other.spans.size {
+      every done in both { done.end < max(@spans[left].start, other.spans[right].start) }
+    }
+
+    invariant every minute: Int {
+      (@has(minute) and other.has(minute))
+        == (covers(both, minute)
+          or (covers(@spans[left..], minute) and covers(other.spans[right..], minute)))
+    }
+
+    (a, b) = (@spans[left], other.spans[right])
+    (start, end) = (max(a.start, b.start), min(a.end, b.end))
+    if start < end { both.push(Span { start, end }) }
+    if a.end <= b.end { left += 1 } else { right += 1 }
+  }
+
+  MinuteSet { spans: both }
 }
 
 pub fn in_any(sets: [MinuteSet]) -> MinuteSet {
@@ -79,7 +98,16 @@ pub fn in_all(sets: [MinuteSet]) -> MinuteSet {
     result.has(minute) == (0 <= minute < no_end and every set in sets { set.has(minute) })
   }
 
-  in_any(sets.map(set => set.complement())).complement()
+  var common = MinuteSet.of([]).complement()
+  for at, set in sets {
+    invariant every minute: Int {
+      common.has(minute) == (0 <= minute < no_end and every done in sets[..at] { done.has(minute) })
+    }
+
+    common = common.intersection(set)
+  }
+
+  common
 }
 
 fn MinuteSet.complement(self) -> MinuteSet {
