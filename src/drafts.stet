@@ -1,10 +1,14 @@
 // Compares what happened to a payment type with what the public has been told, and drafts the
 // notices that would make up the difference. Drafts aren't stored, so they can't go out of date.
-import ./outages { Period }
+import ./outages { Period, Status, are_in_order, reports }
 import ./spans { MinuteSet, Span }
 
 // A released notice that hasn't been withdrawn or merged into another. Its periods are in order.
-pub data Standing { id: Text, version: Int, periods: List<Period> } where periods.size >= 1
+pub data Standing { id: Text, version: Int, periods: List<Period> }
+  where periods.size >= 1 and every period in periods {
+    periods[0].span.start <= period.span.start
+      and period.span.end <= periods[periods.size - 1].span.end
+  }
 
 // What the public should be told of the time in `extent`, in place of the notices that cover it
 // now. It takes in all of those at once, so two notices never speak of the same minute.
@@ -23,22 +27,132 @@ pub fn Draft.kind(self) -> Kind {
   }
 }
 
-// `actual` has to be in order. The drafts are too.
+// Within its extent, it has all that happened and all that was told, and it has nothing else.
+pub spec fn Draft.is_faithful(self, actual: [Period], notices: [Standing]) -> Bool {
+  (every period in @periods { actual.has(period) and @extent.contains(period.span) })
+    and (every period in actual {
+      if @extent.overlaps(period.span) { @periods.has(period) }
+    })
+    and (every notice in @replaces { notices.has(notice) and notice.is_within(@extent) })
+    and every notice in notices {
+      every period in notice.periods {
+        if @extent.overlaps(period.span) { @replaces.has(notice) }
+      }
+    }
+}
+
+pub spec fn Standing.is_within(self, span: Span) -> Bool {
+  every period in @periods { span.contains(period.span) }
+}
+
+pub spec fn tell(notices: [Standing], status: Status, minute: Int) -> Bool {
+  any notice in notices { reports(notice.periods, status, minute) }
+}
+
 pub fn needed(actual: [Period], notices: [Standing]) -> List<Draft> {
-  // A draft reports nothing that didn't happen.
+  proved require are_in_order(actual)
+
   claim every draft in result {
-    every period in draft.periods { actual.has(period) }
+    draft.is_faithful(actual, notices) and not draft.is_already_told()
+  }
+
+  // Each minute that the notices have wrong is in a draft.
+  claim every status: Status, minute: Int {
+    if reports(actual, status, minute) != tell(notices, status, minute) {
+      any draft in result { draft.extent.has(minute) }
+    }
+  }
+
+  claim are_apart(result)
+
+  all = for_each_incident(actual, notices)
+  wanted = all.filter(draft => not draft.is_already_told())
+  prove every status: Status, minute: Int {
+    every draft in all {
+      if draft.extent.has(minute)
+          and reports(actual, status, minute) != tell(notices, status, minute) {
+        wanted.has(draft)
+      }
+    }
+  } by {
+    faithful_by_minute(draft, actual, notices, status, minute)
+  }
+
+  wanted
+}
+
+// The drafts are in order, and no two share a minute.
+pub spec fn are_apart(drafts: [Draft]) -> Bool {
+  every later in 0..drafts.size {
+    every earlier in 0..later { drafts[earlier].extent.end < drafts[later].extent.start }
+  }
+}
+
+pub proof fn faithful_by_minute(
+  draft: Draft,
+  actual: [Period],
+  notices: [Standing],
+  status: Status,
+  minute: Int,
+) {
+  require draft.is_faithful(actual, notices)
+  claim reports(draft.periods, status, minute)
+    == (draft.extent.has(minute) and reports(actual, status, minute))
+  claim tell(draft.replaces, status, minute)
+    == (draft.extent.has(minute) and tell(notices, status, minute))
+}
+
+// An incident is an unbroken stretch of time in which something happened or a notice says it did.
+fn for_each_incident(actual: [Period], notices: [Standing]) -> List<Draft> {
+  proved require are_in_order(actual)
+  claim are_apart(result)
+  claim every draft in result { draft.is_faithful(actual, notices) }
+  claim every status: Status, minute: Int {
+    if reports(actual, status, minute) or tell(notices, status, minute) {
+      any draft in result { draft.extent.has(minute) }
+    }
   }
 
   told = notices.sorted_by(notice => notice.extent().start)
-  incidents = MinuteSet.of(actual.map(period => period.span) + told.map(notice => notice.extent()))
-  incidents.spans
-    .map(extent => Draft {
-      extent,
-      periods: starting_in(extent, actual, period => period.span.start),
-      replaces: starting_in(extent, told, notice => notice.extent().start),
-    })
-    .filter(draft => not draft.is_already_told())
+  incidents = incident_times(actual, told)
+  drafts = incidents.spans.map(extent => Draft.of(extent, actual, told))
+  prove every notice in told { notices.has(notice) }
+  prove every notice in notices { told.has(notice) }
+  prove every draft in drafts { draft.is_faithful(actual, told) }
+  drafts
+}
+
+fn incident_times(actual: [Period], told: [Standing]) -> MinuteSet {
+  claim every extent in result.spans {
+    every period in actual { not extent.cuts(period.span) }
+  }
+
+  claim every extent in result.spans {
+    every notice in told { not extent.cuts(notice.extent()) }
+  }
+
+  claim every status: Status, minute: Int {
+    if reports(actual, status, minute) or tell(told, status, minute) { result.has(minute) }
+  }
+
+  MinuteSet.of(actual.map(period => period.span) + told.map(notice => notice.extent()))
+}
+
+fn Draft.of(extent: Span, actual: [Period], told: [Standing]) -> Draft {
+  proved require are_in_order(actual)
+  proved require every later in 0..told.size {
+    every earlier in 0..later { told[earlier].extent().start <= told[later].extent().start }
+  }
+
+  proved require every period in actual { not extent.cuts(period.span) }
+  proved require every notice in told { not extent.cuts(notice.extent()) }
+  claim result.extent == extent and result.is_faithful(actual, told)
+
+  Draft {
+    extent,
+    periods: starting_in(extent, actual, period => period.span.start),
+    replaces: starting_in(extent, told, notice => notice.extent().start),
+  }
 }
 
 fn Standing.extent(self) -> Span {

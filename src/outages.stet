@@ -63,23 +63,39 @@ pub data Outages { unavailable: MinuteSet, degraded: MinuteSet }
 pub type Status = degraded | unavailable
 pub data Period { span: Span, status: Status }
 
-pub fn minutes_with(periods: [Period], status: Status) -> MinuteSet {
-  claim every minute: Int {
-    result.has(minute)
-      == any period in periods { period.status == status and period.span.has(minute) }
+// Whether these periods give that minute that status.
+pub spec fn reports(periods: [Period], status: Status, minute: Int) -> Bool {
+  any period in periods { period.status == status and period.span.has(minute) }
+}
+
+pub spec fn are_in_order(periods: [Period]) -> Bool {
+  every later in 0..periods.size {
+    every earlier in 0..later { periods[earlier].span.start <= periods[later].span.start }
   }
+}
+
+pub fn minutes_with(periods: [Period], status: Status) -> MinuteSet {
+  claim every minute: Int { result.has(minute) == reports(periods, status, minute) }
 
   MinuteSet.of(periods.filter(period => period.status == status).map(period => period.span))
 }
 
 // Lists the outages in order.
 pub fn Outages.periods(self) -> List<Period> {
+  claim are_in_order(result)
   claim every period in result {
     match period.status {
       :unavailable => @unavailable.spans.has(period.span)
       :degraded => @degraded.spans.has(period.span)
     }
   }
+
+  // No minute is left out.
+  claim every minute: Int {
+    reports(result, :unavailable, minute) == @unavailable.has(minute)
+  }
+
+  claim every minute: Int { reports(result, :degraded, minute) == @degraded.has(minute) }
 
   unavailable = @unavailable.spans.map(span => Period { span, status: :unavailable })
   degraded = @degraded.spans.map(span => Period { span, status: :degraded })

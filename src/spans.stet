@@ -7,6 +7,12 @@ pub data Span { start: Minute, end: Minute } where start < end
 
 pub fn Span.has(self, minute: Int) -> Bool { @start <= minute < @end }
 
+pub spec fn Span.contains(self, other: Span) -> Bool { @start <= other.start and other.end <= @end }
+pub spec fn Span.overlaps(self, other: Span) -> Bool { @start < other.end and other.start < @end }
+
+// Whether it has some of the other's minutes, but not all.
+pub spec fn Span.cuts(self, other: Span) -> Bool { @overlaps(other) and not @contains(other) }
+
 pub spec fn covers(spans: [Span], minute: Int) -> Bool {
   any span in spans { span.has(minute) }
 }
@@ -26,6 +32,9 @@ pub spec fn MinuteSet.has(self, minute: Int) -> Bool { covers(@spans, minute) }
 // The minutes that are in any of `spans`, which may overlap and be in any order.
 pub fn MinuteSet.of(spans: [Span]) -> MinuteSet {
   claim every minute: Int { result.has(minute) == covers(spans, minute) }
+  claim every span in spans {
+    every whole in result.spans { not whole.cuts(span) }
+  }
 
   sorted = spans.sorted_by(span => span.start)
   var merged = List<Span>()
@@ -35,6 +44,9 @@ pub fn MinuteSet.of(spans: [Span]) -> MinuteSet {
     }
 
     invariant every minute: Int { covers(merged, minute) == covers(sorted[..at], minute) }
+    invariant every done in sorted[..at] {
+      any whole in merged { whole.contains(done) }
+    }
 
     if merged.last() is some(last) and span.start <= last.end {
       merged[merged.size - 1] = Span { start: last.start, end: max(last.end, span.end) }
