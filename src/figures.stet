@@ -1,8 +1,9 @@
 // Adds up a payment type's periods into an availability figure for each month.
 import time { YearMonth }
 import ./minutes { Minute, no_end }
-import ./outages { Period, Status }
-import ./spans { MinuteSet, Span, count_covered }
+import ./months
+import ./outages { Period, Status, reports }
+import ./spans { MinuteSet, Span, count_covered, covers }
 
 pub data Figure { tracked_minutes: Int, unavailable_minutes: Int, degraded_minutes: Int }
   where 0 <= unavailable_minutes <= tracked_minutes <= no_end
@@ -30,7 +31,9 @@ pub fn Figure.percent_available(self) -> Percent? {
 
 // The figure for the part of `month` that's between `tracked_from` and `now`.
 pub fn for_month(periods: [Period], month: YearMonth, tracked_from: Minute, now: Minute) -> Figure {
-  whole = span_of(month)
+  claim result.tally() == tally_for(periods, month, tracked_from, now)
+
+  whole = months.span_of(month)
   (start, end) = (max(whole.start, tracked_from), min(whole.end, now))
   if start >= end {
     return Figure { tracked_minutes: 0, unavailable_minutes: 0, degraded_minutes: 0 }
@@ -40,9 +43,7 @@ pub fn for_month(periods: [Period], month: YearMonth, tracked_from: Minute, now:
 }
 
 fn for_window(periods: [Period], window: Span) -> Figure {
-  // Each minute counts once, however many periods cover it.
-  claim result.unavailable_minutes == count_one_by_one(periods, :unavailable, window, no_end)
-  claim result.degraded_minutes == count_one_by_one(periods, :degraded, window, no_end)
+  claim result.tally() == Tally.of(periods, window.start, window.end)
 
   Figure {
     tracked_minutes: window.end - window.start,
@@ -52,37 +53,52 @@ fn for_window(periods: [Period], window: Span) -> Figure {
 }
 
 fn count(periods: [Period], status: Status, window: Span) -> Int {
-  claim result == count_one_by_one(periods, status, window, no_end)
+  claim result == count_one_by_one(periods, status, window.start, window.end)
 
   with_status = periods.filter(period => period.status == status).map(period => period.span)
   set = MinuteSet.within(with_status, window)
+  proof counts_agree(set.spans, periods, status, window, no_end)
   set.size()
 }
 
-// The months from the one that `first` is in through the one that `last` is in.
-pub fn months(first: Minute, last: Minute) -> List<YearMonth> {
-  month_of(first).through(month_of(last))
-}
+// A figure's numbers, as the claims count them.
+pub spec data Tally { tracked: Int, unavailable: Int, degraded: Int }
 
-fn month_of(minute: Minute) -> YearMonth { time.date(minutes.start_of(minute)).year_month() }
-
-fn span_of(month: YearMonth) -> Span {
-  require month.year >= 1970
-
-  Span {
-    start: minutes.containing(month.first_day().start_of_day()),
-    end: minutes.containing(month.last_day().start_of_day() + 24h),
+pub spec fn Figure.tally(self) -> Tally {
+  Tally {
+    tracked: @tracked_minutes,
+    unavailable: @unavailable_minutes,
+    degraded: @degraded_minutes,
   }
 }
 
-spec fn is_counted(periods: [Period], status: Status, window: Span, minute: Int) -> Bool {
-  window.start <= minute < window.end and any period in periods {
-    period.status == status and period.span.start <= minute < period.span.end
+pub spec fn tally_for(periods: [Period], month: YearMonth, tracked_from: Int, now: Int) -> Tally {
+  Tally.of(periods, max(months.start_of(month), tracked_from), min(months.end_of(month), now))
+}
+
+spec fn Tally.of(periods: [Period], start: Int, end: Int) -> Tally {
+  Tally {
+    tracked: max(end - start, 0),
+    unavailable: count_one_by_one(periods, :unavailable, start, end),
+    degraded: count_one_by_one(periods, :degraded, start, end),
   }
 }
 
-spec fn count_one_by_one(periods: [Period], status: Status, window: Span, end: Int) -> Int {
-  if end <= 0 { return 0 }
-  count_one_by_one(periods, status, window, end - 1)
-    + Int(is_counted(periods, status, window, end - 1))
+// Each minute counts once, however many periods cover it.
+spec fn count_one_by_one(periods: [Period], status: Status, start: Int, end: Int) -> Int {
+  decreases max(end - start, 0)
+
+  if end <= start { return 0 }
+  count_one_by_one(periods, status, start, end - 1) + Int(reports(periods, status, end - 1))
+}
+
+proof fn counts_agree(spans: [Span], periods: [Period], status: Status, window: Span, end: Int) {
+  require every minute in 0..end {
+    covers(spans, minute) == (window.has(minute) and reports(periods, status, minute))
+  }
+
+  claim count_covered(spans, end)
+    == count_one_by_one(periods, status, window.start, min(end, window.end))
+
+  if end > 0 { counts_agree(spans, periods, status, window, end - 1) }
 }

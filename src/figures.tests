@@ -30,4 +30,3 @@ test "a month that has only just begun has no percentage" {
 }
 
 expect for_month([], YearMonth { year: 2028, month: 2 }, 0, no_end).tracked_minutes == 29 * day
-expect months(31 * day - 1, 31 * day) == [january, february]

@@ -65,7 +65,9 @@ pub data Period { span: Span, status: Status }
 
 // Whether these periods give that minute that status.
 pub spec fn reports(periods: [Period], status: Status, minute: Int) -> Bool {
-  any period in periods { period.status == status and period.span.has(minute) }
+  any period in periods {
+    period.status == status and period.span.start <= minute < period.span.end
+  }
 }
 
 pub spec fn are_in_order(periods: [Period]) -> Bool {

@@ -6,6 +6,7 @@ import server/saved_state { Tx }
 import ./drafts { Draft, Standing }
 import ./figures
 import ./minutes
+import ./months
 import ./outages { Downtime, Period }
 import ./screening
 import ./state { FigureAmendment, Notice, State }
@@ -117,7 +118,7 @@ fn amend_figures(edit state: State, chosen: Pending, notice_id: Str, periods_bef
   now = minutes.containing(notice.released_at)
   extent = chosen.draft.extent
 
-  for month in figures.months(extent.start, min(extent.end, now)) {
+  for month in months.covering(extent.start, min(extent.end, now)) {
     before = figures.for_month(periods_before, month, payment_type.tracked_from, now)
     after = figures.for_month(periods_after, month, payment_type.tracked_from, now)
     if before == after { continue }

@@ -6,6 +6,7 @@ import server/http { Anyone, Request }
 import server/verbs { Verbs }
 import /src/figures { Figure, Percent }
 import /src/minutes
+import /src/months
 import /src/state { FigureAmendment, State, database }
 import ./paging { PageSize }
 
@@ -41,13 +42,13 @@ fn list(_: Anyone, request: Request, id: Str) -> MonthList {
   database.read(request, state => {
     tracked_from = error.found(state.payment_types.get(id)).tracked_from
     periods = state.released_periods(id)
-    months = figures.months(tracked_from, now).reversed().map(month => MonthSummary {
+    summaries = months.covering(tracked_from, now).reversed().map(month => MonthSummary {
       month,
       figure: FigureView.of(figures.for_month(periods, month, tracked_from, now)),
       times_amended: state.figure_amendments.count_under((id, "{month}")),
     })
 
-    MonthList { months }
+    MonthList { months: summaries }
   })
 }
 
@@ -85,7 +86,7 @@ fn show(_: Anyone, request: Request, id: Str, month: YearMonth, wanted: Wanted) 
   now = minutes.containing(Clock.now())
   database.read(request, state => {
     tracked_from = error.found(state.payment_types.get(id)).tracked_from
-    if not figures.months(tracked_from, now).has(month) { fail error.not_found() }
+    if not months.covering(tracked_from, now).has(month) { fail error.not_found() }
 
     figure = figures.for_month(state.released_periods(id), month, tracked_from, now)
     rows = state.figure_amendments.all().under((id, "{month}")).reversed()
