@@ -7,9 +7,10 @@ import ./drafts { Draft, Standing }
 import ./figures
 import ./minutes
 import ./months
-import ./outages { Downtime, Period }
+import ./outages { Downtime, Period, Status, reports }
 import ./screening
 import ./state { FigureAmendment, Notice, State }
+import ./timeline { happened }
 
 // A draft that's waiting for an officer. `name` is its payment type's public one.
 pub data Pending { payment_type: Text, name: Text, draft: Draft }
@@ -29,6 +30,42 @@ pub fn place_in(draft_id: Str) -> Place? {
   some((try start.to_int(), copy payment_type))
 }
 
+// It says just what happened within its extent, and replaces just the notices that speak of that.
+spec fn Pending.is_current(self, state: State) -> Bool {
+  state.payment_types.row(@payment_type) is some(row)
+    and row.name == @name
+    and @is_true(state)
+    and @replaces_its_extent(state)
+}
+
+spec fn Pending.is_true(self, state: State) -> Bool {
+  every status: Status, minute: Int {
+    reports(@draft.periods, status, minute)
+      == (@draft.extent.has(minute) and happened(state, @payment_type, status, minute))
+  }
+}
+
+spec fn Pending.replaces_its_extent(self, state: State) -> Bool {
+  (every replaced in @draft.replaces {
+    is_stored(state, @payment_type, replaced) and replaced.is_within(@draft.extent)
+  })
+    and every id: Text {
+      if state.notices.row(id) is some(notice) and notice.payment_type == @payment_type {
+        every period in notice.periods {
+          if @draft.extent.overlaps(period.span) {
+            any replaced in @draft.replaces { replaced.id == id }
+          }
+        }
+      }
+    }
+}
+
+spec fn is_stored(state: State, payment_type: Str, standing: Standing) -> Bool {
+  state.notices.row(standing.id) is some(notice)
+    and notice.payment_type == payment_type
+    and notice.periods == standing.periods
+}
+
 // Returns the drafts of these payment types, newest first, starting at `from` if that's given.
 pub fn pending(
   state: State,
@@ -36,12 +73,18 @@ pub fn pending(
   limit: Size,
   from: Place? = none,
 ) -> List<Pending> {
-  downtime = Downtime.of(state.faults.all().values())
+  claim every entry in result {
+    entry.is_current(state) and payment_types.has(entry.payment_type)
+  }
+
+  downtime = timeline.downtime_of(state)
   var waiting = List<Pending>()
-  for (id, payment_type) in state.payment_types.get_all(payment_types) {
-    needed = drafts.needed(actual_periods(state, id, downtime), standing_notices(state, id))
-    wanted = needed
-      .map(draft => Pending { payment_type: id, name: payment_type.name, draft })
+  for id in payment_types {
+    invariant every entry in waiting {
+      entry.is_current(state) and payment_types.has(entry.payment_type)
+    }
+
+    wanted = drafts_of(state, id, downtime)
       .filter(entry => if from is some(first) { entry.place() <= first } else { true })
 
     // Every payment type may have a draft for every fault, which is too many to hold at once.
@@ -52,14 +95,52 @@ pub fn pending(
   waiting.last_items(limit).reversed()
 }
 
-fn actual_periods(state: State, payment_type: Str, downtime: Downtime) -> List<Period> {
-  map = state.maps.get(payment_type) else return []
-  outages.derive(map.eras, downtime).periods()
+// All of one payment type's drafts, oldest first.
+fn drafts_of(state: State, payment_type: Str, downtime: Downtime) -> List<Pending> {
+  proved require timeline.is_downtime_of(state, downtime)
+  claim every entry in result {
+    entry.payment_type == payment_type and entry.is_current(state)
+  }
+
+  // Each minute that the public hasn't been told the truth about is in a draft.
+  claim every status: Status, minute: Int {
+    if is_told_wrongly(state, payment_type, status, minute) {
+      any entry in result { entry.draft.extent.has(minute) }
+    }
+  }
+
+  name = (state.payment_types.get(payment_type) else return []).name
+  actual = timeline.periods(state, payment_type, downtime)
+  notices = standing_notices(state, payment_type)
+  needed = drafts.needed(actual, notices)
+  entries = needed.map(draft => Pending { payment_type, name, draft })
+  prove every entry in entries {
+    entry.draft.is_faithful(actual, notices) and entry.payment_type == payment_type
+  }
+
+  prove every entry in entries { entry.is_true(state) }
+  prove every entry in entries { entry.replaces_its_extent(state) }
+  entries
+}
+
+spec fn is_told_wrongly(state: State, payment_type: Str, status: Status, minute: Int) -> Bool {
+  state.payment_types.row(payment_type) is not none
+    and state.tells(payment_type, status, minute) != happened(state, payment_type, status, minute)
 }
 
 fn standing_notices(state: State, payment_type: Str) -> List<Standing> {
-  rows = state.notices.all_by(it => it.payment_type).under(payment_type).to_list()
-  rows.filter_map(((id, notice)) => {
+  claim every standing in result { is_stored(state, payment_type, standing) }
+  claim every id: Text {
+    if state.notices.row(id) is some(notice) and notice.payment_type == payment_type {
+      notice.periods.is_empty() or any standing in result { standing.id == id }
+    }
+  }
+
+  claim every status: Status, minute: Int {
+    drafts.tell(result, status, minute) == state.tells(payment_type, status, minute)
+  }
+
+  state.notices_of(payment_type).filter_map(((id, notice)) => {
     if notice.periods.is_empty() { return none }
     Standing { id, version: notice.version, periods: notice.periods }
   })
@@ -67,6 +148,8 @@ fn standing_notices(state: State, payment_type: Str) -> List<Standing> {
 
 // Fails with 409 if the draft has changed or been released since it was given this id.
 pub fn find(state: State, draft_id: Str) -> Pending {
+  claim if succeeds { result.is_current(state) }
+
   place = error.found(place_in(draft_id))
   waiting = pending(state, [place.1], limit: 1, from: place)
   waiting.first_where(entry => entry.id() == draft_id)

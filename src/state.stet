@@ -6,7 +6,7 @@ import ./drafts { Kind }
 import ./figures { Figure }
 import ./minutes { Minute }
 import ./names { Name }
-import ./outages { Eras, Fault, Period }
+import ./outages { Eras, Fault, Period, Status, reports }
 import ./screening
 
 // A kind of payment, as the public knows it. Nothing is reported of it before `tracked_from`.
@@ -100,6 +100,30 @@ pub fn State.uses_system(self, id: Str) -> Bool {
 
 pub fn State.uses_payment_type(self, id: Str) -> Bool {
   @maps.has(id) or @notices.all_by(it => it.payment_type).under(id).count() > 0
+}
+
+// The latest version of each of a payment type's notices, with its id.
+pub fn State.notices_of(self, payment_type: Str) -> List<(Text, Notice)> {
+  claim every (id, notice) in result {
+    @notices.row(id) == notice and notice.payment_type == payment_type
+  }
+
+  claim every id: Text {
+    if @notices.row(id) is some(notice) and notice.payment_type == payment_type {
+      any row in result { row.0 == id }
+    }
+  }
+
+  @notices.all_by(it => it.payment_type).under(payment_type).to_list()
+}
+
+// Whether the latest version of some notice gives the payment type that status in that minute.
+pub spec fn State.tells(self, payment_type: Str, status: Status, minute: Int) -> Bool {
+  any id: Text {
+    @notices.row(id) is some(notice)
+      and notice.payment_type == payment_type
+      and reports(notice.periods, status, minute)
+  }
 }
 
 // All that the latest versions of a payment type's notices report.
