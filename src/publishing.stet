@@ -77,22 +77,68 @@ pub fn pending(
     entry.is_current(state) and payment_types.has(entry.payment_type)
   }
 
+  claim result.size <= limit and every entry in result { entry.is_from(from) }
+  claim are_oldest_first(result.reversed())
+
+  // A draft is left out only if the page is full, and has none that's older.
+  claim every id in payment_types {
+    every entry in drafts_of(state, id, timeline.downtime_of(state)) {
+      if entry.is_from(from) and not result.has(entry) {
+        result.size == limit and every shown in result { entry.place() <= shown.place() }
+      }
+    }
+  }
+
   downtime = timeline.downtime_of(state)
   var waiting = List<Pending>()
-  for id in payment_types {
+  for at, id in payment_types {
     invariant every entry in waiting {
-      entry.is_current(state) and payment_types.has(entry.payment_type)
+      entry.is_current(state) and payment_types.has(entry.payment_type) and entry.is_from(from)
     }
 
-    wanted = drafts_of(state, id, downtime)
-      .filter(entry => if from is some(first) { entry.place() <= first } else { true })
+    invariant every done in payment_types[..at] {
+      every entry in drafts_of(state, done, downtime) {
+        if entry.is_from(from) { waiting.has(entry) or entry.is_outnumbered(waiting, limit) }
+      }
+    }
 
     // Every payment type may have a draft for every fault, which is too many to hold at once.
-    waiting.extend(wanted.last_items(limit))
+    wanted = drafts_of(state, id, downtime).filter(entry => entry.is_from(from))
+    waiting.append(newest(wanted, limit))
   }
 
   waiting.sort_by(entry => entry.place())
-  waiting.last_items(limit).reversed()
+  newest(waiting, limit).reversed()
+}
+
+fn Pending.is_from(self, from: Place?) -> Bool {
+  if from is some(first) { @place() <= first } else { true }
+}
+
+spec fn are_oldest_first(entries: [Pending]) -> Bool {
+  every later in 0..entries.size {
+    every earlier in 0..later { entries[earlier].place() <= entries[later].place() }
+  }
+}
+
+// Whether there are enough `entries` that are no older than this one to fill a page.
+spec fn Pending.is_outnumbered(self, entries: [Pending], limit: Int) -> Bool {
+  entries.count(other => @place() <= other.place()) >= limit
+}
+
+fn newest(entries: [Pending], limit: Size) -> List<Pending> {
+  proved require are_oldest_first(entries)
+  claim result.size <= limit
+    and are_oldest_first(result)
+    and every entry in result { entries.has(entry) }
+  claim every entry in entries { result.has(entry) or entry.is_outnumbered(result, limit) }
+  claim every entry: Pending {
+    if (entries.has(entry) and not result.has(entry)) or entry.is_outnumbered(entries, limit) {
+      result.size == limit and every shown in result { entry.place() <= shown.place() }
+    }
+  }
+
+  copy entries.last_items(limit)
 }
 
 // All of one payment type's drafts, oldest first.
