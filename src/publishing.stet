@@ -8,7 +8,7 @@ import ./figures
 import ./minutes
 import ./months
 import ./outages { Downtime, Period, Status, reports }
-import ./screening
+import ./screening { is_clean }
 import ./state { FigureAmendment, Notice, State }
 import ./timeline { happened }
 
@@ -205,11 +205,41 @@ pub fn find(state: State, draft_id: Str) -> Pending {
 // Publishes a draft with this message, and returns its notice's id. The earliest of the notices
 // that it replaces is amended, and any others are merged into that one.
 pub fn release(edit state: State, edit tx: Tx, chosen: Pending, message: Str) -> Text {
+  proved require chosen.is_current(state)
+
+  // It's refused just when its words don't pass the screen.
+  claim succeeds
+    == (is_clean((old state).internal_names(), message)
+      and is_clean((old state).internal_names(), chosen.name)
+      and is_clean((old state).internal_names(), chosen.payment_type))
+
   claim if succeeds {
-    every name in (old state).internal_names() {
-      not message.contains(name)
-        and not chosen.name.contains(name)
-        and not chosen.payment_type.contains(name)
+    state.notices.row(result) is some(saved)
+      and saved.payment_type == chosen.payment_type
+      and saved.name == chosen.name
+      and saved.message == message
+      and saved.kind == chosen.draft.kind()
+      and saved.periods == chosen.draft.periods
+  }
+
+  // None of the notices that it saves, mergers included, has a system's id or alias in it.
+  claim every id: Text {
+    if state.notices.row(id) is some(saved) and (old state).notices.row(id) != saved {
+      not (old state).names_system(saved.message)
+        and not (old state).names_system(saved.name)
+        and not (old state).names_system(saved.payment_type)
+    }
+  }
+
+  // The notices now say just what happened in the draft's time, and what they did of all else.
+  claim if succeeds {
+    every id: Text, status: Status, minute: Int {
+      state.tells(id, status, minute)
+        == if id == chosen.payment_type and chosen.draft.extent.has(minute) {
+          happened(old state, id, status, minute)
+        } else {
+          (old state).tells(id, status, minute)
+        }
     }
   }
 
@@ -221,6 +251,7 @@ pub fn release(edit state: State, edit tx: Tx, chosen: Pending, message: Str) ->
 
   periods_before = state.released_periods(payment_type)
   id = draft.replaces.first()?.id else tx.new_id()
+  if draft.replaces.is_empty() and state.notices.has(id) { panic("a new id is never in use") }
   notice = Notice {
     payment_type,
     name,
@@ -230,13 +261,64 @@ pub fn release(edit state: State, edit tx: Tx, chosen: Pending, message: Str) ->
     periods: draft.periods,
   }
 
-  state.add_version(id, notice)
-  for other in draft.replaces.filter(replaced => replaced.id != id) {
-    state.add_version(other.id, Notice { ..notice, kind: :merger, periods: [], merged_into: id })
-  }
-
+  spec before = state
+  save_notices(edit state, id, notice, draft.replaces)
+  proof tells_after_saving(before, state, chosen, id, notice)
   amend_figures(edit state, chosen, id, periods_before)
   id
+}
+
+// Saves `notice` under `id`, and merges the others that it replaces into it.
+fn save_notices(edit state: State, id: Str, notice: Notice, replaces: [Standing]) {
+  claim are_saved(old state, state, id, notice, replaces)
+
+  state.add_version(id, notice)
+  for at, other in replaces {
+    invariant are_saved(old state, state, id, notice, replaces[..at])
+
+    if other.id != id {
+      state.add_version(other.id, Notice { ..notice, kind: :merger, periods: [], merged_into: id })
+    }
+  }
+}
+
+spec fn are_saved(
+  before: State,
+  after: State,
+  id: Str,
+  notice: Notice,
+  replaces: [Standing],
+) -> Bool {
+  every key: Text {
+    if key == id {
+      after.notices.row(key) is some(saved) and saved == Notice { ..notice, version: saved.version }
+    } else if any other in replaces { other.id == key } {
+      after.notices.row(key) is some(saved)
+        and saved == Notice {
+          ..notice,
+          version: saved.version,
+          kind: :merger,
+          periods: [],
+          merged_into: id,
+        }
+    } else {
+      after.notices.row(key) == before.notices.row(key)
+    }
+  }
+}
+
+proof fn tells_after_saving(before: State, after: State, chosen: Pending, id: Str, notice: Notice) {
+  require chosen.is_current(before), are_saved(before, after, id, notice, chosen.draft.replaces)
+  require notice.payment_type == chosen.payment_type and notice.periods == chosen.draft.periods
+  require before.notices.row(id) is none or any other in chosen.draft.replaces { other.id == id }
+  claim every payment_type: Text, status: Status, minute: Int {
+    after.tells(payment_type, status, minute)
+      == if payment_type == chosen.payment_type and chosen.draft.extent.has(minute) {
+        happened(before, payment_type, status, minute)
+      } else {
+        before.tells(payment_type, status, minute)
+      }
+  }
 }
 
 // Records each monthly figure that has just been changed by releasing `chosen` as this notice.

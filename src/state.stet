@@ -73,7 +73,13 @@ pub State is store.Tables
 
 pub const database = saved_state.Database<State>.new()
 
+spec fn System.is_called(self, id: Str, name: Str) -> Bool {
+  name == id or any alias in @aliases { alias == name }
+}
+
 pub fn System.names(self, id: Str) -> List<Text> {
+  claim every name: Text { result.has(name) == @is_called(id, name) }
+
   var all: List<Text> = [id]
   for alias in @aliases { all.push(alias) }
   all
@@ -145,8 +151,37 @@ pub fn State.add_version(edit self, id: Str, take notice: Notice) {
   @notices.put(id, notice)
 }
 
+spec fn State.lists_name(self, name: Str) -> Bool {
+  any id: Text {
+    @systems.row(id) is some(system) and system.is_called(id, name)
+  }
+}
+
+// Whether `text` has a listed system's id or alias in it, spelled as it was listed.
+pub spec fn State.names_system(self, text: Str) -> Bool {
+  any name: Text { @lists_name(name) and text.contains(name) }
+}
+
 pub fn State.internal_names(self) -> List<Text> {
-  @systems.all().to_list().flat_map(((id, system)) => system.names(id))
+  claim every name: Text { result.has(name) == @lists_name(name) }
+
+  rows = @systems.all().to_list()
+  var names = List<Text>()
+  for at, (id, system) in rows {
+    invariant every name: Text {
+      names.has(name) == any row in rows[..at] { row.1.is_called(row.0, name) }
+    }
+
+    names.append(system.names(id))
+  }
+
+  prove every id: Text {
+    if @systems.row(id) is not none {
+      any row in rows { row.0 == id }
+    }
+  }
+
+  names
 }
 
 pub State is saved_state.Stored {
