@@ -1,9 +1,10 @@
 // The stored data, and the rules that every change to it has to pass.
+import time { YearMonth }
 import server/saved_state { Tx }
 import server/store
 import ./access { Role }
 import ./drafts { Kind }
-import ./figures { Figure }
+import ./figures { Figure, Tally }
 import ./minutes { Minute }
 import ./names { Name }
 import ./outages { Eras, Fault, Period, Status, reports }
@@ -132,13 +133,45 @@ pub spec fn State.tells(self, payment_type: Str, status: Status, minute: Int) ->
   }
 }
 
+// What `released_periods` gathers, but read straight from the table, without its index.
+spec fn State.told_periods(self, payment_type: Str) -> [Period] {
+  opaque
+
+  claim every status: Status, minute: Int {
+    reports(result, status, minute) == @tells(payment_type, status, minute)
+  }
+
+  @notices.entries()
+    .filter(row => row.1.payment_type == payment_type)
+    .flat_map(row => row.1.periods)
+}
+
+// What a payment type's notices add up to, for the tracked part of a month.
+pub spec fn State.tally(
+  self,
+  payment_type: Str,
+  month: YearMonth,
+  tracked_from: Int,
+  now: Int,
+) -> Tally {
+  figures.tally_for(@told_periods(payment_type), month, tracked_from, now)
+}
+
 // All that the latest versions of a payment type's notices report.
 pub fn State.released_periods(self, payment_type: Str) -> List<Period> {
-  @notices
-    .all_by(it => it.payment_type)
-    .under(payment_type)
-    .values()
-    .flat_map(notice => notice.periods)
+  claim every month: YearMonth, tracked_from: Minute, now: Minute {
+    figures.tally_for(result, month, tracked_from, now)
+      == @tally(payment_type, month, tracked_from, now)
+  } by {
+    figures.same_minutes_same_tally(result, @told_periods(payment_type), month, tracked_from, now)
+  }
+
+  periods = @notices_of(payment_type).flat_map(((_, notice)) => notice.periods)
+  prove every status: Status, minute: Int {
+    reports(periods, status, minute) == @tells(payment_type, status, minute)
+  }
+
+  periods
 }
 
 // Saves `notice` as the next version under `id`, and keeps the one that it replaces.

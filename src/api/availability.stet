@@ -4,8 +4,8 @@ import json { Json }
 import time { YearMonth }
 import server/http { Anyone, Request }
 import server/verbs { Verbs }
-import /src/figures { Figure, Percent }
-import /src/minutes
+import /src/figures { Figure, Percent, Tally }
+import /src/minutes { Minute }
 import /src/months
 import /src/state { FigureAmendment, State, database }
 import ./paging { PageSize }
@@ -25,6 +25,8 @@ data FigureView {
 FigureView is Json { writes_null = true }
 
 fn FigureView.of(figure: Figure) -> FigureView {
+  claim result.shows(figure.tally())
+
   Figure { tracked_minutes, unavailable_minutes, degraded_minutes } = figure
   FigureView {
     percent_available: figure.percent_available(),
@@ -34,22 +36,58 @@ fn FigureView.of(figure: Figure) -> FigureView {
   }
 }
 
+// Whether it's what the payment type's notices add up to in that month.
+spec fn FigureView.agrees_with(self, state: State, id: Str, month: YearMonth, now: Int) -> Bool {
+  state.payment_types.row(id) is some(payment_type)
+    and @shows(state.tally(id, month, payment_type.tracked_from, now))
+}
+
+spec fn FigureView.shows(self, tally: Tally) -> Bool {
+  Tally { tracked, unavailable, degraded } = tally
+  @tracked_minutes == tracked
+    and @unavailable_minutes == unavailable
+    and @degraded_minutes == degraded
+    and match @percent_available {
+      none => tracked == 0
+      some(percent) => tracked > 0 and percent.units == 100_000 * (tracked - unavailable) / tracked
+    }
+}
+
 data MonthSummary { month: YearMonth, figure: FigureView, times_amended: Int }
 data MonthList is Json { months: List<MonthSummary> }
 
 fn list(_: Anyone, request: Request, id: Str) -> MonthList {
   now = minutes.containing(Clock.now())
-  database.read(request, state => {
-    tracked_from = error.found(state.payment_types.get(id)).tracked_from
-    periods = state.released_periods(id)
-    summaries = months.covering(tracked_from, now).reversed().map(month => MonthSummary {
-      month,
-      figure: FigureView.of(figures.for_month(periods, month, tracked_from, now)),
-      times_amended: state.figure_amendments.count_under((id, "{month}")),
-    })
+  database.read(request, state => month_list(state, id, now))
+}
 
-    MonthList { months: summaries }
+fn month_list(state: State, id: Str, now: Minute) -> MonthList {
+  claim succeeds == (state.payment_types.row(id) is not none)
+  claim if succeeds {
+    every summary in result.months { summary.figure.agrees_with(state, id, summary.month, now) }
+  }
+
+  claim every month: YearMonth {
+    if succeeds and is_tracked(state, id, month, now) {
+      any summary in result.months { summary.month == month }
+    }
+  }
+
+  tracked_from = error.found(state.payment_types.get(id)).tracked_from
+  periods = state.released_periods(id)
+  summaries = months.covering(tracked_from, now).reversed().map(month => MonthSummary {
+    month,
+    figure: FigureView.of(figures.for_month(periods, month, tracked_from, now)),
+    times_amended: state.figure_amendments.count_under((id, "{month}")),
   })
+
+  MonthList { months: summaries }
+}
+
+spec fn is_tracked(state: State, id: Str, month: YearMonth, now: Int) -> Bool {
+  state.payment_types.row(id) is some(payment_type)
+    and payment_type.tracked_from < months.end_of(month)
+    and months.start_of(month) <= now
 }
 
 data AmendmentView {
@@ -84,13 +122,19 @@ data Wanted is http.Query { from: Text = "", limit: PageSize = paging.usual_size
 
 fn show(_: Anyone, request: Request, id: Str, month: YearMonth, wanted: Wanted) -> MonthView {
   now = minutes.containing(Clock.now())
-  database.read(request, state => {
-    tracked_from = error.found(state.payment_types.get(id)).tracked_from
-    if not months.covering(tracked_from, now).has(month) { fail error.not_found() }
+  database.read(request, state => month_view(state, id, month, wanted, now))
+}
 
-    figure = figures.for_month(state.released_periods(id), month, tracked_from, now)
-    rows = state.figure_amendments.all().under((id, "{month}")).reversed()
-    page = rows.page(wanted.from, wanted.limit, (_, amendment) => AmendmentView.of(amendment))
-    MonthView { month, figure: FigureView.of(figure), amendments: page.items, next: page.next }
-  })
+fn month_view(state: State, id: Str, month: YearMonth, wanted: Wanted, now: Minute) -> MonthView {
+  claim if succeeds {
+    result.month == month and result.figure.agrees_with(state, id, month, now)
+  }
+
+  tracked_from = error.found(state.payment_types.get(id)).tracked_from
+  if not months.covering(tracked_from, now).has(month) { fail error.not_found() }
+
+  figure = figures.for_month(state.released_periods(id), month, tracked_from, now)
+  rows = state.figure_amendments.all().under((id, "{month}")).reversed()
+  page = rows.page(wanted.from, wanted.limit, (_, amendment) => AmendmentView.of(amendment))
+  MonthView { month, figure: FigureView.of(figure), amendments: page.items, next: page.next }
 }
