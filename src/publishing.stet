@@ -3,13 +3,12 @@ import codec
 import error
 import sha256
 import server/saved_state { Tx }
+import ./amendments
 import ./drafts { Draft, Standing }
-import ./figures
 import ./minutes
-import ./months
 import ./outages { Downtime, Period, Status, reports }
 import ./screening { is_clean }
-import ./state { FigureAmendment, Notice, State }
+import ./state { Notice, State }
 import ./timeline { happened }
 
 // A draft that's waiting for an officer. `name` is its payment type's public one.
@@ -243,13 +242,14 @@ pub fn release(edit state: State, edit tx: Tx, chosen: Pending, message: Str) ->
     }
   }
 
+  claim amendments.are_complete(old state, state, minutes.containing(old tx.now))
+
   Pending { payment_type, name, draft } = chosen
   internal_names = state.internal_names()
   screening.check_public(internal_names, message)
   screening.check_public(internal_names, name)
   screening.check_public(internal_names, payment_type)
 
-  periods_before = state.released_periods(payment_type)
   id = draft.replaces.first()?.id else tx.new_id()
   if draft.replaces.is_empty() and state.notices.has(id) { panic("a new id is never in use") }
   notice = Notice {
@@ -262,9 +262,17 @@ pub fn release(edit state: State, edit tx: Tx, chosen: Pending, message: Str) ->
   }
 
   spec before = state
+  periods_before = state.released_periods(payment_type)
   save_notices(edit state, id, notice, draft.replaces)
   proof tells_after_saving(before, state, chosen, id, notice)
-  amend_figures(edit state, chosen, id, periods_before)
+  amendments.record(
+    edit state,
+    proof_only(before),
+    periods_before,
+    id,
+    draft.extent,
+    minutes.containing(tx.now),
+  )
   id
 }
 
@@ -318,29 +326,5 @@ proof fn tells_after_saving(before: State, after: State, chosen: Pending, id: St
       } else {
         before.tells(payment_type, status, minute)
       }
-  }
-}
-
-// Records each monthly figure that has just been changed by releasing `chosen` as this notice.
-fn amend_figures(edit state: State, chosen: Pending, notice_id: Str, periods_before: [Period]) {
-  notice = state.notices.get(notice_id) else panic("it has just been saved")
-  payment_type = state.payment_types.get(chosen.payment_type) else panic("it has a draft")
-  periods_after = state.released_periods(chosen.payment_type)
-  now = minutes.containing(notice.released_at)
-  extent = chosen.draft.extent
-
-  for month in months.covering(extent.start, min(extent.end, now)) {
-    before = figures.for_month(periods_before, month, payment_type.tracked_from, now)
-    after = figures.for_month(periods_after, month, payment_type.tracked_from, now)
-    if before == after { continue }
-
-    number = state.figure_amendments.count_under((chosen.payment_type, "{month}")) + 1
-    state.figure_amendments.insert((chosen.payment_type, "{month}", number), FigureAmendment {
-      amended_at: notice.released_at,
-      notice: notice_id,
-      version: notice.version,
-      before,
-      after,
-    })
   }
 }

@@ -2,6 +2,7 @@
 // goes minute by minute.
 import time { YearMonth }
 import server/saved_state
+import ./figures
 import ./minutes { no_end }
 import ./outages { Era, Fault, Requirement, Route, Status }
 import ./samples { SmallSpan, between, horizon }

@@ -134,7 +134,7 @@ pub spec fn State.tells(self, payment_type: Str, status: Status, minute: Int) ->
 }
 
 // What `released_periods` gathers, but read straight from the table, without its index.
-spec fn State.told_periods(self, payment_type: Str) -> [Period] {
+pub spec fn State.told_periods(self, payment_type: Str) -> [Period] {
   opaque
 
   claim every status: Status, minute: Int {
@@ -157,18 +157,28 @@ pub spec fn State.tally(
   figures.tally_for(@told_periods(payment_type), month, tracked_from, now)
 }
 
+// Whether `periods` give each month the figure that the payment type's notices do.
+pub spec fn State.adds_up_as(self, payment_type: Str, periods: [Period]) -> Bool {
+  every month: YearMonth, tracked_from: Minute, now: Minute {
+    figures.tally_for(periods, month, tracked_from, now)
+      == @tally(payment_type, month, tracked_from, now)
+  }
+}
+
 // All that the latest versions of a payment type's notices report.
 pub fn State.released_periods(self, payment_type: Str) -> List<Period> {
-  claim every month: YearMonth, tracked_from: Minute, now: Minute {
-    figures.tally_for(result, month, tracked_from, now)
-      == @tally(payment_type, month, tracked_from, now)
-  } by {
-    figures.same_minutes_same_tally(result, @told_periods(payment_type), month, tracked_from, now)
-  }
+  claim @adds_up_as(payment_type, result)
 
   periods = @notices_of(payment_type).flat_map(((_, notice)) => notice.periods)
   prove every status: Status, minute: Int {
     reports(periods, status, minute) == @tells(payment_type, status, minute)
+  }
+
+  prove every month: YearMonth, tracked_from: Minute, now: Minute {
+    figures.tally_for(periods, month, tracked_from, now)
+      == @tally(payment_type, month, tracked_from, now)
+  } by {
+    figures.same_minutes_same_tally(periods, @told_periods(payment_type), month, tracked_from, now)
   }
 
   periods

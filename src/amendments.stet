@@ -1,0 +1,118 @@
+// The record of how each release changed the monthly figures.
+import time { YearMonth }
+import server/store
+import ./figures { Tally, tally_for }
+import ./minutes { Minute }
+import ./months
+import ./outages { Period, Status }
+import ./spans { Span }
+import ./state { AmendmentKey, FigureAmendment, State }
+
+type Amendments = store.Table<AmendmentKey, FigureAmendment>
+
+// Each figure that differs between the two states has a new amendment, from the one to the other.
+pub spec fn are_complete(before: State, after: State, now: Int) -> Bool {
+  every id: Text, month: YearMonth {
+    if before.payment_types.row(id) is some(payment_type) {
+      is_accounted_for(
+        before.figure_amendments,
+        after.figure_amendments,
+        id,
+        month,
+        before.tally(id, month, payment_type.tracked_from, now),
+        after.tally(id, month, payment_type.tracked_from, now),
+      )
+    }
+  }
+}
+
+spec fn is_accounted_for(
+  earlier: Amendments,
+  later: Amendments,
+  payment_type: Str,
+  month: YearMonth,
+  before: Tally,
+  after: Tally,
+) -> Bool {
+  before == after or any key: AmendmentKey {
+    key.0 == payment_type
+      and key.1 == name_of(month)
+      and earlier.row(key) is none
+      and later.row(key) is some(amendment)
+      and amendment.before.tally() == before
+      and amendment.after.tally() == after
+  }
+}
+
+fn name_of(month: YearMonth) -> Text { "{month}" }
+
+// Records each monthly figure that has just been changed by this notice, which speaks only of the
+// time in `extent`.
+pub fn record(
+  edit state: State,
+  before: ProofOnly<State>,
+  periods_before: [Period],
+  notice_id: Str,
+  extent: Span,
+  now: Minute,
+) {
+  proved require state.notices.row(notice_id) is some(saved)
+    and every id: Text, status: Status, minute: Int {
+      (id == saved.payment_type and extent.has(minute))
+        or state.tells(id, status, minute) == before.tells(id, status, minute)
+    }
+
+  proved require identical(state.figure_amendments, before.figure_amendments)
+  proved require identical(state.payment_types, before.payment_types)
+  proved require state.notices.row(notice_id) is some(saved)
+    and before.adds_up_as(saved.payment_type, periods_before)
+  claim are_complete(before, state, now)
+
+  notice = state.notices.get(notice_id) else panic("it has just been saved")
+  id = notice.payment_type
+  tracked_from = (state.payment_types.get(id) else panic("it has a draft")).tracked_from
+  periods_after = state.released_periods(id)
+  touched = months.covering(extent.start, min(extent.end, now))
+  for at, month in touched {
+    invariant every key: AmendmentKey {
+      if state.figure_amendments.row(key) is none { before.figure_amendments.row(key) is none }
+    }
+
+    invariant every done in touched[..at] {
+      is_accounted_for(
+        before.figure_amendments,
+        state.figure_amendments,
+        id,
+        done,
+        tally_for(periods_before, done, tracked_from, now),
+        tally_for(periods_after, done, tracked_from, now),
+      )
+    }
+
+    amendment = FigureAmendment {
+      amended_at: notice.released_at,
+      notice: notice_id,
+      version: notice.version,
+      before: figures.for_month(periods_before, month, tracked_from, now),
+      after: figures.for_month(periods_after, month, tracked_from, now),
+    }
+
+    if amendment.before == amendment.after { continue }
+    number = state.figure_amendments.count_under((id, name_of(month))) + 1
+    state.figure_amendments.insert((id, name_of(month), number), amendment)
+  }
+
+  prove every other: Text, month: YearMonth, from: Minute {
+    if other != id or not touched.has(month) {
+      before.tally(other, month, from, now) == state.tally(other, month, from, now)
+    }
+  } by {
+    figures.same_minutes_same_tally(
+      before.told_periods(other),
+      state.told_periods(other),
+      month,
+      from,
+      now,
+    )
+  }
+}
