@@ -12,6 +12,10 @@ type Amendments = store.Table<AmendmentKey, FigureAmendment>
 
 // Each figure that differs between the two states has a new amendment, from the one to the other.
 pub spec fn are_complete(before: State, after: State, now: Int) -> Bool {
+  opaque
+
+  claim if identical(before.notices, after.notices) { result }
+
   every id: Text, month: YearMonth {
     if before.payment_types.row(id) is some(payment_type) {
       is_accounted_for(

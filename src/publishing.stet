@@ -8,7 +8,7 @@ import ./drafts { Draft, Standing }
 import ./minutes
 import ./outages { Downtime, Period, Status, reports }
 import ./screening { is_clean }
-import ./state { Notice, State }
+import ./state { Notice, State, new_notices_are_fit }
 import ./timeline { happened }
 
 // A draft that's waiting for an officer. `name` is its payment type's public one.
@@ -221,14 +221,7 @@ pub fn release(edit state: State, edit tx: Tx, chosen: Pending, message: Str) ->
       and saved.periods == chosen.draft.periods
   }
 
-  // None of the notices that it saves, mergers included, has a system's id or alias in it.
-  claim every id: Text {
-    if state.notices.row(id) is some(saved) and (old state).notices.row(id) != saved {
-      not (old state).names_system(saved.message)
-        and not (old state).names_system(saved.name)
-        and not (old state).names_system(saved.payment_type)
-    }
-  }
+  claim new_notices_are_fit(old state, state)
 
   // The notices now say just what happened in the draft's time, and what they did of all else.
   claim if succeeds {

@@ -3,12 +3,14 @@ import time { YearMonth }
 import server/saved_state { Tx }
 import server/store
 import ./access { Role }
+import ./amendments
 import ./drafts { Kind }
 import ./figures { Figure, Tally }
 import ./minutes { Minute }
 import ./names { Name }
 import ./outages { Eras, Fault, Period, Status, reports }
 import ./screening
+import ./timeline { happened }
 
 // A kind of payment, as the public knows it. Nothing is reported of it before `tracked_from`.
 pub data PaymentType { name: Name, tracked_from: Minute }
@@ -106,7 +108,7 @@ pub fn State.uses_system(self, id: Str) -> Bool {
 }
 
 pub fn State.uses_payment_type(self, id: Str) -> Bool {
-  @maps.has(id) or @notices.all_by(it => it.payment_type).under(id).count() > 0
+  @maps.has(id) or not @notices_of(id).is_empty()
 }
 
 // The latest version of each of a payment type's notices, with its id.
@@ -201,7 +203,7 @@ spec fn State.lists_name(self, name: Str) -> Bool {
 }
 
 // Whether `text` has a listed system's id or alias in it, spelled as it was listed.
-pub spec fn State.names_system(self, text: Str) -> Bool {
+spec fn State.names_system(self, text: Str) -> Bool {
   any name: Text { @lists_name(name) and text.contains(name) }
 }
 
@@ -235,18 +237,35 @@ pub State is saved_state.Stored {
     State { systems, maps, faults, payment_types, notices, earlier_versions, figure_amendments } =
       after
 
+    keeps_private = systems.all_changes(before.systems, (_, _, _) => false)
+      and maps.all_changes(before.maps, (_, _, _) => false)
+      and faults.all_changes(before.faults, (_, _, _) => false)
     is_engineer = tx.role == Role.engineer.number
-    by_engineer = systems.all_changes(before.systems, (_, _, _) => is_engineer)
-      and maps.all_changes(before.maps, (_, _, _) => is_engineer)
-      and faults.all_changes(before.faults, (_, _, _) => is_engineer)
-    tx.guard_rule("only an engineer changes what's private", by_engineer)
+    tx.guard_rule("only an engineer changes what's private", keeps_private or is_engineer)
 
+    keeps_public = payment_types.all_changes(before.payment_types, (_, _, _) => false)
+      and notices.all_changes(before.notices, (_, _, _) => false)
+      and earlier_versions.all_changes(before.earlier_versions, (_, _, _) => false)
+      and figure_amendments.all_changes(before.figure_amendments, (_, _, _) => false)
     is_officer = tx.role == Role.officer.number
-    by_officer = payment_types.all_changes(before.payment_types, (_, _, _) => is_officer)
-      and notices.all_changes(before.notices, (_, _, _) => is_officer)
-      and earlier_versions.all_changes(before.earlier_versions, (_, _, _) => is_officer)
-      and figure_amendments.all_changes(before.figure_amendments, (_, _, _) => is_officer)
-    tx.guard_rule("only an officer changes what's public", by_officer)
+    tx.guard_rule("only an officer changes what's public", keeps_public or is_officer)
+
+    kept_apart = tx.keeps_rule(
+      "a change to what's private changes nothing public",
+      keeps_private or keeps_public,
+    )
+    proved require kept_apart
+
+    // Either would change its published figures with no amendment.
+    tracking = payment_types.all_changes(before.payment_types, (id, previous, latest) => {
+      earlier = previous else return true
+      later = latest else return after.notices_of(id).is_empty()
+      later.tracked_from == earlier.tracked_from
+    })
+
+    kept_tracking =
+      tx.keeps_rule("a payment type keeps its tracked_from, and stays if it has a notice", tracking)
+    proved require kept_tracking
 
     history = earlier_versions.all_old_rows(before.earlier_versions, _ => false)
       and figure_amendments.all_old_rows(before.figure_amendments, _ => false)
@@ -285,6 +304,32 @@ pub State is saved_state.Stored {
       payment_types.size() <= 100,
       message: "There are too many payment types.",
     )
+
+    // These never run. They're proved of every route, including any that's added later.
+    if not tx.skips_proof {
+      proved require amendments.are_complete(before, after, tx.now.ms().floor_div(60_000))
+      proved require new_notices_are_fit(before, after)
+    }
+  }
+}
+
+// Each notice that was saved reports only what happened, and names no system.
+pub spec fn new_notices_are_fit(before: State, after: State) -> Bool {
+  opaque
+
+  claim if identical(before.notices, after.notices) { result }
+
+  every id: Text {
+    if after.notices.row(id) is some(saved) and before.notices.row(id) != saved {
+      not before.names_system(saved.message)
+        and not before.names_system(saved.name)
+        and not before.names_system(saved.payment_type)
+        and every status: Status, minute: Int {
+          if reports(saved.periods, status, minute) {
+            happened(before, saved.payment_type, status, minute)
+          }
+        }
+    }
   }
 }
 

@@ -1,5 +1,6 @@
 // These tests break each rule in `State.rules` on purpose. The routes never do, so nothing else
 // would notice if a rule were weakened.
+import ./outages { Era, Requirement, Route }
 import ./samples { between }
 
 const amendment_key: AmendmentKey = ("cards", "2027-01", 1)
@@ -15,22 +16,25 @@ fn notice_saying(message: Str) -> Notice {
   }
 }
 
-// One system, and one notice that has been amended.
-fn sample_state() -> State {
-  var state = State {}
-  state.systems.put("atlas", System { aliases: [] })
-  state.payment_types.put("cards", PaymentType { name: "Cards", tracked_from: 0 })
-  for message in ["Down", "Up"] { state.add_version("n", notice_saying(message)) }
-
+fn sample_amendment() -> FigureAmendment {
   figure = Figure { tracked_minutes: 9, unavailable_minutes: 1, degraded_minutes: 0 }
-  state.figure_amendments.put(amendment_key, FigureAmendment {
+  FigureAmendment {
     amended_at: Moment.epoch(),
     notice: "n",
     version: 2,
     before: figure,
     after: figure,
-  })
+  }
+}
 
+// One system, two payment types, and one notice that has been amended.
+fn sample_state() -> State {
+  var state = State {}
+  state.systems.put("atlas", System { aliases: [] })
+  state.payment_types.put("cards", PaymentType { name: "Cards", tracked_from: 0 })
+  state.payment_types.put("cash", PaymentType { name: "Cash", tracked_from: 0 })
+  for message in ["Down", "Up"] { state.add_version("n", notice_saying(message)) }
+  state.figure_amendments.put(amendment_key, sample_amendment())
   state
 }
 
@@ -47,13 +51,30 @@ test "only an engineer changes what's private" {
   fault = Fault { system: "atlas", span: between(0, 5) }
   expect is_allowed(role, state => state.faults.put("f", fault)) == (role is :engineer)
   expect is_allowed(role, state => state.systems.remove("atlas")) == (role is :engineer)
+
+  route = Route { requires: [Requirement { system: "atlas" }] }
+  map = RouteMap { eras: [Era { span: between(0, 5), routes: [route] }] }
+  expect is_allowed(role, state => state.maps.put("cards", map)) == (role is :engineer)
 }
 
 test "only an officer changes what's public" {
   role = each(Role.all)
   expect is_allowed(role, state => state.add_version("m", notice_saying("Slow")))
     == (role is :officer)
-  expect is_allowed(role, state => state.payment_types.remove("cards")) == (role is :officer)
+  expect is_allowed(role, state => state.payment_types.remove("cash")) == (role is :officer)
+  expect is_allowed(role, state => state.earlier_versions.put(("m", 1), notice_saying("Slow")))
+    == (role is :officer)
+  expect is_allowed(
+    role,
+    state => state.figure_amendments.put(("cards", "2027-01", 2), sample_amendment()),
+  ) == (role is :officer)
+}
+
+test "a payment type's figures can't be moved or removed by editing it" {
+  renamed = PaymentType { name: "Debit cards", tracked_from: each(0, 1) }
+  expect is_allowed(:officer, state => state.payment_types.put("cards", renamed))
+    == (renamed.tracked_from == 0)
+  expect not is_allowed(:officer, state => state.payment_types.remove("cards"))
 }
 
 test "not even an officer can rewrite what was released" {
