@@ -19,9 +19,15 @@ import ./api/faults
 import ./api/releases
 import ./api/notices
 import ./api/availability
+import ./privacy
 import ./state { database }
 
 fn add_routes(edit router: http.Router<Text>) {
+  // A new public route has to be added to the proof in privacy.stet.
+  claim before http.Router.adds(_, route, _) {
+    route.entry is :credential | :staff or privacy.is_public(route.text)
+  }
+
   accounts.add_routes(edit router)
   payment_types.add_routes(edit router)
   systems.add_routes(edit router)

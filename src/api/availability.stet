@@ -15,7 +15,7 @@ pub fn add_routes(edit router: http.Router<Text>) {
   router.read("GET /availability/:id/:month", show)
 }
 
-data FigureView {
+pub data FigureView {
   percent_available: Percent?,
   tracked_minutes: Int,
   unavailable_minutes: Int,
@@ -53,15 +53,15 @@ spec fn FigureView.shows(self, tally: Tally) -> Bool {
     }
 }
 
-data MonthSummary { month: YearMonth, figure: FigureView, times_amended: Int }
-data MonthList is Json { months: List<MonthSummary> }
+pub data MonthSummary { month: YearMonth, figure: FigureView, times_amended: Int }
+pub data MonthList is Json { months: List<MonthSummary> }
 
 fn list(_: Anyone, request: Request, id: Str) -> MonthList {
   now = minutes.containing(Clock.now())
   database.read(request, state => month_list(state, id, now))
 }
 
-fn month_list(state: State, id: Str, now: Minute) -> MonthList {
+pub fn month_list(state: State, id: Str, now: Minute) -> MonthList {
   claim succeeds == (state.payment_types.row(id) is not none)
   claim if succeeds {
     every summary in result.months { summary.figure.agrees_with(state, id, summary.month, now) }
@@ -90,7 +90,7 @@ spec fn is_tracked(state: State, id: Str, month: YearMonth, now: Int) -> Bool {
     and months.start_of(month) <= now
 }
 
-data AmendmentView {
+pub data AmendmentView {
   amended_at: Moment,
   notice: Text,
   version: Int,
@@ -109,7 +109,7 @@ fn AmendmentView.of(amendment: FigureAmendment) -> AmendmentView {
   }
 }
 
-data MonthView {
+pub data MonthView {
   month: YearMonth,
   figure: FigureView,
   amendments: List<AmendmentView>,
@@ -118,14 +118,20 @@ data MonthView {
 
 MonthView is Json { writes_null = true }
 
-data Wanted is http.Query { from: Text = "", limit: PageSize = paging.usual_size }
+pub data Wanted is http.Query { from: Text = "", limit: PageSize = paging.usual_size }
 
 fn show(_: Anyone, request: Request, id: Str, month: YearMonth, wanted: Wanted) -> MonthView {
   now = minutes.containing(Clock.now())
   database.read(request, state => month_view(state, id, month, wanted, now))
 }
 
-fn month_view(state: State, id: Str, month: YearMonth, wanted: Wanted, now: Minute) -> MonthView {
+pub fn month_view(
+  state: State,
+  id: Str,
+  month: YearMonth,
+  wanted: Wanted,
+  now: Minute,
+) -> MonthView {
   claim if succeeds {
     result.month == month and result.figure.agrees_with(state, id, month, now)
   }

@@ -7,7 +7,7 @@ import /src/access { Officer }
 import /src/minutes { Stamp }
 import /src/names { Name, Slug }
 import /src/screening
-import /src/state { database, PaymentType }
+import /src/state { PaymentType, State, database }
 
 pub fn add_routes(edit router: http.Router<Text>) {
   router.read("GET /payment-types", list)
@@ -16,8 +16,8 @@ pub fn add_routes(edit router: http.Router<Text>) {
   router.write("DELETE /payment-types/:id", remove)
 }
 
-data PaymentTypeView is Json { id: Text, name: Text, tracked_from: Stamp }
-data PaymentTypeList is Json { payment_types: List<PaymentTypeView> }
+pub data PaymentTypeView is Json { id: Text, name: Text, tracked_from: Stamp }
+pub data PaymentTypeList is Json { payment_types: List<PaymentTypeView> }
 
 fn view_of(id: Str, payment_type: PaymentType) -> PaymentTypeView {
   PaymentTypeView {
@@ -28,11 +28,13 @@ fn view_of(id: Str, payment_type: PaymentType) -> PaymentTypeView {
 }
 
 fn list(_: Anyone, request: Request) -> PaymentTypeList {
-  database.read(request, state => {
-    PaymentTypeList {
-      payment_types: state.payment_types.all().to_list().map(((id, row)) => view_of(id, row)),
-    }
-  })
+  database.read(request, state => type_list(state))
+}
+
+pub fn type_list(state: State) -> PaymentTypeList {
+  PaymentTypeList {
+    payment_types: state.payment_types.all().to_list().map(((id, row)) => view_of(id, row)),
+  }
 }
 
 data NewPaymentType is Json { id: Slug, name: Name, tracked_from: Stamp }
