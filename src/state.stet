@@ -309,6 +309,7 @@ pub State is saved_state.Stored {
     if not tx.skips_proof {
       proved require amendments.are_complete(before, after, tx.now.ms().floor_div(60_000))
       proved require new_notices_are_fit(before, after)
+      proved require adds_no_contradiction(before, after)
     }
   }
 }
@@ -329,6 +330,19 @@ pub spec fn new_notices_are_fit(before: State, after: State) -> Bool {
             happened(before, saved.payment_type, status, minute)
           }
         }
+    }
+  }
+}
+
+// No minute comes to be both unavailable and degraded, which would have a figure count it twice.
+pub spec fn adds_no_contradiction(before: State, after: State) -> Bool {
+  opaque
+
+  claim if identical(before.notices, after.notices) { result }
+
+  every id: Text, minute: Int {
+    if after.tells(id, :unavailable, minute) and after.tells(id, :degraded, minute) {
+      before.tells(id, :unavailable, minute) and before.tells(id, :degraded, minute)
     }
   }
 }

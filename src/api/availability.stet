@@ -99,6 +99,9 @@ pub data AmendmentView {
 }
 
 fn AmendmentView.of(amendment: FigureAmendment) -> AmendmentView {
+  claim result.before.shows(amendment.before.tally())
+    and result.after.shows(amendment.after.tally())
+
   FigureAmendment { amended_at, notice, version, before, after } = amendment
   AmendmentView {
     amended_at,

@@ -52,6 +52,12 @@ fn show_version(_: Anyone, request: Request, id: Str, version: Int) -> NoticeVie
 }
 
 pub fn version_view(state: State, id: Str, version: Int) -> NoticeView {
+  // Each version that was kept can be read.
+  claim if state.notices.row(id) is some(current)
+      and state.earlier_versions.row((id, version)) is some(kept) {
+    succeeds and (version == current.version or result == NoticeView.of(id, kept))
+  }
+
   latest = error.found(state.notices.get(id))
   if version == latest.version { return NoticeView.of(id, latest) }
   NoticeView.of(id, error.found(state.earlier_versions.get((id, version))))
