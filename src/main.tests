@@ -4,7 +4,7 @@ import json
 import tasks
 import server/access_test { Customer }
 import server/request_search
-import server/scenarios { Reply, TestClient, anonymous, as_user, wait }
+import server/scenarios { Reply, TestClient, anonymous, as_user, kill, start, wait }
 import server/two_worlds
 
 with scenarios
@@ -420,6 +420,41 @@ test "an ongoing outage keeps counting, and its late end amends each month that 
   })
 }
 
+test "every amendment of a figure stays readable, newest first, in pages and after a restart" {
+  with_bank((engineer, officer) => {
+    fault = take_ledgers_down(engineer, "02-10T09:00", "02-10T10:00")
+    for length in 1..=11 {
+      set_end(engineer, fault, "02-10T09:{length.zero_pad(2)}")
+      _ = release(officer)
+    }
+
+    kill()
+    start([])
+    first = card_month("02?limit=6")
+    second = card_month("02?from={first.text_at("next").percent_encode()}")
+    expect second.int_at("amendments.size") == 5 and second.json_at("next") == "null"
+    for i in 0..11 {
+      (page, amendment) = (if i < 6 { first } else { second }, "amendments.{i % 6}")
+      expect page.int_at("{amendment}.version") == 11 - i
+      expect page.int_at("{amendment}.before.unavailable_minutes") == 10 - i
+      expect page.int_at("{amendment}.after.unavailable_minutes") == 11 - i
+    }
+  })
+}
+
+test "a release amends no figure that it leaves as it was" {
+  with_bank((engineer, officer) => {
+    expect add_payment_type(officer, "card", "Prepaid").status() == 201
+    fault = add_fault(engineer, "atlas", "02-10T09:00", "02-10T10:00")
+    notice = release(officer)
+    later = json.object().put("start", at("02-10T09:30")).put("end", at("02-10T10:30"))
+    expect engineer.patch(fault, later.finish()).status() == 200
+
+    expect release(officer) == notice and card_month("02").int_at("amendments.size") == 1
+    expect anonymous().get("/availability/card/2027-02").int_at("amendments.size") == 0
+  })
+}
+
 test "there's no figure for a month that isn't tracked" {
   with_bank((_, _) => {
     for month in ["0000-01", "2026-12", "2027-04", "9999-12", "soon"] {
@@ -540,7 +575,13 @@ fn set_up_team(name: Str) -> Customer {
   system = "{name}-switch"
   expect add_payment_type(officer, id, "Card payments").status() == 201
   expect engineer.put("/systems/{system}", `{}`).status() == 200
-  map = `{"routes":[{"requires":[{"system":"` + system + `"}]}]}`
+  expect engineer.put("/systems/{system}-2", `{}`).status() == 200
+  routes = `[{"requires":[{"system":"` + system + `","backups":["` + system + `-2"]}]}]`
+  map = `{"routes":`
+    + routes
+    + `,"changes":[{"from":"2027-02-10T09:15:00Z","routes":`
+    + routes
+    + `}]}`
   expect engineer.put("/maps/{id}", map).status() == 200
 
   fault = add_fault(engineer, system, "02-10T09:00", "02-10T09:30")

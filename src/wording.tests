@@ -1,4 +1,5 @@
-import ./samples { degraded, unavailable }
+import ./samples { SmallSpan, degraded, unavailable }
+import ./spans { MinuteSet }
 
 test "a finished incident has a total for each status" {
   expect message("Cards", [degraded(0, 5), unavailable(5, 6), degraded(60, 65)])
@@ -15,3 +16,11 @@ test "an ongoing incident begins with how things are now" {
 
 expect not message("Cards", [degraded(0, 5)]).contains("unavailable")
 expect message("Cards", []).contains("withdrawn")
+
+test "a message never gives a status that none of its periods has" (drawn: List<SmallSpan>) {
+  (status, other) = each((Status.degraded, "unavailable"), (Status.unavailable, "degraded"))
+  times = MinuteSet.of(drawn.map(sample => sample.span()))
+  text = message("Cards", times.spans.map(span => Period { span, status }))
+  expect text.contains(status.name) == not drawn.is_empty()
+  expect not text.contains(other)
+}
