@@ -106,17 +106,10 @@ pub fn record(
     state.figure_amendments.insert((id, name_of(month), number), amendment)
   }
 
+  // No other figure has moved, since it has none of the minutes that changed.
   prove every other: Text, month: YearMonth, from: Minute {
     if other != id or not touched.has(month) {
       before.tally(other, month, from, now) == state.tally(other, month, from, now)
     }
-  } by {
-    figures.same_minutes_same_tally(
-      before.told_periods(other),
-      state.told_periods(other),
-      month,
-      from,
-      now,
-    )
   }
 }

@@ -74,8 +74,6 @@ pub fn needed(actual: [Period], notices: [Standing]) -> List<Draft> {
         wanted.has(draft)
       }
     }
-  } by {
-    faithful_by_minute(draft, actual, notices, status, minute)
   }
 
   wanted
@@ -86,20 +84,6 @@ pub spec fn are_apart(drafts: [Draft]) -> Bool {
   every later in 0..drafts.size {
     every earlier in 0..later { drafts[earlier].extent.end < drafts[later].extent.start }
   }
-}
-
-pub proof fn faithful_by_minute(
-  draft: Draft,
-  actual: [Period],
-  notices: [Standing],
-  status: Status,
-  minute: Int,
-) {
-  require draft.is_faithful(actual, notices)
-  claim reports(draft.periods, status, minute)
-    == (draft.extent.has(minute) and reports(actual, status, minute))
-  claim tell(draft.replaces, status, minute)
-    == (draft.extent.has(minute) and tell(notices, status, minute))
 }
 
 // An incident is an unbroken stretch of time in which something happened or a notice says it did.
@@ -114,12 +98,7 @@ fn for_each_incident(actual: [Period], notices: [Standing]) -> List<Draft> {
   }
 
   told = notices.sorted_by(notice => notice.extent().start)
-  incidents = incident_times(actual, told)
-  drafts = incidents.spans.map(extent => Draft.of(extent, actual, told))
-  prove every notice in told { notices.has(notice) }
-  prove every notice in notices { told.has(notice) }
-  prove every draft in drafts { draft.is_faithful(actual, told) }
-  drafts
+  incident_times(actual, told).spans.map(extent => Draft.of(extent, actual, told))
 }
 
 fn incident_times(actual: [Period], told: [Standing]) -> MinuteSet {

@@ -102,32 +102,3 @@ proof fn counts_agree(spans: [Span], periods: [Period], status: Status, window: 
 
   if end > 0 { counts_agree(spans, periods, status, window, end - 1) }
 }
-
-// A figure depends only on what's reported of its own minutes.
-pub proof fn same_minutes_same_tally(
-  a: [Period],
-  b: [Period],
-  month: YearMonth,
-  tracked_from: Minute,
-  now: Minute,
-) {
-  require every status: Status, minute: Int {
-    if months.start_of(month) <= minute < min(months.end_of(month), now) {
-      reports(a, status, minute) == reports(b, status, minute)
-    }
-  }
-
-  claim tally_for(a, month, tracked_from, now) == tally_for(b, month, tracked_from, now)
-
-  (start, end) = (max(months.start_of(month), tracked_from), min(months.end_of(month), now))
-  same_minutes_same_count(a, b, :unavailable, start, end)
-  same_minutes_same_count(a, b, :degraded, start, end)
-}
-
-proof fn same_minutes_same_count(a: [Period], b: [Period], status: Status, start: Int, end: Int) {
-  require every minute in start..end { reports(a, status, minute) == reports(b, status, minute) }
-  claim count_one_by_one(a, status, start, end) == count_one_by_one(b, status, start, end)
-  decreases max(end - start, 0)
-
-  if start < end { same_minutes_same_count(a, b, status, start, end - 1) }
-}

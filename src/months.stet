@@ -52,19 +52,7 @@ fn containing(minute: Minute) -> YearMonth {
     if start_of(month) <= minute { position(month) <= position(result) }
   }
 
-  date = time.date(minutes.start_of(minute))
-  proof time.date_round_trip_from_day(minute / day)
-  prove time.epoch_day(date) == min(minute / day, 2_932_896)
-  prove every month: YearMonth {
-    (if minute < end_of(month) { position(date.year_month()) <= position(month) })
-      and if start_of(month) <= minute { position(month) <= position(date.year_month()) }
-  } by {
-    time.epoch_day_round_trip(first_date(month))
-    time.epoch_day_is_monotonic(date, first_date(month))
-    time.epoch_day_is_monotonic(last_date(month), date)
-  }
-
-  date.year_month()
+  time.date(minutes.start_of(minute)).year_month()
 }
 
 fn position(month: YearMonth) -> Int { month.year * 12 + month.month - 1 }

@@ -309,6 +309,7 @@ spec fn are_saved(
   }
 }
 
+// The replaced notices spoke only of the draft's time, and no other notice did.
 proof fn tells_after_saving(before: State, after: State, chosen: Pending, id: Str, notice: Notice) {
   require chosen.is_current(before), are_saved(before, after, id, notice, chosen.draft.replaces)
   require notice.payment_type == chosen.payment_type and notice.periods == chosen.draft.periods

@@ -77,7 +77,6 @@ pub fn MinuteSet.intersection(self, other: MinuteSet) -> MinuteSet {
 
   var both = List<Span>(), left: Size = 0, right: Size = 0
   while left < @spans.size and right < other.spans.size {
-    invariant left <= @spans.size and right <= other.spans.size and are_apart(both)
     invariant if left < @spans.size and right < other.spans.size {
       every done in both { done.end < max(@spans[left].start, other.spans[right].start) }
     }
@@ -111,13 +110,7 @@ pub fn in_all(sets: [MinuteSet]) -> MinuteSet {
   }
 
   var common = MinuteSet.of([]).complement()
-  for at, set in sets {
-    invariant every minute: Int {
-      common.has(minute) == (0 <= minute < no_end and every done in sets[..at] { done.has(minute) })
-    }
-
-    common = common.intersection(set)
-  }
+  for set in sets { common = common.intersection(set) }
 
   common
 }

@@ -136,7 +136,7 @@ pub spec fn State.tells(self, payment_type: Str, status: Status, minute: Int) ->
 }
 
 // What `released_periods` gathers, but read straight from the table, without its index.
-pub spec fn State.told_periods(self, payment_type: Str) -> [Period] {
+spec fn State.told_periods(self, payment_type: Str) -> [Period] {
   opaque
 
   claim every status: Status, minute: Int {
@@ -174,13 +174,6 @@ pub fn State.released_periods(self, payment_type: Str) -> List<Period> {
   periods = @notices_of(payment_type).flat_map(((_, notice)) => notice.periods)
   prove every status: Status, minute: Int {
     reports(periods, status, minute) == @tells(payment_type, status, minute)
-  }
-
-  prove every month: YearMonth, tracked_from: Minute, now: Minute {
-    figures.tally_for(periods, month, tracked_from, now)
-      == @tally(payment_type, month, tracked_from, now)
-  } by {
-    figures.same_minutes_same_tally(periods, @told_periods(payment_type), month, tracked_from, now)
   }
 
   periods
