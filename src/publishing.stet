@@ -91,6 +91,7 @@ pub fn pending(
   downtime = timeline.downtime_of(state)
   var waiting = List<Pending>()
   for at, id in payment_types {
+    invariant are_oldest_first(waiting)
     invariant every entry in waiting {
       entry.is_current(state) and payment_types.has(entry.payment_type) and entry.is_from(from)
     }
@@ -103,10 +104,9 @@ pub fn pending(
 
     // Every payment type may have a draft for every fault, which is too many to hold at once.
     wanted = drafts_of(state, id, downtime).filter(entry => entry.is_from(from))
-    waiting.append(newest(wanted, limit))
+    waiting = newest_of_both(waiting, newest(wanted, limit), limit)
   }
 
-  waiting.sort_by(entry => entry.place())
   newest(waiting, limit).reversed()
 }
 
@@ -138,6 +138,23 @@ fn newest(entries: [Pending], limit: Size) -> List<Pending> {
   }
 
   copy entries.last_items(limit)
+}
+
+fn newest_of_both(take a: List<Pending>, take b: List<Pending>, limit: Size) -> List<Pending> {
+  claim result.size <= limit and are_oldest_first(result)
+  claim every entry in result { (old a).has(entry) or (old b).has(entry) }
+  claim every entry: Pending {
+    if (old a).has(entry)
+        or (old b).has(entry)
+        or entry.is_outnumbered(old a, limit)
+        or entry.is_outnumbered(old b, limit) {
+      result.has(entry) or entry.is_outnumbered(result, limit)
+    }
+  }
+
+  a.append(b)
+  a.sort_by(entry => entry.place())
+  newest(a, limit)
 }
 
 // All of one payment type's drafts, oldest first.
