@@ -70,20 +70,33 @@ Bodies are JSON. Times are RFC 3339, in whole minutes, and a period doesn't incl
 
 ## What's checked
 
-Proved, for every input:
-- Given a map and the faults, a minute is derived as unavailable just when every route of that time was down, and otherwise as degraded just when a system that a route normally uses was down. A draft has no period but those that were derived.
-- Given some periods and a stretch of time, a figure counts each of its unavailable and degraded minutes exactly once, however the periods overlap. Its percentage is 100 only if no minute was unavailable.
-- A release fails if its message, or its payment type's name or id, contains an internal name exactly as that was listed.
-- No route edits or removes an earlier version of a notice or a figure's amendment, or changes a notice without keeping the version before.
+`stet prove --thorough` runs the proofs, and `stet test --thorough --scripts` the tests. slow/ten_routes.stet says how to run it by hand.
 
-Checked by the store on every change, and tested:
+**Proved of every route that saves anything,** including any that's added later (`State.rules` in src/state.stet):
+- A notice's periods call a minute unavailable only if, by the faults and the map that were stored when it was released, every route of that time was down. They call it degraded only if a route still worked, and a system that some route normally uses was down.
+- No notice is saved whose message, or whose payment type's name or id, contains a listed system's id or alias exactly as that was listed.
+- A change that moves a month's figure also records an amendment, from the figure before to the figure after.
+- No change makes a minute both unavailable and degraded.
+- No route edits or removes an earlier version of a notice or a figure's amendment, or changes a notice without keeping the version before. Nor does one change a `tracked_from`, or remove a payment type that has a notice.
+- A change to the systems, the maps or the faults changes nothing that's public.
+
+**Proved of the functions that the routes call,** for every input:
+- A draft's periods say just what happened in its stretch of time. Each minute that the notices have wrong is in a draft. A page of drafts is newest first, and leaves out one that was asked for only if it's full and has none that's older.
+- Once its draft has been found, a release is refused just when its words fail the screen. Otherwise it saves that draft's periods with the message given. The notices then say just what happened in that stretch, and what they said before of every other minute and payment type.
+- Each figure that's shown counts the minutes of that calendar month, from `tracked_from` until now, that the stored notices call unavailable or degraded. It counts each once, however many cover it. Its percentage is that share rounded down, so it's 100 only if no minute was unavailable. The list of figures has every tracked month.
+- No reply or refusal of the six public GETs that read stored data depends on the systems, the maps or the faults (src/privacy.stet). Every other route but `/login` and `/healthz` needs someone to be signed in.
+
+**Where the proofs stop.** They take the store and the calendar library to work as their authors say. They cover calls that return, and not one that panics or reaches a limit, nor how long a reply takes. That a handler passes its request to the proved function, and sends back the answer as JSON, is only tested.
+
+**Checked by the store on every change,** and tested:
 - Only engineers change the systems, maps and faults, and only officers change what's public.
-- No new version of a notice has an internal name in it, in any of the spellings that NOTES.md describes.
+- Each new version of a notice passes the screen for internal names and direction controls.
 
-Only tested:
-- Gathering the faults, notices and internal names from the store, the months' bounds, the drafted words and the replies' JSON.
-- Every difference between the timeline and the notices gets a draft that can be released, no two notices report the same minute, the figures agree with the notices, and each release that changes a figure records an amendment.
-- Only the right roles read the private data, and a fault that hasn't been released changes nothing that the public sees.
-- Races, crashes and the quotas' sizes.
+**Only tested:**
+- That the screen finds the other spellings that NOTES.md describes, refuses direction controls, and passes ordinary words.
+- Finding a draft by its id, and refusing one that has changed. That a release leaves the other drafts as they were, and no two notices report the same minute.
+- The drafted words, the pages of notices and amendments, which notice an amendment points to, and that a figure which didn't move gets none.
+- That only the right roles read the private data, and that a released notice's id gives nothing away.
+- Races, crashes and the quotas' sizes, including nearly all faults being on one shared system.
 
 Nothing checks that an officer's own message is true, or that it doesn't describe a system in other words.
