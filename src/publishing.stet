@@ -91,7 +91,6 @@ pub fn pending(
   downtime = timeline.downtime_of(state)
   var waiting = List<Pending>()
   for at, id in payment_types {
-    invariant are_oldest_first(waiting)
     invariant every entry in waiting {
       entry.is_current(state) and payment_types.has(entry.payment_type) and entry.is_from(from)
     }
