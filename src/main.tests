@@ -233,6 +233,31 @@ test "faults become a draft under the public name" {
   })
 }
 
+// A map that has both routes until `from`, and then only the one through atlas.
+fn map_that_loses_hermes(from: Str) -> Text {
+  `{"routes":`
+    + card_routes
+    + `,"changes":[{"from":"`
+    + at(from)
+    + `","routes":[{"requires":[{"system":"atlas"}]}]}]}`
+}
+
+test "a change of routes that's still to come doesn't make cards unavailable" {
+  with_bank((engineer, officer) => {
+    _ = add_fault(engineer, "atlas", "03-01T08:00")
+    planned = engineer.put("/maps/cards", map_that_loses_hermes("03-01T09:01"))
+    expect officer.get("/drafts").text_at("drafts.0.message")
+      == "Card payments: degraded since 08:00 UTC on 2027-03-01."
+    expect planned.status() == 400 and planned.text_at("error") == "in_future"
+
+    wait(1m)
+    expect engineer.put("/maps/cards", map_that_loses_hermes("03-01T09:01")).status() == 200
+    expect officer.get("/drafts")
+      .text_at("drafts.0.message")
+      .starts_with("Card payments: unavailable since 09:01")
+  })
+}
+
 test "one fault has a draft for each payment type, and they come in pages" {
   with_bank((engineer, officer) => {
     expect add_payment_type(officer, "cash", "Cash").status() == 201
