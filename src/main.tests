@@ -353,6 +353,18 @@ test "text that only displays as an internal name isn't made public" {
   })
 }
 
+test "whenever the routes change, a draft can be released, and tells only of the past" {
+  (change, fault_end) = (each("08:30", "09:00", "09:01", "23:00"), each(none, some("03-01T09:00")))
+  with_bank((engineer, officer) => {
+    _ = add_fault(engineer, "atlas", "03-01T08:00", fault_end)
+    _ = engineer.put("/maps/cards", map_that_loses_hermes("03-01T{change}"))
+    notice = officer.post(release_path(officer), `{}`)
+    expect notice.status() == 201
+    was_cut_off = change < "09:00" or (change == "09:00" and fault_end is none)
+    expect notice.contains("unavailable") == was_cut_off
+  })
+}
+
 test "a draft that has changed since it was read isn't released" {
   with_bank((engineer, officer) => {
     fault = add_fault(engineer, "atlas", "02-10T09:00", "02-10T10:00")

@@ -7,6 +7,11 @@ pub data Span { start: Minute, end: Minute } where start < end
 
 pub fn Span.has(self, minute: Int) -> Bool { @start <= minute < @end }
 
+// Whether it has begun by `now`, and has either ended by then or been given no end.
+pub fn Span.is_known_at(self, now: Minute) -> Bool {
+  @start <= now and (@end <= now or @end == no_end)
+}
+
 pub spec fn Span.contains(self, other: Span) -> Bool { @start <= other.start and other.end <= @end }
 pub spec fn Span.overlaps(self, other: Span) -> Bool { @start < other.end and other.start < @end }
 

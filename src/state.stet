@@ -282,6 +282,17 @@ pub State is saved_state.Stored {
       new_notices_are_clean(before, after),
     )
 
+    // The proofs take an ongoing fault to last for ever, so they'd let a forecast pass as true.
+    now = minutes.containing(tx.now)
+    tx.guard_rule(
+      "no new version of a notice gives a time that hasn't come",
+      notices.all_changes(before.notices, (_, _, latest) => {
+        notice = latest else return true
+        notice.periods.all(period => period.span.is_known_at(now))
+      }),
+      message: "The notice gives a time that hasn't come yet. Check the map's changes.",
+    )
+
     tx.guard_rule(
       "the quota of systems",
       systems.size() <= 2_000,

@@ -1,7 +1,8 @@
 // These tests break each rule in `State.rules` on purpose. The routes never do, so nothing else
 // would notice if a rule were weakened.
 import ./outages { Era, Requirement, Route }
-import ./samples { between }
+import ./minutes { no_end }
+import ./samples { between, degraded }
 
 const amendment_key: AmendmentKey = ("cards", "2027-01", 1)
 
@@ -38,9 +39,11 @@ fn sample_state() -> State {
   state
 }
 
+// The change is made in minute 10.
 fn is_allowed(role: Role, make_edit: fn(edit State)) -> Bool {
   before = sample_state()
-  var after = copy before, tx = saved_state.fake_tx("someone", Moment.epoch(), role: role.number)
+  var after = copy before
+  var tx = saved_state.fake_tx("someone", minutes.start_of(10), role: role.number)
   make_edit(edit after)
   saved_state.run_rules(before, after, edit tx)
   tx.broken_rule is none
@@ -95,4 +98,17 @@ test "a notice with an internal name in it can't be saved" {
   )
 
   expect not is_allowed(:officer, state => state.add_version(id, notice))
+}
+
+test "a notice can't give a time that hasn't come" {
+  (period, is_past) = each(
+    (degraded(5, 10), true),
+    (degraded(10, no_end), true),
+    (degraded(5, 11), false),
+    (degraded(11, no_end), false),
+  )
+
+  notice = Notice { ..notice_saying("Slow"), periods: [degraded(0, 2), period] }
+  id = each("n", "m")
+  expect is_allowed(:officer, state => state.add_version(id, notice)) == is_past
 }
