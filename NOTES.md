@@ -20,7 +20,7 @@
 - A message or a payment type's name can't have an invisible character that sets the direction of text, such as U+202E, since that can make other letters display as a name (422, `text_direction`). Right-to-left scripts are allowed.
 - Names are screened at release. Listing a name later doesn't alter the notices that are already public.
 - A system can't be listed under a name that's in a payment type's id or name, nor the other way round (422).
-- A fault can't start or end in the future. A time with seconds is refused, since rounding could make two faults overlap that never did.
+- A fault can't start or end in the future, nor can a map's change be dated there (400, `in_future`). A draft that gives a future time all the same, as from a map that was stored with one, can't be released (409). A time with seconds is refused, since rounding could make two faults overlap that never did.
 - An unbroken stretch of degraded or unavailable time is one incident. If a correction splits it, it keeps its one notice. If it moves clear of its notice, that's withdrawn and a new one is drafted.
 - A percentage is rounded down to three places. It covers the part of the month between `tracked_from` and now, and is null if that's empty.
 - A notice that's ongoing keeps adding to the figures until its end is released. The passing of time isn't an amendment, but a notice's first release is one, if it changes a figure.

@@ -64,7 +64,7 @@ Bodies are JSON. Times are RFC 3339, in whole minutes, and a period doesn't incl
 | Admin | `GET` or `POST /staff`, `DELETE /staff/:id` | Keeps the accounts |
 | All staff | `POST /password`, `POST /logout` | Changes `password` to `new_password`, or ends the session |
 
-**Maps.** A route is down when any system that it `requires` is down along with all of that system's `backups`. When the real routes change, leave `routes` as it is, and add `"changes": [{"from": TIME, "routes": […]}]`, so that earlier faults are still judged by the routes of their time. Editing the earlier routes corrects history, and drafts amendments.
+**Maps.** A route is down when any system that it `requires` is down along with all of that system's `backups`. Once the real routes have changed, leave `routes` as it is, and add `"changes": [{"from": TIME, "routes": […]}]`, so that earlier faults are still judged by the routes of their time. Editing the earlier routes corrects history, and drafts amendments.
 
 **Notices.** Each version's `kind` is `original`, `amendment`, `withdrawal` or `merger`. When a correction joins two incidents, the earlier notice is amended, and the later one points to it by `merged_into`.
 
@@ -91,6 +91,7 @@ Bodies are JSON. Times are RFC 3339, in whole minutes, and a period doesn't incl
 **Checked by the store on every change,** and tested:
 - Only engineers change the systems, maps and faults, and only officers change what's public.
 - Each new version of a notice passes the screen for internal names and direction controls.
+- No new version of a notice has a period that starts or ends after its release. The proofs count an ongoing fault as down until it's given an end, so they don't rule that out.
 
 **Only tested:**
 - That the screen finds the other spellings that NOTES.md describes, refuses direction controls, and passes ordinary words.

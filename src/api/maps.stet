@@ -26,11 +26,14 @@ fn MapForm.of(eras: Eras) -> MapForm {
   MapForm { routes: eras[0].routes, changes }
 }
 
-fn MapForm.eras(self, tracked_from: Minute) -> Eras {
+// A change can't be entered ahead of time, or an ongoing fault would be judged by routes that don't
+// exist yet.
+fn MapForm.eras(self, tracked_from: Minute, now: Minute) -> Eras {
   var eras = List<Era>(), start = tracked_from, routes = @routes
   for change in @changes {
     end = change.from.minute
     error.check(start < end, "Changes must be in order, and after tracked_from.", code: "bad_order")
+    error.check(end <= now, "A change can't be in the future.", code: "in_future")
     eras.push(Era { span: Span { start, end }, routes })
     start = end
     routes = change.routes
@@ -45,9 +48,9 @@ fn show(_: Engineer, request: Request, id: Str) -> MapForm {
 }
 
 fn save(engineer: Engineer, request: Request, id: Str, form: MapForm) -> Response {
-  database.write(request, engineer.caller, (state, _) => {
+  database.write(request, engineer.caller, (state, tx) => {
     payment_type = error.found(state.payment_types.get(id))
-    map = RouteMap { eras: form.eras(payment_type.tracked_from) }
+    map = RouteMap { eras: form.eras(payment_type.tracked_from, minutes.containing(tx.now)) }
     if not map.systems().all(system => state.systems.has(system)) { fail refusals.unknown_system() }
     state.maps.put(id, map)
     http.json_of(200, MapForm.of(map.eras))
