@@ -32,6 +32,12 @@ test "a one-word name is found when it's broken up" {
   expect is_found("ledger", text)
 }
 
+test "a trade mark sign doesn't hide a name" {
+  expect is_found("Big Iron", "Our Big™ Iron failed.")
+  expect is_found("payhub", "Pay Hub™ failed.")
+  expect is_found("PayHub™", "PayHub failed.")
+}
+
 test "a coincidence doesn't hide a real mention" {
   expect is_found("atm", each("At midnight, the ATMs failed.", "The ATMs failed at midnight."))
 }
