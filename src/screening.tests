@@ -10,6 +10,7 @@ test "a name is found however it's written" {
     "c.o.r.e.d.b",
     "co\u{200b}re\u{ad}-db7",
     "ＣＯＲＥ－ＤＢ",
+    "ⓒⓞⓡⓔ-㏈",
     "córe–db",
     "xco\u{301}redb",
   )
@@ -67,6 +68,29 @@ test "a name is found with any separators and case, in any surroundings" (
   expect is_found("core-db-main", text + after)
 }
 
+// `ranges` has the first and the last code of each range.
+fn chars_in(ranges: [Int]) -> List<Char> {
+  var chars = List<Char>()
+  for range in ranges.chunks(2) {
+    for code in range[0]..=range[1] {
+      chars.push(Char.of(u32(code)) else panic("it's a character"))
+    }
+  }
+
+  chars
+}
+
+test "no punctuation, symbol or accent hides a name, in the text or as it's listed" {
+  ranges = unicode.category_ranges(each("P", "S", "M")) else panic("Unicode has that category")
+  hiding = chars_in(ranges).filter(c => {
+    not is_found("ledger", "xled{c}gerx")
+      or not is_found("ledger", "{c}led ger{c}")
+      or not is_found("{c}led{c}ger{c}", "ledger")
+  })
+
+  expect hiding == []
+}
+
 test "a name with nothing visible in it doesn't block every text" {
   expect not is_found("\u{3164}", "Card payments")
 }
@@ -79,16 +103,11 @@ test "a name in capitals is found in any surroundings" (before: Text, after: Tex
 
 test "each of Unicode's direction controls is refused" {
   ranges = unicode.property_ranges("Bidi_Control") else panic("Unicode has that property")
-  var count = 0
-  for range in ranges.chunks(2) {
-    for code in range[0]..=range[1] {
-      control = Char.of(u32(code)) else panic("it's a character")
-      expect check_public([], "Cards {control}failed") fails error.Error { status: 422, .. }
-      count += 1
-    }
+  controls = chars_in(ranges)
+  expect controls.size == 12
+  for control in controls {
+    expect check_public([], "Cards {control}failed") fails error.Error { status: 422, .. }
   }
-
-  expect count == 12
 }
 
 test "right-to-left scripts, joiners and new lines may be public" {
