@@ -16,7 +16,7 @@
 6. The monthly figures agree with the released notices.
 
 ## Other rules
-- A system's id and each of its aliases are internal names. One is found whatever its case, accents, separators or invisible characters, and even inside a longer word, or all of those at once. So "ace" blocks "replace", and "core-db-main" blocks "xcore-dbmain". The exception is a one-word name whose letters only meet across the space between two words, and leave out some letters of either, as "atm" does in "at midnight". A look-alike letter from another script isn't recognized.
+- A system's id and each of its aliases are internal names. One is found whatever its case, accents, separators, signs such as ™ or invisible characters, and even inside a longer word, or all of those at once. So "ace" blocks "replace", and "core-db-main" blocks "xcore-dbmain". The exception is a one-word name whose letters only meet across the space between two words, and leave out some letters of either, as "atm" does in "at midnight". A look-alike letter from another script isn't recognized.
 - A message or a payment type's name can't have an invisible character that sets the direction of text, such as U+202E, since that can make other letters display as a name (422, `text_direction`). Right-to-left scripts are allowed.
 - Names are screened at release. Listing a name later doesn't alter the notices that are already public.
 - A system can't be listed under a name that's in a payment type's id or name, nor the other way round (422).

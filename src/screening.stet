@@ -59,8 +59,28 @@ pub fn names_in(text: Str, names: [Text]) -> List<Text> {
     if text.contains(name) { result.has(name) }
   }
 
-  wording = Wording.of(text)
-  names.filter(name => text.contains(name) or wording.mentions(Wording.of(name)))
+  wordings = readings_of(text)
+  names.filter(name => {
+    text.contains(name)
+      or readings_of(name).any(reading => wordings.any(wording => wording.mentions(reading)))
+  })
+}
+
+// A sign may be meant as letters, as in "ⓐtlas", or be no part of a word, as in "Big™ Iron". So a
+// text that has one is read both ways.
+fn readings_of(text: Str) -> List<Wording> {
+  if not text.char_list().any(is_sign) { return [Wording.of(text)] }
+  var unsigned = ""
+  for c in text.chars {
+    unsigned.push_char(if is_sign(c) { '-' } else { c })
+  }
+
+  [Wording.of(text), Wording.of(unsigned)]
+}
+
+// Whether it isn't a letter or a space, but folding may make it one. U+0345 is the one such accent.
+fn is_sign(c: Char) -> Bool {
+  c > '\u{7f}' and (unicode.is_punctuation_or_symbol(c) or c == '\u{345}')
 }
 
 // A text's words, without their case, accents or invisible characters.
