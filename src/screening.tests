@@ -33,6 +33,11 @@ test "a one-word name is found when it's broken up" {
   expect is_found("ledger", text)
 }
 
+test "a one-word name is found as two words in the plural" {
+  expect is_found("payhub", "Both Pay Hubs failed.")
+  expect is_found("mainframe", "Our main frames were slow.")
+}
+
 test "a trade mark sign doesn't hide a name" {
   expect is_found("Big Iron", "Our Big™ Iron failed.")
   expect is_found("payhub", "Pay Hub™ failed.")
