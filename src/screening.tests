@@ -21,6 +21,8 @@ test "a name is found however it's written" {
 test "a name isn't made up from parts of other words" {
   expect not is_found("atm", "It ended at midnight.")
   expect not is_found("esb", "It failed at times between 9 and 10.")
+  expect not is_found("ats", "It failed at sessions, and that sets us back.")
+  expect not is_found("ledger", "We're resending failed German payments.")
 }
 
 test "a name is found with other separators and inside a longer word at once" {
@@ -42,6 +44,15 @@ test "a trade mark sign doesn't hide a name" {
   expect is_found("Big Iron", "Our Big™ Iron failed.")
   expect is_found("payhub", "Pay Hub™ failed.")
   expect is_found("PayHub™", "PayHub failed.")
+}
+
+test "a one-word name is found wherever it's split, with any ending that a noun takes" {
+  name = each("switch", "payhub", "atm")
+  split = each(1..name.size)
+  written = "{name[..split]}{each(" ", "\n", ", ", "\u{200a}")}{name[split..]}"
+  for ending in ["", "s", "es", "S", "'s", "s'", "’s", "2", "s2"] {
+    for after in ["", ".", " failed"] { expect is_found(name, "The {written}{ending}{after}") }
+  }
 }
 
 test "a coincidence doesn't hide a real mention" {
