@@ -121,7 +121,14 @@ fn Wording.mentions(self, name: Wording) -> Bool {
 fn Wording.is_coincidence(self, start: Int, end: Int) -> Bool {
   inside = List.filled_by(end - start - 1, i => start + 1 + i)
   [gap] = inside.filter(at => @breaks.has(at)) else return false
-  @spaces.has(gap) and not (@is_edge(start) and @is_edge(end))
+  @spaces.has(gap) and not (@is_edge(start) and @ends_noun(end))
+}
+
+// Whether a word ends here, or would but for its plural, as "hub" does in "Pay Hubs".
+fn Wording.ends_noun(self, at: Int) -> Bool {
+  ["", "s", "es"].any(
+    ending => @joined.bytes[at..].starts_with(ending) and @is_edge(at + ending.size)
+  )
 }
 
 // Whether a word or a number begins or ends here.
