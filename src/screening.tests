@@ -40,6 +40,11 @@ test "a one-word name is found as two words in the plural" {
   expect is_found("mainframe", "Our main frames were slow.")
 }
 
+test "a name is found with a Cyrillic or Greek letter that looks the same" {
+  expect is_found("ledger", "The l\u{435}dger failed.")
+  expect is_found("atm", "The \u{391}\u{3a4}\u{39c} switch failed.")
+}
+
 test "a trade mark sign doesn't hide a name" {
   expect is_found("Big Iron", "Our Big™ Iron failed.")
   expect is_found("payhub", "Pay Hub™ failed.")
