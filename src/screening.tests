@@ -112,6 +112,32 @@ test "no punctuation, symbol or accent hides a name, in the text or as it's list
   expect hiding == []
 }
 
+// Each is a word in Latin letters, and then in others that look the same.
+const twins: List<(Text, Text)> = [
+  ("ABCEHIJKMOPQSTWXY", "АВСЕНІЈКМОРԚЅТԜХУ"),  // Cyrillic
+  ("acdehijlopqswxyë", "асԁеһіјӏорԛѕԝхуё"),
+  ("ABEHIKMNOPTXYZ", "ΑΒΕΗΙΚΜΝΟΡΤΧΥΖ"),  // Greek
+  ("aikopuvxyó", "αικορυνχγό"),
+]
+
+test "a name is found in any mix of letters that look the same, on either side" (
+  is_swapped: [Bool; 17],
+) {
+  for (latin, other) in twins {
+    var mixed = ""
+    for at, c in latin.char_list() {
+      mixed.push_char(if is_swapped[at] { other.char_list()[at] } else { c })
+    }
+
+    expect is_found(latin, "The {mixed}™ failed.") and is_found(mixed, "The {latin} failed.")
+  }
+}
+
+test "Cyrillic is still matched in any case, and isn't taken for Latin that it doesn't look like" {
+  expect is_found("Витрина™", "ВИТРИНА не работает")
+  expect not is_found("atm", "Банкоматы работают, атмосфера спокойная")
+}
+
 test "a name with nothing visible in it doesn't block every text" {
   expect not is_found("\u{3164}", "Card payments")
 }
