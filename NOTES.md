@@ -5,6 +5,7 @@
 - **Do degraded minutes count against availability?** Here they don't, since payments could be taken. They're shown beside it.
 - **Does a correction reach the public by itself?** Here it doesn't. It drafts an amendment, and the notice and the figures change together when an officer releases that. So an outage whose notice is never released is missing from the figures.
 - **Does "at midnight" contain the name "atm"?** Here it doesn't, or short names would block many ordinary sentences. The price is that "payhub" isn't found in "ePay Hub", though it is in "Pay Hub", "Pay Hubs" and "ePay-Hub". Listing "Pay Hub" as an alias finds them all. The alternative also refuses "failed German payments" for "ledger".
+- **Does "1edger" contain "ledger"?** Here it doesn't, nor do small capitals or look-alikes from scripts other than Cyrillic and Greek. The screen is for slips, and an officer who means to reveal a system can always describe it. The alternative is to allow only listed characters in public text.
 - **Whose month?** Months are in UTC.
 
 ## Rules that must always hold
@@ -16,7 +17,7 @@
 6. The monthly figures agree with the released notices.
 
 ## Other rules
-- A system's id and each of its aliases are internal names. One is found whatever its case, accents, separators, signs such as ™ or invisible characters, and even inside a longer word, or all of those at once. So "ace" blocks "replace", and "core-db-main" blocks "xcore-dbmain". The exception is a one-word name whose letters only meet across the space between two words, and leave out some letters of either, other than a plural's "s" or "es", as "atm" does in "at midnight". A look-alike letter from another script isn't recognized.
+- A system's id and each of its aliases are internal names. One is found whatever its case, accents, separators, signs such as ™ or invisible characters, and even inside a longer word, or all of those at once. So "ace" blocks "replace", and "core-db-main" blocks "xcore-dbmain". The exception is a one-word name whose letters only meet across the space between two words, and leave out some letters of either, other than a plural's "s" or "es", as "atm" does in "at midnight". A Cyrillic or Greek letter also counts as the Latin one that it looks like.
 - A message or a payment type's name can't have an invisible character that sets the direction of text, such as U+202E, since that can make other letters display as a name (422, `text_direction`). Right-to-left scripts are allowed.
 - Names are screened at release. Listing a name later doesn't alter the notices that are already public.
 - A system can't be listed under a name that's in a payment type's id or name, nor the other way round (422).

@@ -66,17 +66,31 @@ pub fn names_in(text: Str, names: [Text]) -> List<Text> {
   })
 }
 
-// A sign may be meant as letters, as in "ⓐtlas", or be no part of a word, as in "Big™ Iron". So a
-// text that has one is read both ways.
+// Each way that a reader could take `text`. A sign may be meant as letters, as in "ⓐtlas", or be no
+// part of a word, as in "Big™ Iron". A Cyrillic or Greek letter may pass for a Latin one.
 fn readings_of(text: Str) -> List<Wording> {
-  if not text.char_list().any(is_sign) { return [Wording.of(text)] }
-  var unsigned = ""
-  for c in text.chars {
-    unsigned.push_char(if is_sign(c) { '-' } else { c })
+  var spellings: List<Text> = [text]
+  if not text.is_ascii() {
+    spellings.push_unique(map_chars(text, c => if is_sign(c) { '-' } else { c }))
+    for spelling in copy spellings {
+      spellings.push_unique(unicode.nfc(map_chars(unicode.nfd(spelling), latin_twin)))
+    }
   }
 
-  [Wording.of(text), Wording.of(unsigned)]
+  spellings.map(spelling => Wording.of(spelling))
 }
+
+fn map_chars(text: Str, replacement: fn(Char) -> Char) -> Text {
+  var mapped = ""
+  for c in text.chars { mapped.push_char(replacement(c)) }
+  mapped
+}
+
+// Cyrillic and then Greek letters, above the Latin ones that they look like.
+const look_alikes = "АВСЕНІЈКМОРԚЅТԜХУасԁеһіјӏорԛѕԝхуΑΒΕΗΙΚΜΝΟΡΤΧΥΖαικορυνχγ".char_list()
+const latin_twins = "ABCEHIJKMOPQSTWXYacdehijlopqswxyABEHIKMNOPTXYZaikopuvxy".char_list()
+
+fn latin_twin(c: Char) -> Char { latin_twins[look_alikes.find(c) else return c] }
 
 // Whether it isn't a letter or a space, but folding may make it one. U+0345 is the one such accent.
 fn is_sign(c: Char) -> Bool {

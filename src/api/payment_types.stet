@@ -11,9 +11,13 @@ import /src/state { PaymentType, State, database }
 
 pub fn add_routes(edit router: http.Router<Text>) {
   router.read("GET /payment-types", list)
-  router.write("POST /payment-types", add)
-  router.write("PATCH /payment-types/:id", rename)
   router.write("DELETE /payment-types/:id", remove)
+
+  // These screen their text, which can take most of a second at the quota of systems.
+  router.with(http.Options { cpu: 5s }, group => {
+    group.write("POST /payment-types", add)
+    group.write("PATCH /payment-types/:id", rename)
+  })
 }
 
 pub data PaymentTypeView is Json { id: Text, name: Text, tracked_from: Stamp }
