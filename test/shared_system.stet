@@ -31,6 +31,15 @@ fn check_page(page: json.Doc, newest_hour: Int) {
   if seen.size != 2 * payment_type_count { panic("the page is short, or repeats a draft") }
 }
 
+// The page has to hold the last payment type's long incident, and point to the one before's.
+fn check_short_page(page: json.Doc) {
+  if page.at("drafts").items().map(draft => copy draft.at("payment_type").text()) != ["type-99"] {
+    panic("the page has the wrong drafts")
+  }
+
+  if not page.at("next").text().starts_with("type-98.") { panic("the next page skips a draft") }
+}
+
 pub fn run(route_count: Size) {
   url = settings.url("URL") else panic("URL isn't set")
   server = driver.start()
@@ -50,7 +59,7 @@ pub fn run(route_count: Size) {
   // The last fault is a long one on another system. It joins the later three quarters of the rest
   // into one incident of 150,000 periods, and a request hasn't room for every payment type's.
   driver.add_fault(engineer, 1, tracked_from + 15m * fault_count, 45m * fault_count)
-  _ = timed_get(officer, "/drafts?limit=1")
+  check_short_page(timed_get(officer, "/drafts"))
   amended = timed_release(officer, timed_get(officer, "/drafts?payment_type=type-0"), `{}`)
   if amended.at("id").text() != original.at("id").text() { panic("the notice wasn't amended") }
 
