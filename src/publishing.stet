@@ -65,6 +65,14 @@ spec fn is_stored(state: State, payment_type: Str, standing: Standing) -> Bool {
     and notice.periods == standing.periods
 }
 
+const max_page_periods = 100_000
+
+spec fn Pending.period_count(self) -> Int {
+  @draft.periods.size + @draft.replaces.sum(notice => notice.periods.size)
+}
+
+spec fn periods_in(entries: [Pending]) -> Int { entries.sum(entry => entry.period_count()) }
+
 // Returns the drafts of these payment types, newest first, starting at `from` if that's given.
 pub fn pending(
   state: State,
@@ -77,6 +85,9 @@ pub fn pending(
   }
 
   claim result.size <= limit and every entry in result { entry.is_from(from) }
+
+  // However large the incidents are, all but the last fit in a fixed amount of memory.
+  claim result.size <= 2 or periods_in(result[..result.size - 1]) < max_page_periods
   claim are_oldest_first(result.reversed())
 
   // A draft is left out only if the page is full, and has none that's older.
