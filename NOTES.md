@@ -28,5 +28,5 @@
 - A payment type's id and `tracked_from` are fixed. With no map, it has no outages. A notice keeps the name that it was released under.
 - A system can't be removed while a map or a fault names it, nor a payment type that has a map or a notice (409).
 - Each account has one role, which never changes. Admins come only from the server's settings. An admin chooses an account's first password, and so could act in either role through an account that they add.
-- A page of drafts that's too large for one request's memory gets 507, which takes incidents of many thousands of periods each. A smaller `limit` or a `payment_type` still lists them.
+- A page of drafts ends before its `limit` if they'd have 100,000 periods between them, counting those of the notices that they replace. It always has at least one.
 - The quotas are 100 payment types, 2,000 systems and 100,000 faults (409). A system has up to 10 aliases, a payment type up to 10 routes at a time, a route up to 20 required systems, and each of those up to 4 backups. A map may take 256 KiB, and a message 4,000 bytes.

@@ -81,7 +81,7 @@ Bodies are JSON. Times are RFC 3339, in whole minutes, and a period doesn't incl
 - A change to the systems, the maps or the faults changes nothing that's public.
 
 **Proved of the functions that the routes call,** for every input:
-- A draft's periods say just what happened in its stretch of time. Each minute that the notices have wrong is in a draft. A page of drafts is newest first, and leaves out one that was asked for only if it's full and has none that's older.
+- A draft's periods say just what happened in its stretch of time. Each minute that the notices have wrong is in a draft. A page of drafts is newest first, and leaves out one that was asked for only if it's full, of drafts or of periods, and has none that's older.
 - Once its draft has been found, a release is refused just when its words fail the screen. Otherwise it saves that draft's periods with the message given. The notices then say just what happened in that stretch, and what they said before of every other minute and payment type.
 - Each figure that's shown counts the minutes of that calendar month, from `tracked_from` until now, that the stored notices call unavailable or degraded. It counts each once, however many cover it. Its percentage is that share rounded down, so it's 100 only if no minute was unavailable. The list of figures has every tracked month.
 - No reply or refusal of the six public GETs that read stored data depends on the systems, the maps or the faults (src/privacy.stet). Every other route but `/login` and `/healthz` needs someone to be signed in.

@@ -68,10 +68,35 @@ spec fn is_stored(state: State, payment_type: Str, standing: Standing) -> Bool {
 const max_page_periods = 100_000
 
 spec fn Pending.period_count(self) -> Int {
+  opaque
+
+  claim result >= 0
+
   @draft.periods.size + @draft.replaces.sum(notice => notice.periods.size)
 }
 
 spec fn periods_in(entries: [Pending]) -> Int { entries.sum(entry => entry.period_count()) }
+
+// One incident can have any number of periods, so a few drafts may be all that fit in memory.
+// There's always room for two: one to show, and one that the next page begins with.
+spec fn fill_page(drafts: Int, periods: Int, limit: Int) -> Bool {
+  drafts >= limit or (drafts >= 2 and periods >= max_page_periods)
+}
+
+pub fn is_full(page: [Pending], limit: Int) -> Bool {
+  claim result == fill_page(page.size, periods_in(page), limit)
+
+  var periods = 0
+  for at, entry in page {
+    invariant periods == periods_in(page[..at])
+
+    count = entry.draft.periods.size + entry.draft.replaces.sum(notice => notice.periods.size)
+    prove count == entry.period_count() by { unfold entry.period_count() }
+    periods += count
+  }
+
+  page.size >= limit or (page.size >= 2 and periods >= max_page_periods)
+}
 
 // Returns the drafts of these payment types, newest first, starting at `from` if that's given.
 pub fn pending(
@@ -94,7 +119,8 @@ pub fn pending(
   claim every id in payment_types {
     every entry in drafts_of(state, id, timeline.downtime_of(state)) {
       if entry.is_from(from) and not result.has(entry) {
-        result.size == limit and every shown in result { entry.place() <= shown.place() }
+        fill_page(result.size, periods_in(result), limit)
+          and every shown in result { entry.place() <= shown.place() }
       }
     }
   }
@@ -132,7 +158,29 @@ spec fn are_oldest_first(entries: [Pending]) -> Bool {
 
 // Whether there are enough `entries` that are no older than this one to fill a page.
 spec fn Pending.is_outnumbered(self, entries: [Pending], limit: Int) -> Bool {
-  entries.count(other => @place() <= other.place()) >= limit
+  fill_page(entries.count(other => @place() <= other.place()), @periods_since(entries), limit)
+}
+
+spec fn Pending.periods_since(self, entries: [Pending]) -> Int {
+  entries.sum(other => if @place() <= other.place() { other.period_count() } else { 0 })
+}
+
+// Either all that's kept is as new as `entry`, or all that's dropped is older than it.
+proof fn stays_outnumbered(entry: Pending, entries: [Pending], first: Int, limit: Int) {
+  require are_oldest_first(entries), 0 <= first <= entries.size
+  require not entry.is_outnumbered(entries[first..], limit)
+  require first == 0 or fill_page(entries.size - first, periods_in(entries[first..]), limit)
+  claim not entry.is_outnumbered(entries, limit)
+
+  if first > 0 {
+    prove entries[..first] + entries[first..] == entries
+    if entry.place() <= entries[first - 1].place() {
+      prove entry.periods_since(entries[first..]) == periods_in(entries[first..])
+    } else {
+      prove entry.periods_since(entries[..first]) == 0
+      prove entry.periods_since(entries) == entry.periods_since(entries[first..])
+    }
+  }
 }
 
 fn newest(entries: [Pending], limit: Size) -> List<Pending> {
@@ -143,11 +191,34 @@ fn newest(entries: [Pending], limit: Size) -> List<Pending> {
   claim every entry in entries { result.has(entry) or entry.is_outnumbered(result, limit) }
   claim every entry: Pending {
     if (entries.has(entry) and not result.has(entry)) or entry.is_outnumbered(entries, limit) {
-      result.size == limit and every shown in result { entry.place() <= shown.place() }
+      fill_page(result.size, periods_in(result), limit)
+        and every shown in result { entry.place() <= shown.place() }
     }
   }
 
-  copy entries.last_items(limit)
+  claim every entry: Pending {
+    if entry.is_outnumbered(entries, limit) { entry.is_outnumbered(result, limit) }
+  }
+
+  claim result.size <= 2 or periods_in(result[1..]) < max_page_periods
+
+  var first = entries.size
+  while first > 0 and not is_full(entries[first..], limit) {
+    invariant first == entries.size
+      or not fill_page(entries.size - first - 1, periods_in(entries[first + 1..]), limit)
+
+    first -= 1
+  }
+
+  prove every entry: Pending {
+    if not entry.is_outnumbered(entries[first..], limit) {
+      not entry.is_outnumbered(entries, limit)
+    }
+  } by {
+    stays_outnumbered(entry, entries, first, limit)
+  }
+
+  copy entries[first..]
 }
 
 fn newest_of_both(take a: List<Pending>, take b: List<Pending>, limit: Size) -> List<Pending> {

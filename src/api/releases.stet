@@ -57,10 +57,10 @@ fn list(_: Reviewer, request: Request, wanted: Wanted) -> DraftPage {
       .keys()
       .filter(id => wanted.payment_type is none or wanted.payment_type == id)
     waiting = publishing.pending(state, ids, wanted.limit + 1, from)
-    DraftPage {
-      drafts: waiting.first_items(wanted.limit).map(view_of),
-      next: waiting.get(wanted.limit)?.id(),
-    }
+
+    // The last draft of a full page is kept back, to begin the next.
+    shown = waiting.size - Int(publishing.is_full(waiting, wanted.limit + 1))
+    DraftPage { drafts: waiting[..shown].map(view_of), next: waiting.get(shown)?.id() }
   })
 }
 
