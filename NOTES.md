@@ -29,4 +29,5 @@
 - A system can't be removed while a map or a fault names it, nor a payment type that has a map or a notice (409).
 - Each account has one role, which never changes. Admins come only from the server's settings. An admin chooses an account's first password, and so could act in either role through an account that they add.
 - A page of drafts ends before its `limit` if they'd have 100,000 periods between them, counting those of the notices that they replace. It always has at least one.
+- `GET /drafts` works out every payment type's drafts. It can pass its 30 s (504) if nearly all of the quota's faults are on a system that each of 100 maps names hundreds of times. A `payment_type` still lists them.
 - The quotas are 100 payment types, 2,000 systems and 100,000 faults (409). A system has up to 10 aliases, a payment type up to 10 routes at a time, a route up to 20 required systems, and each of those up to 4 backups. A map may take 256 KiB, and a message 4,000 bytes.

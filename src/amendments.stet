@@ -77,6 +77,8 @@ pub fn record(
   tracked_from = (state.payment_types.get(id) else panic("it has a draft")).tracked_from
   periods_after = state.released_periods(id)
   touched = months.covering(extent.start, min(extent.end, now))
+  figures_before = figures.for_months(periods_before, touched, tracked_from, now)
+  figures_after = figures.for_months(periods_after, touched, tracked_from, now)
   for at, month in touched {
     invariant every key: AmendmentKey {
       if state.figure_amendments.row(key) is none { before.figure_amendments.row(key) is none }
@@ -97,8 +99,8 @@ pub fn record(
       amended_at: notice.released_at,
       notice: notice_id,
       version: notice.version,
-      before: figures.for_month(periods_before, month, tracked_from, now),
-      after: figures.for_month(periods_after, month, tracked_from, now),
+      before: figures_before[at],
+      after: figures_after[at],
     }
 
     if amendment.before == amendment.after { continue }

@@ -33,32 +33,39 @@ pub fn Figure.percent_available(self) -> Percent? {
 pub fn for_month(periods: [Period], month: YearMonth, tracked_from: Minute, now: Minute) -> Figure {
   claim result.tally() == tally_for(periods, month, tracked_from, now)
 
-  whole = months.span_of(month)
-  (start, end) = (max(whole.start, tracked_from), min(whole.end, now))
-  if start >= end {
-    return Figure { tracked_minutes: 0, unavailable_minutes: 0, degraded_minutes: 0 }
-  }
-
-  for_window(periods, Span { start, end })
+  for_months(periods, [month], tracked_from, now)[0]
 }
 
-fn for_window(periods: [Period], window: Span) -> Figure {
-  claim result.tally() == Tally.of(periods, window.start, window.end)
-
-  Figure {
-    tracked_minutes: window.end - window.start,
-    unavailable_minutes: count(periods, :unavailable, window),
-    degraded_minutes: count(periods, :degraded, window),
+// The same for each of many months, at little more than the cost of one.
+pub fn for_months(
+  periods: [Period],
+  wanted: [YearMonth],
+  tracked_from: Minute,
+  now: Minute,
+) -> List<Figure> {
+  claim result.size == wanted.size and every at in 0..wanted.size {
+    result[at].tally() == tally_for(periods, wanted[at], tracked_from, now)
   }
-}
 
-fn count(periods: [Period], status: Status, window: Span) -> Int {
-  claim result == count_one_by_one(periods, status, window.start, window.end)
+  unavailable = outages.minutes_with(periods, :unavailable)
+  degraded = outages.minutes_with(periods, :degraded)
+  wanted.map(month => {
+    whole = months.span_of(month)
+    (start, end) = (max(whole.start, tracked_from), min(whole.end, now))
+    if start >= end {
+      return Figure { tracked_minutes: 0, unavailable_minutes: 0, degraded_minutes: 0 }
+    }
 
-  with_status = periods.filter(period => period.status == status).map(period => period.span)
-  set = MinuteSet.within(with_status, window)
-  proof counts_agree(set.spans, periods, status, window, no_end)
-  set.size()
+    window = Span { start, end }
+    (down, slow) = (unavailable.within(window), degraded.within(window))
+    proof counts_agree(down.spans, periods, :unavailable, window, no_end)
+    proof counts_agree(slow.spans, periods, :degraded, window, no_end)
+    Figure {
+      tracked_minutes: end - start,
+      unavailable_minutes: down.size(),
+      degraded_minutes: slow.size(),
+    }
+  })
 }
 
 // A figure's numbers, as the claims count them.

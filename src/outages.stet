@@ -27,7 +27,7 @@ pub type Eras = List<Era>
   where it.size >= 1 and every at in 1..it.size { it[at - 1].span.end == it[at].span.start }
 
 // When each system was down.
-pub type Downtime { by_system: Map<Text, List<Span>> }
+pub type Downtime { by_system: Map<Text, MinuteSet> }
 
 pub fn Downtime.of(faults: [Fault]) -> Downtime {
   claim every system: Text, minute: Int {
@@ -35,13 +35,33 @@ pub fn Downtime.of(faults: [Fault]) -> Downtime {
       == any fault in faults { fault.system == system and fault.span.has(minute) }
   }
 
-  var by_system = Map<Text, List<Span>>()
-  for fault in faults { by_system.get_or_insert(fault.system, []).push(fault.span) }
+  entered = times_by_system(faults)
+  var by_system = Map<Text, MinuteSet>()
+  for system, times in entered {
+    invariant every id: Text, minute: Int {
+      (by_system.get(id) is some(down) and down.has(minute))
+        == (not _rest.has(id) and entered.get(id) is some(given) and covers(given, minute))
+    }
+
+    by_system[system] = MinuteSet.of(times)
+  }
+
   Downtime { by_system }
 }
 
+fn times_by_system(faults: [Fault]) -> Map<Text, List<Span>> {
+  claim every system: Text, minute: Int {
+    (result.get(system) is some(times) and covers(times, minute))
+      == any fault in faults { fault.system == system and fault.span.has(minute) }
+  }
+
+  var by_system = Map<Text, List<Span>>()
+  for fault in faults { by_system.get_or_insert(fault.system, []).push(fault.span) }
+  by_system
+}
+
 pub spec fn Downtime.is_down(self, system: Str, minute: Int) -> Bool {
-  @by_system.get(system) is some(faults) and covers(faults, minute)
+  @by_system.get(system) is some(down) and down.has(minute)
 }
 
 pub spec fn Downtime.can_meet(self, requirement: Requirement, minute: Int) -> Bool {
@@ -182,6 +202,6 @@ fn Downtime.system_down(self, system: Str, window: Span) -> MinuteSet {
     result.has(minute) == (window.has(minute) and @is_down(system, minute))
   }
 
-  faults = @by_system.get(system) else return MinuteSet.of([])
-  MinuteSet.within(faults, window)
+  down = @by_system.get(system) else return MinuteSet.of([])
+  down.within(window)
 }

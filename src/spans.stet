@@ -140,23 +140,14 @@ fn MinuteSet.complement(self) -> MinuteSet {
   MinuteSet { spans: gaps }
 }
 
-// The minutes of `window` that are in any of `spans`.
-pub fn MinuteSet.within(spans: [Span], window: Span) -> MinuteSet {
-  claim every minute: Int {
-    result.has(minute) == (covers(spans, minute) and window.has(minute))
-  }
+// Its minutes that are in `window`. The spans outside that aren't visited, so a long history can be
+// cut into many windows.
+pub fn MinuteSet.within(self, window: Span) -> MinuteSet {
+  claim every minute: Int { result.has(minute) == (@has(minute) and window.has(minute)) }
 
-  var clipped = List<Span>()
-  for at, span in spans {
-    invariant every minute: Int {
-      covers(clipped, minute) == (covers(spans[..at], minute) and window.has(minute))
-    }
-
-    (start, end) = (max(span.start, window.start), min(span.end, window.end))
-    if start < end { clipped.push(Span { start, end }) }
-  }
-
-  MinuteSet.of(clipped)
+  rest = @spans[@spans.partition_point(span => span.end <= window.start)..]
+  inside = MinuteSet { spans: copy rest[..rest.partition_point(span => span.start < window.end)] }
+  inside.intersection(MinuteSet { spans: [window] })
 }
 
 // Goes through the minutes before `end` one at a time, and counts those that `spans` cover.

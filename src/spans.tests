@@ -34,7 +34,7 @@ test "each operation agrees with a count of single minutes" (
   a = MinuteSet.of(left.map(sample => sample.span()))
   b = MinuteSet.of(right.map(sample => sample.span()))
   window = between(0, horizon)
-  expect MinuteSet.within(a.union(b).spans, window).size() == in_either
-  expect MinuteSet.within(a.intersection(b).spans, window).size() == in_both
-  expect MinuteSet.within(a.without(b).spans, window).size() == only_left
+  expect a.union(b).within(window).size() == in_either
+  expect a.intersection(b).within(window).size() == in_both
+  expect a.without(b).within(window).size() == only_left
 }

@@ -74,11 +74,12 @@ pub fn month_list(state: State, id: Str, now: Minute) -> MonthList {
   }
 
   tracked_from = error.found(state.payment_types.get(id)).tracked_from
-  periods = state.released_periods(id)
-  summaries = months.covering(tracked_from, now).reversed().map(month => MonthSummary {
-    month,
-    figure: FigureView.of(figures.for_month(periods, month, tracked_from, now)),
-    times_amended: state.figure_amendments.count_under((id, "{month}")),
+  tracked = months.covering(tracked_from, now).reversed()
+  totals = figures.for_months(state.released_periods(id), tracked, tracked_from, now)
+  summaries = List.filled_by(tracked.size, at => MonthSummary {
+    month: tracked[at],
+    figure: FigureView.of(totals[at]),
+    times_amended: state.figure_amendments.count_under((id, "{tracked[at]}")),
   })
 
   MonthList { months: summaries }
