@@ -74,7 +74,7 @@ Bodies are JSON. Times are RFC 3339, in whole minutes, and a period doesn't incl
 
 **Proved of every route that saves anything,** including any that's added later (`State.rules` in src/state.stet):
 - A notice's periods call a minute unavailable only if, by the faults and the map that were stored when it was released, every route of that time was down. They call it degraded only if a route still worked, and a system that some route normally uses was down.
-- No notice is saved whose message, or whose payment type's name or id, contains a listed system's id or alias exactly as that was listed.
+- No new version of a notice is saved whose message, or whose payment type's name or id, contains a listed system's id or alias exactly as that was listed.
 - A change that moves a month's figure also records an amendment, from the figure before to the figure after.
 - No change makes a minute both unavailable and degraded.
 - No route edits or removes an earlier version of a notice or a figure's amendment, or changes a notice without keeping the version before. Nor does one change a `tracked_from`, or remove a payment type that has a notice.
@@ -91,13 +91,14 @@ Bodies are JSON. Times are RFC 3339, in whole minutes, and a period doesn't incl
 **Checked by the store on every change,** and tested:
 - Only engineers change the systems, maps and faults, and only officers change what's public.
 - Each new version of a notice passes the screen for internal names and direction controls.
+- An earlier version is saved only as a copy of the notice that was public until then.
 - No new version of a notice has a period that starts or ends after its release. The proofs count an ongoing fault as down until it's given an end, so they don't rule that out.
 
 **Only tested:**
 - That the screen finds the other spellings that NOTES.md describes, refuses direction controls, and passes ordinary words.
-- Finding a draft by its id, and refusing one that has changed. That a release leaves the other drafts as they were, and no two notices report the same minute.
+- Where the next page of drafts begins. Finding a draft by its id, and refusing one that has changed. That a release leaves the other drafts as they were, and no two notices report the same minute.
 - The drafted words, the pages of notices and amendments, which notice an amendment points to, and that a figure which didn't move gets none.
 - That only the right roles read the private data, and that a released notice's id gives nothing away.
-- Races, crashes and the quotas' sizes, including nearly all faults being on one shared system.
+- Races, crashes and the quotas' sizes, including nearly all faults being on one shared system, and maps with many changes.
 
 Nothing checks that an officer's own message is true, or that it doesn't describe a system in other words.

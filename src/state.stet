@@ -277,6 +277,14 @@ pub State is saved_state.Stored {
       tx.keeps_rule("a notice changes only by a new version, and the old one is kept", versions)
     proved require kept_versions
 
+    // Earlier versions are public too, and the rules on a notice's words and times don't see them.
+    tx.guard_rule(
+      "a version is kept only as it was released",
+      earlier_versions.all_changes(before.earlier_versions, (key, _, latest) => {
+        latest is some(kept) and kept.version == key.1 and before.notices.get(key.0) == kept
+      }),
+    )
+
     tx.guard_rule(
       "no new version of a notice has an internal name in it",
       new_notices_are_clean(before, after),

@@ -65,8 +65,11 @@ test "only an officer changes what's public" {
   expect is_allowed(role, state => state.add_version("m", notice_saying("Slow")))
     == (role is :officer)
   expect is_allowed(role, state => state.payment_types.remove("cash")) == (role is :officer)
-  expect is_allowed(role, state => state.earlier_versions.put(("m", 1), notice_saying("Slow")))
-    == (role is :officer)
+  expect is_allowed(role, state => state.earlier_versions.put(("n", 2), Notice {
+    ..notice_saying("Up"),
+    version: 2,
+  })) == (role is :officer)
+
   expect is_allowed(
     role,
     state => state.figure_amendments.put(("cards", "2027-01", 2), sample_amendment()),
@@ -86,6 +89,15 @@ test "not even an officer can rewrite what was released" {
   expect not is_allowed(:officer, state => state.notices.remove("n"))
   expect not is_allowed(:officer, state => state.earlier_versions.put(("n", 1), rewritten))
   expect not is_allowed(:officer, state => state.figure_amendments.remove(amendment_key))
+}
+
+test "an earlier version can't be made up" {
+  key = each(("n", 0), ("n", 2), ("m", 1))
+  made_up = Notice { ..notice_saying("Atlas failed"), version: key.1 }
+  expect not is_allowed(:officer, state => state.earlier_versions.put(key, made_up))
+
+  latest = Notice { ..notice_saying("Up"), version: 2 }
+  expect is_allowed(:officer, state => state.earlier_versions.put(key, latest)) == (key == ("n", 2))
 }
 
 test "a notice with an internal name in it can't be saved" {
