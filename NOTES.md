@@ -1,6 +1,10 @@
 # Notes
 
 ## Open questions
+- **How does an admin lose access?** Here they never do. A new `ADMIN_NAME` adds another admin, who can't remove the first, and a new `ADMIN_PASSWORD` changes nothing. So one who has left can still add an engineer and an officer, and publish. The alternative is to let a later admin remove an earlier one.
+- **May an officer's own words say "unavailable" when it was only degraded?** Here they may. The periods and the figures stay true, but the message is screened only for names. The alternative refuses that word, and with it "cards were never unavailable".
+- **Can a released notice be reworded?** Here it can't, until its periods change, and the old version stays public even then. So a name that's listed after its release can't be taken down. The alternative is a redaction, which would be an exception to rule 5.
+- **May the server's log name a system?** Here its audit lines give the id of each system that's saved or removed. The alternative leaves the id out, and the log then doesn't say which one was changed.
 - **What is "degraded"?** Here, a system that one of the payment type's routes normally uses was down, but payments could still get through by a backup or another route. A fault in an idle backup isn't reported, since merchants couldn't notice it.
 - **Do degraded minutes count against availability?** Here they don't, since payments could be taken. They're shown beside it.
 - **Does a correction reach the public by itself?** Here it doesn't. It drafts an amendment, and the notice and the figures change together when an officer releases that. So an outage whose notice is never released is missing from the figures.
@@ -19,10 +23,10 @@
 ## Other rules
 - A system's id and each of its aliases are internal names. One is found whatever its case, accents, separators, signs such as ™ or invisible characters, and even inside a longer word, or all of those at once. So "ace" blocks "replace", and "core-db-main" blocks "xcore-dbmain". The exception is a one-word name whose letters only meet across the space between two words, and leave out some letters of either, other than a plural's "s" or "es", as "atm" does in "at midnight". A Cyrillic or Greek letter also counts as the Latin one that it looks like.
 - A message or a payment type's name can't have an invisible character that sets the direction of text, such as U+202E, since that can make other letters display as a name (422, `text_direction`). Right-to-left scripts are allowed.
-- Names are screened at release. Listing a name later doesn't alter the notices that are already public.
+- Names are screened at release. If a stored payment type's id fails that, as it may after the screen is made stricter, its releases are refused until the system is replaced by one with another id.
 - A system can't be listed under a name that's in a payment type's id or name, nor the other way round (422).
 - A fault can't start or end in the future, nor can a map's change be dated there (400, `in_future`). A draft that gives a future time all the same, as from a map that was stored with one, can't be released (409). A time with seconds is refused, since rounding could make two faults overlap that never did.
-- An unbroken stretch of degraded or unavailable time is one incident. If a correction splits it, it keeps its one notice. If it moves clear of its notice, that's withdrawn and a new one is drafted.
+- An unbroken stretch of degraded or unavailable time is one incident. If a correction splits it, it keeps its one notice. An ongoing notice also takes in any later incident that's entered before its end is released. If it moves clear of its notice, that's withdrawn and a new one is drafted.
 - A percentage is rounded down to three places. It covers the part of the month between `tracked_from` and now, and is null if that's empty.
 - A notice that's ongoing keeps adding to the figures until its end is released. The passing of time isn't an amendment, but a notice's first release is one, if it changes a figure.
 - A payment type's id and `tracked_from` are fixed. With no map, it has no outages. A notice keeps the name that it was released under.
