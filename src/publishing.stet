@@ -91,7 +91,6 @@ pub fn is_full(page: [Pending], limit: Int) -> Bool {
     invariant periods == periods_in(page[..at])
 
     count = entry.draft.periods.size + entry.draft.replaces.sum(notice => notice.periods.size)
-    prove count == entry.period_count() by { unfold entry.period_count() }
     periods += count
   }
 
@@ -171,16 +170,6 @@ proof fn stays_outnumbered(entry: Pending, entries: [Pending], first: Int, limit
   require not entry.is_outnumbered(entries[first..], limit)
   require first == 0 or fill_page(entries.size - first, periods_in(entries[first..]), limit)
   claim not entry.is_outnumbered(entries, limit)
-
-  if first > 0 {
-    prove entries[..first] + entries[first..] == entries
-    if entry.place() <= entries[first - 1].place() {
-      prove entry.periods_since(entries[first..]) == periods_in(entries[first..])
-    } else {
-      prove entry.periods_since(entries[..first]) == 0
-      prove entry.periods_since(entries) == entry.periods_since(entries[first..])
-    }
-  }
 }
 
 fn newest(entries: [Pending], limit: Size) -> List<Pending> {
@@ -203,12 +192,7 @@ fn newest(entries: [Pending], limit: Size) -> List<Pending> {
   claim result.size <= 2 or periods_in(result[1..]) < max_page_periods
 
   var first = entries.size
-  while first > 0 and not is_full(entries[first..], limit) {
-    invariant first == entries.size
-      or not fill_page(entries.size - first - 1, periods_in(entries[first + 1..]), limit)
-
-    first -= 1
-  }
+  while first > 0 and not is_full(entries[first..], limit) { first -= 1 }
 
   prove every entry: Pending {
     if not entry.is_outnumbered(entries[first..], limit) {
