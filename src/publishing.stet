@@ -68,8 +68,6 @@ spec fn is_stored(state: State, payment_type: Str, standing: Standing) -> Bool {
 const max_page_periods = 100_000
 
 spec fn Pending.period_count(self) -> Int {
-  opaque
-
   claim result >= 0
 
   @draft.periods.size + @draft.replaces.sum(notice => notice.periods.size)
@@ -86,14 +84,9 @@ spec fn fill_page(drafts: Int, periods: Int, limit: Int) -> Bool {
 pub fn is_full(page: [Pending], limit: Int) -> Bool {
   claim result == fill_page(page.size, periods_in(page), limit)
 
-  var periods = 0
-  for at, entry in page {
-    invariant periods == periods_in(page[..at])
-
-    count = entry.draft.periods.size + entry.draft.replaces.sum(notice => notice.periods.size)
-    periods += count
-  }
-
+  periods = page.sum(
+    entry => entry.draft.periods.size + entry.draft.replaces.sum(notice => notice.periods.size)
+  )
   page.size >= limit or (page.size >= 2 and periods >= max_page_periods)
 }
 
