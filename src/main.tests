@@ -13,10 +13,11 @@ fn with_server(scene: fn()) {
   scenarios.run(main, settings: ["ADMIN_NAME=root", "ADMIN_PASSWORD=root password"], scene)
 }
 
-fn log_in(name: Str) -> TestClient {
-  as_user(name)
-    .with_login(anonymous().post("/login", "name={name}&password={name}+password", :form))
+fn try_login(name: Str) -> Reply {
+  anonymous().post("/login", "name={name}&password={name}+password", :form)
 }
+
+fn log_in(name: Str) -> TestClient { as_user(name).with_login(try_login(name)) }
 
 fn add_staff(by: TestClient, name: Str, role: Str) -> Reply {
   by.post(
@@ -53,6 +54,53 @@ test "someone who is removed is signed out" {
     eve = log_in("eve")
     expect root.delete("/staff/{id}").status() == 204
     expect eve.post("/logout", "").status() == 401
+  })
+}
+
+fn restart_as(name: Str) {
+  start(["ADMIN_NAME={name}", "ADMIN_PASSWORD={name} password"])
+}
+
+// Someone who is signed in, and the path that removes their account.
+data Account { name: Text, client: TestClient, path: Text }
+
+fn account_of(name: Str) -> Account {
+  login = try_login(name)
+  Account { name, client: as_user(name).with_login(login), path: "/staff/{login.text_at("id")}" }
+}
+
+fn add_admin(name: Str) -> Account {
+  restart_as(name)
+  account_of(name)
+}
+
+fn Account.remove(self, other: Account) -> Reply { @client.delete(other.path) }
+
+test "an admin is replaced by starting with a new name, and removing the old one" {
+  with_server(() => {
+    root = account_of("root")
+    _ = hire("eve", "engineer")
+    root2 = add_admin("root2")
+    staff = root2.client.get("/staff")
+    expect [0, 1, 2].map(i => staff.text_at("staff.{i}.role")) == ["admin", "engineer", "admin"]
+    (of_later, of_self) = (root.remove(root2), root2.remove(root2))
+    expect of_later.status() == 403 and of_self.status() == 403
+    expect root2.client.get("/faults").status() == 403
+
+    expect root2.remove(root).status() == 204
+    expect root.client.get("/staff").status() == 401 and try_login("root").status() == 401
+    expect try_login("eve").status() == 200
+    restart_as("root")
+    expect try_login("root").status() == 401 and try_login("root2").status() == 200
+
+    root3 = add_admin("root3")
+    root4 = add_admin("root4")
+    expect root3.remove(root4).status() == 403
+    expect root3.remove(root2).status() == 204
+    expect root4.remove(root3).status() == 204
+
+    expect of_later.text_at("message").contains("added after you")
+    expect of_self.text_at("message").contains("yourself")
   })
 }
 
