@@ -4,7 +4,7 @@ import json
 import tasks
 import server/access_test { Customer }
 import server/request_search
-import server/scenarios { Reply, TestClient, anonymous, as_user, kill, start, wait }
+import server/scenarios { Reply, TestClient, anonymous, as_user, kill, move_clock, start, wait }
 import server/two_worlds
 
 with scenarios
@@ -101,6 +101,84 @@ test "an admin is replaced by starting with a new name, and removing the old one
 
     expect of_later.text_at("message").contains("added after you")
     expect of_self.text_at("message").contains("yourself")
+  })
+}
+
+type AdminNumber = Int where 0 <= it < 4
+
+type AdminStep =
+  | add(is_clock_set_back: Bool)
+  | restart_with_settings_of(AdminNumber)
+  | remove(by: AdminNumber, whom: AdminNumber)
+
+type AdminSteps = List<AdminStep> where it.size <= 10
+
+// `admins` are all who were ever added, in order. The others are positions among them.
+fn expect_removal(admins: [Account], edit removed: Set<Int>, caller: Int, target: Int) {
+  expected = if removed.has(caller) {
+    401
+  } else if removed.has(target) {
+    404
+  } else if target < caller {
+    204
+  } else {
+    403
+  }
+
+  expect admins[caller].remove(admins[target]).status() == expected
+  if expected == 204 { removed.add(target) }
+}
+
+fn expect_access(admins: [Account], removed: Set<Int>) {
+  for number, admin in admins {
+    status = if removed.has(number) { 401 } else { 200 }
+    expect admin.client.get("/staff").status() == status
+    expect try_login(admin.name).status() == status
+  }
+}
+
+test "an admin has access until a later one removes them, and never after" (steps: AdminSteps) {
+  set_time_limit(5m)
+  with_server(() => {
+    var admins: List<Account> = [account_of("root")], removed = Set<Int>()
+    for step in [AdminStep.add(is_clock_set_back: true)] + steps {
+      match step {
+        :add(is_clock_set_back) => {
+          if is_clock_set_back { move_clock(-1h) }
+          admins.push(add_admin("admin{99 - admins.size}"))  // A later name sorts first.
+        }
+        :restart_with_settings_of(number) => restart_as(admins[number % admins.size].name)
+        :remove(by, whom) =>
+          expect_removal(admins, edit removed, by % admins.size, whom % admins.size)
+      }
+    }
+
+    expect_access(admins, removed)
+    for caller in 0..admins.size {
+      for target in 0..admins.size { expect_removal(admins, edit removed, caller, target) }
+    }
+
+    expect removed.size == admins.size - 1
+    expect_access(admins, removed)
+  })
+}
+
+test "when admins remove one another at the same time, the last stays, and the removed do no more" {
+  with_server(() => {
+    first = account_of("root")
+    second = add_admin("root2")
+    third = add_admin("root3")
+    statuses = simulate(only: [], () => tasks.map_index(4, i => match i {
+      0 => second.remove(first).status()
+      1 => third.remove(second).status()
+      2 => second.remove(third).status()
+      else => add_staff(second.client, "mal", "officer").status()
+    }))
+
+    expect statuses is [204 | 401, 204, 403 | 401, 201 | 401]
+    staff = third.client.get("/staff")
+    expect staff.contains(`"root"`) == (statuses[0] == 401) and not staff.contains(`"root2"`)
+    expect staff.contains(`"mal"`) == (statuses[3] == 201)
   })
 }
 
