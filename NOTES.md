@@ -1,7 +1,7 @@
 # Notes
 
 ## Open questions
-- **How does an admin lose access?** Here they never do. A new `ADMIN_NAME` adds another admin, who can't remove the first, and a new `ADMIN_PASSWORD` changes nothing. So one who has left can still add an engineer and an officer, and publish. The alternative is to let a later admin remove an earlier one.
+- **May one admin remove another, if both were stored before admins had an order?** Here neither may (403), and an admin from a new `ADMIN_NAME` can remove both. The only trace of their order is the clock's time in their ids. The alternative goes by that, and breaks rule 7 if the clock was ever wrong.
 - **May an officer's own words say "unavailable" when it was only degraded?** Here they may. The periods and the figures stay true, but the message is screened only for names. The alternative refuses that word, and with it "cards were never unavailable".
 - **Can a released notice be reworded?** Here it can't, until its periods change, and the old version stays public even then. So a name that's listed after its release can't be taken down. The alternative is a redaction, which would be an exception to rule 5.
 - **May the server's log name a system?** Here its audit lines give the id of each system that's saved or removed. The alternative leaves the id out, and the log then doesn't say which one was changed.
@@ -19,6 +19,7 @@
 4. The public learns nothing about faults or the map until a communications officer releases it, and only engineers change those.
 5. What was released is never rewritten in silence: every earlier version of a notice stays readable, and so does every figure that a release changed.
 6. The monthly figures agree with the released notices.
+7. A removed admin can do nothing, and no admin can remove a later one.
 
 ## Other rules
 - A system's id and each of its aliases are internal names. One is found whatever its case, accents, separators, signs such as ™ or invisible characters, and even inside a longer word, or all of those at once. So "ace" blocks "replace", and "core-db-main" blocks "xcore-dbmain". The exception is a one-word name whose letters only meet across the space between two words, and leave out some letters of either, other than a plural's "s" or "es", as "atm" does in "at midnight". A Cyrillic or Greek letter also counts as the Latin one that it looks like.
@@ -32,6 +33,8 @@
 - A payment type's id and `tracked_from` are fixed. With no map, it has no outages. A notice keeps the name that it was released under.
 - A system can't be removed while a map or a fault names it, nor a payment type that has a map or a notice (409).
 - Each account has one role, which never changes. Admins come only from the server's settings. An admin chooses an account's first password, and so could act in either role through an account that they add.
+- An admin can't remove themselves or a later admin (403, `outranked`), so one always remains. Which is later doesn't depend on the clock.
+- Each `ADMIN_NAME` is used once. Starting with it again neither changes that admin's password nor brings them back.
 - A page of drafts ends before its `limit` if they'd have 100,000 periods between them, counting those of the notices that they replace. It always has at least one.
 - `GET /drafts` works out every payment type's drafts. It can pass its 30 s (504) if nearly all of the quota's faults are on a system that each of 100 maps names hundreds of times. A `payment_type` still lists them.
 - The quotas are 100 payment types, 2,000 systems and 100,000 faults (409). A system has up to 10 aliases, a payment type up to 10 routes at a time, a route up to 20 required systems, and each of those up to 4 backups. A map may take 256 KiB, and a message 4,000 bytes.

@@ -42,6 +42,15 @@ curl $api/notices
 curl $api/availability/cards/2026-12       # 99.932%, amended to 99.977%
 ```
 
+## Replacing an admin
+
+1. Restart the server on the same data, with a new `ADMIN_PASSWORD` and an `ADMIN_NAME` that no admin has had and no account has now. That adds an admin, and removes nobody.
+2. Log in as the new admin, and find the old one's `id` in `GET /staff`.
+3. Send `DELETE /staff/:id`. The old admin's tokens and password stop working at once, and starting with the old settings doesn't bring them back.
+4. Read `GET /staff` again. The accounts that the old admin added are still there, so remove any that you don't know, or whose password they may still know.
+
+An admin can remove any admin who was added earlier, but not themselves or a later one. Admins who were all added before the server kept their order can't remove one another, so begin at step 1 for them too.
+
 ## The API
 
 Bodies are JSON. Times are RFC 3339, in whole minutes, and a period doesn't include its `end`, which is null while it's ongoing. A failure has an `error` code and a `message`. Where a reply has a `next`, pass that as `?from=` for the next page, and set its size with `?limit=` (50, or up to 200).
@@ -61,7 +70,7 @@ Bodies are JSON. Times are RFC 3339, in whole minutes, and a period doesn't incl
 | Engineer or officer | `GET /drafts?payment_type=` | Lists what's waiting for release, newest first |
 | Officer | `POST /drafts/:id/release` | Releases a draft, with its own `message` or the one that's sent. It gets 422 and the `names` if the notice has any internal ones, and 409 if the draft has changed since it was read |
 | | `POST /payment-types`, `PATCH` or `DELETE /payment-types/:id` | Adds a payment type, changes its `name`, or removes an unused one |
-| Admin | `GET` or `POST /staff`, `DELETE /staff/:id` | Keeps the accounts |
+| Admin | `GET` or `POST /staff`, `DELETE /staff/:id` | Keeps the accounts. Only a later admin can remove an admin |
 | All staff | `POST /password`, `POST /logout` | Changes `password` to `new_password`, or ends the session |
 
 **Maps.** A route is down when any system that it `requires` is down along with all of that system's `backups`. Once the real routes have changed, leave `routes` as it is, and add `"changes": [{"from": TIME, "routes": […]}]`, so that earlier faults are still judged by the routes of their time. Editing the earlier routes corrects history, and drafts amendments.
@@ -98,6 +107,7 @@ Bodies are JSON. Times are RFC 3339, in whole minutes, and a period doesn't incl
 - That the screen finds the other spellings that NOTES.md describes, refuses direction controls, and passes ordinary words.
 - Where the next page of drafts begins. Finding a draft by its id, and refusing one that has changed. That a release leaves the other drafts as they were, and no two notices report the same minute.
 - The drafted words, the pages of notices and amendments, which notice an amendment points to, and that a figure which didn't move gets none.
+- That a removed admin is locked out, and that only a later admin can remove one. A new admin's rank is proved to be above every stored account's, and the accounts library compares the ranks.
 - That only the right roles read the private data, and that a released notice's id gives nothing away.
 - Races, crashes and the quotas' sizes, including nearly all faults being on one shared system, and maps with many changes.
 

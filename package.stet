@@ -8,3 +8,5 @@ limits src/main.stet
   may edit ($DATA or data) including $MORE_DATA
   // A change that did this would be left out of the proofs in State.rules.
   nobody may use saved_state.Tx.skip_proof
+  // These would let a route remove an admin other than by a later one.
+  nobody may use members.allowed_by_app, members.as_self, members.delete_account

@@ -2,9 +2,11 @@
 // release its notice.
 import error
 import server/http { SignedIn }
+import server/members
 import server/verbs
 
-// `number` is what server/members saves with each account.
+// `number` is what server/members saves with each account. For an admin it's the lowest: each new
+// one gets a higher number, and the library lets an admin remove only those whose number is lower.
 pub table Role | number: Int {
   engineer     | 1
   officer      | 2
@@ -12,7 +14,17 @@ pub table Role | number: Int {
 }
 
 pub fn Role.from_number(number: Int) -> Role {
+  if number >= Role.admin.number { return :admin }
   Role.all.first_where(role => role.number == number) else panic("every account is given a role")
+}
+
+// The number for an admin who's added now. The order of `staff` can't stand in for it, since that
+// follows the clock, which may have been set back.
+pub fn next_admin_number(staff: [members.Member]) -> Int {
+  claim result >= Role.admin.number and every member in staff { result > member.role }
+
+  highest = staff.map(member => member.role).max() else return Role.admin.number
+  max(highest + 1, Role.admin.number)
 }
 
 // A caller who keeps the private map and the fault timeline.

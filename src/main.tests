@@ -104,6 +104,53 @@ test "an admin is replaced by starting with a new name, and removing the old one
   })
 }
 
+// Until admins had an order, each was saved with the number 3. OLD_ADMIN adds one in that way.
+fn main_with_old_admins() -> u8 {
+  {
+    with saved_state.Store = database.open() {
+      members.add_admin_from_env("OLD_ADMIN", "OLD_PASSWORD", database, role: 3)
+    }
+  } catch _ {
+    return 1
+  }
+
+  main()
+}
+
+test "admins who were stored with no order can be removed by a new one, and not by each other" {
+  settings = ["OLD_ADMIN=root", "OLD_PASSWORD=root password"]
+  scenarios.run(main_with_old_admins, settings: settings, () => {
+    start(["OLD_ADMIN=root2", "OLD_PASSWORD=root2 password"])
+    restart_as("root2")
+    (root, root2) = (account_of("root"), account_of("root2"))
+    for refusal in [root.remove(root2), root2.remove(root)] {
+      expect refusal.status() == 403 and refusal.text_at("message").contains("new ADMIN_NAME")
+    }
+
+    root3 = add_admin("root3")
+    for earlier in [root, root2] {
+      expect earlier.remove(root3).status() == 403 and root3.remove(earlier).status() == 204
+      restart_as(earlier.name)
+      expect try_login(earlier.name).status() == 401
+    }
+  })
+}
+
+test "a later admin may do just what the first may" {
+  with_server(() => {
+    login = try_login(add_admin("root2").name)
+    admin = as_user("root2").with_login(login)
+    expect login.text_at("role") == "admin"
+    for path in ["/systems", "/faults", "/drafts"] { expect admin.get(path).status() == 403 }
+    expect add_payment_type(admin, "cards", "Cards").status() == 403
+    expect add_staff(admin, "mal", "admin").status() == 400
+
+    // Any admin can remove an account that they add.
+    id = add_staff(admin, "eve", "engineer").text_at("id")
+    expect log_in("root").delete("/staff/{id}").status() == 204
+  })
+}
+
 type AdminNumber = Int where 0 <= it < 4
 
 type AdminStep =

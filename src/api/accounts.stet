@@ -58,7 +58,7 @@ fn list(_: Staff<Text>) -> StaffList {
 data NewStaff is Json { name: Text, password: Text, role: Role }
 
 fn add(admin: Staff<Text>, request: Request, new: NewStaff) -> Response {
-  // One admin can't remove another, so an admin who was added here could never be removed.
+  // Admins come only from the settings, so that one who leaves can't have appointed another.
   error.check(new.role is not :admin, "The role must be engineer or officer.", code: "bad_role")
   password = members.hash_password(new.password, database)
   database.write(request, admin, (_, tx) => {
@@ -70,7 +70,22 @@ fn add(admin: Staff<Text>, request: Request, new: NewStaff) -> Response {
 
 fn remove(admin: Staff<Text>, request: Request, id: Str) -> Response {
   database.write(request, admin, (_, tx) => {
+    if tx.members.get(id) is some(member) and member.role >= admin.role {
+      fail error.forbidden(why_outranked(admin, member), code: "outranked")
+    }
+
     members.remove_account(edit tx, id, members.as_staff(admin), database)
     http.empty(204)
   })
+}
+
+// server/members would refuse these too, but without saying why.
+fn why_outranked(admin: Staff<Text>, member: members.Member) -> error.Sentence {
+  if member.id == admin.id {
+    "You can't remove yourself. Only an admin who is added after you can."
+  } else if member.role > admin.role {
+    "You can't remove an admin who was added after you."
+  } else {
+    "It wasn't recorded which of you was added first. A new ADMIN_NAME can remove either."
+  }
 }
