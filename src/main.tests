@@ -673,6 +673,63 @@ test "there's no figure for a month that isn't tracked" {
   })
 }
 
+// Returns the path of a new fault on 2026-12-10.
+fn add_december_fault(engineer: TestClient, system: Str, start: Str, end: Str) -> Text {
+  body = json.object()
+    .put("system", system)
+    .put("start", "2026-12-10T{start}:00Z")
+    .put("end", "2026-12-10T{end}:00Z")
+  "/faults/{engineer.post("/faults", body.finish()).text_at("id")}"
+}
+
+// December's unavailable and degraded minutes.
+fn december_minutes() -> (Int, Int) {
+  month = anonymous().get("/availability/cards/2026-12")
+  (month.int_at("figure.unavailable_minutes"), month.int_at("figure.degraded_minutes"))
+}
+
+fn is_not_unavailable(reply: Reply) -> Bool {
+  reply.status() == 422 and reply.text_at("error") == "not_unavailable"
+}
+
+test "an original, an amendment or a withdrawal says unavailable only if its draft does" {
+  with_server(() => {
+    (engineer, officer) = (hire("eve", "engineer"), hire("olga", "officer"))
+    expect add_payment_type(officer, "cards", "Cards", "2026-12-01T00:00:00Z").status() == 201
+    for id in ["ledger", "standby"] { expect engineer.put("/systems/{id}", `{}`).status() == 200 }
+    map = `{"routes":[{"requires":[{"system":"ledger","backups":["standby"]}]}]}`
+    expect engineer.put("/maps/cards", map).status() == 200
+
+    ledger_fault = add_december_fault(engineer, "ledger", "09:00", "10:00")
+    path = release_path(officer)
+    refusal = release_saying(officer, "Card payments were UNAVAILABLE.")
+    expect is_not_unavailable(refusal) and refusal.text_at("message").contains("Reword")
+    expect is_not_unavailable(release_saying(officer, "Cards were never unavailable."))
+    named = release_saying(officer, "The ledger was unavailable.")
+    expect named.status() == 422 and named.text_at("error") == "internal_name"
+    expect notice_count() == 0
+    original = officer.post(path, `{"message":"Card payments were slow."}`)
+    expect original.status() == 201
+
+    standby_fault = add_december_fault(engineer, "standby", "09:30", "09:40")
+    amended = release_saying(officer, "Card payments were unavailable for ten minutes.")
+    expect amended.status() == 201 and december_minutes() == (10, 50)
+    expect anonymous().get("/availability/cards/2026-12").json_at("figure.percent_available")
+      == "99.977"
+
+    expect engineer.delete(standby_fault).status() == 204
+    expect is_not_unavailable(release_saying(officer, "We were wrong to say unavailable."))
+    expect december_minutes() == (10, 50)
+    expect officer.post(release_path(officer), `{}`).status() == 201
+    expect december_minutes() == (0, 60)
+    expect anonymous().get("/notices/{original.text_at("id")}/versions/2").body == amended.body
+
+    expect engineer.delete(ledger_fault).status() == 204
+    expect is_not_unavailable(release_saying(officer, "Nothing was unavailable."))
+    expect release_saying(officer, "There was no disruption.").status() == 201
+  })
+}
+
 test "when two officers release a draft while it's corrected, at most one notice comes of it" {
   with_bank((engineer, officer) => {
     officers = [officer, hire("otto", "officer")]
