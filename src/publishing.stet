@@ -8,7 +8,7 @@ import ./drafts { Draft, Standing }
 import ./minutes
 import ./outages { Downtime, Period, Status, reports }
 import ./screening { is_clean }
-import ./state { Notice, State, adds_no_contradiction, new_notices_are_fit }
+import ./state { Notice, State, adds_no_contradiction, new_notices_are_fit, overstates_nothing }
 import ./timeline { happened }
 
 // A draft that's waiting for an officer. `name` is its payment type's public one.
@@ -311,6 +311,7 @@ pub fn release(edit state: State, edit tx: Tx, chosen: Pending, message: Str) ->
   // These are what `State.rules` asks of every route.
   claim new_notices_are_fit(old state, state)
   claim adds_no_contradiction(old state, state)
+  claim overstates_nothing(old state, state)
   claim amendments.are_complete(old state, state, minutes.containing(old tx.now))
 
   Pending { payment_type, name, draft } = chosen

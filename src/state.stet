@@ -11,6 +11,7 @@ import ./names { Name }
 import ./outages { Eras, Fault, Period, Status, reports }
 import ./screening
 import ./timeline { happened }
+import ./wording
 
 // A kind of payment, as the public knows it. Nothing is reported of it before `tracked_from`.
 pub data PaymentType { name: Name, tracked_from: Minute }
@@ -322,6 +323,7 @@ pub State is saved_state.Stored {
       proved require amendments.are_complete(before, after, tx.now.ms().floor_div(60_000))
       proved require new_notices_are_fit(before, after)
       proved require adds_no_contradiction(before, after)
+      proved require overstates_nothing(before, after)
     }
   }
 }
@@ -355,6 +357,24 @@ pub spec fn adds_no_contradiction(before: State, after: State) -> Bool {
   every id: Text, minute: Int {
     if after.tells(id, :unavailable, minute) and after.tells(id, :degraded, minute) {
       before.tells(id, :unavailable, minute) and before.tells(id, :degraded, minute)
+    }
+  }
+}
+
+// A notice is saved with the word "unavailable" only if it has such a period, or the notice that
+// it's merged into does. The drafted message is let off, since a payment type's name is in that.
+pub spec fn overstates_nothing(before: State, after: State) -> Bool {
+  opaque
+
+  claim if identical(before.notices, after.notices) { result }
+
+  every id: Text {
+    if after.notices.row(id) is some(saved)
+        and before.notices.row(id) != saved
+        and saved.message.lower_ascii().contains("unavailable") {
+      after.notices.row(saved.merged_into else id) is some(main)
+        and (saved.message == wording.message(main.name, main.periods)
+          or any period in main.periods { period.status is :unavailable })
     }
   }
 }
