@@ -2,7 +2,6 @@
 
 ## Open questions
 - **May one admin remove another, if both were stored before admins had an order?** Here neither may (403), and an admin from a new `ADMIN_NAME` can remove both. The only trace of their order is the clock's time in their ids. The alternative goes by that, and breaks rule 7 if the clock was ever wrong.
-- **May an officer's own words say "unavailable" when it was only degraded?** Here they may. The periods and the figures stay true, but the message is screened only for names. The alternative refuses that word, and with it "cards were never unavailable".
 - **Can a released notice be reworded?** Here it can't, until its periods change, and the old version stays public even then. So a name that's listed after its release can't be taken down. The alternative is a redaction, which would be an exception to rule 5.
 - **May the server's log name a system?** Here its audit lines give the id of each system that's saved or removed. The alternative leaves the id out, and the log then doesn't say which one was changed.
 - **What is "degraded"?** Here, a system that one of the payment type's routes normally uses was down, but payments could still get through by a backup or another route. A fault in an idle backup isn't reported, since merchants couldn't notice it.
@@ -20,10 +19,12 @@
 5. What was released is never rewritten in silence: every earlier version of a notice stays readable, and so does every figure that a release changed.
 6. The monthly figures agree with the released notices.
 7. A removed admin can do nothing, and no admin can remove a later one.
+8. An officer's message is released with the word "unavailable" only if its draft has an unavailable period.
 
 ## Other rules
 - A system's id and each of its aliases are internal names. One is found whatever its case, accents, separators, signs such as ™ or invisible characters, and even inside a longer word, or all of those at once. So "ace" blocks "replace", and "core-db-main" blocks "xcore-dbmain". The exception is a one-word name whose letters only meet across the space between two words, and leave out some letters of either, other than a plural's "s" or "es", as "atm" does in "at midnight". A Cyrillic or Greek letter also counts as the Latin one that it looks like.
 - A message or a payment type's name can't have an invisible character that sets the direction of text, such as U+202E, since that can make other letters display as a name (422, `text_direction`). Right-to-left scripts are allowed.
+- `not_unavailable` comes after a release's other refusals. Only the draft's own periods count, and not those of the notices that it replaces. If the word is allowed, the notices that are merged away get it too. A drafted message that an officer sends back counts as their own.
 - Names are screened at release. If a stored payment type's id fails that, as it may after the screen is made stricter, its releases are refused until the system is replaced by one with another id.
 - A system can't be listed under a name that's in a payment type's id or name, nor the other way round (422).
 - A fault can't start or end in the future, nor can a map's change be dated there (400, `in_future`). A draft that gives a future time all the same, as from a map that was stored with one, can't be released (409). A time with seconds is refused, since rounding could make two faults overlap that never did.

@@ -77,6 +77,8 @@ Bodies are JSON. Times are RFC 3339, in whole minutes, and a period doesn't incl
 
 **Notices.** Each version's `kind` is `original`, `amendment`, `withdrawal` or `merger`. When a correction joins two incidents, the earlier notice is amended, and the later one points to it by `merged_into`.
 
+**The word "unavailable".** If a draft has no unavailable period, an officer's message can't contain that word, in any mix of upper and lower case, or in any sense: "never unavailable" is refused too (422, `not_unavailable`). Reword it, or send no message, which this rule never refuses. Other words, such as "down", aren't judged.
+
 ## What's checked
 
 `stet prove --thorough` runs the proofs, and `stet test --thorough --scripts` the tests. slow/ten_routes.stet says how to run it by hand.
@@ -84,6 +86,7 @@ Bodies are JSON. Times are RFC 3339, in whole minutes, and a period doesn't incl
 **Proved of every route that saves anything,** including any that's added later (`State.rules` in src/state.stet):
 - A notice's periods call a minute unavailable only if, by the faults and the map that were stored when it was released, every route of that time was down. They call it degraded only if a route still worked, and a system that some route normally uses was down.
 - No new version of a notice is saved whose message, or whose payment type's name or id, contains a listed system's id or alias exactly as that was listed.
+- No new version of a notice is saved with "unavailable" in its message, in any case, unless it has an unavailable period, or is merged into a notice that has, or the message is the drafted one.
 - A change that moves a month's figure also records an amendment, from the figure before to the figure after.
 - No change makes a minute both unavailable and degraded.
 - No route edits or removes an earlier version of a notice or a figure's amendment, or changes a notice without keeping the version before. Nor does one change a `tracked_from`, or remove a payment type that has a notice.
@@ -91,7 +94,7 @@ Bodies are JSON. Times are RFC 3339, in whole minutes, and a period doesn't incl
 
 **Proved of the functions that the routes call,** for every input:
 - A draft's periods say just what happened in its stretch of time. Each minute that the notices have wrong is in a draft. A page of drafts is newest first, and leaves out one that was asked for only if it's full, of drafts or of periods, and has none that's older.
-- Once its draft has been found, a release is refused just when its words fail the screen. Otherwise it saves that draft's periods with the message given. The notices then say just what happened in that stretch, and what they said before of every other minute and payment type.
+- Once its draft has been found, a release is refused just when its words fail the screen, it gives a time that hasn't come, or the officer's message says "unavailable" and the draft has no such period. Otherwise it saves that draft's periods with the message given, or else the drafted one. The notices then say just what happened in that stretch, and what they said before of every other minute and payment type.
 - Each figure that's shown counts the minutes of that calendar month, from `tracked_from` until now, that the stored notices call unavailable or degraded. It counts each once, however many cover it. Its percentage is that share rounded down, so it's 100 only if no minute was unavailable. The list of figures has every tracked month.
 - No reply or refusal of the six public GETs that read stored data depends on the systems, the maps or the faults (src/privacy.stet). Every other route but `/login` and `/healthz` needs someone to be signed in.
 
@@ -105,10 +108,11 @@ Bodies are JSON. Times are RFC 3339, in whole minutes, and a period doesn't incl
 
 **Only tested:**
 - That the screen finds the other spellings that NOTES.md describes, refuses direction controls, and passes ordinary words.
+- Which refusal a release gets when several apply.
 - Where the next page of drafts begins. Finding a draft by its id, and refusing one that has changed. That a release leaves the other drafts as they were, and no two notices report the same minute.
 - The drafted words, the pages of notices and amendments, which notice an amendment points to, and that a figure which didn't move gets none.
 - That a removed admin is locked out, and that only a later admin can remove one. A new admin's rank is proved to be above every stored account's, and the accounts library compares the ranks.
 - That only the right roles read the private data, and that a released notice's id gives nothing away.
 - Races, crashes and the quotas' sizes, including nearly all faults being on one shared system, and maps with many changes.
 
-Nothing checks that an officer's own message is true, or that it doesn't describe a system in other words.
+Beyond the word "unavailable", nothing checks that an officer's own message is true, or that it doesn't describe a system in other words.

@@ -730,6 +730,51 @@ test "an original, an amendment or a withdrawal says unavailable only if its dra
   })
 }
 
+test "the word unavailable is allowed in the notices that an outage merges away" {
+  with_bank((engineer, officer) => {
+    _ = add_fault(engineer, "atlas", "02-10T09:00", "02-10T10:00")
+    _ = take_ledgers_down(engineer, "02-10T11:00", "02-10T12:00")
+    (later, _) = (release(officer), release(officer))
+    _ = add_fault(engineer, "hermes", "02-10T10:00", "02-10T11:00")
+    expect release_saying(officer, "Cards were unavailable.").status() == 201
+
+    merged = anonymous().get(later)
+    expect merged.text_at("kind") == "merger" and merged.int_at("periods.size") == 0
+    expect merged.text_at("message") == "Cards were unavailable."
+  })
+}
+
+test "the drafted message is released even if the payment type's name says unavailable" {
+  body = each(`{}`, `{"message":null}`)
+  with_bank((engineer, officer) => {
+    expect officer.patch("/payment-types/cards", `{"name":"Unavailable funds"}`).status() == 200
+    _ = add_fault(engineer, "atlas", "02-10T09:00", "02-10T10:00")
+    drafted = officer.get("/drafts").text_at("drafts.0.message")
+    expect is_not_unavailable(release_saying(officer, drafted))
+    expect officer.post(release_path(officer), body).text_at("message") == drafted
+  })
+}
+
+test "every other refusal of a release comes before not_unavailable" {
+  with_bank((engineer, officer) => {
+    fault = add_fault(engineer, "atlas", "03-01T08:00", "03-01T08:50")
+    (stale, body) = (release_path(officer), `{"message":"Unavailable."}`)
+    set_end(engineer, fault, "03-01T09:00")
+    expect engineer.post(release_path(officer), body).status() == 403
+    expect officer.post("/drafts/none/release", body).status() == 404
+    expect officer.post(stale, body).text_at("error") == "stale_draft"
+    expect release_saying(officer, "unavailable".repeat(400)).status() == 400
+    expect release_saying(officer, "\u{202e}unavailable").text_at("error") == "text_direction"
+    expect is_not_unavailable(officer.post(release_path(officer), body))
+
+    move_clock(-30m)  // The fault now ends in the future.
+    early = officer.post(release_path(officer), body)
+    expect early.status() == 409 and early.text_at("error") == "conflict"
+    expect early.text_at("message").contains("a time that hasn't come")
+    expect release_saying(officer, "Atlas was unavailable.").text_at("error") == "internal_name"
+  })
+}
+
 test "when two officers release a draft while it's corrected, at most one notice comes of it" {
   with_bank((engineer, officer) => {
     officers = [officer, hire("otto", "officer")]

@@ -8,8 +8,12 @@ import ./drafts { Draft, Standing }
 import ./minutes
 import ./outages { Downtime, Period, Status, reports }
 import ./screening { is_clean }
-import ./state { Notice, State, adds_no_contradiction, new_notices_are_fit, overstates_nothing }
+import ./state {
+  Notice, State, adds_no_contradiction, future_time_message, new_notices_are_fit,
+  overstates_nothing,
+}
 import ./timeline { happened }
+import ./wording
 
 // A draft that's waiting for an officer. `name` is its payment type's public one.
 pub data Pending { payment_type: Text, name: Text, draft: Draft }
@@ -276,22 +280,32 @@ pub fn find(state: State, draft_id: Str) -> Pending {
     else fail error.conflict("That draft has changed or been released.", code: "stale_draft")
 }
 
-// Publishes a draft with this message, and returns its notice's id. The earliest of the notices
-// that it replaces is amended, and any others are merged into that one.
-pub fn release(edit state: State, edit tx: Tx, chosen: Pending, message: Str) -> Text {
+// The officer's own message if they sent one, and otherwise the drafted one.
+fn Pending.message(self, sent: Str?) -> Text { sent else wording.message(@name, @draft.periods) }
+
+// Publishes a draft, with any message that was `sent`, and returns its notice's id. The earliest of
+// the notices that it replaces is amended, and any others are merged into that one.
+pub fn release(edit state: State, edit tx: Tx, chosen: Pending, sent: Str?) -> Text {
   proved require chosen.is_current(state)
 
-  // It's refused just when its words don't pass the screen.
+  // It's refused just when its words don't pass the screen, it gives a time that hasn't come, or
+  // the officer says "unavailable" and the draft doesn't.
   claim succeeds
-    == (is_clean((old state).internal_names(), message)
+    == (is_clean((old state).internal_names(), chosen.message(sent))
       and is_clean((old state).internal_names(), chosen.name)
-      and is_clean((old state).internal_names(), chosen.payment_type))
+      and is_clean((old state).internal_names(), chosen.payment_type)
+      and (every period in chosen.draft.periods {
+        period.span.is_known_at(minutes.containing(old tx.now))
+      })
+      and if sent is some(text) and text.lower_ascii().contains("unavailable") {
+        any period in chosen.draft.periods { period.status is :unavailable }
+      })
 
   claim if succeeds {
     state.notices.row(result) is some(saved)
       and saved.payment_type == chosen.payment_type
       and saved.name == chosen.name
-      and saved.message == message
+      and saved.message == chosen.message(sent)
       and saved.kind == chosen.draft.kind()
       and saved.periods == chosen.draft.periods
   }
@@ -315,10 +329,25 @@ pub fn release(edit state: State, edit tx: Tx, chosen: Pending, message: Str) ->
   claim amendments.are_complete(old state, state, minutes.containing(old tx.now))
 
   Pending { payment_type, name, draft } = chosen
+  message = chosen.message(sent)
   internal_names = state.internal_names()
   screening.check_public(internal_names, message)
   screening.check_public(internal_names, name)
   screening.check_public(internal_names, payment_type)
+
+  // The store refuses this too, but only at the end, and it has to come before `not_unavailable`.
+  now = minutes.containing(tx.now)
+  if not draft.periods.all(period => period.span.is_known_at(now)) {
+    fail error.conflict("{future_time_message}")
+  }
+
+  if sent is some(text) and wording.overstates(text, draft.periods) {
+    fail error.new(
+      422,
+      "The draft has no unavailable period. Reword the message without \"unavailable\", or send none.",
+      code: "not_unavailable",
+    )
+  }
 
   id = draft.replaces.first()?.id else tx.new_id()
   if draft.replaces.is_empty() and state.notices.has(id) { panic("a new id is never in use") }
@@ -335,14 +364,7 @@ pub fn release(edit state: State, edit tx: Tx, chosen: Pending, message: Str) ->
   periods_before = state.released_periods(payment_type)
   save_notices(edit state, id, notice, draft.replaces)
   proof tells_after_saving(before, state, chosen, id, notice)
-  amendments.record(
-    edit state,
-    proof_only(before),
-    periods_before,
-    id,
-    draft.extent,
-    minutes.containing(tx.now),
-  )
+  amendments.record(edit state, proof_only(before), periods_before, id, draft.extent, now)
   id
 }
 

@@ -223,6 +223,9 @@ pub fn State.internal_names(self) -> List<Text> {
   names
 }
 
+pub const future_time_message: Literal =
+  "The notice gives a time that hasn't come yet. Check the map's changes."
+
 pub State is saved_state.Stored {
   keeps_members = true
 
@@ -299,7 +302,7 @@ pub State is saved_state.Stored {
         notice = latest else return true
         notice.periods.all(period => period.span.is_known_at(now))
       }),
-      message: "The notice gives a time that hasn't come yet. Check the map's changes.",
+      message: future_time_message,
     )
 
     tx.guard_rule(
@@ -373,8 +376,10 @@ pub spec fn overstates_nothing(before: State, after: State) -> Bool {
         and before.notices.row(id) != saved
         and saved.message.lower_ascii().contains("unavailable") {
       after.notices.row(saved.merged_into else id) is some(main)
-        and (saved.message == wording.message(main.name, main.periods)
-          or any period in main.periods { period.status is :unavailable })
+        and ((any period in main.periods { period.status is :unavailable })
+          or if wording.message(main.name, main.periods) returns drafted {
+            saved.message == drafted
+          })
     }
   }
 }

@@ -1,4 +1,4 @@
-// The message that's proposed for a notice. An officer may release other words instead.
+// The message that's proposed for a notice, and the word that an officer's own can't always use.
 import time
 import ./minutes { Minute, no_end }
 import ./outages { Period, Status }
@@ -17,6 +17,13 @@ pub fn message(public_name: Str, periods: [Period]) -> Text {
   times = "{began} to {clock_time(last.span.end)}"
   totals = Status.all.reversed().filter_map(status => total(periods, status)).join(" and ")
   "{public_name}: {totals} in the period from {times}."
+}
+
+// Whether `text` has the word "unavailable" in it, in whatever sense, and no period has that
+// status.
+pub fn overstates(text: Str, periods: [Period]) -> Bool {
+  text.lower_ascii().contains("unavailable")
+    and not periods.any(period => period.status is :unavailable)
 }
 
 fn total(periods: [Period], status: Status) -> Text? {

@@ -24,3 +24,20 @@ test "a message never gives a status that none of its periods has" (drawn: List<
   expect text.contains(status.name) == not drawn.is_empty()
   expect not text.contains(other)
 }
+
+test "unavailable is found in any case and any place, unless a period has that status" (
+  capitals: [Bool; 11],
+  before: Text,
+  after: Text,
+) {
+  var text = copy before
+  for at, is_capital in capitals {
+    text.push(if is_capital { "UNAVAILABLE"[at] } else { "unavailable"[at] })
+  }
+
+  text.add(after)
+  expect overstates(text, []) and overstates(text, [degraded(0, 5)])
+  expect not overstates(text, [degraded(0, 5), unavailable(5, 6), degraded(6, no_end)])
+}
+
+expect not overstates("Cards were down, and not available.", [degraded(0, 5)])

@@ -74,8 +74,7 @@ data ReleaseForm is Json { message: Message? }
 fn release(officer: Officer, request: Request, id: Str, form: ReleaseForm) -> Response {
   database.write(request, officer.caller, (state, tx) => {
     pending = publishing.find(state, id)
-    message: Text = form.message else wording.message(pending.name, pending.draft.periods)
-    notice_id = publishing.release(edit state, edit tx, pending, message)
+    notice_id = publishing.release(edit state, edit tx, pending, form.message)
     notice = state.notices.get(notice_id) else panic("it has just been saved")
     http.json_of(201, NoticeView.of(notice_id, notice))
   })
