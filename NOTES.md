@@ -2,14 +2,6 @@
 
 ## Open questions
 - **May one admin remove another, if both were stored before admins had an order?** Here neither may (403), and an admin from a new `ADMIN_NAME` can remove both. The only trace of their order is the clock's time in their ids. The alternative goes by that, and breaks rule 7 if the clock was ever wrong.
-- **Can a released notice be reworded?** Here it can't, until its periods change, and the old version stays public even then. So a name that's listed after its release can't be taken down. The alternative is a redaction, which would be an exception to rule 5.
-- **May the server's log name a system?** Here its audit lines give the id of each system that's saved or removed. The alternative leaves the id out, and the log then doesn't say which one was changed.
-- **What is "degraded"?** Here, a system that one of the payment type's routes normally uses was down, but payments could still get through by a backup or another route. A fault in an idle backup isn't reported, since merchants couldn't notice it.
-- **Do degraded minutes count against availability?** Here they don't, since payments could be taken. They're shown beside it.
-- **Does a correction reach the public by itself?** Here it doesn't. It drafts an amendment, and the notice and the figures change together when an officer releases that. So an outage whose notice is never released is missing from the figures.
-- **Does "at midnight" contain the name "atm"?** Here it doesn't, or short names would block many ordinary sentences. The price is that "payhub" isn't found in "ePay Hub", though it is in "Pay Hub", "Pay Hubs" and "ePay-Hub". Listing "Pay Hub" as an alias finds them all. The alternative also refuses "failed German payments" for "ledger".
-- **Does "1edger" contain "ledger"?** Here it doesn't, nor do small capitals or look-alikes from scripts other than Cyrillic and Greek. The screen is for slips, and an officer who means to reveal a system can always describe it. The alternative is to allow only listed characters in public text.
-- **Whose month?** Months are in UTC.
 
 ## Rules that must always hold
 1. A minute of downtime is counted once, however many faults or notices cover it.
@@ -22,20 +14,25 @@
 8. An officer's message is released with the word "unavailable" only if its draft has an unavailable period.
 
 ## Other rules
+- A payment type is degraded when a system that one of its routes normally uses is down, but payments can still get through by a backup or another route. A fault in an idle backup isn't reported. Degraded minutes count as available, and are shown beside the percentage.
+- A correction reaches the public only when an officer releases its amendment, and the notice and the figures then change together. So an outage whose notice is never released is missing from the figures.
+- A released notice isn't reworded, and gets a new version only when its periods change. Nothing that was released is taken down, even if a word in it is listed later.
 - A system's id and each of its aliases are internal names. One is found whatever its case, accents, separators, signs such as ™ or invisible characters, and even inside a longer word, or all of those at once. So "ace" blocks "replace", and "core-db-main" blocks "xcore-dbmain". The exception is a one-word name whose letters only meet across the space between two words, and leave out some letters of either, other than a plural's "s" or "es", as "atm" does in "at midnight". A Cyrillic or Greek letter also counts as the Latin one that it looks like.
+- So "payhub" is found in "Pay Hub", "Pay Hubs" and "ePay-Hub", but not in "ePay Hub" unless "Pay Hub" is listed as an alias. Nor is "ledger" found in "1edger", in small capitals, or in look-alikes from other scripts. The screen is for slips.
 - A message or a payment type's name can't have an invisible character that sets the direction of text, such as U+202E, since that can make other letters display as a name (422, `text_direction`). Right-to-left scripts are allowed.
 - `not_unavailable` comes after a release's other refusals. Only the draft's own periods count, and not those of the notices that it replaces. If the word is allowed, the notices that are merged away get it too. A drafted message that an officer sends back counts as their own.
 - Names are screened at release. If a stored payment type's id fails that, as it may after the screen is made stricter, its releases are refused until the system is replaced by one with another id.
 - A system can't be listed under a name that's in a payment type's id or name, nor the other way round (422).
 - A fault can't start or end in the future, nor can a map's change be dated there (400, `in_future`). A draft that gives a future time all the same, as from a map that was stored with one, can't be released (409). A time with seconds is refused, since rounding could make two faults overlap that never did.
 - An unbroken stretch of degraded or unavailable time is one incident. If a correction splits it, it keeps its one notice. An ongoing notice also takes in any later incident that's entered before its end is released. If it moves clear of its notice, that's withdrawn and a new one is drafted.
-- A percentage is rounded down to three places. It covers the part of the month between `tracked_from` and now, and is null if that's empty.
+- Months are in UTC. A percentage is rounded down to three places. It covers the part of the month between `tracked_from` and now, and is null if that's empty.
 - A notice that's ongoing keeps adding to the figures until its end is released. The passing of time isn't an amendment, but a notice's first release is one, if it changes a figure.
 - A payment type's id and `tracked_from` are fixed. With no map, it has no outages. A notice keeps the name that it was released under.
 - A system can't be removed while a map or a fault names it, nor a payment type that has a map or a notice (409).
 - Each account has one role, which never changes. Admins come only from the server's settings. An admin chooses an account's first password, and so could act in either role through an account that they add.
 - An admin can't remove themselves or a later admin (403, `outranked`), so one always remains. Which is later doesn't depend on the clock.
 - Each `ADMIN_NAME` is used once. Starting with it again neither changes that admin's password nor brings them back.
+- The server's log may name a system: its audit lines give the id of each one that's saved or removed.
 - A page of drafts ends before its `limit` if they'd have 100,000 periods between them, counting those of the notices that they replace. It always has at least one.
 - `GET /drafts` works out every payment type's drafts. It can pass its 30 s (504) if nearly all of the quota's faults are on a system that each of 100 maps names hundreds of times. A `payment_type` still lists them.
 - The quotas are 100 payment types, 2,000 systems and 100,000 faults (409). A system has up to 10 aliases, a payment type up to 10 routes at a time, a route up to 20 required systems, and each of those up to 4 backups. A map may take 256 KiB, and a message 4,000 bytes.

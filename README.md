@@ -9,7 +9,7 @@ Engineers map the systems that each payment type needs, and enter faults. The se
     stet build
     ADMIN_NAME=root ADMIN_PASSWORD='a long password' tmp/main
 
-It listens on `HOST` and `PORT` (127.0.0.1:8080), and keeps its data in the folder `DATA` (data). In another shell:
+It listens on `HOST` and `PORT` (127.0.0.1:8080), and keeps its data in the folder `DATA` (data). **Keep its log private,** since that can name internal systems. In another shell:
 
 ```sh
 api=127.0.0.1:8080
