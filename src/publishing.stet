@@ -305,7 +305,7 @@ pub fn release(edit state: State, edit tx: Tx, chosen: Pending, sent: Str?) -> T
     state.notices.row(result) is some(saved)
       and saved.payment_type == chosen.payment_type
       and saved.name == chosen.name
-      and saved.message == chosen.message(sent)
+      and saved.message == (sent else wording.message(chosen.name, chosen.draft.periods))
       and saved.kind == chosen.draft.kind()
       and saved.periods == chosen.draft.periods
   }
