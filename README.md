@@ -44,7 +44,7 @@ curl $api/availability/cards/2026-12       # 99.932%, amended to 99.977%
 
 ## Replacing an admin
 
-1. Restart the server on the same data, with a new `ADMIN_PASSWORD` and an `ADMIN_NAME` that no admin has had and no account has now. That adds an admin, and removes nobody.
+1. Restart the server on the same data, with a new `ADMIN_PASSWORD` and an `ADMIN_NAME` that no account has ever had. That adds an admin, and removes nobody.
 2. Log in as the new admin, and find the old one's `id` in `GET /staff`.
 3. Send `DELETE /staff/:id`. The old admin's tokens and password stop working at once, and starting with the old settings doesn't bring them back.
 4. Read `GET /staff` again. The accounts that the old admin added are still there, so remove any that you don't know, or whose password they may still know.
@@ -86,7 +86,7 @@ Bodies are JSON. Times are RFC 3339, in whole minutes, and a period doesn't incl
 **Proved of every route that saves anything,** including any that's added later (`State.rules` in src/state.stet):
 - A notice's periods call a minute unavailable only if, by the faults and the map that were stored when it was released, every route of that time was down. They call it degraded only if a route still worked, and a system that some route normally uses was down.
 - No new version of a notice is saved whose message, or whose payment type's name or id, contains a listed system's id or alias exactly as that was listed.
-- No new version of a notice is saved with "unavailable" in its message, in any case, unless it has an unavailable period, or is merged into a notice that has, or the message is the drafted one.
+- No new version of a notice is saved with "unavailable" in its message, in capitals or not, unless it has an unavailable period, or is merged into a notice that has, or the message is the drafted one.
 - A change that moves a month's figure also records an amendment, from the figure before to the figure after.
 - No change makes a minute both unavailable and degraded.
 - No route edits or removes an earlier version of a notice or a figure's amendment, or changes a notice without keeping the version before. Nor does one change a `tracked_from`, or remove a payment type that has a notice.
