@@ -1,17 +1,19 @@
 # Notes
 
 ## Open questions
-- **May one admin remove another, if both were stored before admins had an order?** Here neither may (403), and an admin from a new `ADMIN_NAME` can remove both. The only trace of their order is the clock's time in their ids. The alternative goes by that, and breaks rule 7 if the clock was ever wrong.
+- **Which minutes have begun, if the server's clock is set back?** Here announcements go by the time of the latest release until the clock has passed it again, so that rules 9 and 10 hold of all that was public by then. The cost: after a release under a clock that was far ahead, nothing before that time can be announced or changed. The alternative trusts the clock, and lets an outage be excused afterwards by setting it back.
 
 ## Rules that must always hold
 1. A minute of downtime is counted once, however many faults or notices cover it.
-2. A payment type is called unavailable only when every route that could carry it was down.
-3. A notice that contains a listed internal system name is never released.
-4. The public learns nothing about faults or the map until a communications officer releases it, and only engineers change those.
-5. What was released is never rewritten in silence: every earlier version of a notice stays readable, and so does every figure that a release changed.
-6. The monthly figures agree with the released notices.
+2. A payment type is called unavailable only when every route that could carry it was down or, in an announcement, was planned to be.
+3. A notice or an announcement that contains a listed internal system name is never released.
+4. The public learns nothing about faults, planned work or the map until a communications officer releases it, and only engineers change those.
+5. What was released is never rewritten in silence: every earlier version of a notice or an announcement stays readable, and so does every figure that a release changed.
+6. The monthly figures agree with the released notices and announcements.
 7. A removed admin can do nothing, and no admin can remove a later one.
 8. An officer's message is released with the word "unavailable" only if its draft has an unavailable period.
+9. Downtime can't be excused afterwards: a minute counts as planned only if the public had 48 hours' unbroken warning that it would be unavailable.
+10. Releasing an announcement changes no notice and no figure, nor what was announced of a minute that has begun.
 
 ## Other rules
 - A payment type is degraded when a system that one of its routes normally uses is down, but payments can still get through by a backup or another route. A fault in an idle backup isn't reported. Degraded minutes count as available, and are shown beside the percentage.
@@ -23,16 +25,20 @@
 - `not_unavailable` comes after a release's other refusals. Only the draft's own periods count, and not those of the notices that it replaces. If the word is allowed, the notices that are merged away get it too. A drafted message that an officer sends back counts as their own.
 - Names are screened at release. If a stored payment type's id fails that, as it may after the screen is made stricter, its releases are refused until the system is replaced by one with another id.
 - A system can't be listed under a name that's in a payment type's id or name, nor the other way round (422).
-- A fault can't start or end in the future, nor can a map's change be dated there (400, `in_future`). A draft that gives a future time all the same, as from a map that was stored with one, can't be released (409). A time with seconds is refused, since rounding could make two faults overlap that never did.
+- A fault can't start or end in the future, nor can a map's change be dated there (400, `in_future`). A notice's draft that gives a future time all the same, as from a map that was stored with one, can't be released (409). A time with seconds is refused, since rounding could make two faults overlap that never did.
 - An unbroken stretch of degraded or unavailable time is one incident. If a correction splits it, it keeps its one notice. An ongoing notice also takes in any later incident that's entered before its end is released. If it moves clear of its notice, that's withdrawn and a new one is drafted.
+- Announcements are grouped, amended, merged and withdrawn as notices are, but never together with a notice. Faults play no part in them, and planned work plays none in notices.
+- A minute has begun from its first instant, so at 03:00:00 the first that can be announced is 03:01. The 48 hours run from the instant of the release, and exactly 48 is enough.
+- Only releases give or break a warning. Work that's deleted and entered again, with no release in between, keeps its warning.
+- Planned work that has ended stays listed, counts towards its quota and keeps its system in use until it's deleted. A `PATCH` of it gets `in_past`, unless that moves its end into the future.
 - Months are in UTC. A percentage is rounded down to three places. It covers the part of the month between `tracked_from` and now, and is null if that's empty.
-- A notice that's ongoing keeps adding to the figures until its end is released. The passing of time isn't an amendment, but a notice's first release is one, if it changes a figure.
+- A notice that's ongoing keeps adding to the figures until its end is released. The passing of time isn't an amendment, but a notice's first release is one, if it changes a figure. So is a release that moves only the planned minutes.
 - A payment type's id and `tracked_from` are fixed. With no map, it has no outages. A notice keeps the name that it was released under.
-- A system can't be removed while a map or a fault names it, nor a payment type that has a map or a notice (409).
+- A system can't be removed while a map, a fault or planned work names it, nor a payment type that has a map, a notice or an announcement, even a withdrawn one (409).
 - Each account has one role, which never changes. Admins come only from the server's settings. An admin chooses an account's first password, and so could act in either role through an account that they add.
-- An admin can't remove themselves or a later admin (403, `outranked`), so one always remains. Which is later doesn't depend on the clock.
+- An admin can't remove themselves or a later admin (403, `outranked`), so one always remains. Which is later doesn't depend on the clock. Admins who were both stored before admins had an order can't remove one another, but an admin from a new `ADMIN_NAME` can remove both.
 - Each `ADMIN_NAME` is used once. Starting with it again neither changes that admin's password nor brings them back.
 - The server's log may name a system: its audit lines give the id of each one that's saved or removed.
 - A page of drafts ends before its `limit` if they'd have 100,000 periods between them, counting those of the notices that they replace. It always has at least one.
 - `GET /drafts` works out every payment type's drafts. It can pass its 30 s (504) if nearly all of the quota's faults are on a system that each of 100 maps names hundreds of times. A `payment_type` still lists them.
-- The quotas are 100 payment types, 2,000 systems and 100,000 faults (409). A system has up to 10 aliases, a payment type up to 10 routes at a time, a route up to 20 required systems, and each of those up to 4 backups. A map may take 256 KiB, and a message 4,000 bytes.
+- The quotas are 100 payment types, 2,000 systems, 100,000 faults and 10,000 pieces of planned work (409). A system has up to 10 aliases, a payment type up to 10 routes at a time, a route up to 20 required systems, and each of those up to 4 backups. A map may take 256 KiB, and a message 4,000 bytes.
