@@ -16,6 +16,7 @@ import ./api/refusals
 import ./api/systems
 import ./api/maps
 import ./api/faults
+import ./api/maintenance
 import ./api/releases
 import ./api/notices
 import ./api/availability
@@ -33,6 +34,7 @@ fn add_routes(edit router: http.Router<Text>) {
   systems.add_routes(edit router)
   maps.add_routes(edit router)
   faults.add_routes(edit router)
+  maintenance.add_routes(edit router)
   releases.add_routes(edit router)
   notices.add_routes(edit router)
   availability.add_routes(edit router)

@@ -807,6 +807,60 @@ test "whatever fails, a notice and its figure's amendment are saved together, an
   })
 }
 
+fn post_work(engineer: TestClient, system: Str, start: Str, end: Str) -> Reply {
+  body = json.object().put("system", system).put("start", at(start)).put("end", at(end))
+  engineer.post("/maintenance", body.finish())
+}
+
+// Returns the new work's path.
+fn plan_work(engineer: TestClient, system: Str, start: Str, end: Str) -> Text {
+  "/maintenance/{post_work(engineer, system, start, end).text_at("id")}"
+}
+
+fn is_refused(reply: Reply, status: Int, code: Str) -> Bool {
+  reply.status() == status and reply.text_at("error") == code
+}
+
+test "work is planned, moved and removed, and isn't a fault" {
+  with_bank((engineer, _) => {
+    expect engineer.put("/systems/zeus", `{}`).status() == 200
+    work = plan_work(engineer, "zeus", "03-07T02:00", "03-07T06:00")
+    expect post_work(engineer, "atlas", "03-01T08:00", "03-01T09:01").status() == 201
+    set_end(engineer, work, "03-07T07:00")
+    listed = engineer.get("/maintenance?system=zeus")
+    expect listed.int_at("maintenance.size") == 1
+    expect listed.text_at("maintenance.0.end") == at("03-07T07:00")
+
+    expect engineer.get("/faults").int_at("faults.size") == 0
+    expect engineer.delete(work.replace("maintenance", "faults")).status() == 404
+    expect is_refused(engineer.delete("/systems/zeus"), 409, "in_use")
+    expect engineer.delete(work).status() == 204 and engineer.delete(work).status() == 404
+    expect engineer.delete("/systems/zeus").status() == 204
+  })
+}
+
+test "work is on a listed system, and has an end that's still to come and within 366 days" {
+  with_bank((engineer, _) => {
+    expect is_refused(
+      post_work(engineer, "zeus", "03-07T02:00", "03-07T06:00"),
+      400,
+      "unknown_system",
+    )
+    expect is_refused(post_work(engineer, "atlas", "03-07T02:00", "03-07T02:00"), 400, "bad_order")
+    expect is_refused(post_work(engineer, "atlas", "03-01T08:00", "03-01T09:00"), 400, "in_past")
+    endless = engineer.post("/maintenance", `{"system":"atlas","start":"2027-03-07T02:00:00Z"}`)
+    expect endless.status() == 400 and endless.text_at("field") == "end"
+
+    work = plan_work(engineer, "atlas", "03-01T08:00", "03-01T09:01")
+    expect engineer.patch(work, `{"end":null}`).text_at("field") == "end"
+    expect engineer.patch(work, `{"end":"2027-03-07T06:00:15Z"}`).text_at("field") == "end"
+    expect is_refused(engineer.patch(work, `{"end":"2028-03-01T09:01:00Z"}`), 400, "too_far")
+    wait(1m)
+    expect is_refused(engineer.patch(work, `{"system":"hermes"}`), 400, "in_past")
+    expect engineer.patch(work, `{"end":"2028-03-01T09:01:00Z"}`).status() == 200
+  })
+}
+
 test "the public can't tell that a fault has been entered" {
   two_worlds.run(with_server, worlds => {
     (engineer, officer) = set_up_bank()
@@ -903,17 +957,22 @@ fn set_up_team(name: Str) -> Customer {
   expect anonymous().get("{notice}/versions/1").status() == 200
   expect anonymous().get("/availability/{id}/2027-02").status() == 200
 
+  work = plan_work(engineer, system, "03-07T02:00", "03-07T06:00")
+  set_end(engineer, work, "03-07T07:00")
+
   Customer {
     people: [root, engineer, officer],
     refused: [
       (root, "/systems/*"),
       (root, "/maps/*"),
       (root, "/faults/*"),
+      (root, "/maintenance/*"),
       (root, "/drafts/*"),
       (root, "POST PATCH DELETE /payment-types/*"),
       (officer, "/systems/*"),
       (officer, "/maps/*"),
       (officer, "/faults/*"),
+      (officer, "/maintenance/*"),
       (officer, "/staff/*"),
       (engineer, "POST /drafts/*"),
       (engineer, "POST PATCH DELETE /payment-types/*"),

@@ -3,7 +3,7 @@ import json { Json }
 import ./names { Slug }
 import ./spans { MinuteSet, Span, covers }
 
-// A period in which one system was down.
+// A period in which one system was down, or is planned to be.
 pub data Fault { system: Slug, span: Span }
 
 // A system that a route can't do without, unless one of its backups takes over.

@@ -65,6 +65,7 @@ pub type State {
   pub systems: store.Table<Text, System> = store.Table(),
   pub maps: store.Table<Text, RouteMap> = store.Table(),  // by payment type
   pub faults: store.Table<Text, Fault> = store.Table(),
+  pub maintenance: store.Table<Text, Fault> = store.Table(),  // planned work
 
   // What the officers have published, which anyone may read.
   pub payment_types: store.Table<Text, PaymentType> = store.Table(),
@@ -106,6 +107,7 @@ pub fn RouteMap.systems(self) -> Set<Text> {
 pub fn State.uses_system(self, id: Str) -> Bool {
   @maps.all().values().any(map => map.systems().has(id))
     or @faults.all().values().any(fault => fault.system == id)
+    or @maintenance.all().values().any(work => work.system == id)
 }
 
 pub fn State.uses_payment_type(self, id: Str) -> Bool {
@@ -231,12 +233,21 @@ pub State is saved_state.Stored {
 
   fn rules(before: State, after: State, edit tx: Tx) {
     // A new table won't compile until it's listed here.
-    State { systems, maps, faults, payment_types, notices, earlier_versions, figure_amendments } =
-      after
+    State {
+      systems,
+      maps,
+      faults,
+      maintenance,
+      payment_types,
+      notices,
+      earlier_versions,
+      figure_amendments,
+    } = after
 
     keeps_private = systems.all_changes(before.systems, (_, _, _) => false)
       and maps.all_changes(before.maps, (_, _, _) => false)
       and faults.all_changes(before.faults, (_, _, _) => false)
+      and maintenance.all_changes(before.maintenance, (_, _, _) => false)
     is_engineer = tx.role == Role.engineer.number
     tx.guard_rule("only an engineer changes what's private", keeps_private or is_engineer)
 
@@ -314,6 +325,11 @@ pub State is saved_state.Stored {
       "the quota of faults",
       faults.size() <= 100_000,
       message: "There are too many faults.",
+    )
+    tx.guard_rule(
+      "the quota of planned work",
+      maintenance.size() <= 10_000,
+      message: "There is too much planned work.",
     )
     tx.guard_rule(
       "the quota of payment types",

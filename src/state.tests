@@ -53,11 +53,19 @@ test "only an engineer changes what's private" {
   role = each(Role.all)
   fault = Fault { system: "atlas", span: between(0, 5) }
   expect is_allowed(role, state => state.faults.put("f", fault)) == (role is :engineer)
+  expect is_allowed(role, state => state.maintenance.put("w", fault)) == (role is :engineer)
   expect is_allowed(role, state => state.systems.remove("atlas")) == (role is :engineer)
 
   route = Route { requires: [Requirement { system: "atlas" }] }
   map = RouteMap { eras: [Era { span: between(0, 5), routes: [route] }] }
   expect is_allowed(role, state => state.maps.put("cards", map)) == (role is :engineer)
+}
+
+test "there's room for 10,000 pieces of planned work" {
+  (count, work) = (each(10_000, 10_001), Fault { system: "atlas", span: between(20, 25) })
+  expect is_allowed(:engineer, state => {
+    for i in 0..count { state.maintenance.put("{i}", work) }
+  }) == (count == 10_000)
 }
 
 test "only an officer changes what's public" {

@@ -2,6 +2,7 @@
 import error
 import json { Json }
 import server/http { Request, Response }
+import server/store
 import server/verbs { Verbs }
 import /src/access { Engineer }
 import /src/minutes { Stamp, no_end }
@@ -19,27 +20,34 @@ pub fn add_routes(edit router: http.Router<Text>) {
   router.write("DELETE /faults/:id", remove)
 }
 
-data FaultView { id: Text, system: Slug, start: Stamp, end: Stamp? }
-FaultView is Json { writes_null = true }
+pub data FaultView { id: Text, system: Slug, start: Stamp, end: Stamp? }
+pub FaultView is Json { writes_null = true }
 
 data FaultPage { faults: List<FaultView>, next: Text? }
 FaultPage is Json { writes_null = true }
 
-fn view_of(id: Str, fault: Fault) -> FaultView {
+pub fn view_of(id: Str, fault: Fault) -> FaultView {
   FaultForm { system, start, end } = FaultForm.of(fault)
   FaultView { id, system, start, end }
 }
 
-data Wanted is http.Query { system: Text?, from: Text = "", limit: PageSize = paging.usual_size }
+pub data Wanted is http.Query {
+  system: Text?,
+  from: Text = "",
+  limit: PageSize = paging.usual_size,
+}
 
 fn list(_: Engineer, request: Request, wanted: Wanted) -> FaultPage {
   database.read(request, state => {
-    page = state.faults.all().reversed().page(wanted.from, wanted.limit, (id, fault) => {
-      if wanted.system is some(system) and system != fault.system { return none }
-      view_of(id, fault)
-    })
-
+    page = page_of(state.faults, wanted)
     FaultPage { faults: page.items, next: page.next }
+  })
+}
+
+pub fn page_of(entries: store.Table<Text, Fault>, wanted: Wanted) -> store.Page<FaultView> {
+  entries.all().reversed().page(wanted.from, wanted.limit, (id, fault) => {
+    if wanted.system is some(system) and system != fault.system { return none }
+    view_of(id, fault)
   })
 }
 
