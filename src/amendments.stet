@@ -63,7 +63,7 @@ pub fn record(
   proved require state.notices.row(notice_id) is some(saved)
     and every id: Text, status: Status, minute: Int {
       (id == saved.payment_type and extent.has(minute))
-        or state.tells(id, status, minute) == before.tells(id, status, minute)
+        or state.tells(:incident, id, status, minute) == before.tells(:incident, id, status, minute)
     }
 
   proved require identical(state.figure_amendments, before.figure_amendments)

@@ -14,6 +14,10 @@ pub data Standing { id: Text, version: Int, periods: List<Period> }
 // now. It takes in all of those at once, so two notices never speak of the same minute.
 pub data Draft { extent: Span, periods: List<Period>, replaces: List<Standing> }
 
+// What a notice is about. One about planned maintenance is an announcement, and is never drafted,
+// merged or listed together with the others.
+pub type Topic = incident | maintenance
+
 // What one release did to a notice.
 pub type Kind = original | amendment | withdrawal | merger
 

@@ -53,7 +53,7 @@ spec fn Pending.replaces_its_extent(self, state: State) -> Bool {
     is_stored(state, @payment_type, replaced) and replaced.is_within(@draft.extent)
   })
     and every id: Text {
-      if state.notices.row(id) is some(notice) and notice.payment_type == @payment_type {
+      if state.notices.row(id) is some(notice) and notice.is_about(:incident, @payment_type) {
         every period in notice.periods {
           if @draft.extent.overlaps(period.span) {
             any replaced in @draft.replaces { replaced.id == id }
@@ -65,7 +65,7 @@ spec fn Pending.replaces_its_extent(self, state: State) -> Bool {
 
 spec fn is_stored(state: State, payment_type: Str, standing: Standing) -> Bool {
   state.notices.row(standing.id) is some(notice)
-    and notice.payment_type == payment_type
+    and notice.is_about(:incident, payment_type)
     and notice.periods == standing.periods
 }
 
@@ -249,22 +249,23 @@ fn drafts_of(state: State, payment_type: Str, downtime: Downtime) -> List<Pendin
 
 spec fn is_told_wrongly(state: State, payment_type: Str, status: Status, minute: Int) -> Bool {
   state.payment_types.row(payment_type) is not none
-    and state.tells(payment_type, status, minute) != happened(state, payment_type, status, minute)
+    and state.tells(:incident, payment_type, status, minute)
+      != happened(state, payment_type, status, minute)
 }
 
 fn standing_notices(state: State, payment_type: Str) -> List<Standing> {
   claim every standing in result { is_stored(state, payment_type, standing) }
   claim every id: Text {
-    if state.notices.row(id) is some(notice) and notice.payment_type == payment_type {
+    if state.notices.row(id) is some(notice) and notice.is_about(:incident, payment_type) {
       notice.periods.is_empty() or any standing in result { standing.id == id }
     }
   }
 
   claim every status: Status, minute: Int {
-    drafts.tell(result, status, minute) == state.tells(payment_type, status, minute)
+    drafts.tell(result, status, minute) == state.tells(:incident, payment_type, status, minute)
   }
 
-  state.notices_of(payment_type).filter_map(((id, notice)) => {
+  state.notices_of(:incident, payment_type).filter_map(((id, notice)) => {
     if notice.periods.is_empty() { return none }
     Standing { id, version: notice.version, periods: notice.periods }
   })
@@ -313,11 +314,11 @@ pub fn release(edit state: State, edit tx: Tx, chosen: Pending, sent: Str?) -> T
   // The notices now say just what happened in the draft's time, and what they did of all else.
   claim if succeeds {
     every id: Text, status: Status, minute: Int {
-      state.tells(id, status, minute)
+      state.tells(:incident, id, status, minute)
         == if id == chosen.payment_type and chosen.draft.extent.has(minute) {
           happened(old state, id, status, minute)
         } else {
-          (old state).tells(id, status, minute)
+          (old state).tells(:incident, id, status, minute)
         }
     }
   }
@@ -413,11 +414,11 @@ proof fn tells_after_saving(before: State, after: State, chosen: Pending, id: St
   require notice.payment_type == chosen.payment_type and notice.periods == chosen.draft.periods
   require before.notices.row(id) is none or any other in chosen.draft.replaces { other.id == id }
   claim every payment_type: Text, status: Status, minute: Int {
-    after.tells(payment_type, status, minute)
+    after.tells(:incident, payment_type, status, minute)
       == if payment_type == chosen.payment_type and chosen.draft.extent.has(minute) {
         happened(before, payment_type, status, minute)
       } else {
-        before.tells(payment_type, status, minute)
+        before.tells(:incident, payment_type, status, minute)
       }
   }
 }

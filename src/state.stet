@@ -4,7 +4,7 @@ import server/saved_state { Tx }
 import server/store
 import ./access { Role }
 import ./amendments
-import ./drafts { Kind }
+import ./drafts { Kind, Topic }
 import ./figures { Figure, Tally }
 import ./minutes { Minute }
 import ./names { Name }
@@ -23,8 +23,8 @@ pub type Aliases = List<Name> where it.size <= 10
 // The routes that could carry a payment type, over all the time that it has been tracked.
 pub data RouteMap { eras: Eras }
 
-// One version of a public notice. `name` is what its payment type was called at the time. A
-// withdrawal or a merger has no periods.
+// One version of a public notice or announcement. `name` is what its payment type was called at the
+// time. A withdrawal or a merger has no periods.
 pub data Notice {
   payment_type: Text,
   name: Text,
@@ -34,17 +34,19 @@ pub data Notice {
   message: Text,
   periods: List<Period>,
   merged_into: Text? = none,
+  topic: Topic = :incident,
 }
 
+// Each key begins with the topic's name.
 pub data NoticeIndexes {
-  released_at: store.Index<Moment>,
-  payment_type: store.Index<(Text, Moment)>,
+  released_at: store.Index<(Text, Moment)>,
+  payment_type: store.Index<(Text, Text, Moment)>,
 }
 
 pub NoticeIndexes is store.Indexes<Text, Notice> {
   fn add_keys(edit self, _id: Text, notice: Notice) {
-    @released_at.add(notice.released_at)
-    @payment_type.add((notice.payment_type, notice.released_at))
+    @released_at.add((notice.topic.name, notice.released_at))
+    @payment_type.add((notice.topic.name, notice.payment_type, notice.released_at))
   }
 }
 
@@ -110,30 +112,44 @@ pub fn State.uses_system(self, id: Str) -> Bool {
     or @maintenance.all().values().any(work => work.system == id)
 }
 
-pub fn State.uses_payment_type(self, id: Str) -> Bool {
-  @maps.has(id) or not @notices_of(id).is_empty()
+pub fn State.uses_payment_type(self, id: Str) -> Bool { @maps.has(id) or @has_notices(id) }
+
+fn State.has_notices(self, payment_type: Str) -> Bool {
+  not @notices_of(:incident, payment_type).is_empty()
+    or not @notices_of(:maintenance, payment_type).is_empty()
 }
 
-// The latest version of each of a payment type's notices, with its id.
-pub fn State.notices_of(self, payment_type: Str) -> List<(Text, Notice)> {
+pub spec fn Notice.is_about(self, topic: Topic, payment_type: Str) -> Bool {
+  @topic == topic and @payment_type == payment_type
+}
+
+// The latest version of each of a payment type's notices on a topic, with its id.
+pub fn State.notices_of(self, topic: Topic, payment_type: Str) -> List<(Text, Notice)> {
   claim every (id, notice) in result {
-    @notices.row(id) == notice and notice.payment_type == payment_type
+    @notices.row(id) == notice and notice.is_about(topic, payment_type)
   }
 
   claim every id: Text {
-    if @notices.row(id) is some(notice) and notice.payment_type == payment_type {
+    if @notices.row(id) is some(notice) and notice.is_about(topic, payment_type) {
       any row in result { row.0 == id }
     }
   }
 
-  @notices.all_by(it => it.payment_type).under(payment_type).to_list()
+  @notices.all_by(it => it.payment_type).under((topic.name, payment_type)).to_list()
 }
 
-// Whether the latest version of some notice gives the payment type that status in that minute.
-pub spec fn State.tells(self, payment_type: Str, status: Status, minute: Int) -> Bool {
+// Whether the latest version of some notice on the topic gives the payment type that status in that
+// minute.
+pub spec fn State.tells(
+  self,
+  topic: Topic,
+  payment_type: Str,
+  status: Status,
+  minute: Int,
+) -> Bool {
   any id: Text {
     @notices.row(id) is some(notice)
-      and notice.payment_type == payment_type
+      and notice.is_about(topic, payment_type)
       and reports(notice.periods, status, minute)
   }
 }
@@ -143,11 +159,11 @@ spec fn State.told_periods(self, payment_type: Str) -> [Period] {
   opaque
 
   claim every status: Status, minute: Int {
-    reports(result, status, minute) == @tells(payment_type, status, minute)
+    reports(result, status, minute) == @tells(:incident, payment_type, status, minute)
   }
 
   @notices.entries()
-    .filter(row => row.1.payment_type == payment_type)
+    .filter(row => row.1.is_about(:incident, payment_type))
     .flat_map(row => row.1.periods)
 }
 
@@ -170,13 +186,13 @@ pub spec fn State.adds_up_as(self, payment_type: Str, periods: [Period]) -> Bool
   }
 }
 
-// All that the latest versions of a payment type's notices report.
+// All that the latest versions of a payment type's notices report of incidents.
 pub fn State.released_periods(self, payment_type: Str) -> List<Period> {
   claim @adds_up_as(payment_type, result)
 
-  periods = @notices_of(payment_type).flat_map(((_, notice)) => notice.periods)
+  periods = @notices_of(:incident, payment_type).flat_map(((_, notice)) => notice.periods)
   prove every status: Status, minute: Int {
-    reports(periods, status, minute) == @tells(payment_type, status, minute)
+    reports(periods, status, minute) == @tells(:incident, payment_type, status, minute)
   }
 
   periods
@@ -267,7 +283,7 @@ pub State is saved_state.Stored {
     // Either would change its published figures with no amendment.
     tracking = payment_types.all_changes(before.payment_types, (id, previous, latest) => {
       earlier = previous else return true
-      later = latest else return after.notices_of(id).is_empty()
+      later = latest else return not after.has_notices(id)
       later.tracked_from == earlier.tracked_from
     })
 
@@ -285,6 +301,7 @@ pub State is saved_state.Stored {
       earlier = previous else return true
       latest is some(notice)
         and notice.version > earlier.version
+        and notice.topic == earlier.topic
         and earlier_versions.get((id, earlier.version)) == earlier
     })
 
@@ -311,7 +328,7 @@ pub State is saved_state.Stored {
       "no new version of a notice gives a time that hasn't come",
       notices.all_changes(before.notices, (_, _, latest) => {
         notice = latest else return true
-        notice.periods.all(period => period.span.is_known_at(now))
+        notice.topic is :maintenance or notice.periods.all(period => period.span.is_known_at(now))
       }),
       message: future_time_message,
     )
@@ -373,9 +390,9 @@ pub spec fn adds_no_contradiction(before: State, after: State) -> Bool {
 
   claim if identical(before.notices, after.notices) { result }
 
-  every id: Text, minute: Int {
-    if after.tells(id, :unavailable, minute) and after.tells(id, :degraded, minute) {
-      before.tells(id, :unavailable, minute) and before.tells(id, :degraded, minute)
+  every topic: Topic, id: Text, minute: Int {
+    if after.tells(topic, id, :unavailable, minute) and after.tells(topic, id, :degraded, minute) {
+      before.tells(topic, id, :unavailable, minute) and before.tells(topic, id, :degraded, minute)
     }
   }
 }

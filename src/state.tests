@@ -132,3 +132,16 @@ test "a notice can't give a time that hasn't come" {
   id = each("n", "m")
   expect is_allowed(:officer, state => state.add_version(id, notice)) == is_past
 }
+
+fn announcement_saying(message: Str) -> Notice {
+  Notice { ..notice_saying(message), topic: :maintenance, periods: [degraded(20, 30)] }
+}
+
+test "an announcement may give a time that hasn't come, but no internal name" {
+  expect is_allowed(:officer, state => state.add_version("m", announcement_saying("Slow")))
+  expect not is_allowed(:officer, state => state.add_version("m", announcement_saying("ATLAS")))
+}
+
+test "a notice can't become an announcement" {
+  expect not is_allowed(:officer, state => state.add_version("n", announcement_saying("Slow")))
+}

@@ -31,7 +31,18 @@ pub data NoticeView {
 pub NoticeView is Json { writes_null = true }
 
 pub fn NoticeView.of(id: Str, notice: Notice) -> NoticeView {
-  Notice { version, kind, released_at, payment_type, name, message, periods, merged_into } = notice
+  Notice {
+    version,
+    kind,
+    released_at,
+    payment_type,
+    name,
+    message,
+    periods,
+    merged_into,
+    topic: _,
+  } = notice
+
   NoticeView {
     id,
     version,
