@@ -861,6 +861,78 @@ test "work is on a listed system, and has an end that's still to come and within
   })
 }
 
+// Releases the newest draft as it's worded, and returns its announcement's path.
+fn announce(officer: TestClient) -> Text { release(officer).replace("notices", "announcements") }
+
+fn draft_count(officer: TestClient) -> Int { officer.get("/drafts").int_at("drafts.size") }
+
+// Each period at that place in the reply, as in "degraded 02:00-03:00".
+fn periods_at(reply: Reply, path: Str) -> List<Text> {
+  List.filled_by(reply.int_at("{path}.size"), i => {
+    (start, end) = (reply.text_at("{path}.{i}.start"), reply.text_at("{path}.{i}.end"))
+    "{reply.text_at("{path}.{i}.status")} {start[11..16]}-{end[11..16]}"
+  })
+}
+
+test "an announcement is never drafted, listed or read together with a notice" {
+  with_bank((engineer, officer) => {
+    work = plan_work(engineer, "atlas", "03-01T09:01", "03-01T10:00")
+    announcement = announce(officer)
+    wait(5m)
+    _ = add_fault(engineer, "atlas", "03-01T09:01")
+    set_end(engineer, work, "03-01T09:30")
+
+    // The two drafts begin in the same minute, and each has its own page.
+    first = officer.get("/drafts?limit=1")
+    second = officer.get("/drafts?from={first.text_at("next")}")
+    expect first.json_at("drafts.0.planned") == "true"
+      and first.text_at("drafts.0.kind") == "amendment"
+    expect second.int_at("drafts.size") == 1 and second.json_at("drafts.0.planned") == "false"
+    released = officer.post("/drafts/{second.text_at("drafts.0.id")}/release", `{}`)
+    expect released.text_at("kind") == "original" and announce(officer) == announcement
+
+    expect notice_count() == 1
+    expect anonymous().get("/announcements?payment_type=cards").int_at("announcements.size") == 1
+    expect anonymous().get("/announcements?payment_type=cash").int_at("announcements.size") == 0
+    for version in ["", "/versions/1", "/versions/2"] {
+      expect anonymous().get("{announcement}{version}").status() == 200
+      expect anonymous().get("{announcement.replace("announcements", "notices")}{version}").status()
+        == 404
+      expect anonymous().get("/announcements/{released.text_at("id")}{version}").status() == 404
+    }
+  })
+}
+
+test "time changes a draft of work that's under way, and then takes it away" {
+  with_bank((engineer, officer) => {
+    _ = plan_work(engineer, "atlas", "03-01T08:00", "03-01T09:03")
+    expect periods_at(officer.get("/drafts"), "drafts.0.periods") == ["degraded 09:01-09:03"]
+    path = release_path(officer)
+    wait(1m)
+    expect is_refused(officer.post(path, `{}`), 409, "stale_draft")
+    expect periods_at(officer.get("/drafts"), "drafts.0.periods") == ["degraded 09:02-09:03"]
+    wait(1m)
+    expect draft_count(officer) == 0
+  })
+}
+
+test "announcements are merged, and keep their minutes that have begun when the map is removed" {
+  with_bank((engineer, officer) => {
+    _ = plan_work(engineer, "atlas", "03-01T09:02", "03-01T10:00")
+    _ = plan_work(engineer, "atlas", "03-01T11:00", "03-01T12:00")
+    (later, earlier) = (announce(officer), announce(officer))
+    _ = plan_work(engineer, "hermes", "03-01T10:00", "03-01T11:00")
+    expect announce(officer) == earlier
+    expect "/announcements/{anonymous().get(later).text_at("merged_into")}" == earlier
+
+    wait(5m)
+    expect engineer.delete("/maps/cards").status() == 204
+    expect announce(officer) == earlier
+    expect periods_at(anonymous().get(earlier), "periods") == ["degraded 09:02-09:06"]
+    expect is_refused(officer.delete("/payment-types/cards"), 409, "in_use")
+  })
+}
+
 test "the public can't tell that a fault has been entered" {
   two_worlds.run(with_server, worlds => {
     (engineer, officer) = set_up_bank()
@@ -957,8 +1029,10 @@ fn set_up_team(name: Str) -> Customer {
   expect anonymous().get("{notice}/versions/1").status() == 200
   expect anonymous().get("/availability/{id}/2027-02").status() == 200
 
+  // Its draft is released, or it would be the newest one when the next team is set up.
   work = plan_work(engineer, system, "03-07T02:00", "03-07T06:00")
   set_end(engineer, work, "03-07T07:00")
+  expect anonymous().get("{announce(officer)}/versions/1").status() == 200
 
   Customer {
     people: [root, engineer, officer],

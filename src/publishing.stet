@@ -4,56 +4,60 @@ import error
 import sha256
 import server/saved_state { Tx }
 import ./amendments
-import ./drafts { Draft, Standing }
-import ./minutes
+import ./drafts { Draft, Standing, Topic }
+import ./minutes { Minute }
 import ./outages { Downtime, Period, Status, reports }
 import ./screening { is_clean }
 import ./state {
   Notice, State, adds_no_contradiction, future_time_message, new_notices_are_fit,
   overstates_nothing,
 }
-import ./timeline { happened }
+import ./timeline { should_tell }
 import ./wording
 
 // A draft that's waiting for an officer. `name` is its payment type's public one.
-pub data Pending { payment_type: Text, name: Text, draft: Draft }
+pub data Pending { topic: Topic, payment_type: Text, name: Text, draft: Draft }
 
-// When a draft begins, and its payment type. No two drafts have the same.
-pub type Place = (Int, Text)
+// When a draft begins, its payment type, and whether it's planned. No two drafts have the same.
+pub type Place = (Int, Text, Bool)
 
-pub fn Pending.place(self) -> Place { (Int(@draft.extent.start), @payment_type) }
+pub fn Pending.place(self) -> Place { (Int(@draft.extent.start), @payment_type, @is_planned()) }
+
+pub fn Pending.is_planned(self) -> Bool { @topic is :maintenance }
 
 // The id changes whenever the draft does, so an officer can only release what they were shown.
 pub fn Pending.id(self) -> Text {
-  "{@payment_type}.{@draft.extent.start}.{codec.hex(sha256.sha256("{self}")[..12])}"
+  id = "{@payment_type}.{@draft.extent.start}.{codec.hex(sha256.sha256("{self}")[..12])}"
+  if @is_planned() { "{id}.planned" } else { id }
 }
 
 pub fn place_in(draft_id: Str) -> Place? {
-  [payment_type, start, _] = draft_id.split('.').list() else return none
-  some((try start.to_int(), copy payment_type))
+  [payment_type, start, _] = draft_id.trim_suffix(".planned").split('.').list() else return none
+  some((try start.to_int(), copy payment_type, draft_id.ends_with(".planned")))
 }
 
-// It says just what happened within its extent, and replaces just the notices that speak of that.
-spec fn Pending.is_current(self, state: State) -> Bool {
+// It says just what should be told of its extent, and replaces just the notices that speak of that.
+spec fn Pending.is_current(self, state: State, now: Int) -> Bool {
   state.payment_types.row(@payment_type) is some(row)
     and row.name == @name
-    and @is_true(state)
+    and @is_true(state, now)
     and @replaces_its_extent(state)
 }
 
-spec fn Pending.is_true(self, state: State) -> Bool {
+spec fn Pending.is_true(self, state: State, now: Int) -> Bool {
   every status: Status, minute: Int {
     reports(@draft.periods, status, minute)
-      == (@draft.extent.has(minute) and happened(state, @payment_type, status, minute))
+      == (@draft.extent.has(minute)
+        and should_tell(state, @topic, @payment_type, status, minute, now))
   }
 }
 
 spec fn Pending.replaces_its_extent(self, state: State) -> Bool {
   (every replaced in @draft.replaces {
-    is_stored(state, @payment_type, replaced) and replaced.is_within(@draft.extent)
+    is_stored(state, @topic, @payment_type, replaced) and replaced.is_within(@draft.extent)
   })
     and every id: Text {
-      if state.notices.row(id) is some(notice) and notice.is_about(:incident, @payment_type) {
+      if state.notices.row(id) is some(notice) and notice.is_about(@topic, @payment_type) {
         every period in notice.periods {
           if @draft.extent.overlaps(period.span) {
             any replaced in @draft.replaces { replaced.id == id }
@@ -63,9 +67,9 @@ spec fn Pending.replaces_its_extent(self, state: State) -> Bool {
     }
 }
 
-spec fn is_stored(state: State, payment_type: Str, standing: Standing) -> Bool {
+spec fn is_stored(state: State, topic: Topic, payment_type: Str, standing: Standing) -> Bool {
   state.notices.row(standing.id) is some(notice)
-    and notice.is_about(:incident, payment_type)
+    and notice.is_about(topic, payment_type)
     and notice.periods == standing.periods
 }
 
@@ -98,11 +102,12 @@ pub fn is_full(page: [Pending], limit: Int) -> Bool {
 pub fn pending(
   state: State,
   payment_types: [Text],
+  now: Minute,
   limit: Size,
   from: Place? = none,
 ) -> List<Pending> {
   claim every entry in result {
-    entry.is_current(state) and payment_types.has(entry.payment_type)
+    entry.is_current(state, now) and payment_types.has(entry.payment_type)
   }
 
   claim result.size <= limit and every entry in result { entry.is_from(from) }
@@ -112,34 +117,60 @@ pub fn pending(
   claim are_oldest_first(result.reversed())
 
   // A draft is left out only if the page is full, and has none that's older.
-  claim every id in payment_types {
-    every entry in drafts_of(state, id, timeline.downtime_of(state)) {
-      if entry.is_from(from) and not result.has(entry) {
-        fill_page(result.size, periods_in(result), limit)
-          and every shown in result { entry.place() <= shown.place() }
+  claim every topic: Topic {
+    every id in payment_types {
+      every entry in drafts_of(state, topic, id, timeline.downtime_of(state, topic), now) {
+        if entry.is_from(from) and not result.has(entry) {
+          fill_page(result.size, periods_in(result), limit)
+            and every shown in result { entry.place() <= shown.place() }
+        }
       }
     }
   }
 
-  downtime = timeline.downtime_of(state)
+  incidents = newest_on(state, :incident, payment_types, now, limit, from)
+  planned = newest_on(state, :maintenance, payment_types, now, limit, from)
+  newest(newest_of_both(incidents, planned, limit), limit).reversed()
+}
+
+// Enough of one topic's newest drafts to fill a page.
+fn newest_on(
+  state: State,
+  topic: Topic,
+  payment_types: [Text],
+  now: Minute,
+  limit: Size,
+  from: Place?,
+) -> List<Pending> {
+  claim every entry in result {
+    entry.is_current(state, now) and payment_types.has(entry.payment_type) and entry.is_from(from)
+  }
+
+  claim every id in payment_types {
+    every entry in drafts_of(state, topic, id, timeline.downtime_of(state, topic), now) {
+      if entry.is_from(from) { result.has(entry) or entry.is_outnumbered(result, limit) }
+    }
+  }
+
+  downtime = timeline.downtime_of(state, topic)
   var waiting = List<Pending>()
   for at, id in payment_types {
     invariant every entry in waiting {
-      entry.is_current(state) and payment_types.has(entry.payment_type) and entry.is_from(from)
+      entry.is_current(state, now) and payment_types.has(entry.payment_type) and entry.is_from(from)
     }
 
     invariant every done in payment_types[..at] {
-      every entry in drafts_of(state, done, downtime) {
+      every entry in drafts_of(state, topic, done, downtime, now) {
         if entry.is_from(from) { waiting.has(entry) or entry.is_outnumbered(waiting, limit) }
       }
     }
 
     // Every payment type may have a draft for every fault, which is too many to hold at once.
-    wanted = drafts_of(state, id, downtime).filter(entry => entry.is_from(from))
+    wanted = drafts_of(state, topic, id, downtime, now).filter(entry => entry.is_from(from))
     waiting = newest_of_both(waiting, newest(wanted, limit), limit)
   }
 
-  newest(waiting, limit).reversed()
+  waiting
 }
 
 fn Pending.is_from(self, from: Place?) -> Bool {
@@ -219,83 +250,101 @@ fn newest_of_both(take a: List<Pending>, take b: List<Pending>, limit: Size) -> 
   newest(a, limit)
 }
 
-// All of one payment type's drafts, oldest first.
-fn drafts_of(state: State, payment_type: Str, downtime: Downtime) -> List<Pending> {
-  proved require timeline.is_downtime_of(state, downtime)
+// All of one payment type's drafts on a topic, oldest first.
+fn drafts_of(
+  state: State,
+  topic: Topic,
+  payment_type: Str,
+  downtime: Downtime,
+  now: Minute,
+) -> List<Pending> {
+  proved require timeline.is_downtime_of(state, topic, downtime)
   claim every entry in result {
-    entry.payment_type == payment_type and entry.is_current(state)
+    entry.topic == topic and entry.payment_type == payment_type and entry.is_current(state, now)
   }
 
   // Each minute that the public hasn't been told the truth about is in a draft.
   claim every status: Status, minute: Int {
-    if is_told_wrongly(state, payment_type, status, minute) {
+    if is_told_wrongly(state, topic, payment_type, status, minute, now) {
       any entry in result { entry.draft.extent.has(minute) }
     }
   }
 
   name = (state.payment_types.get(payment_type) else return []).name
-  actual = timeline.periods(state, payment_type, downtime)
-  notices = standing_notices(state, payment_type)
+  actual = timeline.periods(state, topic, payment_type, downtime, now)
+  notices = standing_notices(state, topic, payment_type)
   needed = drafts.needed(actual, notices)
-  entries = needed.map(draft => Pending { payment_type, name, draft })
+  entries = needed.map(draft => Pending { topic, payment_type, name, draft })
   prove every entry in entries {
-    entry.draft.is_faithful(actual, notices) and entry.payment_type == payment_type
+    entry.draft.is_faithful(actual, notices)
+      and entry.topic == topic
+      and entry.payment_type == payment_type
   }
 
-  prove every entry in entries { entry.is_true(state) }
+  prove every entry in entries { entry.is_true(state, now) }
   prove every entry in entries { entry.replaces_its_extent(state) }
   entries
 }
 
-spec fn is_told_wrongly(state: State, payment_type: Str, status: Status, minute: Int) -> Bool {
+spec fn is_told_wrongly(
+  state: State,
+  topic: Topic,
+  payment_type: Str,
+  status: Status,
+  minute: Int,
+  now: Int,
+) -> Bool {
   state.payment_types.row(payment_type) is not none
-    and state.tells(:incident, payment_type, status, minute)
-      != happened(state, payment_type, status, minute)
+    and state.tells(topic, payment_type, status, minute)
+      != should_tell(state, topic, payment_type, status, minute, now)
 }
 
-fn standing_notices(state: State, payment_type: Str) -> List<Standing> {
-  claim every standing in result { is_stored(state, payment_type, standing) }
+fn standing_notices(state: State, topic: Topic, payment_type: Str) -> List<Standing> {
+  claim every standing in result { is_stored(state, topic, payment_type, standing) }
   claim every id: Text {
-    if state.notices.row(id) is some(notice) and notice.is_about(:incident, payment_type) {
+    if state.notices.row(id) is some(notice) and notice.is_about(topic, payment_type) {
       notice.periods.is_empty() or any standing in result { standing.id == id }
     }
   }
 
   claim every status: Status, minute: Int {
-    drafts.tell(result, status, minute) == state.tells(:incident, payment_type, status, minute)
+    drafts.tell(result, status, minute) == state.tells(topic, payment_type, status, minute)
   }
 
-  state.notices_of(:incident, payment_type).filter_map(((id, notice)) => {
+  state.notices_of(topic, payment_type).filter_map(((id, notice)) => {
     if notice.periods.is_empty() { return none }
     Standing { id, version: notice.version, periods: notice.periods }
   })
 }
 
 // Fails with 409 if the draft has changed or been released since it was given this id.
-pub fn find(state: State, draft_id: Str) -> Pending {
-  claim if succeeds { result.is_current(state) }
+pub fn find(state: State, draft_id: Str, now: Minute) -> Pending {
+  claim if succeeds { result.is_current(state, now) }
 
   place = error.found(place_in(draft_id))
-  waiting = pending(state, [place.1], limit: 1, from: place)
+  topic: Topic = if place.2 { :maintenance } else { :incident }
+  waiting = newest_on(state, topic, [place.1], now, limit: 1, from: place)
   waiting.first_where(entry => entry.id() == draft_id)
     else fail error.conflict("That draft has changed or been released.", code: "stale_draft")
 }
 
 // The officer's own message if they sent one, and otherwise the drafted one.
-fn Pending.message(self, sent: Str?) -> Text { sent else wording.message(@name, @draft.periods) }
+fn Pending.message(self, sent: Str?) -> Text {
+  sent else wording.message(@topic, @name, @draft.periods)
+}
 
 // Publishes a draft, with any message that was `sent`, and returns its notice's id. The earliest of
 // the notices that it replaces is amended, and any others are merged into that one.
 pub fn release(edit state: State, edit tx: Tx, chosen: Pending, sent: Str?) -> Text {
-  proved require chosen.is_current(state)
+  proved require chosen.is_current(state, minutes.containing(tx.now))
 
-  // It's refused just when its words don't pass the screen, it gives a time that hasn't come, or
-  // the officer says "unavailable" and the draft doesn't.
+  // It's refused just when its words don't pass the screen, a notice gives a time that hasn't come,
+  // or the officer says "unavailable" and the draft doesn't.
   claim succeeds
     == (is_clean((old state).internal_names(), chosen.message(sent))
       and is_clean((old state).internal_names(), chosen.name)
       and is_clean((old state).internal_names(), chosen.payment_type)
-      and (every period in chosen.draft.periods {
+      and (chosen.topic is :maintenance or every period in chosen.draft.periods {
         period.span.is_known_at(minutes.containing(old tx.now))
       })
       and if sent is some(text) and text.lower_ascii().contains("unavailable") {
@@ -304,32 +353,35 @@ pub fn release(edit state: State, edit tx: Tx, chosen: Pending, sent: Str?) -> T
 
   claim if succeeds {
     state.notices.row(result) is some(saved)
-      and saved.payment_type == chosen.payment_type
+      and saved.is_about(chosen.topic, chosen.payment_type)
       and saved.name == chosen.name
-      and saved.message == (sent else wording.message(chosen.name, chosen.draft.periods))
+      and saved.message
+        == (sent else wording.message(chosen.topic, chosen.name, chosen.draft.periods))
       and saved.kind == chosen.draft.kind()
       and saved.periods == chosen.draft.periods
   }
 
-  // The notices now say just what happened in the draft's time, and what they did of all else.
+  // The notices now say just what they should of the draft's time, and what they did of all else.
   claim if succeeds {
-    every id: Text, status: Status, minute: Int {
-      state.tells(:incident, id, status, minute)
-        == if id == chosen.payment_type and chosen.draft.extent.has(minute) {
-          happened(old state, id, status, minute)
-        } else {
-          (old state).tells(:incident, id, status, minute)
-        }
+    every topic: Topic, id: Text, status: Status, minute: Int {
+      state.tells(topic, id, status, minute)
+        == if topic == chosen.topic
+            and id == chosen.payment_type
+            and chosen.draft.extent.has(minute) {
+              should_tell(old state, topic, id, status, minute, minutes.containing(old tx.now))
+            } else {
+              (old state).tells(topic, id, status, minute)
+            }
     }
   }
 
   // These are what `State.rules` asks of every route.
-  claim new_notices_are_fit(old state, state)
+  claim new_notices_are_fit(old state, state, minutes.containing(old tx.now))
   claim adds_no_contradiction(old state, state)
   claim overstates_nothing(old state, state)
   claim amendments.are_complete(old state, state, minutes.containing(old tx.now))
 
-  Pending { payment_type, name, draft } = chosen
+  Pending { topic, payment_type, name, draft } = chosen
   message = chosen.message(sent)
   internal_names = state.internal_names()
   screening.check_public(internal_names, message)
@@ -338,7 +390,7 @@ pub fn release(edit state: State, edit tx: Tx, chosen: Pending, sent: Str?) -> T
 
   // The store refuses this too, but only at the end, and it has to come before `not_unavailable`.
   now = minutes.containing(tx.now)
-  if not draft.periods.all(period => period.span.is_known_at(now)) {
+  if topic is :incident and not draft.periods.all(period => period.span.is_known_at(now)) {
     fail error.conflict("{future_time_message}")
   }
 
@@ -353,6 +405,7 @@ pub fn release(edit state: State, edit tx: Tx, chosen: Pending, sent: Str?) -> T
   id = draft.replaces.first()?.id else tx.new_id()
   if draft.replaces.is_empty() and state.notices.has(id) { panic("a new id is never in use") }
   notice = Notice {
+    topic,
     payment_type,
     name,
     kind: draft.kind(),
@@ -364,8 +417,13 @@ pub fn release(edit state: State, edit tx: Tx, chosen: Pending, sent: Str?) -> T
   spec before = state
   periods_before = state.released_periods(payment_type)
   save_notices(edit state, id, notice, draft.replaces)
-  proof tells_after_saving(before, state, chosen, id, notice)
-  amendments.record(edit state, proof_only(before), periods_before, id, draft.extent, now)
+  proof tells_after_saving(before, state, chosen, id, notice, now)
+
+  // An announcement changes only minutes that haven't begun, and no figure has any of those.
+  if topic is :incident {
+    amendments.record(edit state, proof_only(before), periods_before, id, draft.extent, now)
+  }
+
   id
 }
 
@@ -409,16 +467,27 @@ spec fn are_saved(
 }
 
 // The replaced notices spoke only of the draft's time, and no other notice did.
-proof fn tells_after_saving(before: State, after: State, chosen: Pending, id: Str, notice: Notice) {
-  require chosen.is_current(before), are_saved(before, after, id, notice, chosen.draft.replaces)
-  require notice.payment_type == chosen.payment_type and notice.periods == chosen.draft.periods
+proof fn tells_after_saving(
+  before: State,
+  after: State,
+  chosen: Pending,
+  id: Str,
+  notice: Notice,
+  now: Int,
+) {
+  require chosen.is_current(before, now),
+    are_saved(before, after, id, notice, chosen.draft.replaces)
+  require notice.is_about(chosen.topic, chosen.payment_type)
+    and notice.periods == chosen.draft.periods
   require before.notices.row(id) is none or any other in chosen.draft.replaces { other.id == id }
-  claim every payment_type: Text, status: Status, minute: Int {
-    after.tells(:incident, payment_type, status, minute)
-      == if payment_type == chosen.payment_type and chosen.draft.extent.has(minute) {
-        happened(before, payment_type, status, minute)
-      } else {
-        before.tells(:incident, payment_type, status, minute)
-      }
+  claim every topic: Topic, payment_type: Text, status: Status, minute: Int {
+    after.tells(topic, payment_type, status, minute)
+      == if topic == chosen.topic
+          and payment_type == chosen.payment_type
+          and chosen.draft.extent.has(minute) {
+            should_tell(before, topic, payment_type, status, minute, now)
+          } else {
+            before.tells(topic, payment_type, status, minute)
+          }
   }
 }

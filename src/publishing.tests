@@ -28,13 +28,14 @@ fn new_state() -> State {
 
 // Returns false if there was no draft to release.
 fn release_one(edit state: State, edit tx: Tx, choice: Int) -> Bool {
-  waiting = pending(state, ["cards"], limit: horizon)
+  waiting = pending(state, ["cards"], now: horizon, limit: horizon)
   if waiting.is_empty() { return false }
-  chosen = find(state, waiting[choice % waiting.size].id())
+  chosen = find(state, waiting[choice % waiting.size].id(), now: horizon)
   _ = release(edit state, edit tx, chosen, "Sorry.")
 
   // A release settles its own draft, and leaves the others as they were.
-  expect pending(state, ["cards"], limit: horizon) == waiting.filter(other => other != chosen)
+  expect pending(state, ["cards"], now: horizon, limit: horizon)
+    == waiting.filter(other => other != chosen)
   true
 }
 

@@ -10,7 +10,7 @@ import ./minutes { Minute }
 import ./names { Name }
 import ./outages { Eras, Fault, Period, Status, reports }
 import ./screening
-import ./timeline { happened }
+import ./timeline { should_tell }
 import ./wording
 
 // A kind of payment, as the public knows it. Nothing is reported of it before `tracked_from`.
@@ -198,6 +198,15 @@ pub fn State.released_periods(self, payment_type: Str) -> List<Period> {
   periods
 }
 
+// All that the latest versions of a payment type's announcements report.
+pub fn State.announced_periods(self, payment_type: Str) -> List<Period> {
+  claim every status: Status, minute: Int {
+    reports(result, status, minute) == @tells(:maintenance, payment_type, status, minute)
+  }
+
+  @notices_of(:maintenance, payment_type).flat_map(((_, notice)) => notice.periods)
+}
+
 // Saves `notice` as the next version under `id`, and keeps the one that it replaces.
 pub fn State.add_version(edit self, id: Str, take notice: Notice) {
   if @notices.get(id) is some(earlier) {
@@ -357,15 +366,15 @@ pub State is saved_state.Stored {
     // These never run. They're proved of every route, including any that's added later.
     if not tx.skips_proof {
       proved require amendments.are_complete(before, after, tx.now.ms().floor_div(60_000))
-      proved require new_notices_are_fit(before, after)
+      proved require new_notices_are_fit(before, after, now)
       proved require adds_no_contradiction(before, after)
       proved require overstates_nothing(before, after)
     }
   }
 }
 
-// Each notice that was saved reports only what happened, and names no system.
-pub spec fn new_notices_are_fit(before: State, after: State) -> Bool {
+// Each notice that was saved reports only what the public should be told, and names no system.
+pub spec fn new_notices_are_fit(before: State, after: State, now: Int) -> Bool {
   opaque
 
   claim if identical(before.notices, after.notices) { result }
@@ -377,7 +386,7 @@ pub spec fn new_notices_are_fit(before: State, after: State) -> Bool {
         and not before.names_system(saved.payment_type)
         and every status: Status, minute: Int {
           if reports(saved.periods, status, minute) {
-            happened(before, saved.payment_type, status, minute)
+            should_tell(before, saved.topic, saved.payment_type, status, minute, now)
           }
         }
     }
@@ -410,7 +419,7 @@ pub spec fn overstates_nothing(before: State, after: State) -> Bool {
         and saved.message.lower_ascii().contains("unavailable") {
       after.notices.row(saved.merged_into else id) is some(main)
         and ((any period in main.periods { period.status is :unavailable })
-          or if wording.message(main.name, main.periods) returns drafted {
+          or if wording.message(main.topic, main.name, main.periods) returns drafted {
             saved.message == drafted
           })
     }

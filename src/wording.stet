@@ -1,22 +1,42 @@
 // The message that's proposed for a notice, and the word that an officer's own can't always use.
 import time
+import ./drafts { Topic }
 import ./minutes { Minute, no_end }
 import ./outages { Period, Status }
 
 // `periods` have to be in order. With none, it's the message of a withdrawal.
-pub fn message(public_name: Str, periods: [Period]) -> Text {
+pub fn message(topic: Topic, public_name: Str, periods: [Period]) -> Text {
+  match topic {
+    :incident => incident_message(public_name, periods)
+    :maintenance => maintenance_message(public_name, periods)
+  }
+}
+
+fn maintenance_message(public_name: Str, periods: [Period]) -> Text {
+  if periods.is_empty() {
+    return "{public_name}: this announcement of planned maintenance is withdrawn."
+  }
+
+  "{public_name}: planned maintenance, expected to be {summary(periods)}."
+}
+
+fn incident_message(public_name: Str, periods: [Period]) -> Text {
   last = periods.last()
     else return "{public_name}: this notice is withdrawn. There was no disruption at the times it gave."
 
-  began = clock_time(periods[0].span.start)
   if last.span.end == no_end {
+    began = clock_time(periods[0].span.start)
     now = "{public_name}: {last.status.name} since {clock_time(last.span.start)}."
     return if periods.size == 1 { now } else { "{now} The disruption began at {began}." }
   }
 
-  times = "{began} to {clock_time(last.span.end)}"
+  "{public_name}: {summary(periods)}."
+}
+
+fn summary(periods: [Period]) -> Text {
+  times = "{clock_time(periods[0].span.start)} to {clock_time(periods[periods.size - 1].span.end)}"
   totals = Status.all.reversed().filter_map(status => total(periods, status)).join(" and ")
-  "{public_name}: {totals} in the period from {times}."
+  "{totals} in the period from {times}"
 }
 
 // Whether `text` has the word "unavailable" in it, in whatever sense, and no period has that

@@ -6,6 +6,7 @@ import server/http { Request, Response }
 import server/verbs { Verbs }
 import /src/access { Officer, Reviewer }
 import /src/drafts { Kind }
+import /src/minutes
 import /src/publishing { Pending }
 import /src/state { database }
 import /src/wording
@@ -24,6 +25,7 @@ data DraftView {
   id: Text,
   payment_type: Text,
   name: Text,
+  planned: Bool,
   kind: Kind,
   replaces: List<Text>,
   message: Text,
@@ -34,14 +36,15 @@ data DraftPage { drafts: List<DraftView>, next: Text? }
 DraftPage is Json { writes_null = true }
 
 fn view_of(pending: Pending) -> DraftView {
-  Pending { payment_type, name, draft } = pending
+  Pending { topic, payment_type, name, draft } = pending
   DraftView {
     id: pending.id(),
     payment_type,
     name,
+    planned: pending.is_planned(),
     kind: draft.kind(),
     replaces: draft.replaces.map(notice => notice.id),
-    message: wording.message(name, draft.periods),
+    message: wording.message(topic, name, draft.periods),
     periods: draft.periods.map(PeriodView.of),
   }
 }
@@ -52,11 +55,12 @@ fn list(_: Reviewer, request: Request, wanted: Wanted) -> DraftPage {
   from = wanted.from.map(
     cursor => error.check_field("from", publishing.place_in(cursor), "must be a page's `next`")
   )
+  now = minutes.containing(Clock.now())
   database.read(request, state => {
     ids = state.payment_types.all()
       .keys()
       .filter(id => wanted.payment_type is none or wanted.payment_type == id)
-    waiting = publishing.pending(state, ids, wanted.limit + 1, from)
+    waiting = publishing.pending(state, ids, now, wanted.limit + 1, from)
 
     // The last draft of a full page is kept back, to begin the next.
     shown = waiting.size - Int(publishing.is_full(waiting, wanted.limit + 1))
@@ -73,7 +77,7 @@ data ReleaseForm is Json { message: Message? }
 
 fn release(officer: Officer, request: Request, id: Str, form: ReleaseForm) -> Response {
   database.write(request, officer.caller, (state, tx) => {
-    pending = publishing.find(state, id)
+    pending = publishing.find(state, id, minutes.containing(tx.now))
     notice_id = publishing.release(edit state, edit tx, pending, form.message)
     notice = state.notices.get(notice_id) else panic("it has just been saved")
     http.json_of(201, NoticeView.of(notice_id, notice))
