@@ -13,6 +13,7 @@ import ./state {
   overstates_nothing,
 }
 import ./timeline { should_tell }
+import ./warnings
 import ./wording
 
 // A draft that's waiting for an officer. `name` is its payment type's public one.
@@ -412,6 +413,10 @@ pub fn release(edit state: State, edit tx: Tx, chosen: Pending, sent: Str?) -> T
     released_at: tx.now,
     message,
     periods: draft.periods,
+    in_time: match topic {
+      :incident => []
+      :maintenance => warnings.in_time(state.warnings_of(payment_type), draft.extent, tx.now).spans
+    },
   }
 
   spec before = state
@@ -436,7 +441,13 @@ fn save_notices(edit state: State, id: Str, notice: Notice, replaces: [Standing]
     invariant are_saved(old state, state, id, notice, replaces[..at])
 
     if other.id != id {
-      state.add_version(other.id, Notice { ..notice, kind: :merger, periods: [], merged_into: id })
+      state.add_version(other.id, Notice {
+        ..notice,
+        kind: :merger,
+        periods: [],
+        in_time: [],
+        merged_into: id,
+      })
     }
   }
 }
@@ -458,6 +469,7 @@ spec fn are_saved(
           version: saved.version,
           kind: :merger,
           periods: [],
+          in_time: [],
           merged_into: id,
         }
     } else {

@@ -39,8 +39,8 @@ fn release_one(edit state: State, edit tx: Tx, choice: Int) -> Bool {
   true
 }
 
-fn true_statuses(state: State, minute: Int) -> List<Status> {
-  faults = state.faults.all().values().filter(fault => fault.span.has(minute))
+fn statuses_by(entries: [Fault], minute: Int) -> List<Status> {
+  faults = entries.filter(fault => fault.span.has(minute))
   match Gateway.all.count(gateway => faults.any(fault => fault.system == gateway.name)) {
     0 => []
     1 => [:degraded]
@@ -92,6 +92,81 @@ test "the public record is always consistent, and is true once every draft is re
   }
 
   for minute in 0..horizon {
-    expect told_statuses(state, minute) == true_statuses(state, minute)
+    expect told_statuses(state, minute) == statuses_by(state.faults.all().values(), minute)
+  }
+}
+
+// A step in the life of some planned work. Its minutes are counted from two days after 1970 began,
+// so that the clock can be about 48 hours before them, or among them.
+type PlanStep =
+  | plan(FaultNumber, Gateway, SmallSpan)
+  | plan_for_both(FaultNumber, SmallSpan)
+  | cancel(FaultNumber)
+  | announce_one(u8)
+  | announce_all
+  | wait(HalfMinutes)
+  | skip_to_the_day
+
+type HalfMinutes = Int where 1 <= it <= 12
+const the_day = 48 * 60
+
+fn plan(edit state: State, id: Str, gateway: Gateway, sample: SmallSpan) {
+  span = between(the_day + sample.start, the_day + sample.start + sample.length + 1)
+  state.maintenance.put(id, Fault { system: gateway.name, span })
+}
+
+// What has been announced of one minute, and since when without a break.
+data Announced { statuses: List<Status> = [], since: Moment = Moment.epoch() }
+
+// Releases a draft, and returns false if there was none. `model` has each minute from `the_day`.
+fn announce_one(edit state: State, edit model: List<Announced>, edit tx: Tx, choice: Int) -> Bool {
+  now = minutes.containing(tx.now)
+  waiting = pending(state, ["cards"], now, limit: horizon)
+  if waiting.is_empty() { return false }
+  chosen = find(state, waiting[choice % waiting.size].id(), now)
+  _ = release(edit state, edit tx, chosen, none)
+  expect pending(state, ["cards"], now, limit: horizon) == waiting.filter(other => other != chosen)
+
+  warned = warnings.warned_minutes(state.warnings_of("cards")).spans
+  for at in 0..horizon {
+    (minute, begins) = (the_day + at, minutes.start_of(the_day + at))
+    told = told_statuses(state, minute)
+    if told != model[at].statuses {
+      expect begins > tx.now and told == statuses_by(state.maintenance.all().values(), minute)
+      model[at] = Announced { statuses: told, since: tx.now }
+    }
+
+    expect warned.any(span => span.has(minute))
+      == (told == [:unavailable] and begins - model[at].since >= 48h)
+  }
+
+  true
+}
+
+test "only minutes to come are announced, and a warning takes 48 hours without a break" (
+  steps: List<PlanStep>,
+) {
+  var state = new_state(), model = List.filled(horizon, Announced {})
+  var tx = saved_state.fake_tx("olga", Moment.epoch())
+  for step in steps + [PlanStep.announce_all] {
+    match step {
+      :plan(number, gateway, sample) => plan(edit state, "{number}", gateway, sample)
+      :plan_for_both(number, sample) => {
+        plan(edit state, "{number}", :north, sample)
+        plan(edit state, "{(number + 1) % 6}", :south, sample)
+      }
+      :cancel(number) => state.maintenance.remove("{number}")
+      :announce_one(choice) => _ = announce_one(edit state, edit model, edit tx, choice)
+      :announce_all => while announce_one(edit state, edit model, edit tx, 0) {}
+      :wait(halves) => tx = saved_state.fake_tx("olga", tx.now + 30s * halves)
+      :skip_to_the_day => if tx.now < minutes.start_of(the_day) {
+        tx = saved_state.fake_tx("olga", minutes.start_of(the_day))
+      }
+    }
+  }
+
+  expect state.figure_amendments.size() == 0
+  for minute in max(the_day, minutes.containing(tx.now) + 1)..the_day + horizon {
+    expect told_statuses(state, minute) == statuses_by(state.maintenance.all().values(), minute)
   }
 }

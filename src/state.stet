@@ -10,7 +10,9 @@ import ./minutes { Minute }
 import ./names { Name }
 import ./outages { Eras, Fault, Period, Status, reports }
 import ./screening
+import ./spans { Span, covers }
 import ./timeline { should_tell }
+import ./warnings { Warning, are_given_of }
 import ./wording
 
 // A kind of payment, as the public knows it. Nothing is reported of it before `tracked_from`.
@@ -35,6 +37,8 @@ pub data Notice {
   periods: List<Period>,
   merged_into: Text? = none,
   topic: Topic = :incident,
+  // An announcement's unavailable minutes can be planned only within these.
+  in_time: List<Span> = [],
 }
 
 // Each key begins with the topic's name.
@@ -205,6 +209,24 @@ pub fn State.announced_periods(self, payment_type: Str) -> List<Period> {
   }
 
   @notices_of(:maintenance, payment_type).flat_map(((_, notice)) => notice.periods)
+}
+
+// Whether the latest version of some announcement calls that minute unavailable, and was in time
+// to.
+pub spec fn State.warns(self, payment_type: Str, minute: Int) -> Bool {
+  any id: Text {
+    @notices.row(id) is some(notice)
+      and notice.is_about(:maintenance, payment_type)
+      and reports(notice.periods, :unavailable, minute)
+      and covers(notice.in_time, minute)
+  }
+}
+
+pub fn State.warnings_of(self, payment_type: Str) -> List<Warning> {
+  claim every minute: Int { are_given_of(result, minute) == @warns(payment_type, minute) }
+
+  @notices_of(:maintenance, payment_type)
+    .map(((_, notice)) => Warning { periods: notice.periods, in_time: notice.in_time })
 }
 
 // Saves `notice` as the next version under `id`, and keeps the one that it replaces.

@@ -41,6 +41,7 @@ pub fn NoticeView.of(id: Str, notice: Notice) -> NoticeView {
     periods,
     merged_into,
     topic: _,
+    in_time: _,
   } = notice
 
   NoticeView {
