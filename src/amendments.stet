@@ -1,10 +1,10 @@
 // The record of how each release changed the monthly figures.
 import time { YearMonth }
 import server/store
-import ./figures { Tally, tally_for }
+import ./figures { Published, Tally, tally_for }
 import ./minutes { Minute }
 import ./months
-import ./outages { Period, Status }
+import ./outages { Status }
 import ./spans { Span }
 import ./state { AmendmentKey, FigureAmendment, State }
 
@@ -55,7 +55,7 @@ fn name_of(month: YearMonth) -> Text { "{month}" }
 pub fn record(
   edit state: State,
   before: ProofOnly<State>,
-  periods_before: [Period],
+  published_before: Published,
   notice_id: Str,
   extent: Span,
   now: Minute,
@@ -66,19 +66,20 @@ pub fn record(
         or state.tells(:incident, id, status, minute) == before.tells(:incident, id, status, minute)
     }
 
+  proved require every id: Text, minute: Int { state.warns(id, minute) == before.warns(id, minute) }
   proved require identical(state.figure_amendments, before.figure_amendments)
   proved require identical(state.payment_types, before.payment_types)
   proved require state.notices.row(notice_id) is some(saved)
-    and before.adds_up_as(saved.payment_type, periods_before)
+    and before.adds_up_as(saved.payment_type, published_before)
   claim are_complete(before, state, now)
 
   notice = state.notices.get(notice_id) else panic("it has just been saved")
   id = notice.payment_type
   tracked_from = (state.payment_types.get(id) else panic("it has a draft")).tracked_from
-  periods_after = state.released_periods(id)
+  published_after = state.published(id)
   touched = months.covering(extent.start, min(extent.end, now))
-  figures_before = figures.for_months(periods_before, touched, tracked_from, now)
-  figures_after = figures.for_months(periods_after, touched, tracked_from, now)
+  figures_before = figures.for_months(published_before, touched, tracked_from, now)
+  figures_after = figures.for_months(published_after, touched, tracked_from, now)
   for at, month in touched {
     invariant every key: AmendmentKey {
       if state.figure_amendments.row(key) is none { before.figure_amendments.row(key) is none }
@@ -90,8 +91,8 @@ pub fn record(
         state.figure_amendments,
         id,
         done,
-        tally_for(periods_before, done, tracked_from, now),
-        tally_for(periods_after, done, tracked_from, now),
+        tally_for(published_before.periods, published_before.warnings, done, tracked_from, now),
+        tally_for(published_after.periods, published_after.warnings, done, tracked_from, now),
       )
     }
 

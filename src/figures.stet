@@ -4,9 +4,18 @@ import ./minutes { Minute, no_end }
 import ./months
 import ./outages { Period, Status, reports }
 import ./spans { MinuteSet, Span, count_covered, covers }
+import ./warnings { Warning, are_given_of }
 
-pub data Figure { tracked_minutes: Int, unavailable_minutes: Int, degraded_minutes: Int }
-  where 0 <= unavailable_minutes <= tracked_minutes <= no_end
+// All that a payment type's figures are made of: its notices' periods, and its announcements.
+pub data Published { periods: List<Period>, warnings: List<Warning> = [] }
+
+// `planned_minutes` are those of the unavailable ones that were announced in time.
+pub data Figure {
+  tracked_minutes: Int,
+  unavailable_minutes: Int,
+  degraded_minutes: Int,
+  planned_minutes: Int = 0,
+} where 0 <= planned_minutes <= unavailable_minutes <= tracked_minutes <= no_end
 
 pub type Percent = Decimal(3)
 
@@ -29,26 +38,49 @@ pub fn Figure.percent_available(self) -> Percent? {
   Percent.units(100_000 * (@tracked_minutes - @unavailable_minutes) / @tracked_minutes)
 }
 
-// The figure for the part of `month` that's between `tracked_from` and `now`.
-pub fn for_month(periods: [Period], month: YearMonth, tracked_from: Minute, now: Minute) -> Figure {
-  claim result.tally() == tally_for(periods, month, tracked_from, now)
+// The same share of the time that wasn't planned downtime, or none if there's been no such time.
+pub fn Figure.percent_excluding_planned(self) -> Percent? {
+  claim (result is none) == (@tracked_minutes == @planned_minutes)
+  claim if result is some(percent) {
+    0 <= percent <= 100 and (percent == 100) == (@unavailable_minutes == @planned_minutes)
+  }
 
-  for_months(periods, [month], tracked_from, now)[0]
+  Figure {
+    tracked_minutes: @tracked_minutes - @planned_minutes,
+    unavailable_minutes: @unavailable_minutes - @planned_minutes,
+    degraded_minutes: @degraded_minutes,
+    planned_minutes: 0,
+  }.percent_available()
+}
+
+// The figure for the part of `month` that's between `tracked_from` and `now`.
+pub fn for_month(
+  published: Published,
+  month: YearMonth,
+  tracked_from: Minute,
+  now: Minute,
+) -> Figure {
+  claim result.tally() == tally_for(published.periods, published.warnings, month, tracked_from, now)
+
+  for_months(published, [month], tracked_from, now)[0]
 }
 
 // The same for each of many months, at little more than the cost of one.
 pub fn for_months(
-  periods: [Period],
+  published: Published,
   wanted: [YearMonth],
   tracked_from: Minute,
   now: Minute,
 ) -> List<Figure> {
   claim result.size == wanted.size and every at in 0..wanted.size {
-    result[at].tally() == tally_for(periods, wanted[at], tracked_from, now)
+    result[at].tally()
+      == tally_for(published.periods, published.warnings, wanted[at], tracked_from, now)
   }
 
+  periods = published.periods
   unavailable = outages.minutes_with(periods, :unavailable)
   degraded = outages.minutes_with(periods, :degraded)
+  planned = unavailable.intersection(warnings.warned_minutes(published.warnings))
   wanted.map(month => {
     whole = months.span_of(month)
     (start, end) = (max(whole.start, tracked_from), min(whole.end, now))
@@ -57,37 +89,53 @@ pub fn for_months(
     }
 
     window = Span { start, end }
-    (down, slow) = (unavailable.within(window), degraded.within(window))
+    (down, slow, excused) =
+      (unavailable.within(window), degraded.within(window), planned.within(window))
     proof counts_agree(down.spans, periods, :unavailable, window, no_end)
     proof counts_agree(slow.spans, periods, :degraded, window, no_end)
+    proof planned_counts_agree(excused.spans, periods, published.warnings, window, no_end)
     Figure {
       tracked_minutes: end - start,
       unavailable_minutes: down.size(),
       degraded_minutes: slow.size(),
+      planned_minutes: excused.size(),
     }
   })
 }
 
 // A figure's numbers, as the claims count them.
-pub spec data Tally { tracked: Int, unavailable: Int, degraded: Int }
+pub spec data Tally { tracked: Int, unavailable: Int, degraded: Int, planned: Int }
 
 pub spec fn Figure.tally(self) -> Tally {
   Tally {
     tracked: @tracked_minutes,
     unavailable: @unavailable_minutes,
     degraded: @degraded_minutes,
+    planned: @planned_minutes,
   }
 }
 
-pub spec fn tally_for(periods: [Period], month: YearMonth, tracked_from: Int, now: Int) -> Tally {
-  Tally.of(periods, max(months.start_of(month), tracked_from), min(months.end_of(month), now))
+pub spec fn tally_for(
+  periods: [Period],
+  given: [Warning],
+  month: YearMonth,
+  tracked_from: Int,
+  now: Int,
+) -> Tally {
+  Tally.of(
+    periods,
+    given,
+    max(months.start_of(month), tracked_from),
+    min(months.end_of(month), now),
+  )
 }
 
-spec fn Tally.of(periods: [Period], start: Int, end: Int) -> Tally {
+spec fn Tally.of(periods: [Period], given: [Warning], start: Int, end: Int) -> Tally {
   Tally {
     tracked: max(end - start, 0),
     unavailable: count_one_by_one(periods, :unavailable, start, end),
     degraded: count_one_by_one(periods, :degraded, start, end),
+    planned: count_planned(periods, given, start, end),
   }
 }
 
@@ -99,6 +147,17 @@ spec fn count_one_by_one(periods: [Period], status: Status, start: Int, end: Int
   count_one_by_one(periods, status, start, end - 1) + Int(reports(periods, status, end - 1))
 }
 
+spec fn is_planned(periods: [Period], given: [Warning], minute: Int) -> Bool {
+  reports(periods, :unavailable, minute) and are_given_of(given, minute)
+}
+
+spec fn count_planned(periods: [Period], given: [Warning], start: Int, end: Int) -> Int {
+  decreases max(end - start, 0)
+
+  if end <= start { return 0 }
+  count_planned(periods, given, start, end - 1) + Int(is_planned(periods, given, end - 1))
+}
+
 proof fn counts_agree(spans: [Span], periods: [Period], status: Status, window: Span, end: Int) {
   require every minute in 0..end {
     covers(spans, minute) == (window.has(minute) and reports(periods, status, minute))
@@ -108,4 +167,21 @@ proof fn counts_agree(spans: [Span], periods: [Period], status: Status, window: 
     == count_one_by_one(periods, status, window.start, min(end, window.end))
 
   if end > 0 { counts_agree(spans, periods, status, window, end - 1) }
+}
+
+proof fn planned_counts_agree(
+  spans: [Span],
+  periods: [Period],
+  given: [Warning],
+  window: Span,
+  end: Int,
+) {
+  require every minute in 0..end {
+    covers(spans, minute) == (window.has(minute) and is_planned(periods, given, minute))
+  }
+
+  claim count_covered(spans, end)
+    == count_planned(periods, given, window.start, min(end, window.end))
+
+  if end > 0 { planned_counts_agree(spans, periods, given, window, end - 1) }
 }

@@ -2,6 +2,7 @@
 // 09:00 UTC on 2027-03-01.
 import json
 import tasks
+import time
 import server/access_test { Customer }
 import server/request_search
 import server/scenarios { Reply, TestClient, anonymous, as_user, kill, move_clock, start, wait }
@@ -602,7 +603,8 @@ test "overlapping faults are counted once, and a correction visibly amends the f
     february = card_month("02")
     expect february.json_at("figure")
       == `{"percent_available":99.888,"tracked_minutes":40320,`
-        + `"unavailable_minutes":45,"degraded_minutes":0}`
+        + `"unavailable_minutes":45,"degraded_minutes":0,`
+        + `"planned_minutes":0,"percent_excluding_planned":99.888}`
     expect february.int_at("amendments.0.before.unavailable_minutes") == 60
     expect february.json_at("amendments.0.after") == february.json_at("figure")
     expect "/notices/{february.text_at("amendments.0.notice")}" == notice
@@ -692,14 +694,19 @@ fn is_not_unavailable(reply: Reply) -> Bool {
   reply.status() == 422 and reply.text_at("error") == "not_unavailable"
 }
 
+// The bank of the tickets' cases, whose cards need only the ledger or its standby.
+fn set_up_small_bank() -> (TestClient, TestClient) {
+  (engineer, officer) = (hire("eve", "engineer"), hire("olga", "officer"))
+  expect add_payment_type(officer, "cards", "Cards", "2026-12-01T00:00:00Z").status() == 201
+  for id in ["ledger", "standby"] { expect engineer.put("/systems/{id}", `{}`).status() == 200 }
+  map = `{"routes":[{"requires":[{"system":"ledger","backups":["standby"]}]}]}`
+  expect engineer.put("/maps/cards", map).status() == 200
+  (engineer, officer)
+}
+
 test "an original, an amendment or a withdrawal says unavailable only if its draft does" {
   with_server(() => {
-    (engineer, officer) = (hire("eve", "engineer"), hire("olga", "officer"))
-    expect add_payment_type(officer, "cards", "Cards", "2026-12-01T00:00:00Z").status() == 201
-    for id in ["ledger", "standby"] { expect engineer.put("/systems/{id}", `{}`).status() == 200 }
-    map = `{"routes":[{"requires":[{"system":"ledger","backups":["standby"]}]}]}`
-    expect engineer.put("/maps/cards", map).status() == 200
-
+    (engineer, officer) = set_up_small_bank()
     ledger_fault = add_december_fault(engineer, "ledger", "09:00", "10:00")
     path = release_path(officer)
     refusal = release_saying(officer, "Card payments were UNAVAILABLE.")
@@ -930,6 +937,145 @@ test "announcements are merged, and keep their minutes that have begun when the 
     expect announce(officer) == earlier
     expect periods_at(anonymous().get(earlier), "periods") == ["degraded 09:02-09:06"]
     expect is_refused(officer.delete("/payment-types/cards"), 409, "in_use")
+  })
+}
+
+// Waits until a time such as "03-05T05:29:30", and signs the engineer and the officer in again.
+fn go_to(moment: Str) -> (TestClient, TestClient) {
+  wait((time.parse("2027-{moment}Z") else panic("it's a time")) - Clock.now(), jumps: 2)
+  (log_in("eve"), log_in("olga"))
+}
+
+// A figure's unavailable, degraded and planned minutes, and its two percentages.
+fn figure_at(reply: Reply, path: Str) -> Text {
+  [
+    "unavailable_minutes", "degraded_minutes", "planned_minutes", "percent_available",
+    "percent_excluding_planned",
+  ]
+    .map(field => reply.json_at("{path}.{field}"))
+    .join(" ")
+}
+
+fn announcement_count(query: Str = "") -> Int {
+  anonymous().get("/announcements{query}").int_at("announcements.size")
+}
+
+// The cases of the ticket on planned maintenance follow, each going on from the one before.
+data MarchWork { ledger: Text, standby: Text, announcement: Text }
+
+fn plan_and_announce_march() -> MarchWork {
+  (engineer, officer) = set_up_small_bank()
+  ledger = plan_work(engineer, "ledger", "03-07T02:00", "03-07T06:00")
+  standby = plan_work(engineer, "standby", "03-07T03:00", "03-07T05:00")
+  drafts = officer.get("/drafts")
+  expect drafts.int_at("drafts.size") == 1 and drafts.json_at("drafts.0.planned") == "true"
+  expect drafts.text_at("drafts.0.kind") == "original"
+  expect drafts.text_at("drafts.0.message").contains("planned maintenance")
+  expect periods_at(drafts, "drafts.0.periods")
+    == ["degraded 02:00-03:00", "unavailable 03:00-05:00", "degraded 05:00-06:00"]
+  expect announcement_count() == 0
+  expect post_work(officer, "ledger", "03-07T02:00", "03-07T06:00").status() == 403
+  expect is_refused(post_work(engineer, "ledger", "03-01T07:00", "03-01T08:00"), 400, "in_past")
+  far = `{"system":"ledger","start":"2027-03-07T02:00:00Z","end":"2028-06-01T00:00:00Z"}`
+  expect is_refused(engineer.post("/maintenance", far), 400, "too_far")
+
+  expect is_refused(release_saying(officer, "Ledger upgrade."), 422, "internal_name")
+  released = officer.post(release_path(officer), `{}`)
+  expect released.status() == 201
+  expect anonymous().get("/announcements?upcoming=true").json_at("announcements")
+    == "[{released.body}]"
+  expect notice_count() == 0 and card_month("03").int_at("amendments.size") == 0
+  expect card_month("03").int_at("figure.unavailable_minutes") == 0
+  MarchWork { ledger, standby, announcement: "/announcements/{released.text_at("id")}" }
+}
+
+fn extend_march(work: MarchWork) {
+  original = anonymous().get(work.announcement).body
+  (engineer, officer) = go_to("03-05T05:29:30")
+  set_end(engineer, work.standby, "03-07T06:00")
+  expect announce(officer) == work.announcement
+  expect periods_at(anonymous().get("{work.announcement}/versions/2"), "periods")
+    == ["degraded 02:00-03:00", "unavailable 03:00-06:00"]
+  expect anonymous().get("{work.announcement}/versions/1").body == original
+}
+
+// Returns the standby's fault.
+fn overrun_march() -> Text {
+  (engineer, officer) = go_to("03-07T08:00:00")
+  expect announcement_count("?upcoming=true") == 0 and announcement_count("?upcoming=false") == 1
+  _ = add_fault(engineer, "ledger", "03-07T02:00", "03-07T06:20")
+  fault = add_fault(engineer, "standby", "03-07T03:00", "03-07T06:20")
+  expect draft_count(officer) == 1 and officer.get("/drafts").json_at("drafts.0.planned") == "false"
+  _ = release(officer)
+  fault
+}
+
+fn correct_march(work: MarchWork, fault: Str) {
+  (engineer, officer) = go_to("04-01T09:00:00")
+  expect figure_at(card_month("03"), "figure") == "200 60 150 99.551 99.887"
+  times = json.object().put("start", at("03-07T02:10")).put("end", at("03-07T05:30"))
+  expect engineer.patch(fault, times.finish()).status() == 200
+  _ = release(officer)
+  march = card_month("03")
+  expect march.int_at("amendments.size") == 2
+  expect figure_at(march, "amendments.0.before") == "200 60 150 99.551 99.887"
+  for path in ["figure", "amendments.0.after"] {
+    expect figure_at(march, path) == "200 60 120 99.551 99.820"
+  }
+
+  expect anonymous().get("/availability/cards").json_at("months.1.figure")
+    == march.json_at("figure")
+
+  for path in [work.ledger, work.standby] { expect engineer.delete(path).status() == 204 }
+  for restarts in [false, true] {
+    if restarts { start([]) }
+    expect draft_count(officer) == 0 and card_month("03").body == march.body
+    expect anonymous().get(work.announcement).int_at("version") == 2
+  }
+}
+
+fn cancel_work_under_way() {
+  work = plan_work(log_in("eve"), "ledger", "04-10T02:00", "04-10T06:00")
+  expect is_not_unavailable(release_saying(log_in("olga"), "Cards will be unavailable."))
+  announcement = announce(log_in("olga"))
+
+  (engineer, officer) = go_to("04-10T03:00:30")
+  expect engineer.delete(work).status() == 204
+  drafts = officer.get("/drafts")
+  expect drafts.json_at("drafts.0.planned") == "true"
+    and drafts.text_at("drafts.0.kind") == "amendment"
+  expect periods_at(drafts, "drafts.0.periods") == ["degraded 02:00-03:01"]
+  expect announce(officer) == announcement
+  expect card_month("04").int_at("figure.degraded_minutes") == 0
+}
+
+// Returns the paths of the work.
+fn announce_both(staff: (TestClient, TestClient), start: Str, end: Str) -> List<Text> {
+  work = ["ledger", "standby"].map(system => plan_work(staff.0, system, start, end))
+  _ = announce(staff.1)
+  work
+}
+
+fn break_a_warning() {
+  work = announce_both(go_to("04-11T09:00:00"), "04-20T02:00", "04-20T03:00")
+  (engineer, officer) = go_to("04-12T09:00:00")
+  for path in work { expect engineer.delete(path).status() == 204 }
+  expect anonymous().get(announce(officer)).text_at("kind") == "withdrawal"
+  _ = announce_both(go_to("04-19T09:00:00"), "04-20T02:00", "04-20T03:00")
+
+  staff = go_to("04-20T09:00:00")
+  _ = take_ledgers_down(staff.0, "04-20T02:00", "04-20T03:00")
+  _ = release(staff.1)
+  expect figure_at(card_month("04"), "figure").starts_with("60 0 0 ")
+}
+
+test "planned maintenance is announced, amended and cancelled, and counts only if it was in time" {
+  with_server(() => {
+    work = plan_and_announce_march()
+    extend_march(work)
+    correct_march(work, overrun_march())
+    cancel_work_under_way()
+    break_a_warning()
   })
 }
 

@@ -420,13 +420,13 @@ pub fn release(edit state: State, edit tx: Tx, chosen: Pending, sent: Str?) -> T
   }
 
   spec before = state
-  periods_before = state.released_periods(payment_type)
+  published_before = state.published(payment_type)
   save_notices(edit state, id, notice, draft.replaces)
   proof tells_after_saving(before, state, chosen, id, notice, now)
 
   // An announcement changes only minutes that haven't begun, and no figure has any of those.
   if topic is :incident {
-    amendments.record(edit state, proof_only(before), periods_before, id, draft.extent, now)
+    amendments.record(edit state, proof_only(before), published_before, id, draft.extent, now)
   }
 
   id

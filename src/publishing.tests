@@ -70,7 +70,7 @@ fn expect_consistent_record(state: State) {
   }
 
   month = YearMonth { year: 1970, month: 1 }
-  figure = figures.for_month(state.released_periods("cards"), month, 0, horizon)
+  figure = figures.for_month(state.published("cards"), month, 0, horizon)
   expect shown == (unavailable, degraded)
   expect shown == (figure.unavailable_minutes, figure.degraded_minutes)
 }

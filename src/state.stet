@@ -5,7 +5,7 @@ import server/store
 import ./access { Role }
 import ./amendments
 import ./drafts { Kind, Topic }
-import ./figures { Figure, Tally }
+import ./figures { Figure, Published, Tally }
 import ./minutes { Minute }
 import ./names { Name }
 import ./outages { Eras, Fault, Period, Status, reports }
@@ -158,7 +158,7 @@ pub spec fn State.tells(
   }
 }
 
-// What `released_periods` gathers, but read straight from the table, without its index.
+// The periods that `published` gathers, but read straight from the table, without its index.
 spec fn State.told_periods(self, payment_type: Str) -> [Period] {
   opaque
 
@@ -171,7 +171,18 @@ spec fn State.told_periods(self, payment_type: Str) -> [Period] {
     .flat_map(row => row.1.periods)
 }
 
-// What a payment type's notices add up to, for the tracked part of a month.
+// The same for its warnings.
+spec fn State.told_warnings(self, payment_type: Str) -> [Warning] {
+  opaque
+
+  claim every minute: Int { are_given_of(result, minute) == @warns(payment_type, minute) }
+
+  @notices.entries()
+    .filter(row => row.1.is_about(:maintenance, payment_type))
+    .map(row => Warning { periods: row.1.periods, in_time: row.1.in_time })
+}
+
+// What a payment type's notices and announcements add up to, for the tracked part of a month.
 pub spec fn State.tally(
   self,
   payment_type: Str,
@@ -179,19 +190,25 @@ pub spec fn State.tally(
   tracked_from: Int,
   now: Int,
 ) -> Tally {
-  figures.tally_for(@told_periods(payment_type), month, tracked_from, now)
+  figures.tally_for(
+    @told_periods(payment_type),
+    @told_warnings(payment_type),
+    month,
+    tracked_from,
+    now,
+  )
 }
 
-// Whether `periods` give each month the figure that the payment type's notices do.
-pub spec fn State.adds_up_as(self, payment_type: Str, periods: [Period]) -> Bool {
+// Whether `published` gives each month the figure that the stored notices and announcements do.
+pub spec fn State.adds_up_as(self, payment_type: Str, published: Published) -> Bool {
   every month: YearMonth, tracked_from: Minute, now: Minute {
-    figures.tally_for(periods, month, tracked_from, now)
+    figures.tally_for(published.periods, published.warnings, month, tracked_from, now)
       == @tally(payment_type, month, tracked_from, now)
   }
 }
 
-// All that the latest versions of a payment type's notices report of incidents.
-pub fn State.released_periods(self, payment_type: Str) -> List<Period> {
+// All that the latest versions of a payment type's notices report, and its announcements warn of.
+pub fn State.published(self, payment_type: Str) -> Published {
   claim @adds_up_as(payment_type, result)
 
   periods = @notices_of(:incident, payment_type).flat_map(((_, notice)) => notice.periods)
@@ -199,7 +216,7 @@ pub fn State.released_periods(self, payment_type: Str) -> List<Period> {
     reports(periods, status, minute) == @tells(:incident, payment_type, status, minute)
   }
 
-  periods
+  Published { periods, warnings: @warnings_of(payment_type) }
 }
 
 // All that the latest versions of a payment type's announcements report.

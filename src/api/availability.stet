@@ -1,4 +1,4 @@
-// The routes for the public monthly figures, which add up the released notices.
+// The routes for the public monthly figures, which add up the released notices and announcements.
 import error
 import json { Json }
 import time { YearMonth }
@@ -20,6 +20,8 @@ pub data FigureView {
   tracked_minutes: Int,
   unavailable_minutes: Int,
   degraded_minutes: Int,
+  planned_minutes: Int,
+  percent_excluding_planned: Percent?,
 }
 
 FigureView is Json { writes_null = true }
@@ -27,30 +29,38 @@ FigureView is Json { writes_null = true }
 fn FigureView.of(figure: Figure) -> FigureView {
   claim result.shows(figure.tally())
 
-  Figure { tracked_minutes, unavailable_minutes, degraded_minutes } = figure
+  Figure { tracked_minutes, unavailable_minutes, degraded_minutes, planned_minutes } = figure
   FigureView {
     percent_available: figure.percent_available(),
     tracked_minutes,
     unavailable_minutes,
     degraded_minutes,
+    planned_minutes,
+    percent_excluding_planned: figure.percent_excluding_planned(),
   }
 }
 
-// Whether it's what the payment type's notices add up to in that month.
+// Whether it's what the payment type's notices and announcements add up to in that month.
 spec fn FigureView.agrees_with(self, state: State, id: Str, month: YearMonth, now: Int) -> Bool {
   state.payment_types.row(id) is some(payment_type)
     and @shows(state.tally(id, month, payment_type.tracked_from, now))
 }
 
 spec fn FigureView.shows(self, tally: Tally) -> Bool {
-  Tally { tracked, unavailable, degraded } = tally
+  Tally { tracked, unavailable, degraded, planned } = tally
   @tracked_minutes == tracked
     and @unavailable_minutes == unavailable
     and @degraded_minutes == degraded
-    and match @percent_available {
-      none => tracked == 0
-      some(percent) => tracked > 0 and percent.units == 100_000 * (tracked - unavailable) / tracked
-    }
+    and @planned_minutes == planned
+    and is_share(@percent_available, tracked - unavailable, tracked)
+    and is_share(@percent_excluding_planned, tracked - unavailable, tracked - planned)
+}
+
+spec fn is_share(shown: Percent?, part: Int, whole: Int) -> Bool {
+  match shown {
+    none => whole == 0
+    some(percent) => whole > 0 and percent.units == 100_000 * part / whole
+  }
 }
 
 pub data MonthSummary { month: YearMonth, figure: FigureView, times_amended: Int }
@@ -75,7 +85,7 @@ pub fn month_list(state: State, id: Str, now: Minute) -> MonthList {
 
   tracked_from = error.found(state.payment_types.get(id)).tracked_from
   tracked = months.covering(tracked_from, now).reversed()
-  totals = figures.for_months(state.released_periods(id), tracked, tracked_from, now)
+  totals = figures.for_months(state.published(id), tracked, tracked_from, now)
   summaries = List.filled_by(tracked.size, at => MonthSummary {
     month: tracked[at],
     figure: FigureView.of(totals[at]),
@@ -143,7 +153,7 @@ pub fn month_view(
   tracked_from = error.found(state.payment_types.get(id)).tracked_from
   if not months.covering(tracked_from, now).has(month) { fail error.not_found() }
 
-  figure = figures.for_month(state.released_periods(id), month, tracked_from, now)
+  figure = figures.for_month(state.published(id), month, tracked_from, now)
   rows = state.figure_amendments.all().under((id, "{month}")).reversed()
   page = rows.page(wanted.from, wanted.limit, (_, amendment) => AmendmentView.of(amendment))
   MonthView { month, figure: FigureView.of(figure), amendments: page.items, next: page.next }
