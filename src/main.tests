@@ -1079,6 +1079,33 @@ test "planned maintenance is announced, amended and cancelled, and counts only i
   })
 }
 
+test "setting the clock back neither excuses a released outage nor withdraws its warning" {
+  was_announced = each(false, true)
+  with_server(() => {
+    staff = set_up_small_bank()
+    work = if was_announced { announce_both(staff, "03-07T02:00", "03-07T03:00") } else { [] }
+    (engineer, officer) = go_to("03-07T08:00:00")
+    _ = take_ledgers_down(engineer, "03-07T02:00", "03-07T03:00")
+    _ = release(officer)
+
+    move_clock(-24h * 5)
+    for path in work { expect engineer.delete(path).status() == 204 }
+    if not was_announced {
+      for id in ["ledger", "standby"] { _ = plan_work(engineer, id, "03-07T02:00", "03-07T03:00") }
+    }
+
+    expect draft_count(officer) == 0
+
+    // Later work can still be announced, but this is only 23 hours after that release.
+    _ = announce_both((engineer, officer), "03-08T07:00", "03-08T07:10")
+    move_clock(24h * 7)
+    _ = take_ledgers_down(log_in("eve"), "03-08T07:00", "03-08T07:10")
+    _ = release(log_in("olga"))
+    expect card_month("03").int_at("figure.unavailable_minutes") == 70
+    expect card_month("03").int_at("figure.planned_minutes") == if was_announced { 60 } else { 0 }
+  })
+}
+
 test "the public can't tell that a fault has been entered" {
   two_worlds.run(with_server, worlds => {
     (engineer, officer) = set_up_bank()

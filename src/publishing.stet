@@ -337,7 +337,7 @@ fn Pending.message(self, sent: Str?) -> Text {
 // Publishes a draft, with any message that was `sent`, and returns its notice's id. The earliest of
 // the notices that it replaces is amended, and any others are merged into that one.
 pub fn release(edit state: State, edit tx: Tx, chosen: Pending, sent: Str?) -> Text {
-  proved require chosen.is_current(state, minutes.containing(tx.now))
+  proved require chosen.is_current(state, state.last_begun(tx.now))
 
   // It's refused just when its words don't pass the screen, a notice gives a time that hasn't come,
   // or the officer says "unavailable" and the draft doesn't.
@@ -369,7 +369,7 @@ pub fn release(edit state: State, edit tx: Tx, chosen: Pending, sent: Str?) -> T
         == if topic == chosen.topic
             and id == chosen.payment_type
             and chosen.draft.extent.has(minute) {
-              should_tell(old state, topic, id, status, minute, minutes.containing(old tx.now))
+              should_tell(old state, topic, id, status, minute, (old state).last_begun(old tx.now))
             } else {
               (old state).tells(topic, id, status, minute)
             }
@@ -377,7 +377,7 @@ pub fn release(edit state: State, edit tx: Tx, chosen: Pending, sent: Str?) -> T
   }
 
   // These are what `State.rules` asks of every route.
-  claim new_notices_are_fit(old state, state, minutes.containing(old tx.now))
+  claim new_notices_are_fit(old state, state, (old state).last_begun(old tx.now))
   claim adds_no_contradiction(old state, state)
   claim overstates_nothing(old state, state)
   claim amendments.are_complete(old state, state, minutes.containing(old tx.now))
@@ -405,24 +405,26 @@ pub fn release(edit state: State, edit tx: Tx, chosen: Pending, sent: Str?) -> T
 
   id = draft.replaces.first()?.id else tx.new_id()
   if draft.replaces.is_empty() and state.notices.has(id) { panic("a new id is never in use") }
+  released_at = if topic is :maintenance { state.announcing_time(tx.now) } else { tx.now }
   notice = Notice {
     topic,
     payment_type,
     name,
     kind: draft.kind(),
-    released_at: tx.now,
+    released_at,
     message,
     periods: draft.periods,
     in_time: match topic {
       :incident => []
-      :maintenance => warnings.in_time(state.warnings_of(payment_type), draft.extent, tx.now).spans
+      :maintenance =>
+        warnings.in_time(state.warnings_of(payment_type), draft.extent, released_at).spans
     },
   }
 
   spec before = state
   published_before = state.published(payment_type)
   save_notices(edit state, id, notice, draft.replaces)
-  proof tells_after_saving(before, state, chosen, id, notice, now)
+  proof tells_after_saving(before, state, chosen, id, notice, before.last_begun(tx.now))
 
   // An announcement changes only minutes that haven't begun, and no figure has any of those.
   if topic is :incident {

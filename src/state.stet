@@ -246,6 +246,26 @@ pub fn State.warnings_of(self, payment_type: Str) -> List<Warning> {
     .map(((_, notice)) => Warning { periods: notice.periods, in_time: notice.in_time })
 }
 
+// The time that announcements go by. It's the clock's, unless that has been set back to before a
+// release, which would let downtime that's already public be announced and excused.
+pub fn State.announcing_time(self, clock: Moment) -> Moment {
+  claim result >= clock
+
+  var latest = clock
+  for topic in Topic.all {
+    for row in @notices.all_by(it => it.released_at).under(topic.name).reversed().limit(1) {
+      latest = max(latest, row.value().released_at)
+    }
+  }
+
+  latest
+}
+
+// The last minute that it's too late to announce.
+pub fn State.last_begun(self, clock: Moment) -> Minute {
+  minutes.containing(@announcing_time(clock))
+}
+
 // Saves `notice` as the next version under `id`, and keeps the one that it replaces.
 pub fn State.add_version(edit self, id: Str, take notice: Notice) {
   if @notices.get(id) is some(earlier) {
@@ -405,7 +425,7 @@ pub State is saved_state.Stored {
     // These never run. They're proved of every route, including any that's added later.
     if not tx.skips_proof {
       proved require amendments.are_complete(before, after, tx.now.ms().floor_div(60_000))
-      proved require new_notices_are_fit(before, after, now)
+      proved require new_notices_are_fit(before, after, before.last_begun(tx.now))
       proved require adds_no_contradiction(before, after)
       proved require overstates_nothing(before, after)
     }

@@ -6,7 +6,6 @@ import server/http { Request, Response }
 import server/verbs { Verbs }
 import /src/access { Officer, Reviewer }
 import /src/drafts { Kind }
-import /src/minutes
 import /src/publishing { Pending }
 import /src/state { database }
 import /src/wording
@@ -55,12 +54,12 @@ fn list(_: Reviewer, request: Request, wanted: Wanted) -> DraftPage {
   from = wanted.from.map(
     cursor => error.check_field("from", publishing.place_in(cursor), "must be a page's `next`")
   )
-  now = minutes.containing(Clock.now())
+  clock = Clock.now()
   database.read(request, state => {
     ids = state.payment_types.all()
       .keys()
       .filter(id => wanted.payment_type is none or wanted.payment_type == id)
-    waiting = publishing.pending(state, ids, now, wanted.limit + 1, from)
+    waiting = publishing.pending(state, ids, state.last_begun(clock), wanted.limit + 1, from)
 
     // The last draft of a full page is kept back, to begin the next.
     shown = waiting.size - Int(publishing.is_full(waiting, wanted.limit + 1))
@@ -77,7 +76,7 @@ data ReleaseForm is Json { message: Message? }
 
 fn release(officer: Officer, request: Request, id: Str, form: ReleaseForm) -> Response {
   database.write(request, officer.caller, (state, tx) => {
-    pending = publishing.find(state, id, minutes.containing(tx.now))
+    pending = publishing.find(state, id, state.last_begun(tx.now))
     notice_id = publishing.release(edit state, edit tx, pending, form.message)
     notice = state.notices.get(notice_id) else panic("it has just been saved")
     http.json_of(201, NoticeView.of(notice_id, notice))
