@@ -1106,6 +1106,22 @@ test "setting the clock back neither excuses a released outage nor withdraws its
   })
 }
 
+test "when two officers announce work while it's moved, at most one announcement comes of it" {
+  with_bank((engineer, officer) => {
+    officers = [officer, hire("otto", "officer")]
+    work = plan_work(engineer, "atlas", "03-07T02:00", "03-07T06:00")
+    path = release_path(officer)
+    statuses = simulate(only: [], () => tasks.map_index(3, i => {
+      if i < 2 { return officers[i].post(path, `{}`).status() }
+      engineer.patch(work, `{"end":"2027-03-07T03:00:00Z"}`).status()
+    }))
+
+    expect statuses is [201, 409, 200] | [409, 201, 200] | [409, 409, 200]
+    expect announcement_count() == statuses.count(status => status == 201)
+    expect not anonymous().get("/announcements").contains("03:00")
+  })
+}
+
 test "the public can't tell that a fault has been entered" {
   two_worlds.run(with_server, worlds => {
     (engineer, officer) = set_up_bank()
@@ -1172,6 +1188,32 @@ test "the public can't tell of any private change, even from a notice that's rel
       "/availability/cards/2027-02",
       "/availability/cash/2027-02",
       "/availability/wires",
+    ])
+  })
+}
+
+type SecretWork = planned | moved | cancelled
+
+test "the public can't tell of planned work, even from an announcement that's released after it" {
+  set_time_limit(5m)
+  secret = each(SecretWork.all)
+  two_worlds.run(with_server, worlds => {
+    (engineer, officer) = set_up_bank()
+    work = plan_work(engineer, "atlas", "03-07T02:00", "03-07T06:00")
+    first = announce(officer)
+    _ = plan_work(engineer, "hermes", "03-20T02:00", "03-20T06:00")
+
+    _ = worlds.secretly(owner: engineer, outsiders: [anonymous()], () => match secret {
+      :planned => post_work(engineer, "hermes", "03-07T03:00", "03-07T04:00")
+      :moved => engineer.patch(work, `{"end":"2027-03-07T07:00:00Z"}`)
+      :cancelled => engineer.delete(work)
+    })
+
+    worlds.also_get([
+      first,
+      "{announce(officer)}/versions/1",
+      "/announcements?upcoming=true",
+      "/availability/cards/2027-03",
     ])
   })
 }
