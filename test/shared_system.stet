@@ -10,7 +10,7 @@ import ./driver {
 }
 
 // Each route needs "sys-0", and a system of its own.
-fn shared_map(route_count: Size) -> Text {
+pub fn shared_map(route_count: Size) -> Text {
   routes = List.filled_by(route_count, route => {
     `{"requires":[{"system":"sys-0"},{"system":"` + "sys-{route + 1}" + `"}]}`
   })
