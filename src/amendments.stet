@@ -50,6 +50,23 @@ spec fn is_accounted_for(
 
 fn name_of(month: YearMonth) -> Text { "{month}" }
 
+// A figure has only minutes that are over, so a change to the warnings of later ones can't move it.
+pub proof fn figures_stay(before: State, after: State, now: Int) {
+  require every id: Text, status: Status, minute: Int {
+    after.tells(:incident, id, status, minute) == before.tells(:incident, id, status, minute)
+  }
+
+  require every id: Text, minute: Int {
+    minute >= now or after.warns(id, minute) == before.warns(id, minute)
+  }
+
+  claim every id: Text, month: YearMonth, from: Minute {
+    after.tally(id, month, from, now) == before.tally(id, month, from, now)
+  }
+
+  claim are_complete(before, after, now)
+}
+
 // Records each monthly figure that has just been changed by this notice, which speaks only of the
 // time in `extent`.
 pub fn record(

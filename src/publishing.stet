@@ -2,6 +2,7 @@
 import codec
 import error
 import sha256
+import time { YearMonth }
 import server/saved_state { Tx }
 import ./amendments
 import ./drafts { Draft, Standing, Topic }
@@ -9,11 +10,11 @@ import ./minutes { Minute }
 import ./outages { Downtime, Period, Status, reports }
 import ./screening { is_clean }
 import ./state {
-  Notice, State, adds_no_contradiction, future_time_message, new_notices_are_fit,
-  overstates_nothing,
+  Notice, State, adds_no_contradiction, excuses_nothing_afterwards, future_time_message,
+  new_notices_are_fit, overstates_nothing,
 }
 import ./timeline { should_tell }
-import ./warnings
+import ./warnings { is_48_hours_before }
 import ./wording
 
 // A draft that's waiting for an officer. `name` is its payment type's public one.
@@ -120,10 +121,14 @@ pub fn pending(
   // A draft is left out only if the page is full, and has none that's older.
   claim every topic: Topic {
     every id in payment_types {
-      every entry in drafts_of(state, topic, id, timeline.downtime_of(state, topic), now) {
-        if entry.is_from(from) and not result.has(entry) {
-          fill_page(result.size, periods_in(result), limit)
-            and every shown in result { entry.place() <= shown.place() }
+      if timeline.downtime_of(state, topic) returns downtime {
+        if drafts_of(state, topic, id, downtime, now) returns all {
+          every entry in all {
+            if entry.is_from(from) and not result.has(entry) {
+              fill_page(result.size, periods_in(result), limit)
+                and every shown in result { entry.place() <= shown.place() }
+            }
+          }
         }
       }
     }
@@ -334,10 +339,20 @@ fn Pending.message(self, sent: Str?) -> Text {
   sent else wording.message(@topic, @name, @draft.periods)
 }
 
+spec fn minute_of(moment: Moment) -> Int { moment.ms().floor_div(60_000) }
+
+spec fn Pending.announces(self, payment_type: Str, minute: Int) -> Bool {
+  @topic is :maintenance and @payment_type == payment_type and @draft.extent.has(minute)
+}
+
+spec fn incident_notice(state: State, id: Str) -> Notice? {
+  if state.notices.row(id) is some(notice) and notice.topic is :incident { notice } else { none }
+}
+
 // Publishes a draft, with any message that was `sent`, and returns its notice's id. The earliest of
 // the notices that it replaces is amended, and any others are merged into that one.
 pub fn release(edit state: State, edit tx: Tx, chosen: Pending, sent: Str?) -> Text {
-  proved require chosen.is_current(state, state.last_begun(tx.now))
+  proved require chosen.is_current(state, minute_of(state.announcing_time(tx.now)))
 
   // It's refused just when its words don't pass the screen, a notice gives a time that hasn't come,
   // or the officer says "unavailable" and the draft doesn't.
@@ -369,17 +384,50 @@ pub fn release(edit state: State, edit tx: Tx, chosen: Pending, sent: Str?) -> T
         == if topic == chosen.topic
             and id == chosen.payment_type
             and chosen.draft.extent.has(minute) {
-              should_tell(old state, topic, id, status, minute, (old state).last_begun(old tx.now))
+              should_tell(
+                old state,
+                topic,
+                id,
+                status,
+                minute,
+                minute_of((old state).announcing_time(old tx.now)),
+              )
             } else {
               (old state).tells(topic, id, status, minute)
             }
     }
   }
 
+  // An announcement warns of the unavailable minutes that were warned of already, or are 48 hours
+  // away. Nothing else gives a warning or breaks one.
+  claim if succeeds {
+    every id: Text, minute: Int {
+      state.warns(id, minute)
+        == if chosen.announces(id, minute) {
+          reports(chosen.draft.periods, :unavailable, minute)
+            and ((old state).warns(id, minute)
+              or is_48_hours_before((old state).announcing_time(old tx.now), minute))
+        } else {
+          (old state).warns(id, minute)
+        }
+    }
+  }
+
+  // Releasing an announcement changes no notice and no figure.
+  claim if chosen.topic is :maintenance {
+    identical(state.figure_amendments, (old state).figure_amendments)
+      and (every id: Text { incident_notice(state, id) == incident_notice(old state, id) })
+      and every id: Text, month: YearMonth, from: Minute {
+        state.tally(id, month, from, minutes.containing(old tx.now))
+          == (old state).tally(id, month, from, minutes.containing(old tx.now))
+      }
+  }
+
   // These are what `State.rules` asks of every route.
-  claim new_notices_are_fit(old state, state, (old state).last_begun(old tx.now))
+  claim new_notices_are_fit(old state, state)
   claim adds_no_contradiction(old state, state)
   claim overstates_nothing(old state, state)
+  claim excuses_nothing_afterwards(old state, state, old tx.now)
   claim amendments.are_complete(old state, state, minutes.containing(old tx.now))
 
   Pending { topic, payment_type, name, draft } = chosen
@@ -405,7 +453,8 @@ pub fn release(edit state: State, edit tx: Tx, chosen: Pending, sent: Str?) -> T
 
   id = draft.replaces.first()?.id else tx.new_id()
   if draft.replaces.is_empty() and state.notices.has(id) { panic("a new id is never in use") }
-  released_at = if topic is :maintenance { state.announcing_time(tx.now) } else { tx.now }
+  announcing_time = state.announcing_time(tx.now)
+  released_at = if topic is :maintenance { announcing_time } else { tx.now }
   notice = Notice {
     topic,
     payment_type,
@@ -422,13 +471,36 @@ pub fn release(edit state: State, edit tx: Tx, chosen: Pending, sent: Str?) -> T
   }
 
   spec before = state
+  spec begun = minute_of(announcing_time)
   published_before = state.published(payment_type)
   save_notices(edit state, id, notice, draft.replaces)
-  proof tells_after_saving(before, state, chosen, id, notice, before.last_begun(tx.now))
+  proof tells_after_saving(before, state, chosen, id, notice, begun)
+  proof warns_after_saving(before, state, chosen, id, notice, begun)
+
+  prove every minute: Int {
+    if minute * 60_000_000 <= tx.now.micros() {
+      minute <= begun and not is_48_hours_before(released_at, minute)
+    }
+  }
+
+  prove every other: Text, status: Status, minute: Int {
+    if minute <= begun {
+      state.tells(:maintenance, other, status, minute)
+        == before.tells(:maintenance, other, status, minute)
+    }
+  }
+
+  prove every other: Text, minute: Int {
+    if minute * 60_000_000 <= tx.now.micros() {
+      state.warns(other, minute) == before.warns(other, minute)
+    }
+  }
 
   // An announcement changes only minutes that haven't begun, and no figure has any of those.
   if topic is :incident {
     amendments.record(edit state, proof_only(before), published_before, id, draft.extent, now)
+  } else {
+    proof amendments.figures_stay(before, state, now)
   }
 
   id
@@ -503,5 +575,28 @@ proof fn tells_after_saving(
           } else {
             before.tells(topic, payment_type, status, minute)
           }
+  }
+}
+
+proof fn warns_after_saving(
+  before: State,
+  after: State,
+  chosen: Pending,
+  id: Str,
+  notice: Notice,
+  now: Int,
+) {
+  require chosen.is_current(before, now),
+    are_saved(before, after, id, notice, chosen.draft.replaces)
+  require notice.is_about(chosen.topic, chosen.payment_type)
+    and notice.periods == chosen.draft.periods
+  require before.notices.row(id) is none or any other in chosen.draft.replaces { other.id == id }
+  claim every payment_type: Text, minute: Int {
+    after.warns(payment_type, minute)
+      == if chosen.announces(payment_type, minute) {
+        warnings.warns(notice.periods, notice.in_time, minute)
+      } else {
+        before.warns(payment_type, minute)
+      }
   }
 }

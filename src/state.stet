@@ -10,9 +10,9 @@ import ./minutes { Minute }
 import ./names { Name }
 import ./outages { Eras, Fault, Period, Status, reports }
 import ./screening
-import ./spans { Span, covers }
-import ./timeline { should_tell }
-import ./warnings { Warning, are_given_of }
+import ./spans { Span }
+import ./timeline { implies }
+import ./warnings { Warning, are_given_of, is_48_hours_before }
 import ./wording
 
 // A kind of payment, as the public knows it. Nothing is reported of it before `tracked_from`.
@@ -234,8 +234,7 @@ pub spec fn State.warns(self, payment_type: Str, minute: Int) -> Bool {
   any id: Text {
     @notices.row(id) is some(notice)
       and notice.is_about(:maintenance, payment_type)
-      and reports(notice.periods, :unavailable, minute)
-      and covers(notice.in_time, minute)
+      and warnings.warns(notice.periods, notice.in_time, minute)
   }
 }
 
@@ -369,13 +368,19 @@ pub State is saved_state.Stored {
       earlier = previous else return true
       latest is some(notice)
         and notice.version > earlier.version
-        and notice.topic == earlier.topic
         and earlier_versions.get((id, earlier.version)) == earlier
     })
 
     kept_versions =
       tx.keeps_rule("a notice changes only by a new version, and the old one is kept", versions)
     proved require kept_versions
+
+    tx.guard_rule(
+      "a notice never becomes an announcement, nor the other way round",
+      notices.all_changes(before.notices, (_, previous, latest) => {
+        previous is none or previous?.topic == latest?.topic
+      }),
+    )
 
     // Earlier versions are public too, and the rules on a notice's words and times don't see them.
     tx.guard_rule(
@@ -425,15 +430,17 @@ pub State is saved_state.Stored {
     // These never run. They're proved of every route, including any that's added later.
     if not tx.skips_proof {
       proved require amendments.are_complete(before, after, tx.now.ms().floor_div(60_000))
-      proved require new_notices_are_fit(before, after, before.last_begun(tx.now))
+      proved require new_notices_are_fit(before, after)
       proved require adds_no_contradiction(before, after)
       proved require overstates_nothing(before, after)
+      proved require excuses_nothing_afterwards(before, after, tx.now)
     }
   }
 }
 
-// Each notice that was saved reports only what the public should be told, and names no system.
-pub spec fn new_notices_are_fit(before: State, after: State, now: Int) -> Bool {
+// Each notice that was saved reports only what happened, and each announcement only what's planned
+// or was already announced. Neither names a system.
+pub spec fn new_notices_are_fit(before: State, after: State) -> Bool {
   opaque
 
   claim if identical(before.notices, after.notices) { result }
@@ -445,11 +452,32 @@ pub spec fn new_notices_are_fit(before: State, after: State, now: Int) -> Bool {
         and not before.names_system(saved.payment_type)
         and every status: Status, minute: Int {
           if reports(saved.periods, status, minute) {
-            should_tell(before, saved.topic, saved.payment_type, status, minute, now)
+            implies(before, saved.topic, saved.payment_type, status, minute)
+              or (saved.topic is :maintenance
+                and before.tells(:maintenance, saved.payment_type, status, minute))
           }
         }
     }
   }
+}
+
+// A minute comes to be warned of only while it's at least 48 hours away. Once it has begun, neither
+// that nor what was announced of it can change.
+pub spec fn excuses_nothing_afterwards(before: State, after: State, now: Moment) -> Bool {
+  opaque
+
+  claim if identical(before.notices, after.notices) { result }
+
+  (every id: Text, minute: Int {
+    if after.warns(id, minute) and not before.warns(id, minute) { is_48_hours_before(now, minute) }
+  })
+    and every id: Text, status: Status, minute: Int {
+      if minute * 60_000_000 <= now.micros() {
+        after.warns(id, minute) == before.warns(id, minute)
+          and after.tells(:maintenance, id, status, minute)
+            == before.tells(:maintenance, id, status, minute)
+      }
+    }
 }
 
 // No minute comes to be both unavailable and degraded, which would have a figure count it twice.

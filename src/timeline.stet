@@ -41,7 +41,7 @@ spec fn is_usual_system_down(state: State, topic: Topic, payment_type: Str, minu
 }
 
 // Whether the faults, or else the planned work, give the payment type that status in that minute.
-spec fn implies(
+pub spec fn implies(
   state: State,
   topic: Topic,
   payment_type: Str,

@@ -2,15 +2,17 @@
 // those over from the ones that it replaces, so no earlier version has to be read again.
 import ./minutes { no_end }
 import ./outages { Period, reports }
-import ./spans { MinuteSet, Span, covers }
+import ./spans { MinuteSet, Span }
 
 // The latest version of an announcement, and the minutes that it was in time to call unavailable.
 pub data Warning { periods: List<Period>, in_time: List<Span> }
 
 pub spec fn are_given_of(warnings: [Warning], minute: Int) -> Bool {
-  any warning in warnings {
-    reports(warning.periods, :unavailable, minute) and covers(warning.in_time, minute)
-  }
+  any warning in warnings { warns(warning.periods, warning.in_time, minute) }
+}
+
+pub spec fn warns(periods: [Period], timely: [Span], minute: Int) -> Bool {
+  reports(periods, :unavailable, minute) and any span in timely { span.start <= minute < span.end }
 }
 
 pub spec fn is_48_hours_before(moment: Moment, minute: Int) -> Bool {
