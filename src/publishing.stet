@@ -165,6 +165,7 @@ fn newest_on(
       entry.is_current(state, now) and payment_types.has(entry.payment_type) and entry.is_from(from)
     }
 
+    // A draft is dropped only once there are enough newer ones to fill the page.
     invariant every done in payment_types[..at] {
       every entry in drafts_of(state, topic, done, downtime, now) {
         if entry.is_from(from) { waiting.has(entry) or entry.is_outnumbered(waiting, limit) }
