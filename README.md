@@ -2,7 +2,7 @@
 
 An HTTP service that turns private fault timelines into public status notices and monthly availability figures for each kind of payment.
 
-Engineers map the systems that each payment type needs, and enter faults. The service works out when each type was degraded or unavailable, and drafts notices under its public name. A communications officer releases them. A later correction drafts an amendment, whose release visibly amends both the notice and the figures.
+Engineers map the systems that each payment type needs, and enter faults. The service works out when each type was degraded or unavailable, and drafts notices under its public name. A communications officer releases them. A later correction drafts an amendment, whose release visibly amends both the notice and the figures. Planned maintenance is announced in the same way, and shown apart in the figures.
 
 ## Running it
 
@@ -42,6 +42,29 @@ curl $api/notices
 curl $api/availability/cards/2026-12       # 99.932%, amended to 99.977%
 ```
 
+## Planned maintenance
+
+Engineers enter planned work as they do faults. The service drafts announcements from that and the map, and an officer releases them. What really happens is still entered as faults, so an announced window in which nothing went down costs nothing. Going on from above, with GNU `date`:
+
+```sh
+day=$(date -u -d '+6 days' +%F)
+for system in ledger standby; do
+  call $eve POST /maintenance '{"system": "'$system'", "start": "'$day'T02:00:00Z", "end": "'$day'T06:00:00Z"}'
+done
+release '{}'                               # a draft with "planned": true
+curl "$api/announcements?upcoming=true"
+```
+
+Only a minute that hasn't begun can be announced or changed. So cancelling work that's under way drafts an amendment which ends with the current minute. Such a draft changes every minute, so release it promptly, or read it again.
+
+Every figure has two fields for this:
+- `planned_minutes` counts its unavailable minutes that were announced in time: a released announcement called the minute unavailable from at least 48 hours before it began, and without a break. A new version or a merger that still does so is no break. Announcing it as degraded doesn't count.
+- `percent_excluding_planned` is (tracked − unavailable) / (tracked − planned), rounded down to three places. It's null if there's nothing to divide by.
+
+**The service doesn't judge causes.** A crash during a window that was announced in time counts as planned. Say that cards are announced a week ahead as unavailable from 02:00 to 06:00, in a month of 31 days. The work is done by 02:30, but an unrelated crash takes cards down from 05:00 to 06:20. The month has 110 unavailable minutes, and 90 of them are planned, including the crash's first 60. It's 99.753% available, and 99.955% excluding planned.
+
+Data from before announcements loads as it is, with no planned minutes. The earlier build can't be relied on to open it again, so take a backup before you upgrade.
+
 ## Replacing an admin
 
 1. Restart the server on the same data, with a new `ADMIN_PASSWORD` and an `ADMIN_NAME` that no account has ever had. That adds an admin, and removes nobody.
@@ -60,6 +83,7 @@ Bodies are JSON. Times are RFC 3339, in whole minutes, and a period doesn't incl
 | Anyone | `GET /payment-types` | Lists the payment types |
 | | `GET /notices?payment_type=` | Lists the notices, last released first |
 | | `GET /notices/:id`, `GET /notices/:id/versions/:version` | Shows a notice as it is, or as it was. Versions count from 1 |
+| | `GET /announcements?payment_type=&upcoming=`, `GET /announcements/:id`, `GET /announcements/:id/versions/:version` | The same for announcements. `upcoming=true` keeps those with a period that hasn't ended |
 | | `GET /availability/:type` | Lists each month's figure, and how often it was amended |
 | | `GET /availability/:type/:month` | Shows a figure, and each amendment with its `before`, its `after` and its notice |
 | | `POST /login` | Takes a `name` and a `password`, and returns a bearer `token` |
@@ -67,15 +91,16 @@ Bodies are JSON. Times are RFC 3339, in whole minutes, and a period doesn't incl
 | Engineer | `GET /systems`, `PUT` or `DELETE /systems/:id` | Keeps the internal systems, each with its `aliases` |
 | | `GET`, `PUT` or `DELETE /maps/:type` | Keeps a payment type's `routes`, and later `changes` to them |
 | | `GET /faults?system=`, `POST /faults`, `PATCH` or `DELETE /faults/:id` | Keeps the faults, each with a `system`, a `start` and perhaps an `end` |
-| Engineer or officer | `GET /drafts?payment_type=` | Lists what's waiting for release, newest first |
-| Officer | `POST /drafts/:id/release` | Releases a draft, with its own `message` or the one that's sent. It gets 422 and the `names` if the notice has any internal ones, and 409 if the draft has changed since it was read |
+| | `GET /maintenance?system=`, `POST /maintenance`, `PATCH` or `DELETE /maintenance/:id` | Keeps the planned work, in the form of faults, and lists it as `maintenance`. Its `end` has to be still to come (400, `in_past`), and within 366 days (400, `too_far`) |
+| Engineer or officer | `GET /drafts?payment_type=` | Lists what's waiting for release, latest start first. `planned` says whether it's an announcement |
+| Officer | `POST /drafts/:id/release` | Releases a draft, with its own `message` or the one that's sent. It gets 422 and the `names` if it has any internal ones, and 409 if the draft has changed since it was read |
 | | `POST /payment-types`, `PATCH` or `DELETE /payment-types/:id` | Adds a payment type, changes its `name`, or removes an unused one |
 | Admin | `GET` or `POST /staff`, `DELETE /staff/:id` | Keeps the accounts. Only a later admin can remove an admin |
 | All staff | `POST /password`, `POST /logout` | Changes `password` to `new_password`, or ends the session |
 
 **Maps.** A route is down when any system that it `requires` is down along with all of that system's `backups`. Once the real routes have changed, leave `routes` as it is, and add `"changes": [{"from": TIME, "routes": […]}]`, so that earlier faults are still judged by the routes of their time. Editing the earlier routes corrects history, and drafts amendments.
 
-**Notices.** Each version's `kind` is `original`, `amendment`, `withdrawal` or `merger`. When a correction joins two incidents, the earlier notice is amended, and the later one points to it by `merged_into`.
+**Notices.** Each version's `kind` is `original`, `amendment`, `withdrawal` or `merger`. When a correction joins two incidents, the earlier notice is amended, and the later one points to it by `merged_into`. Announcements have the same form, and never appear among the notices.
 
 **The word "unavailable".** If a draft has no unavailable period, an officer's message can't contain that word, in any mix of upper and lower case, or in any sense: "never unavailable" is refused too (422, `not_unavailable`). Reword it, or send no message, which this rule never refuses. Other words, such as "down", aren't judged.
 
@@ -85,34 +110,39 @@ Bodies are JSON. Times are RFC 3339, in whole minutes, and a period doesn't incl
 
 **Proved of every route that saves anything,** including any that's added later (`State.rules` in src/state.stet):
 - A notice's periods call a minute unavailable only if, by the faults and the map that were stored when it was released, every route of that time was down. They call it degraded only if a route still worked, and a system that some route normally uses was down.
-- No new version of a notice is saved whose message, or whose payment type's name or id, contains a listed system's id or alias exactly as that was listed.
-- No new version of a notice is saved with "unavailable" in its message, in capitals or not, unless it has an unavailable period, or is merged into a notice that has, or the message is the drafted one.
+- An announcement's periods give a minute a status only if the planned work and the map do, by the same rules, or it had already been announced so.
+- A minute comes to count as announced in time only while it's at least 48 hours away by the server's clock, and counts only for as long as an announcement calls it unavailable. Once it has begun, no change alters that, or what was announced of it.
+- No new version of a notice or an announcement is saved whose message, or whose payment type's name or id, contains a listed system's id or alias exactly as that was listed.
+- No new version of either is saved with "unavailable" in its message, in capitals or not, unless it has an unavailable period, or is merged into one that has, or the message is the drafted one.
 - A change that moves a month's figure also records an amendment, from the figure before to the figure after.
-- No change makes a minute both unavailable and degraded.
-- No route edits or removes an earlier version of a notice or a figure's amendment, or changes a notice without keeping the version before. Nor does one change a `tracked_from`, or remove a payment type that has a notice.
-- A change to the systems, the maps or the faults changes nothing that's public.
+- No change makes a minute both unavailable and degraded, in the notices or in the announcements.
+- No route edits or removes an earlier version or a figure's amendment, or changes a notice or an announcement without keeping the version before. Nor does one change a `tracked_from`, or remove a payment type that has either.
+- A change to the systems, the maps, the faults or the planned work changes nothing that's public.
 
 **Proved of the functions that the routes call,** for every input:
-- A draft's periods say just what happened in its stretch of time. Each minute that the notices have wrong is in a draft. A page of drafts is newest first, and leaves out one that was asked for only if it's full, of drafts or of periods, and has none that's older.
-- Once its draft has been found, a release is refused just when its words fail the screen, it gives a time that hasn't come, or the officer's message says "unavailable" and the draft has no such period. Otherwise it saves that draft's periods with the message given, or else the drafted one. The notices then say just what happened in that stretch, and what they said before of every other minute and payment type.
-- Each figure that's shown counts the minutes of that calendar month, from `tracked_from` until now, that the stored notices call unavailable or degraded. It counts each once, however many cover it. Its percentage is that share rounded down, so it's 100 only if no minute was unavailable. The list of figures has every tracked month.
-- No reply or refusal of the six public GETs that read stored data depends on the systems, the maps or the faults (src/privacy.stet). Every other route but `/login` and `/healthz` needs someone to be signed in.
+- A draft's periods say just what happened in its stretch of time. A planned draft's say what's planned of the minutes to come, and what was announced of the rest. Each minute that the notices or the announcements have wrong is in a draft. A page of drafts is newest first, and leaves out one that was asked for only if it's full, of drafts or of periods, and has none that's older.
+- Once its draft has been found, a release is refused just when its words fail the screen, it's a notice that gives a time that hasn't come, or the officer's message says "unavailable" and the draft has no such period. Otherwise it saves that draft's periods with the message given, or else the drafted one. The notices, or the announcements, then say just what the draft did of that stretch, and what they said before of every other minute and payment type.
+- Releasing an announcement changes no notice and no figure. Its unavailable minutes are then in time just if they already were, or are at least 48 hours away, and no other minute gains or loses that.
+- Each figure that's shown counts the minutes of that calendar month, from `tracked_from` until now, that the stored notices call unavailable or degraded. It counts each once, however many cover it. Its planned minutes are just those unavailable ones that were announced in time. Both percentages are their shares rounded down, so `percent_available` is 100 only if no minute was unavailable. The list of figures has every tracked month.
+- Asking for an announcement's id as a notice is refused, and so is the other way round.
+- No reply or refusal of the nine public GETs that read stored data depends on the systems, the maps, the faults or the planned work (src/privacy.stet). Every other route but `/login` and `/healthz` needs someone to be signed in.
 
 **Where the proofs stop.** They take the store and the calendar library to work as their authors say. They cover calls that return, and not one that panics or reaches a limit, nor how long a reply takes. That a handler passes its request to the proved function, and sends back the answer as JSON, is only tested.
 
 **Checked by the store on every change,** and tested:
-- Only engineers change the systems, maps and faults, and only officers change what's public.
-- Each new version of a notice passes the screen for internal names and direction controls.
-- An earlier version is saved only as a copy of the notice that was public until then.
+- Only engineers change the systems, maps, faults and planned work, and only officers change what's public.
+- Each new version of a notice or an announcement passes the screen for internal names and direction controls. Neither ever becomes the other.
+- An earlier version is saved only as a copy of the one that was public until then.
 - No new version of a notice has a period that starts or ends after its release. The proofs count an ongoing fault as down until it's given an end, so they don't rule that out.
 
 **Only tested:**
 - That the screen finds the other spellings that NOTES.md describes, refuses direction controls, and passes ordinary words.
+- The checks on planned work's times. That a clock which is set back doesn't reopen the minutes before the latest release.
 - Which refusal a release gets when several apply.
 - Where the next page of drafts begins. Finding a draft by its id, and refusing one that has changed. That a release leaves the other drafts as they were, and no two notices report the same minute.
-- The drafted words, the pages of notices and amendments, which notice an amendment points to, and that a figure which didn't move gets none.
+- The drafted words, the pages of notices, announcements and amendments (including `upcoming`, and that each list has only its own kind), which notice an amendment points to, and that a figure which didn't move gets none.
 - That a removed admin is locked out, and that only a later admin can remove one. A new admin's rank is proved to be above every stored account's, and the accounts library compares the ranks.
-- That only the right roles read the private data, and that a released notice's id gives nothing away.
-- Races, crashes and the quotas' sizes, including nearly all faults being on one shared system, and maps with many changes.
+- That only the right roles read the private data, and that a released notice's or announcement's id gives nothing away.
+- Races, crashes and the quotas' sizes, including nearly all faults or planned work being on one shared system, and maps with many changes.
 
 Beyond the word "unavailable", nothing checks that an officer's own message is true, or that it doesn't describe a system in other words.
