@@ -1,7 +1,7 @@
 # Notes
 
 ## Open questions
-- **Which minutes have begun, if the server's clock is set back?** Here announcements go by the time of the latest release until the clock has passed it again, so that rules 9 and 10 hold of all that was public by then. The cost: after a release under a clock that was far ahead, nothing before that time can be announced or changed. The alternative trusts the clock, and lets an outage be excused afterwards by setting it back.
+None.
 
 ## Rules that must always hold
 1. A minute of downtime is counted once, however many faults or notices cover it.
@@ -11,14 +11,19 @@
 5. What was released is never rewritten in silence: every earlier version of a notice or an announcement stays readable, and so does every figure that a release changed.
 6. The monthly figures agree with the released notices and announcements.
 7. A removed admin can do nothing, and no admin can remove a later one.
-8. An officer's message is released with the word "unavailable" only if its draft has an unavailable period.
+8. An officer's message is released with the word "unavailable" only if its draft has an unavailable period or, in a rewording, the notice or the announcement has.
 9. Downtime can't be excused afterwards: a minute counts as planned only if the public had 48 hours' unbroken warning that it would be unavailable.
 10. Releasing an announcement changes no notice and no figure, nor what was announced of a minute that has begun.
+11. Rewording changes no period and no figure, and neither makes a draft nor takes one away.
+12. A rewording follows only the version that the officer read, even if two officers act at once.
 
 ## Other rules
 - A payment type is degraded when a system that one of its routes normally uses is down, but payments can still get through by a backup or another route. A fault in an idle backup isn't reported. Degraded minutes count as available, and are shown beside the percentage.
 - A correction reaches the public only when an officer releases its amendment, and the notice and the figures then change together. So an outage whose notice is never released is missing from the figures.
-- A released notice isn't reworded, and gets a new version only when its periods change. Nothing that was released is taken down, even if a word in it is listed later.
+- Nothing that was released is taken down, even if a word in it is listed later. A rewording leaves that word readable in the earlier versions.
+- A rewording is screened as a release is, with its payment type's id and present name. Its refusals come in the order 400, 404, `stale_version`, the screen's, `not_unavailable`. Sending the words that it already has releases nothing, so those aren't screened, and it keeps the name that it had.
+- A merger may be reworded to say "unavailable" only if the one that its `merged_into` names has such a period now. A withdrawal never may.
+- A rewording keeps its periods even if a correction of them is waiting. That draft keeps its id, so an officer who read it before the rewording can still release it, which replaces the words.
 - A system's id and each of its aliases are internal names. One is found whatever its case, accents, separators, signs such as ™ or invisible characters, and even inside a longer word, or all of those at once. So "ace" blocks "replace", and "core-db-main" blocks "xcore-dbmain". The exception is a one-word name whose letters only meet across the space between two words, and leave out some letters of either, other than a plural's "s" or "es", as "atm" does in "at midnight". A Cyrillic or Greek letter also counts as the Latin one that it looks like.
 - So "payhub" is found in "Pay Hub", "Pay Hubs" and "ePay-Hub", but not in "ePay Hub" unless "Pay Hub" is listed as an alias. Nor is "ledger" found in "1edger", in small capitals, or in look-alikes from other scripts. The screen is for slips.
 - A message or a payment type's name can't have an invisible character that sets the direction of text, such as U+202E, since that can make other letters display as a name (422, `text_direction`). Right-to-left scripts are allowed.
@@ -29,11 +34,12 @@
 - An unbroken stretch of degraded or unavailable time is one incident. If a correction splits it, it keeps its one notice. An ongoing notice also takes in any later incident that's entered before its end is released. If it moves clear of its notice, that's withdrawn and a new one is drafted.
 - Announcements are grouped, amended, merged and withdrawn as notices are, but never together with a notice. Faults play no part in them, and planned work plays none in notices.
 - A minute has begun from its first instant, so at 03:00:00 the first that can be announced is 03:01. The 48 hours run from the instant of the release, and exactly 48 is enough.
-- Only releases give or break a warning. Work that's deleted and entered again, with no release in between, keeps its warning.
+- If the server's clock is set back, announcements go by the time of the latest release until the clock has passed it again, so that rules 9 and 10 hold of all that was public by then. So after a release under a clock that was far ahead, nothing before that time can be announced or changed. A rewording counts as a release here, and is dated just after the latest one.
+- Only releases of drafts give or break a warning. Work that's deleted and entered again, with no release in between, keeps its warning.
 - Planned work that has ended stays listed, counts towards its quota and keeps its system in use until it's deleted. A `PATCH` of it gets `in_past`, unless that moves its end into the future.
 - Months are in UTC. A percentage is rounded down to three places. It covers the part of the month between `tracked_from` and now, and is null if that's empty.
 - A notice that's ongoing keeps adding to the figures until its end is released. The passing of time isn't an amendment, but a notice's first release is one, if it changes a figure. So is a release that moves only the planned minutes.
-- A payment type's id and `tracked_from` are fixed. With no map, it has no outages. A notice keeps the name that it was released under.
+- A payment type's id and `tracked_from` are fixed. With no map, it has no outages. Each version of a notice keeps the name that it was released under.
 - A system can't be removed while a map, a fault or planned work names it, nor a payment type that has a map, a notice or an announcement, even a withdrawn one (409).
 - Each account has one role, which never changes. Admins come only from the server's settings. An admin chooses an account's first password, and so could act in either role through an account that they add.
 - An admin can't remove themselves or a later admin (403, `outranked`), so one always remains. Which is later doesn't depend on the clock. Admins who were both stored before admins had an order can't remove one another, but an admin from a new `ADMIN_NAME` can remove both.
