@@ -19,7 +19,7 @@ pub data Draft { extent: Span, periods: List<Period>, replaces: List<Standing> }
 pub type Topic = incident | maintenance
 
 // What one release did to a notice.
-pub type Kind = original | amendment | withdrawal | merger
+pub type Kind = original | amendment | withdrawal | merger | rewording
 
 pub fn Draft.kind(self) -> Kind {
   if @replaces.is_empty() {

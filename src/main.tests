@@ -1122,6 +1122,103 @@ test "when two officers announce work while it's moved, at most one announcement
   })
 }
 
+fn reword(officer: TestClient, path: Str, version: Int, message: Str) -> Reply {
+  officer.patch(path, json.object().put("version", version).put("message", message).finish())
+}
+
+fn is_version(reply: Reply, version: Int, kind: Str) -> Bool {
+  reply.status() == 200 and reply.int_at("version") == version and reply.text_at("kind") == kind
+}
+
+// The cases of the ticket on rewording follow, each going on from the one before.
+const progress = "We're still working on it. Next update at 14:00."
+
+// Returns the notice's path, and its faults'.
+fn give_progress_update() -> (Text, List<Text>) {
+  staff = go_to("04-02T09:05:00")
+  outage: List<Text> = ["ledger", "standby"].map(id => add_fault(staff.0, id, "04-02T09:00"))
+  original = release_saying(staff.1, "Cards are down. We expect them back by 09:30.")
+  notice = "/notices/{original.text_at("id")}"
+
+  (_, officer) = go_to("04-02T13:00:00")
+  update = reword(officer, notice, 1, progress)
+  expect is_version(update, 2, "rewording") and update.text_at("message") == progress
+  expect update.text_at("released_at").starts_with("2027-04-02T13:00:")
+  expect update.json_at("periods")
+    == `[{"status":"unavailable","start":"2027-04-02T09:00:00Z","end":null}]`
+  expect anonymous().get("/notices").json_at("notices") == "[{update.body}]"
+  expect anonymous().get("{notice}/versions/1").body == original.body
+  expect draft_count(officer) == 0
+  april = card_month("04")
+  expect april.int_at("figure.unavailable_minutes") == 240 and april.int_at("amendments.size") == 1
+  (notice, outage)
+}
+
+fn repeat_progress_update(notice: Str) {
+  (officer, update) = (log_in("olga"), anonymous().get(notice).body)
+  expect is_refused(reword(officer, notice, 1, progress), 409, "stale_version")
+  repeated = reword(officer, notice, 2, progress)
+  expect repeated.status() == 200 and repeated.body == update
+  expect reword(log_in("eve"), notice, 2, "Soon.").status() == 403
+  expect reword(anonymous(), notice, 2, "Soon.").status() == 401
+  expect reword(officer, notice, 2, " ").status() == 400
+  expect officer.patch(notice, `{"message":"Soon."}`).status() == 400
+  expect reword(officer, notice.replace("notices", "announcements"), 2, "Soon.").status() == 404
+  expect anonymous().get(notice).body == update
+}
+
+fn end_reworded_outage(notice: Str, outage: [Text]) {
+  (engineer, officer) = go_to("04-02T13:30:00")
+  for fault in outage { set_end(engineer, fault, "04-02T13:20") }
+  drafted = officer.get("/drafts").text_at("drafts.0.message")
+  expect release(officer) == notice
+  amended = anonymous().get(notice)
+  expect is_version(amended, 3, "amendment") and amended.text_at("message") == drafted
+  expect card_month("04").int_at("figure.unavailable_minutes") == 260
+}
+
+// Returns the paths of both announcements.
+fn reword_announcements() -> (Text, Text) {
+  (engineer, officer) = go_to("04-02T14:00:00")
+  _ = plan_work(engineer, "ledger", "04-10T02:00", "04-10T06:00")
+  first = announce(officer)
+  wait(1m)
+  work = plan_work(engineer, "ledger", "04-17T02:00", "04-17T06:00")
+  second = announce(officer)
+  wait(1m)
+  reworded = reword(officer, first, 1, "Payments may be slow. You needn't do anything.")
+  expect is_version(reworded, 2, "rewording")
+    and reworded.json_at("periods")
+      == `[{"status":"degraded","start":"2027-04-10T02:00:00Z","end":"2027-04-10T06:00:00Z"}]`
+  expect anonymous().get("/announcements?upcoming=true").json_at("announcements")
+    == "[{reworded.body},{anonymous().get(second).body}]"
+
+  expect engineer.delete(work).status() == 204 and announce(officer) == second
+  expect is_version(anonymous().get(second), 2, "withdrawal")
+  put_off = reword(officer, second, 2, "We've put this off until May.")
+  expect is_version(put_off, 3, "withdrawal") and put_off.int_at("periods.size") == 0
+  expect put_off.text_at("message") == "We've put this off until May."
+  expect anonymous().get("/announcements?upcoming=true").json_at("announcements")
+    == "[{reworded.body}]"
+  (first, second)
+}
+
+test "a notice, an announcement and a withdrawal are reworded, and read the same after a restart" {
+  with_server(() => {
+    _ = set_up_small_bank()
+    (notice, outage) = give_progress_update()
+    repeat_progress_update(notice)
+    end_reworded_outage(notice, outage)
+    (first, second) = reword_announcements()
+
+    paths: List<Text> = [notice, first, second]
+    bodies = paths.map(path => anonymous().get(path).body)
+    kill()
+    start([])
+    expect paths.map(path => anonymous().get(path).body) == bodies
+  })
+}
+
 test "the public can't tell that a fault has been entered" {
   two_worlds.run(with_server, worlds => {
     (engineer, officer) = set_up_bank()
@@ -1239,6 +1336,7 @@ fn set_up_team(name: Str) -> Customer {
 
   fault = add_fault(engineer, system, "02-10T09:00", "02-10T09:30")
   notice = release(officer)
+  expect reword(officer, notice, 1, "Cards were slow.").status() == 200
   set_end(engineer, fault, "02-10T10:00")
   expect officer.get("/drafts?from={officer.get("/drafts").text_at("drafts.0.id")}").status() == 200
   expect anonymous().get("{notice}/versions/1").status() == 200
@@ -1247,7 +1345,9 @@ fn set_up_team(name: Str) -> Customer {
   // Its draft is released, or it would be the newest one when the next team is set up.
   work = plan_work(engineer, system, "03-07T02:00", "03-07T06:00")
   set_end(engineer, work, "03-07T07:00")
-  expect anonymous().get("{announce(officer)}/versions/1").status() == 200
+  announcement = announce(officer)
+  expect reword(officer, announcement, 1, "Cards may be slow.").status() == 200
+  expect anonymous().get("{announcement}/versions/1").status() == 200
 
   Customer {
     people: [root, engineer, officer],
@@ -1257,6 +1357,8 @@ fn set_up_team(name: Str) -> Customer {
       (root, "/faults/*"),
       (root, "/maintenance/*"),
       (root, "/drafts/*"),
+      (root, "PATCH /notices/*"),
+      (root, "PATCH /announcements/*"),
       (root, "POST PATCH DELETE /payment-types/*"),
       (officer, "/systems/*"),
       (officer, "/maps/*"),
@@ -1264,6 +1366,8 @@ fn set_up_team(name: Str) -> Customer {
       (officer, "/maintenance/*"),
       (officer, "/staff/*"),
       (engineer, "POST /drafts/*"),
+      (engineer, "PATCH /notices/*"),
+      (engineer, "PATCH /announcements/*"),
       (engineer, "POST PATCH DELETE /payment-types/*"),
       (engineer, "/staff/*"),
     ],

@@ -1,14 +1,16 @@
-// The routes by which drafts are read and released.
+// The routes by which drafts are read and released, and what's been released is reworded.
 import error
 import json { Json }
 import unicode
 import server/http { Request, Response }
 import server/verbs { Verbs }
 import /src/access { Officer, Reviewer }
-import /src/drafts { Kind }
+import /src/drafts { Kind, Topic }
 import /src/publishing { Pending }
+import /src/rewording
 import /src/state { database }
 import /src/wording
+import ./notices
 import ./paging { PageSize }
 import ./views { NoticeView, PeriodView }
 
@@ -18,6 +20,12 @@ pub fn add_routes(edit router: http.Router<Text>) {
   // A release derives its draft again, which can take seconds if a much-used system has most of
   // the faults that the quota allows.
   router.with(http.Options { cpu: 20s }, group => group.write("POST /drafts/:id/release", release))
+
+  // These screen their text, which can take most of a second at the quota of systems.
+  router.with(http.Options { cpu: 5s }, group => {
+    group.write("PATCH /notices/:id", reword_notice)
+    group.write("PATCH /announcements/:id", reword_announcement)
+  })
 }
 
 data DraftView {
@@ -80,5 +88,23 @@ fn release(officer: Officer, request: Request, id: Str, form: ReleaseForm) -> Re
     notice_id = publishing.release(edit state, edit tx, pending, form.message)
     notice = state.notices.get(notice_id) else panic("it has just been saved")
     http.json_of(201, NoticeView.of(notice_id, notice))
+  })
+}
+
+// `version` is the one that the officer read.
+data NewWords is Json { version: Int, message: Message }
+
+fn reword_notice(officer: Officer, request: Request, id: Str, new: NewWords) -> Response {
+  reword(officer, request, :incident, id, new)
+}
+
+fn reword_announcement(officer: Officer, request: Request, id: Str, new: NewWords) -> Response {
+  reword(officer, request, :maintenance, id, new)
+}
+
+fn reword(officer: Officer, request: Request, topic: Topic, id: Str, new: NewWords) -> Response {
+  database.write(request, officer.caller, (state, tx) => {
+    rewording.reword(edit state, topic, id, new.version, new.message, tx.now)
+    http.json_of(200, notices.latest_view(state, topic, id))
   })
 }
