@@ -1219,6 +1219,107 @@ test "a notice, an announcement and a withdrawal are reworded, and read the same
   })
 }
 
+// Releases a notice or an announcement that cards are degraded, and returns its path.
+fn publish_slowness(engineer: TestClient, officer: TestClient, is_planned: Bool) -> Text {
+  if is_planned {
+    _ = plan_work(engineer, "atlas", "03-07T02:00", "03-07T06:00")
+    return announce(officer)
+  }
+
+  _ = add_fault(engineer, "atlas", "02-10T09:00", "02-10T10:00")
+  release(officer)
+}
+
+test "a rewording is refused in order, for its form, id, version and words, and saves nothing" {
+  is_planned = each(false, true)
+  with_bank((engineer, officer) => {
+    path = publish_slowness(engineer, officer, is_planned)
+    (original, bad) = (anonymous().get(path), "Atlas was unavailable.")
+    other_list = if is_planned { "/notices" } else { "/announcements" }
+    expect reword(officer, "{path}0", 2, "é".repeat(2_000) + ".").status() == 400
+    expect officer.patch(path, `{"version":1}`).status() == 400
+    expect reword(officer, "{path}0", 2, bad).status() == 404
+    expect reword(officer, "{other_list}/{original.text_at("id")}", 2, bad).status() == 404
+    for version in [-1, 0, 2] {
+      expect is_refused(reword(officer, path, version, bad), 409, "stale_version")
+    }
+
+    named = reword(officer, path, 1, bad)
+    expect is_refused(named, 422, "internal_name") and named.json_at("names") == `["atlas"]`
+    expect is_refused(reword(officer, path, 1, "\u{202e}salta"), 422, "text_direction")
+    expect is_not_unavailable(reword(officer, path, 1, "Cards were never UNAVAILABLE."))
+    expect anonymous().get(path).body == original.body
+    expect is_version(reword(officer, path, 1, "é".repeat(2_000)), 2, "rewording")
+  })
+}
+
+test "new words come with the present name, and the same words are neither saved nor screened" {
+  is_planned = each(false, true)
+  with_bank((engineer, officer) => {
+    path = publish_slowness(engineer, officer, is_planned)
+    original = anonymous().get(path)
+    expect officer.patch("/payment-types/cards", `{"name":"Debit cards"}`).status() == 200
+    expect engineer.put("/systems/period", `{}`).status() == 200  // It's in the drafted message.
+    expect reword(officer, path, 1, original.text_at("message")).body == original.body
+
+    expect reword(officer, path, 1, "Sorry.").text_at("name") == "Debit cards"
+    expect is_refused(reword(officer, path, 2, original.text_at("message")), 422, "internal_name")
+    expect anonymous().get("{path}/versions/1").body == original.body
+  })
+}
+
+test "a merger is reworded apart from the notice that it points to, whose periods judge its words" {
+  with_bank((engineer, officer) => {
+    _ = add_fault(engineer, "atlas", "02-10T09:00", "02-10T10:00")
+    outage = take_ledgers_down(engineer, "02-10T11:00", "02-10T12:00")
+    (later, earlier) = (release(officer), release(officer))
+    _ = add_fault(engineer, "hermes", "02-10T10:00", "02-10T11:00")
+    _ = release(officer)
+
+    merged = anonymous().get(later)
+    joined = reword(officer, earlier, 2, "Cards were unavailable for an hour.")
+    expect is_version(joined, 3, "rewording") and anonymous().get(later).body == merged.body
+    pointer = reword(officer, later, 2, "Cards were unavailable. See the earlier notice.")
+    expect is_version(pointer, 3, "merger") and pointer.int_at("periods.size") == 0
+    expect pointer.text_at("merged_into") == joined.text_at("id")
+    expect anonymous().get(earlier).body == joined.body
+
+    expect engineer.delete(outage).status() == 204 and release(officer) == earlier
+    expect is_not_unavailable(reword(officer, later, 3, "Cards weren't unavailable."))
+  })
+}
+
+test "rewording an announcement at the last minute keeps its warning" {
+  with_server(() => {
+    _ = announce_both(set_up_small_bank(), "03-07T02:00", "03-07T03:00")
+    path = "/announcements/{anonymous().get("/announcements").text_at("announcements.0.id")}"
+    expect reword(go_to("03-07T01:59:00").1, path, 1, "Unavailable soon.").status() == 200
+
+    (engineer, officer) = go_to("03-07T08:00:00")
+    _ = take_ledgers_down(engineer, "03-07T02:00", "03-07T03:00")
+    _ = release(officer)
+    march = card_month("03")
+    expect march.int_at("figure.planned_minutes") == 60
+    expect reword(officer, path, 2, "That's done.").status() == 200
+    expect card_month("03").body == march.body and draft_count(officer) == 0
+  })
+}
+
+test "when two officers reword the same version, just one of them does" {
+  is_planned = each(false, true)
+  with_bank((engineer, officer) => {
+    officers = [officer, hire("otto", "officer")]
+    path = publish_slowness(engineer, officer, is_planned)
+    replies = simulate(only: [], () => tasks.map_index(2, i => reword(officers[i], path, 1, "{i}")))
+
+    winner = if replies[0].status() == 200 { 0 } else { 1 }
+    expect is_version(replies[winner], 2, "rewording")
+    expect is_refused(replies[1 - winner], 409, "stale_version")
+    expect anonymous().get(path).body == replies[winner].body
+    expect replies[winner].text_at("message") == "{winner}"
+  })
+}
+
 test "the public can't tell that a fault has been entered" {
   two_worlds.run(with_server, worlds => {
     (engineer, officer) = set_up_bank()
