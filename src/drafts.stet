@@ -4,6 +4,7 @@ import ./outages { Period, Status, are_in_order, reports }
 import ./spans { MinuteSet, Span }
 
 // A released notice that hasn't been withdrawn or merged into another. Its periods are in order.
+// `version` is the one that gave it those, so a rewording changes no draft, nor a draft's id.
 pub data Standing { id: Text, version: Int, periods: List<Period> }
   where periods.size >= 1 and every period in periods {
     periods[0].span.start <= period.span.start

@@ -1305,6 +1305,49 @@ test "rewording an announcement at the last minute keeps its warning" {
   })
 }
 
+test "a correction that's waiting is neither shown nor disturbed by a rewording" {
+  with_bank((engineer, officer) => {
+    fault = add_fault(engineer, "atlas", "02-10T09:00", "02-10T10:00")
+    notice = release(officer)
+    set_end(engineer, fault, "02-10T09:30")
+    (drafts, path) = (officer.get("/drafts"), release_path(officer))
+    for version in 1..=2 {
+      reworded = reword(officer, notice, version, "Update {version}.")
+      expect periods_at(reworded, "periods") == ["degraded 09:00-10:00"]
+      expect officer.get("/drafts").body == drafts.body
+    }
+
+    amended = officer.post(path, `{}`)
+    expect amended.int_at("version") == 4
+    expect amended.text_at("message") == drafts.text_at("drafts.0.message")
+
+    // A draft's id still serves just once, even if the same correction is made again.
+    set_end(engineer, fault, "02-10T10:00")
+    expect release(officer) == notice and reword(officer, notice, 5, "Sorry.").status() == 200
+    set_end(engineer, fault, "02-10T09:30")
+    expect is_refused(officer.post(path, `{}`), 409, "stale_draft")
+  })
+}
+
+test "a rewording that races a release never brings back the periods that it replaced" {
+  with_bank((engineer, officer) => {
+    other = hire("otto", "officer")
+    fault = add_fault(engineer, "atlas", "02-10T09:00", "02-10T10:00")
+    notice = release(officer)
+    set_end(engineer, fault, "02-10T09:30")
+    path = release_path(officer)
+    statuses = simulate(only: [], () => tasks.map_index(2, i => {
+      if i == 0 { return reword(other, notice, 1, "Sorry.").status() }
+      officer.post(path, `{}`).status()
+    }))
+
+    expect statuses is [200 | 409, 201]
+    latest = anonymous().get(notice)
+    expect is_version(latest, if statuses[0] == 200 { 3 } else { 2 }, "amendment")
+    expect periods_at(latest, "periods") == ["degraded 09:00-09:30"]
+  })
+}
+
 test "when two officers reword the same version, just one of them does" {
   is_planned = each(false, true)
   with_bank((engineer, officer) => {

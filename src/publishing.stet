@@ -320,7 +320,7 @@ fn standing_notices(state: State, topic: Topic, payment_type: Str) -> List<Stand
 
   state.notices_of(topic, payment_type).filter_map(((id, notice)) => {
     if notice.periods.is_empty() { return none }
-    Standing { id, version: notice.version, periods: notice.periods }
+    Standing { id, version: notice.version - notice.times_reworded, periods: notice.periods }
   })
 }
 

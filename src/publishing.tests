@@ -1,10 +1,11 @@
-// Plays any series of corrections and releases, and compares the public record with a model that
-// goes minute by minute.
+// Plays any series of corrections, releases and rewordings, and compares the public record with a
+// model that goes minute by minute.
 import time { YearMonth }
 import server/saved_state
 import ./figures
 import ./minutes { no_end }
 import ./outages { Era, Fault, Requirement, Route, Status }
+import ./rewording
 import ./samples { SmallSpan, between, horizon }
 import ./state { PaymentType, RouteMap }
 
@@ -16,6 +17,7 @@ type Step =
   | remove(FaultNumber)
   | release_one(u8)
   | release_all
+  | reword_one(u8)
 
 // Cards can go through either gateway.
 fn new_state() -> State {
@@ -37,6 +39,21 @@ fn release_one(edit state: State, edit tx: Tx, choice: Int) -> Bool {
   expect pending(state, ["cards"], now: horizon, limit: horizon)
     == waiting.filter(other => other != chosen)
   true
+}
+
+// Rewords any notice or announcement, whether or not it still stands.
+fn reword_one(edit state: State, now: Moment, choice: Int) {
+  rows = state.notices.all().to_list()
+  if rows.is_empty() { return }
+  (id, notice) = rows[choice % rows.size]
+  before = copy state
+  rewording.reword(edit state, notice.topic, id, notice.version, "Update {notice.version}.", now)
+
+  minute = minutes.containing(now)
+  expect state.notices.get(id)?.version == notice.version + 1
+  expect state.figure_amendments.size() == before.figure_amendments.size()
+  expect pending(state, ["cards"], minute, limit: horizon)
+    == pending(before, ["cards"], minute, limit: horizon)
 }
 
 fn statuses_by(entries: [Fault], minute: Int) -> List<Status> {
@@ -86,6 +103,7 @@ test "the public record is always consistent, and is true once every draft is re
       :remove(number) => state.faults.remove("{number}")
       :release_one(choice) => _ = release_one(edit state, edit tx, choice)
       :release_all => while release_one(edit state, edit tx, 0) {}
+      :reword_one(choice) => reword_one(edit state, tx.now, choice)
     }
 
     expect_consistent_record(state)
@@ -104,6 +122,7 @@ type PlanStep =
   | cancel(FaultNumber)
   | announce_one(u8)
   | announce_all
+  | reword_one(u8)
   | wait(HalfMinutes)
   | skip_to_the_day
 
@@ -158,6 +177,7 @@ test "only minutes to come are announced, and a warning takes 48 hours without a
       :cancel(number) => state.maintenance.remove("{number}")
       :announce_one(choice) => _ = announce_one(edit state, edit model, edit tx, choice)
       :announce_all => while announce_one(edit state, edit model, edit tx, 0) {}
+      :reword_one(choice) => reword_one(edit state, tx.now, choice)
       :wait(halves) => tx = saved_state.fake_tx("olga", tx.now + 30s * halves)
       :skip_to_the_day => if tx.now < minutes.start_of(the_day) {
         tx = saved_state.fake_tx("olga", minutes.start_of(the_day))

@@ -39,6 +39,8 @@ pub data Notice {
   topic: Topic = :incident,
   // An announcement's unavailable minutes can be planned only within these.
   in_time: List<Span> = [],
+  // How many of its versions have come since the last one that was released from a draft.
+  times_reworded: Int = 0,
 }
 
 // Each key begins with the topic's name.

@@ -42,6 +42,7 @@ pub fn NoticeView.of(id: Str, notice: Notice) -> NoticeView {
     merged_into,
     topic: _,
     in_time: _,
+    times_reworded: _,
   } = notice
 
   NoticeView {
