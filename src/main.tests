@@ -1329,6 +1329,27 @@ test "a correction that's waiting is neither shown nor disturbed by a rewording"
   })
 }
 
+test "under a clock that's set back, a rewording still comes first, and reopens no minute" {
+  with_server(() => {
+    _ = set_up_small_bank()
+    (engineer, officer) = go_to("03-07T08:00:00")
+    _ = add_fault(engineer, "ledger", "02-10T09:00", "02-10T10:00")
+    _ = take_ledgers_down(engineer, "03-07T02:00", "03-07T03:00")
+    paths = [release(officer), release(officer)]
+
+    move_clock(-24h * 5)
+    for id in ["ledger", "standby"] { _ = plan_work(engineer, id, "03-07T02:00", "03-07T03:00") }
+    for version in 1..=2 {
+      for path in paths {
+        reworded = reword(officer, path, version, "Update {version}.")
+        expect reworded.text_at("released_at").starts_with("2027-03-07T08:00:")
+        expect anonymous().get("/notices").json_at("notices.0") == reworded.body
+        expect draft_count(officer) == 0
+      }
+    }
+  })
+}
+
 test "a rewording that races a release never brings back the periods that it replaced" {
   with_bank((engineer, officer) => {
     other = hire("otto", "officer")

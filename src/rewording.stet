@@ -32,6 +32,12 @@ pub fn reword(edit state: State, topic: Topic, id: Str, version: Int, message: S
   }
 
   kind: Kind = if latest.kind is :withdrawal | :merger { latest.kind } else { :rewording }
-  times_reworded = latest.times_reworded + 1
-  state.add_version(id, Notice { ..latest, name, kind, released_at: now, message, times_reworded })
+  state.add_version(id, Notice {
+    ..latest,
+    name,
+    kind,
+    released_at: state.rewording_time(now),
+    message,
+    times_reworded: latest.times_reworded + 1,
+  })
 }

@@ -43,6 +43,19 @@ pub data Notice {
   times_reworded: Int = 0,
 }
 
+// Whether it's a rewording of `earlier` that reports and warns of just what that did.
+pub fn Notice.rewords(self, earlier: Notice) -> Bool {
+  self == Notice {
+    ..earlier,
+    name: @name,
+    version: @version,
+    kind: @kind,
+    released_at: @released_at,
+    message: @message,
+    times_reworded: earlier.times_reworded + 1,
+  }
+}
+
 // Each key begins with the topic's name.
 pub data NoticeIndexes {
   released_at: store.Index<(Text, Moment)>,
@@ -267,6 +280,18 @@ pub fn State.last_begun(self, clock: Moment) -> Minute {
   minutes.containing(@announcing_time(clock))
 }
 
+// The time that a rewording is dated. It follows the latest release even if the clock doesn't, so
+// that it's listed first, and doesn't set back the time that announcements go by.
+pub fn State.rewording_time(self, clock: Moment) -> Moment {
+  claim result >= @announcing_time(clock) and minutes.containing(result) == @last_begun(clock)
+
+  latest = @announcing_time(clock)
+  next = max(latest, @announcing_time(clock - 1us) + 1us)
+
+  // Beginning another minute could change a draft.
+  if minutes.containing(next) == minutes.containing(latest) { next } else { latest }
+}
+
 // Saves `notice` as the next version under `id`, and keeps the one that it replaces.
 pub fn State.add_version(edit self, id: Str, take notice: Notice) {
   if @notices.get(id) is some(earlier) {
@@ -401,9 +426,11 @@ pub State is saved_state.Stored {
     now = minutes.containing(tx.now)
     tx.guard_rule(
       "no new version of a notice gives a time that hasn't come",
-      notices.all_changes(before.notices, (_, _, latest) => {
+      notices.all_changes(before.notices, (_, previous, latest) => {
         notice = latest else return true
-        notice.topic is :maintenance or notice.periods.all(period => period.span.is_known_at(now))
+        notice.topic is :maintenance
+          or (previous is some(earlier) and notice.rewords(earlier))
+          or notice.periods.all(period => period.span.is_known_at(now))
       }),
       message: future_time_message,
     )

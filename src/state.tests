@@ -40,8 +40,7 @@ fn sample_state() -> State {
 }
 
 // The change is made in minute 10.
-fn is_allowed(role: Role, make_edit: fn(edit State)) -> Bool {
-  before = sample_state()
+fn is_allowed(role: Role, make_edit: fn(edit State), before: State = sample_state()) -> Bool {
   var after = copy before
   var tx = saved_state.fake_tx("someone", minutes.start_of(10), role: role.number)
   make_edit(edit after)
@@ -131,6 +130,27 @@ test "a notice can't give a time that hasn't come" {
   notice = Notice { ..notice_saying("Slow"), periods: [degraded(0, 2), period] }
   id = each("n", "m")
   expect is_allowed(:officer, state => state.add_version(id, notice)) == is_past
+}
+
+test "a rewording may repeat a time that hasn't come, but can't give a new one" {
+  var before = sample_state()
+  told = Notice { ..notice_saying("Slow"), periods: [degraded(5, 11)] }
+  before.add_version("m", told)
+  (end, times_reworded) = (each(11, 12), each(0, 1))
+  notice = Notice { ..told, message: "Sorry", periods: [degraded(5, end)], times_reworded }
+  expect is_allowed(:officer, state => state.add_version("m", notice), before)
+    == (end == 11 and times_reworded == 1)
+}
+
+test "a rewording is dated just after the latest release, but never in a later minute" {
+  var state = sample_state()
+  released_at = minutes.start_of(10) - 2us
+  state.add_version("m", Notice { ..notice_saying("Slow"), released_at })
+  expect state.rewording_time(minutes.start_of(11)) == minutes.start_of(11)
+  expect state.rewording_time(each(released_at, Moment.epoch())) == released_at + 1us
+
+  state.add_version("m", Notice { ..notice_saying("Slow"), released_at: released_at + 1us })
+  expect state.rewording_time(Moment.epoch()) == released_at + 1us
 }
 
 fn announcement_saying(message: Str) -> Notice {
