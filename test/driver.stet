@@ -92,3 +92,15 @@ pub fn timed_release(officer: web.Client, page: json.Doc, body: Str) -> json.Doc
   Console.print("release: {Clock.monotonic() - began}")
   notice
 }
+
+// Gives a notice or an announcement a message of the greatest length, and checks that it's the next
+// version and has the same periods.
+pub fn timed_rewording(officer: web.Client, path: Url, released: json.Doc) {
+  version = released.at("version").int()
+  body = json.object().put("version", version).put("message", "b ".repeat(2_000)).finish()
+  began = Clock.monotonic()
+  reworded = send(officer, "PATCH", path, body)
+  Console.print("rewording: {Clock.monotonic() - began}")
+  if reworded.at("version").int() != version + 1 { panic("it wasn't reworded") }
+  if reworded.at("periods").json() != released.at("periods").json() { panic("a period changed") }
+}

@@ -55,6 +55,8 @@ fn main() {
     panic("a period is missing")
   }
 
+  driver.timed_rewording(officer, "/announcements/{joined.at("id").text()}", joined)
+
   public = web.Client { site: web.site(url) }
   upcoming =
     timed_get(public, "/announcements?upcoming=true").at("announcements").items().list().size

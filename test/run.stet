@@ -48,7 +48,7 @@ fn main() {
   drafts = timed_get(officer, "/drafts?payment_type=type-0")
 
   message = json.object().put("message", "a ".repeat(2_000)).finish()
-  _ = driver.timed_release(officer, drafts, message)
+  notice = driver.timed_release(officer, drafts, message)
 
   _ = exec.stop(server, :kill, 0s)
   server = start()
@@ -57,6 +57,7 @@ fn main() {
     panic("the notice is lost")
   }
 
+  driver.timed_rewording(officer, "/notices/{notice.at("id").text()}", notice)
   _ = timed_get(public, "/availability/type-0")
   month = timed_get(public, "/availability/type-0/2020-02")
   if month.at("figure").at("degraded_minutes").int() != 29 * 24 * 60 {

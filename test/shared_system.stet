@@ -62,6 +62,7 @@ pub fn run(route_count: Size) {
   check_short_page(timed_get(officer, "/drafts"))
   amended = timed_release(officer, timed_get(officer, "/drafts?payment_type=type-0"), `{}`)
   if amended.at("id").text() != original.at("id").text() { panic("the notice wasn't amended") }
+  driver.timed_rewording(officer, "/notices/{amended.at("id").text()}", amended)
 
   month = timed_get(web.Client { site: web.site(url) }, "/availability/type-0/2020-02")
   for figure in [month.at("figure"), month.at("amendments").item(0).at("after")] {
