@@ -468,7 +468,7 @@ pub State is saved_state.Stored {
 }
 
 // Each notice that was saved reports only what happened, and each announcement only what's planned
-// or was already announced. Neither names a system.
+// or was already announced, unless it was just reworded. Neither names a system.
 pub spec fn new_notices_are_fit(before: State, after: State) -> Bool {
   opaque
 
@@ -484,6 +484,10 @@ pub spec fn new_notices_are_fit(before: State, after: State) -> Bool {
             implies(before, saved.topic, saved.payment_type, status, minute)
               or (saved.topic is :maintenance
                 and before.tells(:maintenance, saved.payment_type, status, minute))
+              or (before.notices.row(id) is some(earlier)
+                and saved.times_reworded == earlier.times_reworded + 1
+                and saved.is_about(earlier.topic, earlier.payment_type)
+                and saved.periods == earlier.periods)
           }
         }
     }
