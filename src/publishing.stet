@@ -161,6 +161,7 @@ fn newest_on(
   downtime = timeline.downtime_of(state, topic)
   var waiting = List<Pending>()
   for at, id in payment_types {
+    // Only current drafts that were asked for are ever kept.
     invariant every entry in waiting {
       entry.is_current(state, now) and payment_types.has(entry.payment_type) and entry.is_from(from)
     }

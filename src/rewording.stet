@@ -103,7 +103,6 @@ pub fn reword(edit state: State, topic: Topic, id: Str, version: Int, message: S
   })
 
   proof reports_stay(before, state, id)
-  proof amendments.figures_stay(before, state, now.ms().floor_div(60_000))
   prove every payment_type: Text, month: YearMonth, from: Minute, until: Minute {
     state.tally(payment_type, month, from, until) == before.tally(payment_type, month, from, until)
   } by {
