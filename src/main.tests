@@ -1106,6 +1106,21 @@ test "setting the clock back neither excuses a released outage nor withdraws its
   })
 }
 
+test "withdrawing an outage under a clock that's set back doesn't let it be announced" {
+  with_server(() => {
+    _ = set_up_small_bank()
+    (engineer, officer) = go_to("03-07T08:00:00")
+    fault = take_ledgers_down(engineer, "03-07T02:00", "03-07T03:00")
+    _ = release(officer)
+
+    move_clock(-24h * 5)
+    expect engineer.delete(fault).status() == 204
+    expect anonymous().get(release(officer)).text_at("kind") == "withdrawal"
+    for id in ["ledger", "standby"] { _ = plan_work(engineer, id, "03-07T02:00", "03-07T03:00") }
+    expect draft_count(officer) == 0
+  })
+}
+
 test "when two officers announce work while it's moved, at most one announcement comes of it" {
   with_bank((engineer, officer) => {
     officers = [officer, hire("otto", "officer")]

@@ -69,6 +69,12 @@ pub NoticeIndexes is store.Indexes<Text, Notice> {
   }
 }
 
+pub data VersionIndexes { released_at: store.Index<Moment> }
+
+pub VersionIndexes is store.Indexes<(Text, Int), Notice> {
+  fn add_keys(edit self, _key: (Text, Int), notice: Notice) { @released_at.add(notice.released_at) }
+}
+
 // How one version of a notice changed a month's figure.
 pub data FigureAmendment {
   amended_at: Moment,
@@ -91,7 +97,9 @@ pub type State {
   // What the officers have published, which anyone may read.
   pub payment_types: store.Table<Text, PaymentType> = store.Table(),
   pub notices: store.Table<Text, Notice, store.InMemory, NoticeIndexes> = store.Table(),
-  pub earlier_versions: store.Table<(Text, Int), Notice> = store.Table(),  // by id and version
+  // by id and version
+  pub earlier_versions: store.Table<(Text, Int), Notice, store.InMemory, VersionIndexes> =
+    store.Table(),
   pub figure_amendments: store.Table<AmendmentKey, FigureAmendment> = store.Table(),
 }
 
@@ -272,6 +280,11 @@ pub fn State.announcing_time(self, clock: Moment) -> Moment {
     }
   }
 
+  // The latest release may since have been replaced by one under the earlier clock.
+  for row in @earlier_versions.all_by(it => it.released_at).reversed().limit(1) {
+    latest = max(latest, row.value().released_at)
+  }
+
   latest
 }
 
@@ -281,7 +294,7 @@ pub fn State.last_begun(self, clock: Moment) -> Minute {
 }
 
 // The time that a rewording is dated. It follows the latest release even if the clock doesn't, so
-// that it's listed first, and doesn't set back the time that announcements go by.
+// that it's listed first.
 pub fn State.rewording_time(self, clock: Moment) -> Moment {
   claim result >= @announcing_time(clock) and minutes.containing(result) == @last_begun(clock)
 
