@@ -2,7 +2,7 @@
 
 An HTTP service that turns private fault timelines into public status notices and monthly availability figures for each kind of payment.
 
-Engineers map the systems that each payment type needs, and enter faults. The service works out when each type was degraded or unavailable, and drafts notices under its public name. A communications officer releases them. A later correction drafts an amendment, whose release visibly amends both the notice and the figures. Planned maintenance is announced in the same way, and shown apart in the figures.
+Engineers map the systems that each payment type needs, and enter faults. The service works out when each type was degraded or unavailable, and drafts notices under its public name. A communications officer releases them. A later correction drafts an amendment, whose release visibly amends both the notice and the figures. An officer can reword a notice at any time. Planned maintenance is announced in the same way, and shown apart in the figures.
 
 ## Running it
 
@@ -42,6 +42,23 @@ curl $api/notices
 curl $api/availability/cards/2026-12       # 99.932%, amended to 99.977%
 ```
 
+## A progress update
+
+An officer can change the words of a notice or an announcement at once, with no draft. Going on from above, with GNU `date`:
+
+```sh
+for system in ledger standby; do
+  call $eve POST /faults '{"system": "'$system'", "start": "'$(date -u +%FT%H:%M:00Z)'"}'
+done
+notice=$(release '{"message": "Cards are down. We expect them back within half an hour."}' | field id)
+
+update='{"version": 1, "message": "We are still working on it. Next update at 14:00."}'
+call $olga PATCH /notices/$notice "$update"  # version 2, a rewording
+call $olga PATCH /notices/$notice "$update"  # refused, since 1 is no longer the latest
+```
+
+`version` is the one that the officer read. The result is the next version, which comes first in its list and has the payment type's present name. Its periods, the figures and the drafts stay as they were, and the earlier words stay readable. Sending the words that it already has makes no new version. A later release of a draft replaces the words.
+
 ## Planned maintenance
 
 Engineers enter planned work as they do faults. The service drafts announcements from that and the map, and an officer releases them. What really happens is still entered as faults, so an announced window in which nothing went down costs nothing. Going on from above, with GNU `date`:
@@ -63,7 +80,7 @@ Every figure has two fields for this:
 
 **The service doesn't judge causes.** A crash during a window that was announced in time counts as planned. Say that cards are announced a week ahead as unavailable from 02:00 to 06:00, in a month of 31 days. The work is done by 02:30, but an unrelated crash takes cards down from 05:00 to 06:20. The month has 110 unavailable minutes, and 90 of them are planned, including the crash's first 60. It's 99.753% available, and 99.955% excluding planned.
 
-Data from before announcements loads as it is, with no planned minutes. The earlier build can't be relied on to open it again, so take a backup before you upgrade.
+Data from before announcements or rewording loads as it is, and the former has no planned minutes. An earlier build can't be relied on to open it again, so take a backup before you upgrade.
 
 ## Replacing an admin
 
@@ -94,22 +111,23 @@ Bodies are JSON. Times are RFC 3339, in whole minutes, and a period doesn't incl
 | | `GET /maintenance?system=`, `POST /maintenance`, `PATCH` or `DELETE /maintenance/:id` | Keeps the planned work, in the form of faults, and lists it as `maintenance`. Its `end` has to be still to come (400, `in_past`), and within 366 days (400, `too_far`) |
 | Engineer or officer | `GET /drafts?payment_type=` | Lists what's waiting for release, latest start first. `planned` says whether it's an announcement |
 | Officer | `POST /drafts/:id/release` | Releases a draft, with its own `message` or the one that's sent. It gets 422 and the `names` if it has any internal ones, and 409 if the draft has changed since it was read |
+| | `PATCH /notices/:id`, `PATCH /announcements/:id` | Rewords one, given the `version` that was read and a `message`. It gets 409, `stale_version`, unless that version is the latest, and 422 for words that a release would be refused for |
 | | `POST /payment-types`, `PATCH` or `DELETE /payment-types/:id` | Adds a payment type, changes its `name`, or removes an unused one |
 | Admin | `GET` or `POST /staff`, `DELETE /staff/:id` | Keeps the accounts. Only a later admin can remove an admin |
 | All staff | `POST /password`, `POST /logout` | Changes `password` to `new_password`, or ends the session |
 
 **Maps.** A route is down when any system that it `requires` is down along with all of that system's `backups`. Once the real routes have changed, leave `routes` as it is, and add `"changes": [{"from": TIME, "routes": […]}]`, so that earlier faults are still judged by the routes of their time. Editing the earlier routes corrects history, and drafts amendments.
 
-**Notices.** Each version's `kind` is `original`, `amendment`, `withdrawal` or `merger`. When a correction joins two incidents, the earlier notice is amended, and the later one points to it by `merged_into`. Announcements have the same form, and never appear among the notices.
+**Notices.** Each version's `kind` is `original`, `amendment`, `rewording`, `withdrawal` or `merger`. A withdrawal or a merger keeps its kind when it's reworded. When a correction joins two incidents, the earlier notice is amended, and the later one points to it by `merged_into`. Announcements have the same form, and never appear among the notices.
 
-**The word "unavailable".** If a draft has no unavailable period, an officer's message can't contain that word, in any mix of upper and lower case, or in any sense: "never unavailable" is refused too (422, `not_unavailable`). Reword it, or send no message, which this rule never refuses. Other words, such as "down", aren't judged.
+**The word "unavailable".** If a draft has no unavailable period, an officer's message can't contain that word, in any mix of upper and lower case, or in any sense: "never unavailable" is refused too (422, `not_unavailable`). Reword it, or send no message, which this rule never refuses. A rewording goes by the periods of its notice or announcement, or of the one that that's merged into. Other words, such as "down", aren't judged.
 
 ## What's checked
 
 `stet prove --thorough` runs the proofs, and `stet test --thorough --scripts` the tests. slow/ten_routes.stet says how to run it by hand.
 
 **Proved of every route that saves anything,** including any that's added later (`State.rules` in src/state.stet):
-- A notice's periods call a minute unavailable only if, by the faults and the map that were stored when it was released, every route of that time was down. They call it degraded only if a route still worked, and a system that some route normally uses was down.
+- A notice's periods call a minute unavailable only if, by the faults and the map that were stored when it was released, every route of that time was down. They call it degraded only if a route still worked, and a system that some route normally uses was down. The exception is a rewording, which repeats the periods of the version before, even if the faults have been corrected since.
 - An announcement's periods give a minute a status only if the planned work and the map do, by the same rules, or it had already been announced so.
 - A minute comes to count as announced in time only while it's at least 48 hours away by the server's clock, and counts only for as long as an announcement calls it unavailable. Once it has begun, no change alters that, or what was announced of it.
 - No new version of a notice or an announcement is saved whose message, or whose payment type's name or id, contains a listed system's id or alias exactly as that was listed.
@@ -123,6 +141,8 @@ Bodies are JSON. Times are RFC 3339, in whole minutes, and a period doesn't incl
 - A draft's periods say just what happened in its stretch of time. A planned draft's say what's planned of the minutes to come, and what was announced of the rest. Each minute that the notices or the announcements have wrong is in a draft. A page of drafts is newest first, and leaves out one that was asked for only if it's full, of drafts or of periods, and has none that's older.
 - Once its draft has been found, a release is refused just when its words fail the screen, it's a notice that gives a time that hasn't come, or the officer's message says "unavailable" and the draft has no such period. Otherwise it saves that draft's periods with the message given, or else the drafted one. The notices, or the announcements, then say just what the draft did of that stretch, and what they said before of every other minute and payment type.
 - Releasing an announcement changes no notice and no figure. Its unavailable minutes are then in time just if they already were, or are at least 48 hours away, and no other minute gains or loses that.
+- Once its body has been read, a rewording is refused just when its id is unknown or of the other list, its version isn't the latest, or it has new words that fail the screen or the rule on "unavailable". If it's refused, or has the same words, it changes nothing. Otherwise it saves the next version, with that message, the present name, the kind described above, and the same periods and `merged_into`.
+- A rewording changes no other notice or announcement, no figure and no figure's amendments. Nor does it change the faults, the planned work, the maps, or what the public has been told of any minute, which the drafts are worked out from.
 - Each figure that's shown counts the minutes of that calendar month, from `tracked_from` until now, that the stored notices call unavailable or degraded. It counts each once, however many cover it. Its planned minutes are just those unavailable ones that were announced in time. Both percentages are their shares rounded down, so `percent_available` is 100 only if no minute was unavailable. The list of figures has every tracked month.
 - Asking for an announcement's id as a notice is refused, and so is the other way round.
 - No reply or refusal of the nine public GETs that read stored data depends on the systems, the maps, the faults or the planned work (src/privacy.stet). Every other route but `/login` and `/healthz` needs someone to be signed in.
@@ -133,12 +153,13 @@ Bodies are JSON. Times are RFC 3339, in whole minutes, and a period doesn't incl
 - Only engineers change the systems, maps, faults and planned work, and only officers change what's public.
 - Each new version of a notice or an announcement passes the screen for internal names and direction controls. Neither ever becomes the other.
 - An earlier version is saved only as a copy of the one that was public until then.
-- No new version of a notice has a period that starts or ends after its release. The proofs count an ongoing fault as down until it's given an end, so they don't rule that out.
+- No new version of a notice has a period that starts or ends after its release, unless it's a rewording that repeats the periods of the version before. The proofs count an ongoing fault as down until it's given an end, so they don't rule that out.
 
 **Only tested:**
 - That the screen finds the other spellings that NOTES.md describes, refuses direction controls, and passes ordinary words.
 - The checks on planned work's times. That a clock which is set back doesn't reopen the minutes before the latest release.
-- Which refusal a release gets when several apply.
+- Which refusal a release or a rewording gets when several apply.
+- That a rewording comes first in its list, and leaves the list of drafts and their ids just as they were. That of two officers who reword the same version at once, just one succeeds.
 - Where the next page of drafts begins. Finding a draft by its id, and refusing one that has changed. That a release leaves the other drafts as they were, and no two notices report the same minute.
 - The drafted words, the pages of notices, announcements and amendments (including `upcoming`, and that each list has only its own kind), which notice an amendment points to, and that a figure which didn't move gets none.
 - That a removed admin is locked out, and that only a later admin can remove one. A new admin's rank is proved to be above every stored account's, and the accounts library compares the ranks.
