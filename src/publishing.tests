@@ -190,3 +190,15 @@ test "only minutes to come are announced, and a warning takes 48 hours without a
     expect told_statuses(state, minute) == statuses_by(state.maintenance.all().values(), minute)
   }
 }
+
+test "exactly 48 hours is still enough after rewordings in the same instant" {
+  var state = new_state(), model = List.filled(horizon, Announced {})
+  var tx = saved_state.fake_tx("olga", minutes.start_of(1))
+  plan(edit state, "0", :north, SmallSpan { start: 1, length: 0 })
+  expect announce_one(edit state, edit model, edit tx, 0)
+  for _ in 0..2 { reword_one(edit state, tx.now, 0) }
+
+  plan(edit state, "1", :south, SmallSpan { start: 1, length: 0 })
+  expect announce_one(edit state, edit model, edit tx, 0)
+  expect warnings.warned_minutes(state.warnings_of("cards")).size() == 1
+}

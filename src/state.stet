@@ -268,12 +268,9 @@ pub fn State.warnings_of(self, payment_type: Str) -> List<Warning> {
     .map(((_, notice)) => Warning { periods: notice.periods, in_time: notice.in_time })
 }
 
-// The time that announcements go by. It's the clock's, unless that has been set back to before a
-// release, which would let downtime that's already public be announced and excused.
-pub fn State.announcing_time(self, clock: Moment) -> Moment {
-  claim result >= clock
-
-  var latest = clock
+// The latest time that any version of a notice or an announcement is dated.
+fn State.latest_release(self) -> Moment {
+  var latest = Moment.epoch()
   for topic in Topic.all {
     for row in @notices.all_by(it => it.released_at).under(topic.name).reversed().limit(1) {
       latest = max(latest, row.value().released_at)
@@ -288,21 +285,27 @@ pub fn State.announcing_time(self, clock: Moment) -> Moment {
   latest
 }
 
+// The time that announcements go by. It's the clock's, unless that has been set back to before a
+// release, which would let downtime that's already public be announced and excused.
+pub fn State.announcing_time(self, clock: Moment) -> Moment {
+  claim result >= clock
+
+  max(clock, @latest_release().round_down(1ms))
+}
+
 // The last minute that it's too late to announce.
 pub fn State.last_begun(self, clock: Moment) -> Minute {
   minutes.containing(@announcing_time(clock))
 }
 
 // The time that a rewording is dated. It follows the latest release even if the clock doesn't, so
-// that it's listed first.
+// that it's listed first. It stays within that millisecond, so announcements go by the same time.
 pub fn State.rewording_time(self, clock: Moment) -> Moment {
-  claim result >= @announcing_time(clock) and minutes.containing(result) == @last_begun(clock)
+  claim result >= @announcing_time(clock) and result.ms() == @announcing_time(clock).ms()
 
-  latest = @announcing_time(clock)
-  next = max(latest, @announcing_time(clock - 1us) + 1us)
-
-  // Beginning another minute could change a draft.
-  if minutes.containing(next) == minutes.containing(latest) { next } else { latest }
+  latest = @latest_release()
+  next = latest + 1us
+  max(clock, if next.ms() == latest.ms() { next } else { latest })
 }
 
 // Saves `notice` as the next version under `id`, and keeps the one that it replaces.

@@ -142,7 +142,7 @@ test "a rewording may repeat a time that hasn't come, but can't give a new one" 
     == (end == 11 and times_reworded == 1)
 }
 
-test "a rewording is dated just after the latest release, but never in a later minute" {
+test "a rewording is dated just after the latest release, but never in a later millisecond" {
   var state = sample_state()
   released_at = minutes.start_of(10) - 2us
   state.add_version("m", Notice { ..notice_saying("Slow"), released_at })
