@@ -132,22 +132,27 @@ Bodies are JSON. Times are RFC 3339, in whole minutes, and a period doesn't incl
 - A minute comes to count as announced in time only while it's at least 48 hours away by the server's clock, and counts only for as long as an announcement calls it unavailable. Once it has begun, no change alters that, or what was announced of it.
 - No new version of a notice or an announcement is saved whose message, or whose payment type's name or id, contains a listed system's id or alias exactly as that was listed.
 - No new version of either is saved with "unavailable" in its message, in capitals or not, unless it has an unavailable period, or is merged into one that has, or the message is the drafted one.
-- A change that moves a month's figure also records an amendment, from the figure before to the figure after.
+- A change that moves a month's figure also records an amendment, from the figure before to the figure after. This is proved only of the minutes that the server's clock has passed. If the clock is set back, a correction to later minutes can change a published figure with no amendment (see REVIEWS.md).
 - No change makes a minute both unavailable and degraded, in the notices or in the announcements.
-- No route edits or removes an earlier version or a figure's amendment, or changes a notice or an announcement without keeping the version before. Nor does one change a `tracked_from`, or remove a payment type that has either.
+- No route edits or removes an earlier version or a figure's amendment, or changes a notice or an announcement without keeping the version before. Nor does one change a `tracked_from`, or remove a payment type that has a notice or an announcement.
 - A change to the systems, the maps, the faults or the planned work changes nothing that's public.
 
 **Proved of the functions that the routes call,** for every input:
 - A draft's periods say just what happened in its stretch of time. A planned draft's say what's planned of the minutes to come, and what was announced of the rest. Each minute that the notices or the announcements have wrong is in a draft. A page of drafts is newest first, and leaves out one that was asked for only if it's full, of drafts or of periods, and has none that's older.
-- Once its draft has been found, a release is refused just when its words fail the screen, it's a notice that gives a time that hasn't come, or the officer's message says "unavailable" and the draft has no such period. Otherwise it saves that draft's periods with the message given, or else the drafted one. The notices, or the announcements, then say just what the draft did of that stretch, and what they said before of every other minute and payment type.
-- Releasing an announcement changes no notice and no figure. Its unavailable minutes are then in time just if they already were, or are at least 48 hours away, and no other minute gains or loses that.
-- Once its body has been read, a rewording is refused just when its id is unknown or of the other list, its version isn't the latest, or it has new words that fail the screen or the rule on "unavailable". If it's refused, or has the same words, it changes nothing. Otherwise it saves the next version, with that message, the present name, the kind described above, and the same periods and `merged_into`.
+- Once its draft has been found, a release is refused in just three cases: its words fail the screen for internal names, it's a notice that gives a time that hasn't come, or the officer's message says "unavailable" and the draft has no such period.
+- Any other release saves the draft's periods, with the officer's message or else the drafted one. The public periods then match the draft for its stretch of time, and are unchanged for every other minute and payment type.
+- Releasing an announcement changes no notice and no figure. Each of its unavailable minutes then counts as announced in time just if it already did, or is at least 48 hours away. Outside the draft's stretch of time, no minute gains or loses that.
+- Once its body has been read, a rewording is refused just when its id is unknown or of the other list, its version isn't the latest, or it has new words that fail the screen or the rule on "unavailable". If it's refused, or has the same words, it changes nothing. Otherwise it saves the next version, with that message, the payment type's present name, and the same periods and `merged_into`. Its kind is `rewording`, unless it's a withdrawal or a merger.
 - A rewording changes no other notice or announcement, no figure and no figure's amendments. Nor does it change the faults, the planned work, the maps, or what the public has been told of any minute, which the drafts are worked out from.
 - Each figure that's shown counts the minutes of that calendar month, from `tracked_from` until now, that the stored notices call unavailable or degraded. It counts each once, however many cover it. Its planned minutes are just those unavailable ones that were announced in time. Both percentages are their shares rounded down, so `percent_available` is 100 only if no minute was unavailable. The list of figures has every tracked month.
 - Asking for an announcement's id as a notice is refused, and so is the other way round.
 - No reply or refusal of the nine public GETs that read stored data depends on the systems, the maps, the faults or the planned work (src/privacy.stet). Every other route but `/login` and `/healthz` needs someone to be signed in.
 
 **Where the proofs stop.** They take the store and the calendar library to work as their authors say. They cover calls that return, and not one that panics or reaches a limit, nor how long a reply takes. That a handler passes its request to the proved function, and sends back the answer as JSON, is only tested.
+
+Announcements are proved to go by a time that's no earlier than the server's clock. It's only tested that this time is no later than the clock or the latest release, so that a timely warning does count.
+
+The rules on a message hold when it's saved. A merged notice keeps its words, even "unavailable", if the one that it points to is later amended or withdrawn.
 
 **Checked by the store on every change,** and tested:
 - Only engineers change the systems, maps, faults and planned work, and only officers change what's public.
@@ -156,7 +161,7 @@ Bodies are JSON. Times are RFC 3339, in whole minutes, and a period doesn't incl
 - No new version of a notice has a period that starts or ends after its release, unless it's a rewording that repeats the periods of the version before. The proofs count an ongoing fault as down until it's given an end, so they don't rule that out.
 
 **Only tested:**
-- That the screen finds the other spellings that NOTES.md describes, refuses direction controls, and passes ordinary words.
+- That the screen finds the other spellings that NOTES.md describes, refuses direction controls, and passes ordinary words. It misses some names that are written with look-alike letters (see REVIEWS.md).
 - The checks on planned work's times. That a clock which is set back doesn't reopen the minutes before the latest release.
 - Which refusal a release or a rewording gets when several apply.
 - That a rewording comes first in its list, and leaves the list of drafts and their ids just as they were. That of two officers who reword the same version at once, just one succeeds.
