@@ -695,9 +695,9 @@ fn is_not_unavailable(reply: Reply) -> Bool {
 }
 
 // The bank of the tickets' cases, whose cards need only the ledger or its standby.
-fn set_up_small_bank() -> (TestClient, TestClient) {
+fn set_up_small_bank(name: Str = "Cards") -> (TestClient, TestClient) {
   (engineer, officer) = (hire("eve", "engineer"), hire("olga", "officer"))
-  expect add_payment_type(officer, "cards", "Cards", "2026-12-01T00:00:00Z").status() == 201
+  expect add_payment_type(officer, "cards", name, "2026-12-01T00:00:00Z").status() == 201
   for id in ["ledger", "standby"] { expect engineer.put("/systems/{id}", `{}`).status() == 200 }
   map = `{"routes":[{"requires":[{"system":"ledger","backups":["standby"]}]}]}`
   expect engineer.put("/maps/cards", map).status() == 200
@@ -1396,6 +1396,53 @@ test "when two officers reword the same version, just one of them does" {
     expect is_refused(replies[1 - winner], 409, "stale_version")
     expect anonymous().get(path).body == replies[winner].body
     expect replies[winner].text_at("message") == "{winner}"
+  })
+}
+
+fn with_card_payments(scene: fn(TestClient, TestClient)) {
+  with_server(() => {
+    (engineer, officer) = set_up_small_bank("Card payments")
+    scene(engineer, officer)
+  })
+}
+
+// Releases two outages, and enters an ongoing one that joins them. Returns the notices' paths, with
+// the earlier first.
+fn join_two_outages(engineer: TestClient, officer: TestClient) -> (Text, Text) {
+  for system in ["ledger", "standby"] {
+    _ = add_december_fault(engineer, system, "09:00", "10:00")
+    _ = add_december_fault(engineer, system, "11:00", "12:00")
+  }
+
+  (later, earlier) = (release(officer), release(officer))
+  for system in ["ledger", "standby"] {
+    body = json.object().put("system", system).put("start", "2026-12-10T10:00:00Z")
+    expect engineer.post("/faults", body.finish()).status() == 201
+  }
+
+  (earlier, later)
+}
+
+test "a merger says only that it's part of another notice, and is never reworded to unavailable" {
+  with_card_payments((engineer, officer) => {
+    (earlier, later) = join_two_outages(engineer, officer)
+    expect release_saying(officer, "Cards are unavailable.").status() == 201
+    (amended, merged) = (anonymous().get(earlier), anonymous().get(later))
+    expect is_version(amended, 2, "amendment") and is_version(merged, 2, "merger")
+    expect amended.text_at("message") == "Cards are unavailable."
+    expect merged.text_at("message") == "Card payments: this notice is now part of another."
+
+    expect is_not_unavailable(reword(officer, later, 2, "Still unavailable."))
+    expect is_version(reword(officer, later, 2, "See the earlier notice."), 3, "merger")
+  })
+}
+
+test "a merger whose words would fail the screen has just its payment type's name" {
+  with_card_payments((engineer, officer) => {
+    expect engineer.put("/systems/art", `{}`).status() == 200
+    (_, later) = join_two_outages(engineer, officer)
+    expect release_saying(officer, "Cards are down.").status() == 201
+    expect anonymous().get(later).text_at("message") == "Card payments"
   })
 }
 
