@@ -11,7 +11,7 @@ import ./outages { Downtime, Period, Status, reports }
 import ./screening { is_clean }
 import ./state {
   Notice, State, adds_no_contradiction, excuses_nothing_afterwards, future_time_message,
-  new_notices_are_fit, overstates_nothing,
+  mergers_state_nothing, new_notices_are_fit, overstates_nothing,
 }
 import ./timeline { should_tell }
 import ./warnings { is_48_hours_before }
@@ -429,6 +429,7 @@ pub fn release(edit state: State, edit tx: Tx, chosen: Pending, sent: Str?) -> T
   claim new_notices_are_fit(old state, state)
   claim adds_no_contradiction(old state, state)
   claim overstates_nothing(old state, state)
+  claim mergers_state_nothing(old state, state)
   claim excuses_nothing_afterwards(old state, state, old tx.now)
   claim amendments.are_complete(old state, state, minutes.containing(old tx.now))
 

@@ -7,8 +7,8 @@ import ./minutes { Minute }
 import ./outages { Status }
 import ./screening { is_clean }
 import ./state {
-  Notice, State, adds_no_contradiction, excuses_nothing_afterwards, new_notices_are_fit,
-  overstates_nothing,
+  Notice, State, adds_no_contradiction, excuses_nothing_afterwards, mergers_state_nothing,
+  new_notices_are_fit, overstates_nothing,
 }
 import ./wording
 
@@ -64,6 +64,7 @@ pub fn reword(edit state: State, topic: Topic, id: Str, version: Int, message: S
   claim new_notices_are_fit(old state, state)
   claim adds_no_contradiction(old state, state)
   claim overstates_nothing(old state, state)
+  claim mergers_state_nothing(old state, state)
   claim excuses_nothing_afterwards(old state, state, now)
   claim amendments.are_complete(old state, state, now.ms().floor_div(60_000))
 

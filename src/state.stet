@@ -478,6 +478,7 @@ pub State is saved_state.Stored {
       proved require new_notices_are_fit(before, after)
       proved require adds_no_contradiction(before, after)
       proved require overstates_nothing(before, after)
+      proved require mergers_state_nothing(before, after)
       proved require excuses_nothing_afterwards(before, after, tx.now)
     }
   }
@@ -542,8 +543,8 @@ pub spec fn adds_no_contradiction(before: State, after: State) -> Bool {
   }
 }
 
-// A notice is saved with the word "unavailable" only if it has such a period, or the notice that
-// it's merged into does. The drafted message is let off, since a payment type's name is in that.
+// A notice is saved with the word "unavailable" only if it has such a period. The service's own
+// words are let off, since a payment type's name is in those.
 pub spec fn overstates_nothing(before: State, after: State) -> Bool {
   opaque
 
@@ -553,13 +554,32 @@ pub spec fn overstates_nothing(before: State, after: State) -> Bool {
     if after.notices.row(id) is some(saved)
         and before.notices.row(id) != saved
         and saved.message.lower_ascii().contains("unavailable") {
-      after.notices.row(saved.merged_into else id) is some(main)
-        and ((any period in main.periods { period.status is :unavailable })
-          or if wording.message(main.topic, main.name, main.periods) returns drafted {
-            saved.message == drafted
-          })
+      (any period in saved.periods { period.status is :unavailable })
+        or (saved.kind is :merger and saved.has_merger_words())
+        or if wording.message(saved.topic, saved.name, saved.periods) returns drafted {
+          saved.message == drafted
+        }
     }
   }
+}
+
+// Merging a notice away leaves it no status or time of its own, in its periods or in its words.
+pub spec fn mergers_state_nothing(before: State, after: State) -> Bool {
+  opaque
+
+  claim if identical(before.notices, after.notices) { result }
+
+  every id: Text {
+    if after.notices.row(id) is some(saved)
+        and saved.merged_into is some(main)
+        and before.notices.row(id)?.merged_into != main {
+      saved.periods.is_empty() and saved.has_merger_words()
+    }
+  }
+}
+
+pub spec fn Notice.has_merger_words(self) -> Bool {
+  @message == @name or if wording.merger_message(@topic, @name) returns words { @message == words }
 }
 
 fn new_notices_are_clean(before: State, after: State) -> Bool {

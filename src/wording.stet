@@ -12,6 +12,14 @@ pub fn message(topic: Topic, public_name: Str, periods: [Period]) -> Text {
   }
 }
 
+// The words of one that's merged away. No draft will correct them, so they give no status or time.
+pub fn merger_message(topic: Topic, public_name: Str) -> Text {
+  match topic {
+    :incident => "{public_name}: this notice is now part of another."
+    :maintenance => "{public_name}: this announcement is now part of another."
+  }
+}
+
 fn maintenance_message(public_name: Str, periods: [Period]) -> Text {
   if periods.is_empty() {
     return "{public_name}: this announcement of planned maintenance is withdrawn."
