@@ -11,23 +11,23 @@ None.
 5. What was released is never rewritten in silence: every earlier version of a notice or an announcement stays readable, and so does every figure that a release changed.
 6. The monthly figures agree with the released notices and announcements.
 7. A removed admin can do nothing, and no admin can remove a later one.
-8. An officer's message is released with the word "unavailable" only if its draft has an unavailable period or, in a rewording, if what's reworded or the one that it's merged into has.
+8. An officer's message is released with the word "unavailable" only if its draft has an unavailable period or, in a rewording, if what's reworded has.
 9. Downtime can't be excused afterwards: a minute counts as planned only if the public had 48 hours' unbroken warning that it would be unavailable.
 10. Releasing an announcement changes no notice and no figure, nor what was announced of a minute that has begun.
 11. Rewording changes no period and no figure, and neither makes a draft nor takes one away.
 12. A rewording follows only the version that the officer read, even if two officers act at once.
+13. Merging a notice or an announcement leaves it stating no status or time of its own.
 
 ## Other rules
 - A payment type is degraded when a system that one of its routes normally uses is down, but payments can still get through by a backup or another route. A fault in an idle backup isn't reported. Degraded minutes count as available, and are shown beside the percentage.
 - A correction reaches the public only when an officer releases its amendment, and the notice and the figures then change together. So an outage whose notice is never released is missing from the figures.
 - Nothing that was released is taken down, even if a word in it is listed later. A rewording leaves that word readable in the earlier versions.
 - A rewording is screened as a release is, with its payment type's id and present name. Its refusals come in the order 400, 404, `stale_version`, the screen's, `not_unavailable`. Sending the words that it already has releases nothing, so those aren't screened, and it keeps the name that it had.
-- A merger may be reworded to say "unavailable" only if the one that its `merged_into` names has such a period now. A withdrawal never may.
 - A rewording keeps its periods even if a correction of them is waiting. That draft keeps its id, so an officer who read it before the rewording can still release it, which replaces the words.
 - A system's id and each of its aliases are internal names. One is found whatever its case, accents, separators, signs such as ™ or invisible characters, and even inside a longer word, or all of those at once. So "ace" blocks "replace", and "core-db-main" blocks "xcore-dbmain". The exception is a one-word name whose letters only meet across the space between two words, and leave out some letters of either, other than a plural's "s" or "es", as "atm" does in "at midnight". A Cyrillic or Greek letter also counts as the Latin one that it looks like.
 - So "payhub" is found in "Pay Hub", "Pay Hubs" and "ePay-Hub", but not in "ePay Hub" unless "Pay Hub" is listed as an alias. Nor is "ledger" found in "1edger", in small capitals, or in look-alikes from other scripts. The screen is for slips.
 - A message or a payment type's name can't have an invisible character that sets the direction of text, such as U+202E, since that can make other letters display as a name (422, `text_direction`). Right-to-left scripts are allowed.
-- `not_unavailable` comes after a release's other refusals. Only the draft's own periods count, and not those of the notices that it replaces. If the word is allowed, the notices that are merged away get it too. A drafted message that an officer sends back counts as their own.
+- `not_unavailable` comes after a release's other refusals. Only the draft's own periods count, and not those of the notices that it replaces. A drafted message that an officer sends back counts as their own.
 - Names are screened at release. If a stored payment type's id fails that, as it may after the screen is made stricter, its releases are refused until the system is replaced by one with another id.
 - A system can't be listed under a name that's in a payment type's id or name, nor the other way round (422).
 - A fault can't start or end in the future, nor can a map's change be dated there (400, `in_future`). A notice's draft that gives a future time all the same, as from a map that was stored with one, can't be released (409). A time with seconds is refused, since rounding could make two faults overlap that never did.

@@ -118,9 +118,9 @@ Bodies are JSON. Times are RFC 3339, in whole minutes, and a period doesn't incl
 
 **Maps.** A route is down when any system that it `requires` is down along with all of that system's `backups`. Once the real routes have changed, leave `routes` as it is, and add `"changes": [{"from": TIME, "routes": […]}]`, so that earlier faults are still judged by the routes of their time. Editing the earlier routes corrects history, and drafts amendments.
 
-**Notices.** Each version's `kind` is `original`, `amendment`, `rewording`, `withdrawal` or `merger`. A withdrawal or a merger keeps its kind when it's reworded. When a correction joins two incidents, the earlier notice is amended, and the later one points to it by `merged_into`. Announcements have the same form, and never appear among the notices.
+**Notices.** Each version's `kind` is `original`, `amendment`, `rewording`, `withdrawal` or `merger`. A withdrawal or a merger keeps its kind when it's reworded. When a correction joins two incidents, the earlier notice is amended, and the later one points to it by `merged_into`. The officer's message goes only to the amended one. A merger says "NAME: this notice is now part of another.", with the payment type's name, or just the name if those words would fail the screen. One that an earlier build stored keeps its words until it's reworded. Announcements have the same form, with "announcement" in those words, and never appear among the notices.
 
-**The word "unavailable".** If a draft has no unavailable period, an officer's message can't contain that word, in any mix of upper and lower case, or in any sense: "never unavailable" is refused too (422, `not_unavailable`). Reword it, or send no message, which this rule never refuses. A rewording goes by the periods of its notice or announcement, or of the one that that's merged into. Other words, such as "down", aren't judged.
+**The word "unavailable".** If a draft has no unavailable period, an officer's message can't contain that word, in any mix of upper and lower case, or in any sense: "never unavailable" is refused too (422, `not_unavailable`). Reword it, or send no message, which this rule never refuses. A rewording goes by the periods of its notice or announcement, so a withdrawal or a merger can never be given the word. Other words, such as "down", aren't judged.
 
 ## What's checked
 
@@ -131,7 +131,8 @@ Bodies are JSON. Times are RFC 3339, in whole minutes, and a period doesn't incl
 - An announcement's periods give a minute a status only if the planned work and the map do, by the same rules, or it had already been announced so.
 - A minute comes to count as announced in time only while it's at least 48 hours away by the server's clock, and counts only for as long as an announcement calls it unavailable. Once it has begun, no change alters that, or what was announced of it.
 - No new version of a notice or an announcement is saved whose message, or whose payment type's name or id, contains a listed system's id or alias exactly as that was listed.
-- No new version of either is saved with "unavailable" in its message, in capitals or not, unless it has an unavailable period, or is merged into one that has, or the message is the drafted one.
+- No new version of either is saved with "unavailable" in its message, in capitals or not, unless it has an unavailable period, or the message is the drafted one or a merger's fixed words.
+- A notice or an announcement that's merged away is saved with no periods, and with a merger's fixed words or just its payment type's name.
 - A change that moves a month's figure also records an amendment, from the figure before to the figure after. This is proved only of the minutes that the server's clock has passed. If the clock is set back, a correction to later minutes can change a published figure with no amendment (see REVIEWS.md).
 - No change makes a minute both unavailable and degraded, in the notices or in the announcements.
 - No route edits or removes an earlier version or a figure's amendment, or changes a notice or an announcement without keeping the version before. Nor does one change a `tracked_from`, or remove a payment type that has a notice or an announcement.
@@ -152,8 +153,6 @@ Bodies are JSON. Times are RFC 3339, in whole minutes, and a period doesn't incl
 
 Announcements are proved to go by a time that's no earlier than the server's clock. It's only tested that this time is no later than the clock or the latest release, so that a timely warning does count.
 
-The rules on a message hold when it's saved. A merged notice keeps its words, even "unavailable", if the one that it points to is later amended or withdrawn.
-
 **Checked by the store on every change,** and tested:
 - Only engineers change the systems, maps, faults and planned work, and only officers change what's public.
 - Each new version of a notice or an announcement passes the screen for internal names and direction controls. Neither ever becomes the other.
@@ -166,7 +165,7 @@ The rules on a message hold when it's saved. A merged notice keeps its words, ev
 - Which refusal a release or a rewording gets when several apply.
 - That a rewording comes first in its list, and leaves the list of drafts and their ids just as they were. That of two officers who reword the same version at once, just one succeeds.
 - Where the next page of drafts begins. Finding a draft by its id, and refusing one that has changed. That a release leaves the other drafts as they were, and no two notices report the same minute.
-- The drafted words, the pages of notices, announcements and amendments (including `upcoming`, and that each list has only its own kind), which notice an amendment points to, and that a figure which didn't move gets none.
+- The drafted words and a merger's, when a merger has just the name, the pages of notices, announcements and amendments (including `upcoming`, and that each list has only its own kind), which notice an amendment points to, and that a figure which didn't move gets none.
 - That a removed admin is locked out, and that only a later admin can remove one. A new admin's rank is proved to be above every stored account's, and the accounts library compares the ranks.
 - That only the right roles read the private data, and that a released notice's or announcement's id gives nothing away.
 - Races, crashes and the quotas' sizes, including nearly all faults or planned work being on one shared system, and maps with many changes.

@@ -737,17 +737,18 @@ test "an original, an amendment or a withdrawal says unavailable only if its dra
   })
 }
 
-test "the word unavailable is allowed in the notices that an outage merges away" {
+test "an officer may say unavailable of an outage that's merged into a degraded notice" {
   with_bank((engineer, officer) => {
     _ = add_fault(engineer, "atlas", "02-10T09:00", "02-10T10:00")
     _ = take_ledgers_down(engineer, "02-10T11:00", "02-10T12:00")
-    (later, _) = (release(officer), release(officer))
+    (later, earlier) = (release(officer), release(officer))
     _ = add_fault(engineer, "hermes", "02-10T10:00", "02-10T11:00")
     expect release_saying(officer, "Cards were unavailable.").status() == 201
+    expect anonymous().get(earlier).text_at("message") == "Cards were unavailable."
 
     merged = anonymous().get(later)
     expect merged.text_at("kind") == "merger" and merged.int_at("periods.size") == 0
-    expect merged.text_at("message") == "Cards were unavailable."
+    expect merged.text_at("message") == "Card payments: this notice is now part of another."
   })
 }
 
@@ -931,6 +932,8 @@ test "announcements are merged, and keep their minutes that have begun when the 
     _ = plan_work(engineer, "hermes", "03-01T10:00", "03-01T11:00")
     expect announce(officer) == earlier
     expect "/announcements/{anonymous().get(later).text_at("merged_into")}" == earlier
+    expect anonymous().get(later).text_at("message")
+      == "Card payments: this announcement is now part of another."
 
     wait(5m)
     expect engineer.delete("/maps/cards").status() == 204
@@ -1283,7 +1286,7 @@ test "new words come with the present name, and the same words are neither saved
   })
 }
 
-test "a merger is reworded apart from the notice that it points to, whose periods judge its words" {
+test "a merger is reworded apart from the notice that it points to, and never to unavailable" {
   with_bank((engineer, officer) => {
     _ = add_fault(engineer, "atlas", "02-10T09:00", "02-10T10:00")
     outage = take_ledgers_down(engineer, "02-10T11:00", "02-10T12:00")
@@ -1294,7 +1297,8 @@ test "a merger is reworded apart from the notice that it points to, whose period
     merged = anonymous().get(later)
     joined = reword(officer, earlier, 2, "Cards were unavailable for an hour.")
     expect is_version(joined, 3, "rewording") and anonymous().get(later).body == merged.body
-    pointer = reword(officer, later, 2, "Cards were unavailable. See the earlier notice.")
+    expect is_not_unavailable(reword(officer, later, 2, "Cards were unavailable."))
+    pointer = reword(officer, later, 2, "See the earlier notice.")
     expect is_version(pointer, 3, "merger") and pointer.int_at("periods.size") == 0
     expect pointer.text_at("merged_into") == joined.text_at("id")
     expect anonymous().get(earlier).body == joined.body
@@ -1443,6 +1447,16 @@ test "a merger whose words would fail the screen has just its payment type's nam
     (_, later) = join_two_outages(engineer, officer)
     expect release_saying(officer, "Cards are down.").status() == 201
     expect anonymous().get(later).text_at("message") == "Card payments"
+  })
+}
+
+test "notices are merged even if their payment type's name says unavailable" {
+  with_card_payments((engineer, officer) => {
+    (_, later) = join_two_outages(engineer, officer)
+    expect officer.patch("/payment-types/cards", `{"name":"Unavailable funds"}`).status() == 200
+    _ = release(officer)
+    expect anonymous().get(later).text_at("message")
+      == "Unavailable funds: this notice is now part of another."
   })
 }
 

@@ -341,6 +341,12 @@ fn Pending.message(self, sent: Str?) -> Text {
   sent else wording.message(@topic, @name, @draft.periods)
 }
 
+// An officer can't choose these words, so a listed name that's in them mustn't stop the release.
+fn Pending.merger_message(self, internal_names: [Text]) -> Text {
+  words = wording.merger_message(@topic, @name)
+  if is_clean(internal_names, words) { words } else { @name }
+}
+
 spec fn minute_of(moment: Moment) -> Int { moment.ms().floor_div(60_000) }
 
 spec fn Pending.announces(self, payment_type: Str, minute: Int) -> Bool {
@@ -473,12 +479,19 @@ pub fn release(edit state: State, edit tx: Tx, chosen: Pending, sent: Str?) -> T
     },
   }
 
+  // A release that merges nothing needn't spend time on screening a merger's words.
+  merger_message = if draft.replaces.size > 1 {
+    chosen.merger_message(internal_names)
+  } else {
+    name
+  }
+
   spec before = state
   spec begun = minute_of(announcing_time)
   published_before = state.published(payment_type)
-  save_notices(edit state, id, notice, draft.replaces)
-  proof tells_after_saving(before, state, chosen, id, notice, begun)
-  proof warns_after_saving(before, state, chosen, id, notice, begun)
+  save_notices(edit state, id, notice, draft.replaces, merger_message)
+  proof tells_after_saving(before, state, chosen, id, notice, merger_message, begun)
+  proof warns_after_saving(before, state, chosen, id, notice, merger_message, begun)
 
   prove every minute: Int {
     if minute * 60_000_000 <= tx.now.micros() {
@@ -510,17 +523,24 @@ pub fn release(edit state: State, edit tx: Tx, chosen: Pending, sent: Str?) -> T
 }
 
 // Saves `notice` under `id`, and merges the others that it replaces into it.
-fn save_notices(edit state: State, id: Str, notice: Notice, replaces: [Standing]) {
-  claim are_saved(old state, state, id, notice, replaces)
+fn save_notices(
+  edit state: State,
+  id: Str,
+  notice: Notice,
+  replaces: [Standing],
+  merger_message: Str,
+) {
+  claim are_saved(old state, state, id, notice, replaces, merger_message)
 
   state.add_version(id, notice)
   for at, other in replaces {
-    invariant are_saved(old state, state, id, notice, replaces[..at])
+    invariant are_saved(old state, state, id, notice, replaces[..at], merger_message)
 
     if other.id != id {
       state.add_version(other.id, Notice {
         ..notice,
         kind: :merger,
+        message: merger_message,
         periods: [],
         in_time: [],
         merged_into: id,
@@ -535,6 +555,7 @@ spec fn are_saved(
   id: Str,
   notice: Notice,
   replaces: [Standing],
+  merger_message: Str,
 ) -> Bool {
   every key: Text {
     if key == id {
@@ -545,6 +566,7 @@ spec fn are_saved(
           ..notice,
           version: saved.version,
           kind: :merger,
+          message: merger_message,
           periods: [],
           in_time: [],
           merged_into: id,
@@ -562,10 +584,11 @@ proof fn tells_after_saving(
   chosen: Pending,
   id: Str,
   notice: Notice,
+  merger_message: Str,
   now: Int,
 ) {
   require chosen.is_current(before, now),
-    are_saved(before, after, id, notice, chosen.draft.replaces)
+    are_saved(before, after, id, notice, chosen.draft.replaces, merger_message)
   require notice.is_about(chosen.topic, chosen.payment_type)
     and notice.periods == chosen.draft.periods
   require before.notices.row(id) is none or any other in chosen.draft.replaces { other.id == id }
@@ -587,10 +610,11 @@ proof fn warns_after_saving(
   chosen: Pending,
   id: Str,
   notice: Notice,
+  merger_message: Str,
   now: Int,
 ) {
   require chosen.is_current(before, now),
-    are_saved(before, after, id, notice, chosen.draft.replaces)
+    are_saved(before, after, id, notice, chosen.draft.replaces, merger_message)
   require notice.is_about(chosen.topic, chosen.payment_type)
     and notice.periods == chosen.draft.periods
   require before.notices.row(id) is none or any other in chosen.draft.replaces { other.id == id }

@@ -19,7 +19,7 @@ pub fn reword(edit state: State, topic: Topic, id: Str, version: Int, message: S
     == ((old state).notices.row(id) is some(seen)
       and seen.topic == topic
       and seen.version == version
-      and (seen.message == message or may_say(old state, id, seen, message)))
+      and (seen.message == message or may_say(old state, seen, message)))
 
   claim if fails or (old state).notices.row(id)?.message == message { identical(state, old state) }
   claim if succeeds and (old state).notices.row(id) is some(seen) and seen.message != message {
@@ -82,9 +82,7 @@ pub fn reword(edit state: State, topic: Topic, id: Str, version: Int, message: S
   screening.check_public(internal_names, name)
   screening.check_public(internal_names, latest.payment_type)
 
-  // A merger has no periods, and speaks of those of the notice that it points to.
-  main = state.notices.get(latest.merged_into else id) else panic("a notice is never removed")
-  if wording.overstates(message, main.periods) {
+  if wording.overstates(message, latest.periods) {
     fail error.new(
       422,
       "It has no unavailable period. Reword the message without \"unavailable\".",
@@ -112,14 +110,13 @@ pub fn reword(edit state: State, topic: Topic, id: Str, version: Int, message: S
 }
 
 // All its words pass the screen, and it says "unavailable" only of a notice with such a period.
-spec fn may_say(state: State, id: Str, notice: Notice, message: Str) -> Bool {
+spec fn may_say(state: State, notice: Notice, message: Str) -> Bool {
   state.payment_types.row(notice.payment_type) is some(payment_type)
     and is_clean(state.internal_names(), message)
     and is_clean(state.internal_names(), payment_type.name)
     and is_clean(state.internal_names(), notice.payment_type)
     and if message.lower_ascii().contains("unavailable") {
-      state.notices.row(notice.merged_into else id) is some(main)
-        and any period in main.periods { period.status is :unavailable }
+      any period in notice.periods { period.status is :unavailable }
     }
 }
 

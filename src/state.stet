@@ -583,7 +583,7 @@ pub spec fn Notice.has_merger_words(self) -> Bool {
 }
 
 fn new_notices_are_clean(before: State, after: State) -> Bool {
-  // A merger gives many notices the same words, so each text is screened just once.
+  // A release may give many mergers the same words, so each text is screened just once.
   var texts = Set<Text>()
   _ = after.notices.all_changes(before.notices, (_, _, latest) => {
     if latest is some(notice) {
