@@ -1413,18 +1413,17 @@ fn with_card_payments(scene: fn(TestClient, TestClient)) {
 // Releases two outages, and enters an ongoing one that joins them. Returns the notices' paths, with
 // the earlier first.
 fn join_two_outages(engineer: TestClient, officer: TestClient) -> (Text, Text) {
-  for system in ["ledger", "standby"] {
-    _ = add_december_fault(engineer, system, "09:00", "10:00")
-    _ = add_december_fault(engineer, system, "11:00", "12:00")
-  }
+  paths = [("09:00", "10:00"), ("11:00", "12:00")].map(((from, to)) => {
+    for system in ["ledger", "standby"] { _ = add_december_fault(engineer, system, from, to) }
+    release(officer)
+  })
 
-  (later, earlier) = (release(officer), release(officer))
   for system in ["ledger", "standby"] {
     body = json.object().put("system", system).put("start", "2026-12-10T10:00:00Z")
     expect engineer.post("/faults", body.finish()).status() == 201
   }
 
-  (earlier, later)
+  (paths[0], paths[1])
 }
 
 test "a merger says only that it's part of another notice, and is never reworded to unavailable" {
@@ -1435,6 +1434,7 @@ test "a merger says only that it's part of another notice, and is never reworded
     expect is_version(amended, 2, "amendment") and is_version(merged, 2, "merger")
     expect amended.text_at("message") == "Cards are unavailable."
     expect merged.text_at("message") == "Card payments: this notice is now part of another."
+    expect anonymous().get("/notices").json_at("notices") == "[{amended.body},{merged.body}]"
 
     expect is_not_unavailable(reword(officer, later, 2, "Still unavailable."))
     expect is_version(reword(officer, later, 2, "See the earlier notice."), 3, "merger")
@@ -1457,6 +1457,33 @@ test "notices are merged even if their payment type's name says unavailable" {
     _ = release(officer)
     expect anonymous().get(later).text_at("message")
       == "Unavailable funds: this notice is now part of another."
+  })
+}
+
+test "under a clock that's set back, a new outage is dated by the clock, and still comes first" {
+  with_card_payments((_, _) => {
+    (engineer, officer) = go_to("03-07T08:00:00")
+    _ = take_ledgers_down(engineer, "02-10T09:00", "02-10T10:00")
+    february = release(officer)
+    move_clock(-55m)
+    reworded = reword(officer, february, 1, "Sorry.")
+    wait(5m)
+    _ = take_ledgers_down(engineer, "03-07T07:08")
+    outage = anonymous().get(release(officer))
+    expect outage.text_at("released_at").starts_with("2027-03-07T07:10:")
+
+    for restarts in [false, true] {
+      if restarts { start([]) }
+      for query in ["", "?payment_type=cards"] {
+        expect anonymous().get("/notices{query}").json_at("notices")
+          == "[{outage.body},{reworded.body}]"
+      }
+    }
+
+    march = card_month("03")
+    expect march.int_at("amendments.size") == 1
+    expect march.int_at("amendments.0.before.unavailable_minutes") == 0
+    expect march.int_at("amendments.0.after.unavailable_minutes") == 2
   })
 }
 
