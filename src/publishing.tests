@@ -2,12 +2,14 @@
 // model that goes minute by minute.
 import time { YearMonth }
 import server/saved_state
+import ./api/notices { Timing, Wanted }
 import ./figures
 import ./minutes { no_end }
 import ./outages { Era, Fault, Requirement, Route, Status }
 import ./rewording
 import ./samples { SmallSpan, between, horizon }
 import ./state { PaymentType, RouteMap }
+import ./spans { Span }
 
 type Gateway = north | south
 type FaultNumber = Int where 0 <= it < 6
@@ -201,4 +203,97 @@ test "exactly 48 hours is still enough after rewordings in the same instant" {
   plan(edit state, "1", :south, SmallSpan { start: 1, length: 0 })
   expect announce_one(edit state, edit model, edit tx, 0)
   expect warnings.warned_minutes(state.warnings_of("cards")).size() == 1
+}
+
+// A step under a clock that may stand still, or be set to any time. Its minutes are counted from
+// shortly before January 1970 ended, so that the clock can go back into another month.
+type ClockStep =
+  | enter(Topic, FaultNumber, Gateway, SmallSpan)
+  | remove(Topic, FaultNumber)
+  | release_one(u8)
+  | release_all
+  | reword_one(u8)
+  | set_clock(ClockMinute)
+
+type ClockMinute = Int where 0 <= it <= horizon
+const late_january = 31 * 24 * 60 - horizon / 2
+
+fn tx_at(minute: ClockMinute) -> Tx {
+  saved_state.fake_tx("olga", minutes.start_of(late_january + minute))
+}
+
+fn set_entry(edit state: State, topic: Topic, number: Int, entry: Fault?) {
+  edit entries = if topic is :incident { state.faults } else { state.maintenance }
+  if entry is some(fault) { entries.put("{number}", fault) } else { entries.remove("{number}") }
+}
+
+// The drafts that aren't held back for giving a time that hasn't come.
+fn releasable(state: State, clock: Moment) -> List<Pending> {
+  pending(state, ["cards"], state.last_begun(clock), limit: horizon).filter(entry => {
+    entry.is_planned()
+      or entry.draft.periods.all(period => period.span.is_known_at(minutes.containing(clock)))
+  })
+}
+
+// Gives `check` the states before and after each release or rewording, and the clock's time.
+fn play(steps: [ClockStep], check: fn(State, State, Moment)) {
+  var state = new_state(), tx = tx_at(horizon)
+  for step in steps {
+    match step {
+      :enter(topic, number, gateway, sample) => {
+        Span { start, end } = sample.span()
+        span = between(late_january + start, min(late_january + end, no_end))
+        if topic is :incident or end < no_end {
+          set_entry(edit state, topic, number, Fault { system: gateway.name, span })
+        }
+      }
+      :remove(topic, number) => set_entry(edit state, topic, number, none)
+      :release_one(choice) => {
+        waiting = releasable(state, tx.now)
+        if waiting.is_empty() { continue }
+        before = copy state
+        _ = release(edit state, edit tx, waiting[choice % waiting.size], none)
+        check(before, state, tx.now)
+      }
+      :release_all => while releasable(state, tx.now).first() is some(chosen) {
+        before = copy state
+        _ = release(edit state, edit tx, chosen, none)
+        check(before, state, tx.now)
+      }
+      :reword_one(choice) => {
+        before = copy state
+        reword_one(edit state, tx.now, choice)
+        check(before, state, tx.now)
+      }
+      :set_clock(minute) => tx = tx_at(minute)
+    }
+  }
+}
+
+fn listed_ids(state: State, topic: Topic, payment_type: Str?) -> List<Text> {
+  wanted = Wanted { payment_type, limit: 200 }
+  views = match topic {
+    :incident => notices.notice_page(state, wanted).notices
+    :maintenance => notices.announcement_page(state, wanted, Timing {}, now: 0).announcements
+  }
+
+  views.map(view => view.id)
+}
+
+test "whatever the clock says, what was just saved comes first, and the rest keep their order" (
+  steps: List<ClockStep>,
+) {
+  play(steps, (before, after, _) => {
+    for topic in Topic.all {
+      listed = listed_ids(after, topic, none)
+      saved = listed.filter(id => after.notices.get(id) != before.notices.get(id))
+      expect listed == saved + listed_ids(before, topic, none).filter(id => not saved.has(id))
+      expect listed == listed_ids(after, topic, "cards")
+
+      // Those that were merged into it come after it.
+      for at, id in saved {
+        expect at == 0 or after.notices.get(id)?.merged_into == saved[0]
+      }
+    }
+  })
 }
