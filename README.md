@@ -98,7 +98,7 @@ Bodies are JSON. Times are RFC 3339, in whole minutes, and a period doesn't incl
 | Who | Route | What it does |
 |-|-|-|
 | Anyone | `GET /payment-types` | Lists the payment types |
-| | `GET /notices?payment_type=` | Lists the notices, last released first |
+| | `GET /notices?payment_type=` | Lists the notices, last released or reworded first, whatever the clock says |
 | | `GET /notices/:id`, `GET /notices/:id/versions/:version` | Shows a notice as it is, or as it was. Versions count from 1 |
 | | `GET /announcements?payment_type=&upcoming=`, `GET /announcements/:id`, `GET /announcements/:id/versions/:version` | The same for announcements. `upcoming=true` keeps those with a period that hasn't ended |
 | | `GET /availability/:type` | Lists each month's figure, and how often it was amended |
@@ -118,7 +118,7 @@ Bodies are JSON. Times are RFC 3339, in whole minutes, and a period doesn't incl
 
 **Maps.** A route is down when any system that it `requires` is down along with all of that system's `backups`. Once the real routes have changed, leave `routes` as it is, and add `"changes": [{"from": TIME, "routes": […]}]`, so that earlier faults are still judged by the routes of their time. Editing the earlier routes corrects history, and drafts amendments.
 
-**Notices.** Each version's `kind` is `original`, `amendment`, `rewording`, `withdrawal` or `merger`. A withdrawal or a merger keeps its kind when it's reworded. When a correction joins two incidents, the earlier notice is amended, and the later one points to it by `merged_into`. The officer's message goes only to the amended one. A merger says "NAME: this notice is now part of another.", with the payment type's name, or just the name if those words would fail the screen. One that an earlier build stored keeps its words until it's reworded. Announcements have the same form, with "announcement" in those words, and never appear among the notices.
+**Notices.** Each version's `kind` is `original`, `amendment`, `rewording`, `withdrawal` or `merger`. A withdrawal or a merger keeps its kind when it's reworded. When a correction joins two incidents, the earlier notice is amended, and the later one points to it by `merged_into`. The officer's message goes only to the amended one, which is listed before its mergers. A merger says "NAME: this notice is now part of another.", with the payment type's name, or just the name if those words would fail the screen. One that an earlier build stored keeps its words until it's reworded. Announcements have the same form, with "announcement" in those words, and never appear among the notices.
 
 **The word "unavailable".** If a draft has no unavailable period, an officer's message can't contain that word, in any mix of upper and lower case, or in any sense: "never unavailable" is refused too (422, `not_unavailable`). Reword it, or send no message, which this rule never refuses. A rewording goes by the periods of its notice or announcement, so a withdrawal or a merger can never be given the word. Other words, such as "down", aren't judged.
 
@@ -163,7 +163,7 @@ Announcements are proved to go by a time that's no earlier than the server's clo
 - That the screen finds the other spellings that NOTES.md describes, refuses direction controls, and passes ordinary words. It misses some names that are written with look-alike letters (see REVIEWS.md).
 - The checks on planned work's times. That a clock which is set back doesn't reopen the minutes before the latest release.
 - Which refusal a release or a rewording gets when several apply.
-- That a rewording comes first in its list, and leaves the list of drafts and their ids just as they were. That of two officers who reword the same version at once, just one succeeds.
+- That each release or rewording comes first in its list, and an amended notice before its mergers. That a rewording leaves the list of drafts and their ids just as they were. That of two officers who reword the same version at once, just one succeeds.
 - Where the next page of drafts begins. Finding a draft by its id, and refusing one that has changed. That a release leaves the other drafts as they were, and no two notices report the same minute.
 - The drafted words and a merger's, when a merger has just the name, the pages of notices, announcements and amendments (including `upcoming`, and that each list has only its own kind), which notice an amendment points to, and that a figure which didn't move gets none.
 - That a removed admin is locked out, and that only a later admin can remove one. A new admin's rank is proved to be above every stored account's, and the accounts library compares the ranks.

@@ -522,7 +522,8 @@ pub fn release(edit state: State, edit tx: Tx, chosen: Pending, sent: Str?) -> T
   id
 }
 
-// Saves `notice` under `id`, and merges the others that it replaces into it.
+// Merges the others that it replaces into `notice`, and saves that under `id`. It's saved last, so
+// that it's listed before them.
 fn save_notices(
   edit state: State,
   id: Str,
@@ -532,9 +533,9 @@ fn save_notices(
 ) {
   claim are_saved(old state, state, id, notice, replaces, merger_message)
 
-  state.add_version(id, notice)
   for at, other in replaces {
-    invariant are_saved(old state, state, id, notice, replaces[..at], merger_message)
+    invariant state.notices.row(id) == (old state).notices.row(id)
+    invariant are_merged(old state, state, id, notice, replaces[..at], merger_message)
 
     if other.id != id {
       state.add_version(other.id, Notice {
@@ -547,6 +548,8 @@ fn save_notices(
       })
     }
   }
+
+  state.add_version(id, notice)
 }
 
 spec fn are_saved(
@@ -557,23 +560,37 @@ spec fn are_saved(
   replaces: [Standing],
   merger_message: Str,
 ) -> Bool {
+  after.notices.row(id) is some(saved)
+    and saved == Notice { ..notice, version: saved.version, position: saved.position }
+    and are_merged(before, after, id, notice, replaces, merger_message)
+}
+
+// Apart from the one under `id`, those that it replaces are mergers, and the rest are unchanged.
+spec fn are_merged(
+  before: State,
+  after: State,
+  id: Str,
+  notice: Notice,
+  replaces: [Standing],
+  merger_message: Str,
+) -> Bool {
   every key: Text {
-    if key == id {
-      after.notices.row(key) is some(saved) and saved == Notice { ..notice, version: saved.version }
-    } else if any other in replaces { other.id == key } {
-      after.notices.row(key) is some(saved)
-        and saved == Notice {
-          ..notice,
-          version: saved.version,
-          kind: :merger,
-          message: merger_message,
-          periods: [],
-          in_time: [],
-          merged_into: id,
-        }
-    } else {
-      after.notices.row(key) == before.notices.row(key)
-    }
+    key == id
+      or if any other in replaces { other.id == key } {
+        after.notices.row(key) is some(saved)
+          and saved == Notice {
+            ..notice,
+            version: saved.version,
+            position: saved.position,
+            kind: :merger,
+            message: merger_message,
+            periods: [],
+            in_time: [],
+            merged_into: id,
+          }
+      } else {
+        after.notices.row(key) == before.notices.row(key)
+      }
   }
 }
 

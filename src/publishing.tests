@@ -218,8 +218,9 @@ type ClockStep =
 type ClockMinute = Int where 0 <= it <= horizon
 const late_january = 31 * 24 * 60 - horizon / 2
 
-fn tx_at(minute: ClockMinute) -> Tx {
-  saved_state.fake_tx("olga", minutes.start_of(late_january + minute))
+// A fake's ids depend only on its time, so each step is given a millisecond of its own.
+fn tx_at(minute: ClockMinute, step_number: Int) -> Tx {
+  saved_state.fake_tx("olga", minutes.start_of(late_january + minute) + 1ms * step_number)
 }
 
 fn set_entry(edit state: State, topic: Topic, number: Int, entry: Fault?) {
@@ -237,8 +238,8 @@ fn releasable(state: State, clock: Moment) -> List<Pending> {
 
 // Gives `check` the states before and after each release or rewording, and the clock's time.
 fn play(steps: [ClockStep], check: fn(State, State, Moment)) {
-  var state = new_state(), tx = tx_at(horizon)
-  for step in steps {
+  var state = new_state(), tx = tx_at(horizon, 0)
+  for at, step in steps {
     match step {
       :enter(topic, number, gateway, sample) => {
         Span { start, end } = sample.span()
@@ -265,7 +266,7 @@ fn play(steps: [ClockStep], check: fn(State, State, Moment)) {
         reword_one(edit state, tx.now, choice)
         check(before, state, tx.now)
       }
-      :set_clock(minute) => tx = tx_at(minute)
+      :set_clock(minute) => tx = tx_at(minute, at + 1)
     }
   }
 }

@@ -41,6 +41,9 @@ pub data Notice {
   in_time: List<Span> = [],
   // How many of its versions have come since the last one that was released from a draft.
   times_reworded: Int = 0,
+  // The highest comes first in its topic's list. `released_at` can't stand in for it, since that
+  // follows the clock. It's 0 in what was stored before there were positions.
+  position: Int = 0,
 }
 
 // Whether it's a rewording of `earlier` that reports and warns of just what that did.
@@ -53,19 +56,22 @@ pub fn Notice.rewords(self, earlier: Notice) -> Bool {
     released_at: @released_at,
     message: @message,
     times_reworded: earlier.times_reworded + 1,
+    position: @position,
   }
 }
 
-// Each key begins with the topic's name.
+// Each key begins with the topic's name. The lists go by position, and then by time.
 pub data NoticeIndexes {
   released_at: store.Index<(Text, Moment)>,
-  payment_type: store.Index<(Text, Text, Moment)>,
+  position: store.Index<(Text, Int, Moment)>,
+  payment_type: store.Index<(Text, Text, Int, Moment)>,
 }
 
 pub NoticeIndexes is store.Indexes<Text, Notice> {
   fn add_keys(edit self, _id: Text, notice: Notice) {
     @released_at.add((notice.topic.name, notice.released_at))
-    @payment_type.add((notice.topic.name, notice.payment_type, notice.released_at))
+    @position.add((notice.topic.name, notice.position, notice.released_at))
+    @payment_type.add((notice.topic.name, notice.payment_type, notice.position, notice.released_at))
   }
 }
 
@@ -298,8 +304,8 @@ pub fn State.last_begun(self, clock: Moment) -> Minute {
   minutes.containing(@announcing_time(clock))
 }
 
-// The time that a rewording is dated. It follows the latest release even if the clock doesn't, so
-// that it's listed first. It stays within that millisecond, so announcements go by the same time.
+// The time that a rewording is dated. It follows the latest release even if the clock doesn't. It
+// stays within that millisecond, so announcements go by the same time.
 pub fn State.rewording_time(self, clock: Moment) -> Moment {
   claim result >= @announcing_time(clock) and result.ms() == @announcing_time(clock).ms()
 
@@ -308,8 +314,15 @@ pub fn State.rewording_time(self, clock: Moment) -> Moment {
   max(clock, if next.ms() == latest.ms() { next } else { latest })
 }
 
-// Saves `notice` as the next version under `id`, and keeps the one that it replaces.
+fn State.top_position(self, topic: Topic) -> Int {
+  top = @notices.all_by(it => it.position).under(topic.name).reversed().limit(1).values()
+  top.first()?.position else 0
+}
+
+// Saves `notice` as the next version under `id`, at the top of its list, and keeps the one that it
+// replaces.
 pub fn State.add_version(edit self, id: Str, take notice: Notice) {
+  notice.position = @top_position(notice.topic) + 1
   if @notices.get(id) is some(earlier) {
     notice.version = earlier.version + 1
     @earlier_versions.insert((id, earlier.version), earlier)

@@ -75,6 +75,7 @@ test "only an officer changes what's public" {
   expect is_allowed(role, state => state.earlier_versions.put(("n", 2), Notice {
     ..notice_saying("Up"),
     version: 2,
+    position: 2,
   })) == (role is :officer)
 
   expect is_allowed(
@@ -103,7 +104,7 @@ test "an earlier version can't be made up" {
   made_up = Notice { ..notice_saying("Atlas failed"), version: key.1 }
   expect not is_allowed(:officer, state => state.earlier_versions.put(key, made_up))
 
-  latest = Notice { ..notice_saying("Up"), version: 2 }
+  latest = Notice { ..notice_saying("Up"), version: 2, position: 2 }
   expect is_allowed(:officer, state => state.earlier_versions.put(key, latest)) == (key == ("n", 2))
 }
 

@@ -78,7 +78,7 @@ fn page_of(
       if is_wanted(notice) { NoticeView.of(id, notice) } else { none }
     })
   } else {
-    rows = state.notices.all_by(it => it.released_at).under(topic.name)
+    rows = state.notices.all_by(it => it.position).under(topic.name)
     rows.reversed().page(wanted.from, wanted.limit, (id, notice) => {
       if is_wanted(notice) { NoticeView.of(id, notice) } else { none }
     })

@@ -50,3 +50,15 @@ test "an announcement is upcoming until its last period has ended" {
   expect announced(Wanted { payment_type: none }, upcoming: true, now: 20) == ["3"]
   expect announced(Wanted { payment_type: "cards" }, upcoming: true, now: 20).is_empty()
 }
+
+test "notices that were stored with no position go by their dates, below any new version" {
+  var state = State {}
+  notice = sample_state().notices.get("0") else panic("it's in the sample")
+  for (id, minute) in [("a", 7), ("b", 9), ("c", 8)] {
+    state.notices.put(id, Notice { ..notice, position: 0, released_at: minutes.start_of(minute) })
+  }
+
+  state.add_version("d", notice)
+  page = notice_page(state, Wanted { payment_type: each(none, some("cards")) })
+  expect page.notices.map(view => view.id) == ["d", "b", "c", "a"]
+}

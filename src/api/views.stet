@@ -43,6 +43,7 @@ pub fn NoticeView.of(id: Str, notice: Notice) -> NoticeView {
     topic: _,
     in_time: _,
     times_reworded: _,
+    position: _,
   } = notice
 
   NoticeView {
