@@ -1487,6 +1487,43 @@ test "under a clock that's set back, a new outage is dated by the clock, and sti
   })
 }
 
+test "a withdrawal under a clock that's set back amends the figure, as far as it was counted" {
+  with_card_payments((_, _) => {
+    (engineer, officer) = go_to("03-07T08:00:00")
+    fault = take_ledgers_down(engineer, "03-07T07:00", "03-07T08:00")
+    _ = release(officer)
+    move_clock(-1h)
+    expect engineer.delete(fault).status() == 204
+    expect anonymous().get(release(officer)).text_at("kind") == "withdrawal"
+    expect card_month("03").int_at("figure.tracked_minutes") == 9_060
+
+    wait(2h)
+    march = card_month("03")
+    expect march.int_at("figure.unavailable_minutes") == 0 and march.int_at("amendments.size") == 2
+    expect figure_at(march, "amendments.0.before") == "60 0 0 99.342 99.342"
+    expect figure_at(march, "amendments.0.after") == "0 0 0 100.000 100.000"
+    for side in ["before", "after"] {
+      expect march.int_at("amendments.0.{side}.tracked_minutes") == 9_120
+    }
+  })
+}
+
+test "a month is amended even if the clock is set back to before it began" {
+  with_card_payments((engineer, officer) => {
+    fault = take_ledgers_down(engineer, "03-01T08:00")
+    _ = release(officer)
+    move_clock(-10h)
+    expect engineer.delete(fault).status() == 204
+    _ = release(officer)
+
+    move_clock(11h)
+    march = card_month("03")
+    expect march.int_at("amendments.size") == 2
+    expect march.int_at("amendments.0.before.unavailable_minutes") == 60
+    expect march.int_at("amendments.0.after.unavailable_minutes") == 0
+  })
+}
+
 test "the public can't tell that a fault has been entered" {
   two_worlds.run(with_server, worlds => {
     (engineer, officer) = set_up_bank()
