@@ -3,7 +3,7 @@
 import time { YearMonth }
 import server/saved_state
 import ./api/notices { Timing, Wanted }
-import ./figures
+import ./figures { Figure }
 import ./minutes { no_end }
 import ./outages { Era, Fault, Requirement, Route, Status }
 import ./rewording
@@ -294,6 +294,45 @@ test "whatever the clock says, what was just saved comes first, and the rest kee
       // Those that were merged into it come after it.
       for at, id in saved {
         expect at == 0 or after.notices.get(id)?.merged_into == saved[0]
+      }
+    }
+  })
+}
+
+// A month's tracked, unavailable and degraded minutes before `until`, counted one at a time.
+fn counts_before(state: State, month: Span, until: Int) -> (Int, Int, Int) {
+  end = min(month.end, until)
+  told = state.notices_of(:incident, "cards").flat_map(((_, notice)) => notice.periods)
+  var unavailable = 0, degraded = 0
+  for minute in max(month.start, late_january)..end {
+    unavailable += told.count(period => period.span.has(minute) and period.status is :unavailable)
+    degraded += told.count(period => period.span.has(minute) and period.status is :degraded)
+  }
+
+  (max(end - month.start, 0), unavailable, degraded)
+}
+
+fn counts_in(figure: Figure) -> (Int, Int, Int) {
+  (figure.tracked_minutes, figure.unavailable_minutes, figure.degraded_minutes)
+}
+
+test "whatever the clock says, a figure that was shown or amended never changes in silence" (
+  steps: List<ClockStep>,
+) {
+  play(steps, (before, after, clock) => {
+    for (name, month) in [("1970-01", between(0, 44_640)), ("1970-02", between(44_640, 84_960))] {
+      earlier = before.figure_amendments.all().under(("cards", name)).values()
+      added = after.figure_amendments.all().under(("cards", name)).values()[earlier.size..]
+      now = minutes.containing(clock)
+      counted = month.start + (earlier.last()?.after.tracked_minutes else 0)
+      has_changed = [now, counted].any(until => {
+        counts_before(before, month, until) != counts_before(after, month, until)
+      })
+
+      expect added.size == Int(has_changed)
+      for amendment in added {
+        expect counts_in(amendment.before) == counts_before(before, month, max(now, counted))
+        expect counts_in(amendment.after) == counts_before(after, month, max(now, counted))
       }
     }
   })
