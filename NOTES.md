@@ -1,7 +1,7 @@
 # Notes
 
 ## Open questions
-None.
+- Should there be an amendment whose `before` and `after` are the same? Rules 5 and 14 ask for one when an outage keeps its length, but moves across the time that its month was last counted to, or across a clock that's set back. The service adds it, since a figure that was public has changed.
 
 ## Rules that must always hold
 1. A minute of downtime is counted once, however many faults or notices cover it.
@@ -17,6 +17,7 @@ None.
 11. Rewording changes no period and no figure, and neither makes a draft nor takes one away.
 12. A rewording follows only the version that the officer read, even if two officers act at once.
 13. Merging a notice or an announcement leaves it stating no status or time of its own.
+14. A release that changes a figure, as far as its last amendment counted, adds an amendment, whatever the clock says.
 
 ## Other rules
 - A payment type is degraded when a system that one of its routes normally uses is down, but payments can still get through by a backup or another route. A fault in an idle backup isn't reported. Degraded minutes count as available, and are shown beside the percentage.

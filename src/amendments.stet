@@ -1,7 +1,7 @@
 // The record of how each release changed the monthly figures.
 import time { YearMonth }
 import server/store
-import ./figures { Published, Tally, tally_for }
+import ./figures { MonthPart, Published, Tally }
 import ./minutes { Minute }
 import ./months
 import ./outages { Status }
@@ -10,27 +10,57 @@ import ./state { AmendmentKey, FigureAmendment, State }
 
 type Amendments = store.Table<AmendmentKey, FigureAmendment>
 
-// Each figure that differs between the two states has a new amendment, from the one to the other.
-pub spec fn are_complete(before: State, after: State, now: Int) -> Bool {
+// A month has a new amendment if its figure differs between the two states, up to the clock or as
+// far as its last amendment counted. The new one counts to the later of those, on both sides.
+pub spec fn are_complete(before: State, after: State, clock: Moment) -> Bool {
   opaque
 
   claim if identical(before.notices, after.notices) { result }
 
   every id: Text, month: YearMonth {
     if before.payment_types.row(id) is some(payment_type) {
-      is_accounted_for(
-        before.figure_amendments,
-        after.figure_amendments,
-        id,
-        month,
-        before.tally(id, month, payment_type.tracked_from, now),
-        after.tally(id, month, payment_type.tracked_from, now),
-      )
+      from = payment_type.tracked_from
+      if counted_to(before.figure_amendments, id, month, from) returns counted {
+        is_accounted_for(before, after, id, MonthPart { month, until: counted }, from, clock)
+      }
     }
   }
 }
 
 spec fn is_accounted_for(
+  before: State,
+  after: State,
+  id: Str,
+  counted: MonthPart,
+  from: Int,
+  clock: Moment,
+) -> Bool {
+  (month, now) = (counted.month, clock.ms().floor_div(60_000))
+  is_unchanged = every until: Int {
+    if (until == now or until == counted.until) and has_begun(before, clock, until) {
+      before.tally(id, month, from, until) == after.tally(id, month, from, until)
+    }
+  }
+
+  is_unchanged
+    or is_added(
+      before.figure_amendments,
+      after.figure_amendments,
+      id,
+      month,
+      before.tally(id, month, from, max(now, counted.until)),
+      after.tally(id, month, from, max(now, counted.until)),
+    )
+}
+
+// Whether the clock or the latest release has reached that minute. No amendment counts any further,
+// but a proof can't know that of the stored ones.
+spec fn has_begun(state: State, clock: Moment, minute: Int) -> Bool {
+  minute <= clock.ms().floor_div(60_000)
+    or if state.last_begun(clock) returns last { minute <= last }
+}
+
+spec fn is_added(
   earlier: Amendments,
   later: Amendments,
   payment_type: Str,
@@ -38,7 +68,7 @@ spec fn is_accounted_for(
   before: Tally,
   after: Tally,
 ) -> Bool {
-  before == after or any key: AmendmentKey {
+  any key: AmendmentKey {
     key.0 == payment_type
       and key.1 == name_of(month)
       and earlier.row(key) is none
@@ -48,23 +78,28 @@ spec fn is_accounted_for(
   }
 }
 
+// The minute that a month's last amendment counted up to, or 0 if it has none.
+fn counted_to(amendments: Amendments, id: Str, month: YearMonth, tracked_from: Minute) -> Minute {
+  number = amendments.count_under((id, name_of(month)))
+  last = amendments.get((id, name_of(month), number)) else return 0
+  max(months.span_of(month).start, tracked_from) + last.after.tracked_minutes
+}
+
 fn name_of(month: YearMonth) -> Text { "{month}" }
 
 // A figure has only minutes that are over, so a change to the warnings of later ones can't move it.
-pub proof fn figures_stay(before: State, after: State, now: Int) {
+pub proof fn figures_stay(before: State, after: State, end: Int) {
   require every id: Text, status: Status, minute: Int {
     after.tells(:incident, id, status, minute) == before.tells(:incident, id, status, minute)
   }
 
   require every id: Text, minute: Int {
-    minute >= now or after.warns(id, minute) == before.warns(id, minute)
+    minute >= end or after.warns(id, minute) == before.warns(id, minute)
   }
 
-  claim every id: Text, month: YearMonth, from: Minute {
-    after.tally(id, month, from, now) == before.tally(id, month, from, now)
+  claim every id: Text, month: YearMonth, from: Minute, until: Int {
+    until > end or after.tally(id, month, from, until) == before.tally(id, month, from, until)
   }
-
-  claim are_complete(before, after, now)
 }
 
 // Records each monthly figure that has just been changed by this notice, which speaks only of the
@@ -75,8 +110,10 @@ pub fn record(
   published_before: Published,
   notice_id: Str,
   extent: Span,
-  now: Minute,
+  clock: Moment,
+  begun: Minute,
 ) {
+  proved require not has_begun(before, clock, begun + 1)
   proved require state.notices.row(notice_id) is some(saved)
     and every id: Text, status: Status, minute: Int {
       (id == saved.payment_type and extent.has(minute))
@@ -88,29 +125,41 @@ pub fn record(
   proved require identical(state.payment_types, before.payment_types)
   proved require state.notices.row(notice_id) is some(saved)
     and before.adds_up_as(saved.payment_type, published_before)
-  claim are_complete(before, state, now)
+  claim are_complete(before, state, clock)
 
   notice = state.notices.get(notice_id) else panic("it has just been saved")
-  id = notice.payment_type
+  (id, now) = (notice.payment_type, minutes.containing(clock))
   tracked_from = (state.payment_types.get(id) else panic("it has a draft")).tracked_from
   published_after = state.published(id)
-  touched = months.covering(extent.start, min(extent.end, now))
-  figures_before = figures.for_months(published_before, touched, tracked_from, now)
-  figures_after = figures.for_months(published_after, touched, tracked_from, now)
+  touched = months.covering(extent.start, min(extent.end, begun))
+  counted = touched.map(month => MonthPart {
+    month,
+    until: counted_to(state.figure_amendments, id, month, tracked_from),
+  })
+
+  // A month is compared both up to the clock and as far as it was last counted, and is amended as
+  // of the later of those.
+  shorter = counted.map(part => MonthPart { ..part, until: min(now, part.until) })
+  longer = counted.map(part => MonthPart { ..part, until: max(now, part.until) })
+  shorter_before = figures.for_months(published_before, shorter, tracked_from)
+  shorter_after = figures.for_months(published_after, shorter, tracked_from)
+  figures_before = figures.for_months(published_before, longer, tracked_from)
+  figures_after = figures.for_months(published_after, longer, tracked_from)
   for at, month in touched {
     invariant every key: AmendmentKey {
       if state.figure_amendments.row(key) is none { before.figure_amendments.row(key) is none }
     }
 
-    invariant every done in touched[..at] {
-      is_accounted_for(
-        before.figure_amendments,
-        state.figure_amendments,
-        id,
-        done,
-        tally_for(published_before.periods, published_before.warnings, done, tracked_from, now),
-        tally_for(published_after.periods, published_after.warnings, done, tracked_from, now),
-      )
+    invariant every done in 0..at {
+      (figures_before[done] == figures_after[done] and shorter_before[done] == shorter_after[done])
+        or is_added(
+          before.figure_amendments,
+          state.figure_amendments,
+          id,
+          touched[done],
+          figures_before[done].tally(),
+          figures_after[done].tally(),
+        )
     }
 
     amendment = FigureAmendment {
@@ -121,15 +170,19 @@ pub fn record(
       after: figures_after[at],
     }
 
-    if amendment.before == amendment.after { continue }
+    if amendment.before == amendment.after and shorter_before[at] == shorter_after[at] { continue }
     number = state.figure_amendments.count_under((id, name_of(month))) + 1
     state.figure_amendments.insert((id, name_of(month), number), amendment)
   }
 
+  prove every at in 0..touched.size {
+    is_accounted_for(before, state, id, counted[at], tracked_from, clock)
+  }
+
   // No other figure has moved, since it has none of the minutes that changed.
-  prove every other: Text, month: YearMonth, from: Minute {
-    if other != id or not touched.has(month) {
-      before.tally(other, month, from, now) == state.tally(other, month, from, now)
+  prove every other: Text, month: YearMonth, from: Minute, until: Int {
+    if until <= begun and (other != id or not touched.has(month)) {
+      before.tally(other, month, from, until) == state.tally(other, month, from, until)
     }
   }
 }

@@ -62,28 +62,30 @@ pub fn for_month(
 ) -> Figure {
   claim result.tally() == tally_for(published.periods, published.warnings, month, tracked_from, now)
 
-  for_months(published, [month], tracked_from, now)[0]
+  for_months(published, [MonthPart { month, until: now }], tracked_from)[0]
 }
 
-// The same for each of many months, at little more than the cost of one.
-pub fn for_months(
-  published: Published,
-  wanted: [YearMonth],
-  tracked_from: Minute,
-  now: Minute,
-) -> List<Figure> {
+pub data MonthPart { month: YearMonth, until: Minute }
+
+// The same for parts of many months, at little more than the cost of one.
+pub fn for_months(published: Published, wanted: [MonthPart], tracked_from: Minute) -> List<Figure> {
   claim result.size == wanted.size and every at in 0..wanted.size {
-    result[at].tally()
-      == tally_for(published.periods, published.warnings, wanted[at], tracked_from, now)
+    result[at].tally() == tally_for(
+      published.periods,
+      published.warnings,
+      wanted[at].month,
+      tracked_from,
+      wanted[at].until,
+    )
   }
 
   periods = published.periods
   unavailable = outages.minutes_with(periods, :unavailable)
   degraded = outages.minutes_with(periods, :degraded)
   planned = unavailable.intersection(warnings.warned_minutes(published.warnings))
-  wanted.map(month => {
-    whole = months.span_of(month)
-    (start, end) = (max(whole.start, tracked_from), min(whole.end, now))
+  wanted.map(part => {
+    whole = months.span_of(part.month)
+    (start, end) = (max(whole.start, tracked_from), min(whole.end, part.until))
     if start >= end {
       return Figure { tracked_minutes: 0, unavailable_minutes: 0, degraded_minutes: 0 }
     }

@@ -1524,6 +1524,26 @@ test "a month is amended even if the clock is set back to before it began" {
   })
 }
 
+test "moving an outage across the clock or the last amendment's time is an amendment" {
+  shift = each(-75m, 1h)
+  with_card_payments((_, _) => {
+    (engineer, officer) = go_to("03-07T08:00:00")
+    _ = add_fault(engineer, "standby", "03-07T05:00")
+    fault = add_fault(engineer, "ledger", "03-07T06:30", "03-07T07:30")
+    _ = release(officer)
+    move_clock(shift)
+    (from, to) = if shift < 0s { ("05:45", "06:45") } else { ("07:30", "08:30") }
+    times = json.object().put("start", at("03-07T{from}")).put("end", at("03-07T{to}"))
+    expect engineer.patch(fault, times.finish()).status() == 200
+    _ = release(officer)
+
+    // It's still 60 minutes long, so the amendment's two sides are the same.
+    march = card_month("03")
+    expect march.int_at("amendments.size") == 2
+    expect march.json_at("amendments.0.before") == march.json_at("amendments.0.after")
+  })
+}
+
 test "the public can't tell that a fault has been entered" {
   two_worlds.run(with_server, worlds => {
     (engineer, officer) = set_up_bank()

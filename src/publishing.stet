@@ -437,7 +437,7 @@ pub fn release(edit state: State, edit tx: Tx, chosen: Pending, sent: Str?) -> T
   claim overstates_nothing(old state, state)
   claim mergers_state_nothing(old state, state)
   claim excuses_nothing_afterwards(old state, state, old tx.now)
-  claim amendments.are_complete(old state, state, minutes.containing(old tx.now))
+  claim amendments.are_complete(old state, state, old tx.now)
 
   Pending { topic, payment_type, name, draft } = chosen
   message = chosen.message(sent)
@@ -487,16 +487,15 @@ pub fn release(edit state: State, edit tx: Tx, chosen: Pending, sent: Str?) -> T
   }
 
   spec before = state
-  spec begun = minute_of(announcing_time)
+  begun = state.last_begun(tx.now)
   published_before = state.published(payment_type)
   save_notices(edit state, id, notice, draft.replaces, merger_message)
   proof tells_after_saving(before, state, chosen, id, notice, merger_message, begun)
   proof warns_after_saving(before, state, chosen, id, notice, merger_message, begun)
 
   prove every minute: Int {
-    if minute * 60_000_000 <= tx.now.micros() {
-      minute <= begun and not is_48_hours_before(released_at, minute)
-    }
+    (minute <= begun or minute * 60_000_000 > tx.now.micros())
+      and (minute > begun or not is_48_hours_before(announcing_time, minute))
   }
 
   prove every other: Text, status: Status, minute: Int {
@@ -507,16 +506,22 @@ pub fn release(edit state: State, edit tx: Tx, chosen: Pending, sent: Str?) -> T
   }
 
   prove every other: Text, minute: Int {
-    if minute * 60_000_000 <= tx.now.micros() {
-      state.warns(other, minute) == before.warns(other, minute)
-    }
+    if minute <= begun { state.warns(other, minute) == before.warns(other, minute) }
   }
 
   // An announcement changes only minutes that haven't begun, and no figure has any of those.
   if topic is :incident {
-    amendments.record(edit state, proof_only(before), published_before, id, draft.extent, now)
+    amendments.record(
+      edit state,
+      proof_only(before),
+      published_before,
+      id,
+      draft.extent,
+      tx.now,
+      begun,
+    )
   } else {
-    proof amendments.figures_stay(before, state, now)
+    proof amendments.figures_stay(before, state, begun)
   }
 
   id

@@ -66,7 +66,7 @@ pub fn reword(edit state: State, topic: Topic, id: Str, version: Int, message: S
   claim overstates_nothing(old state, state)
   claim mergers_state_nothing(old state, state)
   claim excuses_nothing_afterwards(old state, state, now)
-  claim amendments.are_complete(old state, state, now.ms().floor_div(60_000))
+  claim amendments.are_complete(old state, state, now)
 
   latest = error.found(state.notices.get(id))
   if latest.topic != topic { fail error.not_found() }
@@ -102,7 +102,7 @@ pub fn reword(edit state: State, topic: Topic, id: Str, version: Int, message: S
   })
 
   proof reports_stay(before, state, id)
-  prove every payment_type: Text, month: YearMonth, from: Minute, until: Minute {
+  prove every payment_type: Text, month: YearMonth, from: Minute, until: Int {
     state.tally(payment_type, month, from, until) == before.tally(payment_type, month, from, until)
   } by {
     amendments.figures_stay(before, state, until)

@@ -487,7 +487,7 @@ pub State is saved_state.Stored {
 
     // These never run. They're proved of every route, including any that's added later.
     if not tx.skips_proof {
-      proved require amendments.are_complete(before, after, tx.now.ms().floor_div(60_000))
+      proved require amendments.are_complete(before, after, tx.now)
       proved require new_notices_are_fit(before, after)
       proved require adds_no_contradiction(before, after)
       proved require overstates_nothing(before, after)

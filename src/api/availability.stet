@@ -4,7 +4,7 @@ import json { Json }
 import time { YearMonth }
 import server/http { Anyone, Request }
 import server/verbs { Verbs }
-import /src/figures { Figure, Percent, Tally }
+import /src/figures { Figure, MonthPart, Percent, Tally }
 import /src/minutes { Minute }
 import /src/months
 import /src/state { FigureAmendment, State, database }
@@ -85,7 +85,8 @@ pub fn month_list(state: State, id: Str, now: Minute) -> MonthList {
 
   tracked_from = error.found(state.payment_types.get(id)).tracked_from
   tracked = months.covering(tracked_from, now).reversed()
-  totals = figures.for_months(state.published(id), tracked, tracked_from, now)
+  parts = tracked.map(month => MonthPart { month, until: now })
+  totals = figures.for_months(state.published(id), parts, tracked_from)
   summaries = List.filled_by(tracked.size, at => MonthSummary {
     month: tracked[at],
     figure: FigureView.of(totals[at]),
