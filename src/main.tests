@@ -1544,6 +1544,45 @@ test "moving an outage across the clock or the last amendment's time is an amend
   })
 }
 
+// Returns the replies to a release and to a rewording, which both have this message.
+fn publish_twice(engineer: TestClient, officer: TestClient, message: Str) -> [Reply; 2] {
+  _ = add_fault(engineer, "ledger", "02-10T09:00", "02-10T10:00")
+  notice = release(officer)
+  _ = add_fault(engineer, "ledger", "02-11T09:00", "02-11T10:00")
+  [release_saying(officer, message), reword(officer, notice, 1, message)]
+}
+
+fn is_internal_name(reply: Reply) -> Bool { is_refused(reply, 422, "internal_name") }
+
+fn are_accepted(replies: [Reply], message: Str) -> Bool {
+  replies.map(reply => reply.status()) == [201, 200]
+    and replies.all(reply => reply.text_at("message") == message)
+}
+
+test "a name isn't made public in another case and with a look-alike letter at once" {
+  (message, has_name) = each(
+    ("МО\u{43}КВА", true),
+    ("мо\u{63}ква", true),
+    ("MOCKBA", true),
+    ("\u{41}ΤΛΑΣ", true),
+    ("PA\u{4ae}HUB", true),
+    ("\u{4c0}RIS", true),
+    ("\u{475}ault", true),
+    ("\u{3f2}ore", true),
+    ("Renault dealers are affected.", false),
+  )
+
+  with_card_payments((engineer, officer) => {
+    for id in ["payhub", "iris", "vault", "core"] {
+      expect engineer.put("/systems/{id}", `{}`).status() == 200
+    }
+
+    expect engineer.put("/systems/ledger", `{"aliases":["Москва","Άτλας"]}`).status() == 200
+    replies = publish_twice(engineer, officer, message)
+    expect if has_name { replies.all(is_internal_name) } else { are_accepted(replies, message) }
+  })
+}
+
 test "the public can't tell that a fault has been entered" {
   two_worlds.run(with_server, worlds => {
     (engineer, officer) = set_up_bank()
