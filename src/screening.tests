@@ -118,6 +118,7 @@ const twins: List<(Text, Text)> = [
   ("acdehijlopqswxyë", "асԁеһіјӏорԛѕԝхуё"),
   ("ABEHIKMNOPTXYZ", "ΑΒΕΗΙΚΜΝΟΡΤΧΥΖ"),  // Greek
   ("aikopuvxyó", "αικορυνχγό"),
+  ("YIvc", "\u{4ae}\u{4c0}\u{475}\u{3f2}"),
 ]
 
 test "a name is found in any mix of letters that look the same, on either side" (
@@ -132,6 +133,68 @@ test "a name is found in any mix of letters that look the same, on either side" 
     expect is_found(latin, "The {mixed}™ failed.") and is_found(mixed, "The {latin} failed.")
   }
 }
+
+fn in_both_cases(c: Char) -> [Char; 2] { [unicode.upper_char(c), unicode.lower_char(c)] }
+
+// Both cases of all that `c` is or looks like, in either of its own.
+fn guises_of(c: Char) -> List<Char> {
+  var guises: List<Char> = in_both_cases(c).map(own => own)
+  for (latin, other) in twins {
+    for at, look_alike in other.char_list() {
+      if in_both_cases(c).has(look_alike) { guises.extend(in_both_cases(latin.char_list()[at])) }
+    }
+  }
+
+  guises
+}
+
+// The Latin alphabet, each look-alike, and two letters that look like no Latin one, in both cases.
+fn alphabet() -> List<Char> {
+  letters = "abcdefghijklmnopqrstuvwxyzжλ{twins.map(((_, other)) => other).join("")}"
+  Set.of(
+    (unicode.upper(letters) + unicode.lower(letters)).char_list()
+      .filter(c => unicode.nfd("{c}") == "{c}")
+  ).keys()
+}
+
+fn pass_for_each_other(a: Char, b: Char) -> Bool { guises_of(a).any(c => guises_of(b).has(c)) }
+
+test "two letters match just if, in either case, one is or looks like the other in either case" {
+  letters = alphabet()
+  for listed in letters {
+    wrong = letters.filter(written => {
+      is_found("x{listed}", "x{written}") != pass_for_each_other(listed, written)
+    })
+
+    expect (listed, wrong) == (listed, [])
+  }
+}
+
+test "a name is found in any mix of cases and look-alikes" (first: (u8, u8), rest: List<(u8, u8)>) {
+  letters = alphabet()
+  var name = "", text = ""
+  for (choice, disguise) in [first] + rest {
+    listed = letters[choice % letters.size]
+    disguises = letters.filter(c => pass_for_each_other(listed, c))
+    name.push_char(listed)
+    text.push_char(disguises[disguise % disguises.size])
+  }
+
+  expect is_found(name, "The {text} failed.")
+}
+
+test "no accent hides a look-alike" {
+  letters = alphabet()
+  for accented in chars_in([0x370, 0x52f, 0x1f00, 0x1fff]) {
+    parts = unicode.nfd("{accented}").char_list()
+    if not letters.has(parts[0]) or parts.has('\u{345}') { continue }  // That's an iota too.
+    for twin in guises_of(parts[0]).filter(c => c < '\u{80}') {
+      expect is_found("x{twin}x", "x{accented}x")
+    }
+  }
+}
+
+expect is_found("Άτλας", "Άτλα\u{3f2}")  // That's still a sigma too.
 
 test "Cyrillic is still matched in any case, and isn't taken for Latin that it doesn't look like" {
   expect is_found("Витрина™", "ВИТРИНА не работает")
