@@ -129,6 +129,15 @@ Bodies are JSON. Times are RFC 3339, in whole minutes, and a period doesn't incl
 
 **Notices.** Each version's `kind` is `original`, `amendment`, `rewording`, `withdrawal` or `merger`. A withdrawal or a merger keeps its kind when it's reworded. When a correction joins two incidents, the earlier notice is amended, and the later one points to it by `merged_into`. The officer's message goes only to the amended one, which is listed before its mergers. A merger says "NAME: this notice is now part of another.", with the payment type's name, or just the name if those words would fail the screen. One that an earlier build stored keeps its words until it's reworded. Announcements have the same form, with "announcement" in those words, and never appear among the notices.
 
+**Look-alike letters.** In the screen for internal names, a letter matches a name's letter if, in either case, it is or looks like that letter in either case. So "Москва" is found in the Latin "MOCKBA", and `atm` in the Cyrillic "атмосфера". Two look-alikes of one Latin letter match each other, but two different Latin letters never do. These are the look-alikes, and **any others are missed**:
+
+| Script | Letters |
+|-|-|
+| Cyrillic | `А В С Е Н І Ӏ Ј К М О Р Ԛ Ѕ Т Ԝ Х У Ү а с ԁ е һ і ј ӏ о р ԛ ѕ ѵ ԝ х у` |
+| looks like | `A B C E H I I J K M O P Q S T W X Y Y a c d e h i j l o p q s v w x y` |
+| Greek | `Α Β Ε Η Ι Κ Μ Ν Ο Ρ Τ Χ Υ Ζ α ϲ ι κ ο ρ υ ν χ γ` |
+| looks like | `A B E H I K M N O P T X Y Z a c i k o p u v x y` |
+
 **The word "unavailable".** If a draft has no unavailable period, an officer's message can't contain that word, in any mix of upper and lower case, or in any sense: "never unavailable" is refused too (422, `not_unavailable`). Reword it, or send no message, which this rule never refuses. A rewording goes by the periods of its notice or announcement, so a withdrawal or a merger can never be given the word. Other words, such as "down", aren't judged.
 
 ## What's checked
@@ -169,7 +178,7 @@ Announcements are proved to go by a time that's no earlier than the server's clo
 - No new version of a notice has a period that starts or ends after its release, unless it's a rewording that repeats the periods of the version before. The proofs count an ongoing fault as down until it's given an end, so they don't rule that out.
 
 **Only tested:**
-- That the screen finds the other spellings that NOTES.md describes, refuses direction controls, and passes ordinary words. It misses some names that are written with look-alike letters (see REVIEWS.md).
+- That the screen finds the other spellings that NOTES.md describes and any mix of case and listed look-alikes, refuses direction controls, and passes ordinary words.
 - The checks on planned work's times. That a clock which is set back doesn't reopen the minutes before the latest release.
 - Which refusal a release or a rewording gets when several apply.
 - That each release or rewording comes first in its list, and an amended notice before its mergers. That a rewording leaves the list of drafts and their ids just as they were. That of two officers who reword the same version at once, just one succeeds.

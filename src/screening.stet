@@ -2,6 +2,7 @@
 import error
 import text_search
 import unicode
+import ./letters { Letter }
 
 // Fails with 422 unless the public may be shown `text`.
 pub fn check_public(names: [Text], text: Str) {
@@ -67,13 +68,18 @@ pub fn names_in(text: Str, names: [Text]) -> List<Text> {
 }
 
 // Each way that a reader could take `text`. A sign may be meant as letters, as in "ⓐtlas", or be no
-// part of a word, as in "Big™ Iron". A Cyrillic or Greek letter may pass for a Latin one.
+// part of a word, as in "Big™ Iron". A lunate sigma may be meant as a sigma, which is what folding
+// makes of it, or pass for a c.
 fn readings_of(text: Str) -> List<Wording> {
   var spellings: List<Text> = [text]
   if not text.is_ascii() {
     spellings.push_unique(map_chars(text, c => if is_sign(c) { '-' } else { c }))
     for spelling in copy spellings {
-      spellings.push_unique(unicode.nfc(map_chars(unicode.nfd(spelling), latin_twin)))
+      spellings.push_unique(map_chars(spelling, c => if c is '\u{3f2}' | '\u{3f9}' {
+        'c'
+      } else {
+        c
+      }))
     }
   }
 
@@ -86,12 +92,6 @@ fn map_chars(text: Str, replacement: fn(Char) -> Char) -> Text {
   mapped
 }
 
-// Cyrillic and then Greek letters, above the Latin ones that they look like.
-const look_alikes = "АВСЕНІЈКМОРԚЅТԜХУасԁеһіјӏорԛѕԝхуΑΒΕΗΙΚΜΝΟΡΤΧΥΖαικορυνχγ".char_list()
-const latin_twins = "ABCEHIJKMOPQSTWXYacdehijlopqswxyABEHIKMNOPTXYZaikopuvxy".char_list()
-
-fn latin_twin(c: Char) -> Char { latin_twins[look_alikes.find(c) else return c] }
-
 // Whether it isn't a letter or a space, but folding may make it one. U+0345 is the one such accent.
 fn is_sign(c: Char) -> Bool {
   c > '\u{7f}' and (unicode.is_punctuation_or_symbol(c) or c == '\u{345}')
@@ -99,9 +99,10 @@ fn is_sign(c: Char) -> Bool {
 
 // A text's words, without their case, accents or invisible characters.
 type Wording {
-  joined: Text,      // with nothing between them
-  breaks: Set<Int>,  // where in `joined` one word ends and another begins
-  spaces: Set<Int>,  // those breaks that had white space in them
+  letters: List<Letter>,  // and digits, with nothing between the words
+  outline: Text,          // of each of those, which rules out most names at little cost
+  breaks: Set<Int>,       // where in `letters` one word ends and another begins
+  spaces: Set<Int>,       // those breaks that had white space in them
 }
 
 fn Wording.of(text: Str) -> Wording {
@@ -111,23 +112,34 @@ fn Wording.of(text: Str) -> Wording {
   }
 
   folded = text_search.fold(unicode.fold_full(unicode.nfkc(visible)))
-  var joined = "", breaks = Set<Int>(), spaces = Set<Int>()
+  var letters = List<Letter>(), outline = "", breaks = Set<Int>(), spaces = Set<Int>()
   for c in unicode.trim_where(folded, is_separator).chars {
-    if is_separator(c) { breaks.add(joined.size) } else { joined.push_char(c) }
-    if c.is_space() { spaces.add(joined.size) }
+    if is_separator(c) {
+      breaks.add(letters.size)
+      if c.is_space() { spaces.add(letters.size) }
+    } else {
+      letter = Letter.of(c)
+      letters.push(letter)
+      outline.push_char(letter.outline())
+    }
   }
 
-  Wording { joined, breaks, spaces }
+  Wording { letters, outline, breaks, spaces }
 }
 
 fn is_separator(c: Char) -> Bool { not unicode.is_letter(c) and not unicode.is_digit(c) }
 
 fn Wording.mentions(self, name: Wording) -> Bool {
-  if name.joined.is_empty() or not @joined.contains(name.joined) { return false }
-  if not name.breaks.is_empty() { return true }
-  any at in 0..@joined.size {
-    @joined.bytes[at..].starts_with(name.joined) and not @is_coincidence(at, at + name.joined.size)
+  if name.letters.is_empty() or not @outline.contains(name.outline) { return false }
+  any at in 0..@letters.size {
+    @has_at(at, name.letters)
+      and not (name.breaks.is_empty() and @is_coincidence(at, at + name.letters.size))
   }
+}
+
+fn Wording.has_at(self, start: Int, wanted: [Letter]) -> Bool {
+  start + wanted.size <= @letters.size
+    and every at in 0..wanted.size { @letters[start + at].matches(wanted[at]) }
 }
 
 // Whether these letters only meet across the space between two words, and leave out a part of one,
@@ -138,17 +150,17 @@ fn Wording.is_coincidence(self, start: Int, end: Int) -> Bool {
   @spaces.has(gap) and not (@is_edge(start) and @ends_noun(end))
 }
 
+const noun_endings: List<List<Letter>> = [[], [Letter.of('s')], [Letter.of('e'), Letter.of('s')]]
+
 // Whether a word ends here, or would but for its plural, as "hub" does in "Pay Hubs".
 fn Wording.ends_noun(self, at: Int) -> Bool {
-  ["", "s", "es"].any(
-    ending => @joined.bytes[at..].starts_with(ending) and @is_edge(at + ending.size)
-  )
+  noun_endings.any(ending => @has_at(at, ending) and @is_edge(at + ending.size))
 }
 
 // Whether a word or a number begins or ends here.
 fn Wording.is_edge(self, at: Int) -> Bool {
   at == 0
-    or at == @joined.size
+    or at == @letters.size
     or @breaks.has(at)
-    or @joined[at - 1].is_digit() != @joined[at].is_digit()
+    or @letters[at - 1].is_digit() != @letters[at].is_digit()
 }

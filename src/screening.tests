@@ -198,7 +198,8 @@ expect is_found("Άτλας", "Άτλα\u{3f2}")  // That's still a sigma too.
 
 test "Cyrillic is still matched in any case, and isn't taken for Latin that it doesn't look like" {
   expect is_found("Витрина™", "ВИТРИНА не работает")
-  expect not is_found("atm", "Банкоматы работают, атмосфера спокойная")
+  expect not is_found("atm", "Банкоматы работают, обстановка спокойная")
+  expect is_found("atm", each("АТМОСФЕРА", "атмосфера"))
 }
 
 test "a name with nothing visible in it doesn't block every text" {
