@@ -1583,6 +1583,24 @@ test "a name isn't made public in another case and with a look-alike letter at o
   })
 }
 
+test "a name in two words isn't made public in text that has no spaces round it" {
+  (message, has_name) = each(
+    ("当行のPay Hubで障害が発生しました。", true),
+    ("由于Pay Hub故障，支付延迟。", true),
+    ("ระบบPay Hubขัดข้อง", true),
+    ("Pay Hub에서 장애가 발생했습니다.", true),
+    ("当行のカード決済で障害が発生しました。", false),
+    ("Back at midnight.", false),
+  )
+
+  with_card_payments((engineer, officer) => {
+    for id in ["payhub", "atm"] { expect engineer.put("/systems/{id}", `{}`).status() == 200 }
+    replies = publish_twice(engineer, officer, message)
+    expect if has_name { replies.all(is_internal_name) } else { are_accepted(replies, message) }
+    expect is_internal_name(add_payment_type(officer, "transfers", "Pay Hub決済"))
+  })
+}
+
 test "the public can't tell that a fault has been entered" {
   two_worlds.run(with_server, worlds => {
     (engineer, officer) = set_up_bank()
