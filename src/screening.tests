@@ -112,6 +112,35 @@ test "no punctuation, symbol or accent hides a name, in the text or as it's list
   expect hiding == []
 }
 
+// The first and the last letter of each of Unicode's runs of letters, which covers every script.
+fn sample_letters() -> List<Char> {
+  ranges = unicode.category_ranges("L") else panic("Unicode has that category")
+  chars_in(ranges.flat_map(code => List.filled(2, code)))
+}
+
+test "a letter of any other script sets a Latin name apart, as a space does" {
+  others = sample_letters().filter(c => {
+    unicode.nfkc("{c}").char_list().all(part => unicode.script(part) is not :latin)
+  })
+
+  (words, is_name) =
+    each(("Pay Hub", true), ("Pay Hubs", true), ("ePay Hub", false), ("Pay Hubbub", false))
+  wrong = others.filter(c => {
+    ["{c}{words}", "{words}{c}", "{c}{words}{c}"].any(text => is_found("payhub", text) != is_name)
+  })
+
+  expect others.size > 1_000 and wrong == []
+}
+
+test "a Latin letter with an accent doesn't end a word" {
+  expect not is_found("payhub", each("éPay Hub", "Pay Hubŋ"))
+}
+
+test "a name in look-alikes is set apart by another script too, but not by its own" {
+  expect is_found("atm", "当行の\u{410}\u{422} \u{41c}で")
+  expect not is_found("atm", each("ЗАРПЛАТ МЫ НЕ ЗАДЕРЖИМ", "БАНКОМАТ Mastercard"))
+}
+
 // Each is a word in Latin letters, and then in others that look the same.
 const twins: List<(Text, Text)> = [
   ("ABCEHIJKMOPQSTWXY", "АВСЕНІЈКМОРԚЅТԜХУ"),  // Cyrillic
