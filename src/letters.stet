@@ -39,3 +39,5 @@ pub fn Letter.outline(self) -> Char {
 }
 
 pub fn Letter.is_digit(self) -> Bool { @as_small.is_digit() }
+
+pub fn Letter.passes_for_latin(self) -> Bool { unicode.script(@as_small) is :latin }

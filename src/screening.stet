@@ -113,21 +113,34 @@ fn Wording.of(text: Str) -> Wording {
 
   folded = text_search.fold(unicode.fold_full(unicode.nfkc(visible)))
   var letters = List<Letter>(), outline = "", breaks = Set<Int>(), spaces = Set<Int>()
+  var previous = ' '
   for c in unicode.trim_where(folded, is_separator).chars {
     if is_separator(c) {
       breaks.add(letters.size)
       if c.is_space() { spaces.add(letters.size) }
     } else {
+      if changes_script(previous, c) { breaks.add(letters.size) }
       letter = Letter.of(c)
       letters.push(letter)
       outline.push_char(letter.outline())
     }
+
+    previous = c
   }
 
   Wording { letters, outline, breaks, spaces }
 }
 
 fn is_separator(c: Char) -> Bool { not unicode.is_letter(c) and not unicode.is_digit(c) }
+
+// Whether a letter that is or passes for Latin meets one of another script. That ends a word, since
+// Japanese, Chinese and Thai have no spaces round a Latin name.
+fn changes_script(a: Char, b: Char) -> Bool {
+  max(a, b) > '\u{7f}'
+    and unicode.script(a) != unicode.script(b)
+    and [a, b].all(c => unicode.is_letter(c))
+    and [a, b].any(c => Letter.of(c).passes_for_latin())
+}
 
 fn Wording.mentions(self, name: Wording) -> Bool {
   if name.letters.is_empty() or not @outline.contains(name.outline) { return false }
