@@ -1601,6 +1601,23 @@ test "a name in two words isn't made public in text that has no spaces round it"
   })
 }
 
+test "a message that nobody can read is refused, and changes nothing" {
+  message = each("\u{200b}", "\u{feff}", "\u{0}", "\u{200b} \u{2060}", "a\u{1b}b")
+  with_card_payments((engineer, officer) => {
+    expect publish_twice(engineer, officer, message).all(reply => reply.status() == 400)
+    expect notice_count() == 1 and draft_count(officer) == 1
+    expect anonymous().get("/notices").int_at("notices.0.version") == 1
+    expect add_payment_type(officer, "cash", "a\u{0}b").status() == 400
+  })
+}
+
+test "a message with lines, a tab or a joined emoji is published as it was sent" {
+  message = each("Cards are slow.\r\n\tWe're sorry.", "👩\u{200d}💻 We're on it.")
+  with_card_payments((engineer, officer) => {
+    expect are_accepted(publish_twice(engineer, officer, message), message)
+  })
+}
+
 test "the public can't tell that a fault has been entered" {
   two_worlds.run(with_server, worlds => {
     (engineer, officer) = set_up_bank()
