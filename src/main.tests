@@ -1618,6 +1618,44 @@ test "a message with lines, a tab or a joined emoji is published as it was sent"
   })
 }
 
+table Piece        | text: Str  | is_visible: Bool | is_control: Bool {
+  letter           | "é"        | true             | false
+  space            | " "        | false            | false
+  wide_space       | "\u{3000}" | false            | false
+  tab_and_new_line | "\t\r\n"   | false            | false
+  joiner           | "\u{200d}" | false            | false
+  selector         | "\u{fe0f}" | false            | false
+  hangul_filler    | "\u{3164}" | false            | false  // Unicode calls it a letter.
+  blank_braille    | "\u{2800}" | false            | false
+  nul              | "\u{0}"    | false            | true
+  form_feed        | "\u{c}"    | false            | true
+  delete           | "\u{7f}"   | false            | true
+  escape_sequence  | "\u{9b}"   | false            | true
+}
+
+type Pieces = List<Piece> where it.size <= 4
+
+test "each route takes public text just if it has something to see, and no control character" (
+  pieces: Pieces,
+) {
+  set_time_limit(5m)
+  text = pieces.map(piece => piece.text).join("")
+  is_readable = pieces.any(piece => piece.is_visible) and not pieces.any(piece => piece.is_control)
+  with_card_payments((engineer, officer) => {
+    [released, reworded] = publish_twice(engineer, officer, text)
+    _ = plan_work(engineer, "ledger", "03-07T02:00", "03-07T06:00")
+    statuses = [
+      released.status(),
+      reworded.status(),
+      reword(officer, announce(officer), 1, text).status(),
+      add_payment_type(officer, "cash", text).status(),
+      officer.patch("/payment-types/cards", json.object().put("name", text).finish()).status(),
+    ]
+
+    expect statuses == if is_readable { [201, 200, 200, 201, 200] } else { [400; 5] }
+  })
+}
+
 test "the public can't tell that a fault has been entered" {
   two_worlds.run(with_server, worlds => {
     (engineer, officer) = set_up_bank()
