@@ -29,6 +29,7 @@
 - A system's id and each of its aliases are internal names. One is found whatever its case, accents, separators, signs such as ™ or invisible characters, and even inside a longer word, or all of those at once. So "ace" blocks "replace", and "core-db-main" blocks "xcore-dbmain". The exception is a one-word name whose letters only meet across the space between two words, and leave out some letters of either, other than a plural's "s" or "es", as "atm" does in "at midnight". A word also ends wherever a Latin letter, or a listed look-alike, meets a letter of another script than its own.
 - So "payhub" is found in "Pay Hub", "Pay Hubs", "当行のPay Hubで" and "ePay-Hub", but not in "ePay Hub" unless "Pay Hub" is listed as an alias. Nor is "ledger" found in "1edger", in small capitals, or in look-alikes that README.md doesn't list. The screen is for slips.
 - A message or a payment type's name can't have an invisible character that sets the direction of text, such as U+202E, since that can make other letters display as a name (422, `text_direction`). Right-to-left scripts are allowed.
+- The invisible characters that can't make up a whole message or name are those that Unicode calls default-ignorable, the blank Braille cell U+2800, and U+FFF9 to U+FFFB. Text that has only direction controls gets that 400, and not `text_direction`.
 - `not_unavailable` comes after a release's other refusals. Only the draft's own periods count, and not those of the notices that it replaces. A drafted message that an officer sends back counts as their own.
 - Names are screened at release. If a stored payment type's id fails that, as it may after the screen is made stricter, its releases are refused until the system is replaced by one with another id.
 - A system can't be listed under a name that's in a payment type's id or name, nor the other way round (422).

@@ -129,6 +129,8 @@ Bodies are JSON. Times are RFC 3339, in whole minutes, and a period doesn't incl
 
 **Notices.** Each version's `kind` is `original`, `amendment`, `rewording`, `withdrawal` or `merger`. A withdrawal or a merger keeps its kind when it's reworded. When a correction joins two incidents, the earlier notice is amended, and the later one points to it by `merged_into`. The officer's message goes only to the amended one, which is listed before its mergers. A merger says "NAME: this notice is now part of another.", with the payment type's name, or just the name if those words would fail the screen. One that an earlier build stored keeps its words until it's reworded. Announcements have the same form, with "announcement" in those words, and never appear among the notices.
 
+**Unreadable text.** An officer's message, or a payment type's new name, gets 400 if it has only white space and invisible characters, or has a control character other than a tab, a line feed or a carriage return. What's already stored still loads, and can be released under its stored name.
+
 **Look-alike letters.** In the screen for internal names, a letter matches a name's letter if, in either case, it is or looks like that letter in either case. So "Москва" is found in the Latin "MOCKBA", and `atm` in the Cyrillic "атмосфера". Two look-alikes of one Latin letter match each other, but two different Latin letters never do. These are the look-alikes, and **any others are missed**:
 
 | Script | Letters |
@@ -179,6 +181,7 @@ Announcements are proved to go by a time that's no earlier than the server's clo
 
 **Only tested:**
 - That the screen finds the other spellings that NOTES.md describes and any mix of case and listed look-alikes, refuses direction controls, and passes ordinary words.
+- That unreadable text is refused.
 - The checks on planned work's times. That a clock which is set back doesn't reopen the minutes before the latest release.
 - Which refusal a release or a rewording gets when several apply.
 - That each release or rewording comes first in its list, and an amended notice before its mergers. That a rewording leaves the list of drafts and their ids just as they were. That of two officers who reword the same version at once, just one succeeds.

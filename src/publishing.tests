@@ -337,3 +337,13 @@ test "whatever the clock says, a figure that was shown or amended never changes 
     }
   })
 }
+
+test "a notice is released and reworded under a stored name that a new one couldn't have" {
+  name = each("a\u{0}b", "\u{3164}")
+  var state = new_state(), tx = saved_state.fake_tx("olga", minutes.start_of(horizon))
+  state.payment_types.put("cards", PaymentType { name, tracked_from: 0 })
+  state.faults.put("0", Fault { system: "north", span: between(0, 5) })
+  id = release(edit state, edit tx, pending(state, ["cards"], horizon, limit: 1)[0], none)
+  reword_one(edit state, tx.now, 0)
+  expect state.notices.get(id)?.name == name
+}

@@ -6,6 +6,7 @@ import server/verbs { Verbs }
 import /src/access { Officer }
 import /src/minutes { Stamp }
 import /src/names { Name, Slug }
+import /src/readable { is_readable }
 import /src/screening
 import /src/state { PaymentType, State, database }
 
@@ -41,7 +42,10 @@ pub fn type_list(state: State) -> PaymentTypeList {
   }
 }
 
-data NewPaymentType is Json { id: Slug, name: Name, tracked_from: Stamp }
+// A stored name stays a plain Name, since it may be older than this rule.
+type ReadableName = Name where is_readable(it), "can't be invisible, or have a control character"
+
+data NewPaymentType is Json { id: Slug, name: ReadableName, tracked_from: Stamp }
 
 fn add(officer: Officer, request: Request, new: NewPaymentType) -> Response {
   payment_type = PaymentType { name: new.name, tracked_from: new.tracked_from.minute }
@@ -58,7 +62,7 @@ fn add(officer: Officer, request: Request, new: NewPaymentType) -> Response {
   })
 }
 
-data NewName is Json { name: Name }
+data NewName is Json { name: ReadableName }
 
 fn rename(officer: Officer, request: Request, id: Str, new: NewName) -> Response {
   database.write(request, officer.caller, (state, _) => {

@@ -1,12 +1,12 @@
 // The routes by which drafts are read and released, and what's been released is reworded.
 import error
 import json { Json }
-import unicode
 import server/http { Request, Response }
 import server/verbs { Verbs }
 import /src/access { Officer, Reviewer }
 import /src/drafts { Kind, Topic }
 import /src/publishing { Pending }
+import /src/readable { is_readable }
 import /src/rewording
 import /src/state { database }
 import /src/wording
@@ -76,8 +76,8 @@ fn list(_: Reviewer, request: Request, wanted: Wanted) -> DraftPage {
 }
 
 type Message = Text
-  where it.size <= 4_000 and not unicode.trim(it).is_empty(),
-    "can't be blank, or longer than 4,000 bytes"
+  where it.size <= 4_000 and is_readable(it),
+    "can't be blank or invisible, have a control character, or be longer than 4,000 bytes"
 
 // Without a `message`, the draft's own is released.
 data ReleaseForm is Json { message: Message? }
