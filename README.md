@@ -80,7 +80,7 @@ Every figure has two fields for this:
 
 **The service doesn't judge causes.** A crash during a window that was announced in time counts as planned. Say that cards are announced a week ahead as unavailable from 02:00 to 06:00, in a month of 31 days. The work is done by 02:30, but an unrelated crash takes cards down from 05:00 to 06:20. The month has 110 unavailable minutes, and 90 of them are planned, including the crash's first 60. It's 99.753% available, and 99.955% excluding planned.
 
-Data from before announcements or rewording loads as it is, and the former has no planned minutes. An earlier build can't be relied on to open it again, so take a backup before you upgrade.
+Data from any earlier build loads as it is, and data from before announcements has no planned minutes. An earlier build can't be relied on to open it again, so take a backup before you upgrade.
 
 ## If the clock is set back
 
@@ -153,7 +153,7 @@ Bodies are JSON. Times are RFC 3339, in whole minutes, and a period doesn't incl
 - No new version of a notice or an announcement is saved whose message, or whose payment type's name or id, contains a listed system's id or alias exactly as that was listed.
 - No new version of either is saved with "unavailable" in its message, in capitals or not, unless it has an unavailable period, or the message is the drafted one or a merger's fixed words.
 - A notice or an announcement that's merged away is saved with no periods, and with a merger's fixed words or just its payment type's name.
-- A change that moves a month's figure, up to the clock or as far as its last amendment counted, also records an amendment. That goes from the figure before to the figure after, both counted to the later of those times. Finding how far the last one counted is only tested, and so is that this is never past the latest release, which the proof needs under a clock that's set back.
+- A change that moves a month's figure, up to the clock or as far as its last amendment counted, also records an amendment. That goes from the figure before to the figure after, both counted to the later of those times. Finding how far the last one counted is only tested. The proof leaves out a count that's past both the clock and the latest release, and it's only tested that there's never one.
 - No change makes a minute both unavailable and degraded, in the notices or in the announcements.
 - No route edits or removes an earlier version or a figure's amendment, or changes a notice or an announcement without keeping the version before. Nor does one change a `tracked_from`, or remove a payment type that has a notice or an announcement.
 - A change to the systems, the maps, the faults or the planned work changes nothing that's public.
@@ -186,7 +186,8 @@ Announcements are proved to go by a time that's no earlier than the server's clo
 - Which refusal a release or a rewording gets when several apply.
 - That each release or rewording comes first in its list, and an amended notice before its mergers. That a rewording leaves the list of drafts and their ids just as they were. That of two officers who reword the same version at once, just one succeeds.
 - Where the next page of drafts begins. Finding a draft by its id, and refusing one that has changed. That a release leaves the other drafts as they were, and no two notices report the same minute.
-- The drafted words and a merger's, when a merger has just the name, the pages of notices, announcements and amendments (including `upcoming`, and that each list has only its own kind), which notice an amendment points to, and that a figure which didn't move, up to the clock or as far as it was last counted, gets none.
+- What a merger's fixed words are, and that it has just the name only if they fail the screen.
+- The drafted words, the pages of notices, announcements and amendments (including `upcoming`, and that each list has only its own kind), which notice an amendment points to, and that a figure which didn't move, up to the clock or as far as it was last counted, gets none.
 - That a removed admin is locked out, and that only a later admin can remove one. A new admin's rank is proved to be above every stored account's, and the accounts library compares the ranks.
 - That only the right roles read the private data, and that a released notice's or announcement's id gives nothing away.
 - Races, crashes and the quotas' sizes, including nearly all faults or planned work being on one shared system, and maps with many changes.

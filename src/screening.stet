@@ -75,11 +75,7 @@ fn readings_of(text: Str) -> List<Wording> {
   if not text.is_ascii() {
     spellings.push_unique(map_chars(text, c => if is_sign(c) { '-' } else { c }))
     for spelling in copy spellings {
-      spellings.push_unique(map_chars(spelling, c => if c is '\u{3f2}' | '\u{3f9}' {
-        'c'
-      } else {
-        c
-      }))
+      spellings.push_unique(map_chars(spelling, c => if is_lunate_sigma(c) { 'c' } else { c }))
     }
   }
 
@@ -91,6 +87,8 @@ fn map_chars(text: Str, replacement: fn(Char) -> Char) -> Text {
   for c in text.chars { mapped.push_char(replacement(c)) }
   mapped
 }
+
+fn is_lunate_sigma(c: Char) -> Bool { c is '\u{3f2}' | '\u{3f9}' }
 
 // Whether it isn't a letter or a space, but folding may make it one. U+0345 is the one such accent.
 fn is_sign(c: Char) -> Bool {
