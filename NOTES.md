@@ -1,24 +1,16 @@
 # Notes
 
-## Open questions
-- Should there be an amendment whose `before` and `after` are the same? Rules 5 and 14 ask for one when an outage keeps its length, but moves across the time that its month was last counted to, or across a clock that's set back. The service adds it, since a figure that was public has changed.
-
 ## Rules that must always hold
 1. A minute of downtime is counted once, however many faults or notices cover it.
-2. A payment type is called unavailable only when every route that could carry it was down or, in an announcement, was planned to be.
-3. A notice or an announcement that contains a listed internal system name is never released.
+2. A payment type is called unavailable only when every route that could carry it was down or, in an announcement, was planned to be. So an officer's message can have the word "unavailable" only if its draft, or what's being reworded, has such a period.
+3. A notice or an announcement that contains a listed internal system name is never released, in any mix of case and listed look-alikes.
 4. The public learns nothing about faults, planned work or the map until a communications officer releases it, and only engineers change those.
-5. What was released is never rewritten in silence: every earlier version of a notice or an announcement stays readable, and so does every figure that a release changed.
+5. What was released is never rewritten in silence. Every earlier version of a notice or an announcement stays readable. A release that changes a figure, up to the clock or as far as its last amendment counted, adds an amendment that shows it before and after, whatever the clock says.
 6. The monthly figures agree with the released notices and announcements.
 7. A removed admin can do nothing, and no admin can remove a later one.
-8. An officer's message is released with the word "unavailable" only if its draft has an unavailable period or, in a rewording, if what's reworded has.
-9. Downtime can't be excused afterwards: a minute counts as planned only if the public had 48 hours' unbroken warning that it would be unavailable.
-10. Releasing an announcement changes no notice and no figure, nor what was announced of a minute that has begun.
-11. Rewording changes no period and no figure, and neither makes a draft nor takes one away.
-12. A rewording follows only the version that the officer read, even if two officers act at once.
-13. Merging a notice or an announcement leaves it stating no status or time of its own.
-14. A release that changes a figure, as far as its last amendment counted, adds an amendment, whatever the clock says.
-15. No mix of case and listed look-alikes gets an internal name past the screen.
+8. Downtime can't be excused afterwards. A minute counts as planned only if the public had 48 hours' unbroken warning that it would be unavailable. Releasing an announcement changes no notice and no figure, nor what was announced of a minute that has begun.
+9. A rewording changes no period and no figure, and neither makes a draft nor takes one away. It follows only the version that the officer read, even if two officers act at once.
+10. Merging a notice or an announcement leaves it stating no status or time of its own.
 
 ## Other rules
 - A payment type is degraded when a system that one of its routes normally uses is down, but payments can still get through by a backup or another route. A fault in an idle backup isn't reported. Degraded minutes count as available, and are shown beside the percentage.
@@ -37,11 +29,12 @@
 - An unbroken stretch of degraded or unavailable time is one incident. If a correction splits it, it keeps its one notice. An ongoing notice also takes in any later incident that's entered before its end is released. If it moves clear of its notice, that's withdrawn and a new one is drafted.
 - Announcements are grouped, amended, merged and withdrawn as notices are, but never together with a notice. Faults play no part in them, and planned work plays none in notices.
 - A minute has begun from its first instant, so at 03:00:00 the first that can be announced is 03:01. The 48 hours run from the instant of the release, and exactly 48 is enough.
-- If the server's clock is set back, announcements go by the time of the latest release until the clock has passed it again, so that rules 9 and 10 hold of all that was public by then. So after a release under a clock that was far ahead, nothing before that time can be announced or changed. A rewording counts as a release here, and until then is dated a microsecond after the latest one. A notice's release is dated by the clock.
+- If the server's clock is set back, announcements go by the time of the latest release until the clock has passed it again, so that rule 8 holds of all that was public by then. So after a release under a clock that was far ahead, nothing before that time can be announced or changed. A rewording counts as a release here, and until then is dated a microsecond after the latest one. A notice's release is dated by the clock.
 - Only releases of drafts give or break a warning. Work that's deleted and entered again, with no release in between, keeps its warning.
 - Planned work that has ended stays listed, counts towards its quota and keeps its system in use until it's deleted. A `PATCH` of it gets `in_past`, unless that moves its end into the future.
 - Months are in UTC. A percentage is rounded down to three places. It covers the part of the month between `tracked_from` and now, and is null if that's empty.
 - A notice that's ongoing keeps adding to the figures until its end is released. The passing of time isn't an amendment, but a notice's first release is one, if it changes a figure. So is a release that moves only the planned minutes.
+- An amendment is added even if its `before` and `after` are the same. That happens when an outage keeps its length, but moves across the time that its month was last counted to, or across a clock that's set back.
 - A payment type's id and `tracked_from` are fixed. With no map, it has no outages. Each version of a notice keeps the name that it was released under.
 - A system can't be removed while a map, a fault or planned work names it, nor a payment type that has a map, a notice or an announcement, even a withdrawn one (409).
 - Each account has one role, which never changes. Admins come only from the server's settings. An admin chooses an account's first password, and so could act in either role through an account that they add.
