@@ -249,28 +249,41 @@ fn add_payment_type(
   by.post("/payment-types", body.finish())
 }
 
-// Returns the engineer and the officer of a bank that takes card payments.
-fn set_up_bank() -> (TestClient, TestClient) {
+// The two banks that the scenes use. In each, "cards" need the ledger, or else its standby. With
+// two routes, they also go through either atlas or hermes.
+table Bank   | tracked_from: Str      | systems: [Str]                           | routes: Str {
+  one_route  | "2026-12-01T00:00:00Z" | ["ledger", "standby"]                    | by_ledger_alone
+  two_routes | "2027-01-01T00:00:00Z" | ["ledger", "standby", "atlas", "hermes"] | by_atlas_or_hermes
+}
+
+const by_ledger_alone = `[{"requires":[{"system":"ledger","backups":["standby"]}]}]`
+
+const by_atlas_or_hermes = `[{"requires":[{"system":"atlas","backups":[]},`
+  + `{"system":"ledger","backups":["standby"]}]},`
+  + `{"requires":[{"system":"hermes","backups":[]},{"system":"ledger","backups":["standby"]}]}]`
+
+// Returns the bank's engineer and its officer.
+fn set_up_bank(bank: Bank) -> (TestClient, TestClient) {
   (engineer, officer) = (hire("eve", "engineer"), hire("olga", "officer"))
-  expect add_payment_type(officer, "cards", "Card payments").status() == 201
-  expect engineer.put("/systems/ledger", `{"aliases":["Big Iron"]}`).status() == 200
-  for system in ["standby", "atlas", "hermes"] {
-    expect engineer.put("/systems/{system}", `{}`).status() == 200
+  expect add_payment_type(officer, "cards", "Card payments", bank.tracked_from).status() == 201
+  for system in bank.systems {
+    body = if system == "ledger" { `{"aliases":["Big Iron"]}` } else { `{}` }
+    expect engineer.put("/systems/{system}", body).status() == 200
   }
 
-  expect engineer.put("/maps/cards", `{"routes":` + card_routes + `}`).status() == 200
+  expect engineer.put("/maps/cards", `{"routes":` + bank.routes + `}`).status() == 200
   (engineer, officer)
 }
 
-fn with_bank(scene: fn(TestClient, TestClient)) {
+fn with_bank(bank: Bank, scene: fn(TestClient, TestClient)) {
   with_server(() => {
-    (engineer, officer) = set_up_bank()
+    (engineer, officer) = set_up_bank(bank)
     scene(engineer, officer)
   })
 }
 
 test "a public name and an internal one can't clash, whichever comes first" {
-  with_bank((engineer, officer) => {
+  with_bank(:two_routes, (engineer, officer) => {
     expect add_payment_type(officer, "atlas-pay", "Transfers").status() == 422
     expect add_payment_type(officer, "transfers", "BigIron Pay").json_at("names") == `["Big Iron"]`
     expect officer.patch("/payment-types/cards", `{"name":"Hermes cards"}`).status() == 422
@@ -284,14 +297,14 @@ test "a public name and an internal one can't clash, whichever comes first" {
 }
 
 test "a payment type can't be replaced, or tracked from the future" {
-  with_bank((_, officer) => {
+  with_bank(:two_routes, (_, officer) => {
     expect add_payment_type(officer, "cards", "Cards", "2027-02-01T00:00:00Z").status() == 409
     expect add_payment_type(officer, "cash", "Cash", "2027-03-02T00:00:00Z").status() == 400
   })
 }
 
 test "a system or a payment type that was added by mistake can be removed" {
-  with_bank((engineer, officer) => {
+  with_bank(:two_routes, (engineer, officer) => {
     expect engineer.put("/systems/Zeus", `{}`).status() == 400
     expect engineer.put("/systems/zeus", `{}`).status() == 200
     expect engineer.delete("/systems/zeus").status() == 204
@@ -303,22 +316,17 @@ test "a system or a payment type that was added by mistake can be removed" {
   })
 }
 
-// Cards go through atlas or hermes. Either way they need the ledger, or else its standby.
-const card_routes = `[{"requires":[{"system":"atlas","backups":[]},`
-  + `{"system":"ledger","backups":["standby"]}]},`
-  + `{"requires":[{"system":"hermes","backups":[]},{"system":"ledger","backups":["standby"]}]}]`
-
 // A map that has only the route through atlas until `from`.
 fn map_with_change(from: Str) -> Text {
   `{"routes":[{"requires":[{"system":"atlas","backups":[]}]}],"changes":[{"from":"`
     + from
     + `","routes":`
-    + card_routes
+    + Bank.two_routes.routes
     + `}]}`
 }
 
 test "a map reads back with its changes" {
-  with_bank((engineer, _) => {
+  with_bank(:two_routes, (engineer, _) => {
     map = map_with_change("2027-02-01T00:00:00Z")
     expect engineer.put("/maps/cards", map).status() == 200
     expect engineer.get("/maps/cards").body == map
@@ -326,7 +334,7 @@ test "a map reads back with its changes" {
 }
 
 test "a map needs routes of listed systems, and changes that are in order" {
-  with_bank((engineer, _) => {
+  with_bank(:two_routes, (engineer, _) => {
     bad_maps: List<Text> = [
       `{"routes":[]}`,
       `{"routes":[{"requires":[]}]}`,
@@ -339,7 +347,7 @@ test "a map needs routes of listed systems, and changes that are in order" {
 }
 
 test "what a map refers to can't be removed" {
-  with_bank((engineer, officer) => {
+  with_bank(:two_routes, (engineer, officer) => {
     expect engineer.delete("/systems/standby").status() == 409
     expect officer.delete("/payment-types/cards").status() == 409
     expect engineer.delete("/maps/cards").status() == 204
@@ -347,8 +355,10 @@ test "what a map refers to can't be removed" {
   })
 }
 
-// A time in 2027, from text such as "02-10T09:30".
-fn at(time: Str) -> Text { "2027-{time}:00Z" }
+// A time as the API writes it, from text such as "2026-12-10T09:30", or "02-10T09:30" for 2027.
+fn at(time: Str) -> Text {
+  if time[2] == '-' { "2027-{time}:00Z" } else { "{time}:00Z" }
+}
 
 fn post_fault(engineer: TestClient, system: Str, start: Str, end: Str? = none) -> Reply {
   var body = json.object().put("system", system).put("start", at(start))
@@ -358,7 +368,9 @@ fn post_fault(engineer: TestClient, system: Str, start: Str, end: Str? = none) -
 
 // Returns the new fault's path.
 fn add_fault(engineer: TestClient, system: Str, start: Str, end: Str? = none) -> Text {
-  "/faults/{post_fault(engineer, system, start, end).text_at("id")}"
+  added = post_fault(engineer, system, start, end)
+  expect added.status() == 201
+  "/faults/{added.text_at("id")}"
 }
 
 fn set_end(engineer: TestClient, fault: Str, end: Str) {
@@ -366,7 +378,7 @@ fn set_end(engineer: TestClient, fault: Str, end: Str) {
 }
 
 test "a fault is entered, ended, reopened and removed" {
-  with_bank((engineer, _) => {
+  with_bank(:two_routes, (engineer, _) => {
     expect engineer.put("/systems/zeus", `{}`).status() == 200
     fault = add_fault(engineer, "zeus", "03-01T08:00")
     _ = add_fault(engineer, "atlas", "03-01T09:00")
@@ -380,7 +392,7 @@ test "a fault is entered, ended, reopened and removed" {
 }
 
 test "a fault is of a listed system, in whole minutes that have already come" {
-  with_bank((engineer, _) => {
+  with_bank(:two_routes, (engineer, _) => {
     expect post_fault(engineer, "zeus", "02-10T09:00").text_at("error") == "unknown_system"
     expect post_fault(engineer, "atlas", "02-10T09:00", "02-10T09:00").text_at("error")
       == "bad_order"
@@ -393,7 +405,7 @@ test "a fault is of a listed system, in whole minutes that have already come" {
 }
 
 test "faults become a draft under the public name" {
-  with_bank((engineer, officer) => {
+  with_bank(:two_routes, (engineer, officer) => {
     _ = add_fault(engineer, "atlas", "02-10T09:00", "02-10T10:00")
     _ = add_fault(engineer, "hermes", "02-10T09:30", "02-10T10:00")
     _ = add_fault(engineer, "standby", "02-12T09:00", "02-12T10:00")
@@ -410,14 +422,14 @@ test "faults become a draft under the public name" {
 // A map that has both routes until `from`, and then only the one through atlas.
 fn map_that_loses_hermes(from: Str) -> Text {
   `{"routes":`
-    + card_routes
+    + Bank.two_routes.routes
     + `,"changes":[{"from":"`
     + at(from)
     + `","routes":[{"requires":[{"system":"atlas"}]}]}]}`
 }
 
 test "a change of routes that's still to come doesn't make cards unavailable" {
-  with_bank((engineer, officer) => {
+  with_bank(:two_routes, (engineer, officer) => {
     _ = add_fault(engineer, "atlas", "03-01T08:00")
     planned = engineer.put("/maps/cards", map_that_loses_hermes("03-01T09:01"))
     expect officer.get("/drafts").text_at("drafts.0.message")
@@ -433,7 +445,7 @@ test "a change of routes that's still to come doesn't make cards unavailable" {
 }
 
 test "one fault has a draft for each payment type, and they come in pages" {
-  with_bank((engineer, officer) => {
+  with_bank(:two_routes, (engineer, officer) => {
     expect add_payment_type(officer, "cash", "Cash").status() == 201
     expect engineer.put("/maps/cash", `{"routes":[{"requires":[{"system":"atlas"}]}]}`).status()
       == 200
@@ -466,7 +478,7 @@ fn release_saying(officer: TestClient, message: Str) -> Reply {
 fn notice_count() -> Int { anonymous().get("/notices").int_at("notices.size") }
 
 test "a notice is public only once an officer has released it" {
-  with_bank((engineer, officer) => {
+  with_bank(:two_routes, (engineer, officer) => {
     _ = add_fault(engineer, "atlas", "02-10T09:00", "02-10T10:00")
     drafted = officer.get("/drafts").text_at("drafts.0.message")
     expect engineer.post(release_path(officer), `{}`).status() == 403
@@ -480,7 +492,7 @@ test "a notice is public only once an officer has released it" {
 }
 
 test "a notice with an internal name isn't released, even if the name was listed after its draft" {
-  with_bank((engineer, officer) => {
+  with_bank(:two_routes, (engineer, officer) => {
     _ = add_fault(engineer, "ledger", "02-10T09:00", "02-10T10:00")
     path = release_path(officer)
     refusal = officer.post(path, `{"message":"BIG-IRON failed, so Atlas was slow."}`)
@@ -495,7 +507,7 @@ test "a notice with an internal name isn't released, even if the name was listed
 }
 
 test "a name with other separators isn't released inside a longer word" {
-  with_bank((engineer, officer) => {
+  with_bank(:two_routes, (engineer, officer) => {
     expect engineer.put("/systems/core-db-main", `{}`).status() == 200
     _ = add_fault(engineer, "ledger", "02-10T09:00", "02-10T10:00")
     for message in ["coredb-main2", "xcore-dbmain"] {
@@ -509,7 +521,7 @@ test "a name with other separators isn't released inside a longer word" {
 }
 
 test "text that only displays as an internal name isn't made public" {
-  with_bank((engineer, officer) => {
+  with_bank(:two_routes, (engineer, officer) => {
     _ = add_fault(engineer, "ledger", "02-10T09:00", "02-10T10:00")
     for text in ["\u{202e}regdel", "led\u{202e}reg\u{202c}"] {
       replies = [
@@ -529,7 +541,7 @@ test "text that only displays as an internal name isn't made public" {
 
 test "whenever the routes change, a draft can be released, and tells only of the past" {
   (change, fault_end) = (each("08:30", "09:00", "09:01", "23:00"), each(none, some("03-01T09:00")))
-  with_bank((engineer, officer) => {
+  with_bank(:two_routes, (engineer, officer) => {
     _ = add_fault(engineer, "atlas", "03-01T08:00", fault_end)
     _ = engineer.put("/maps/cards", map_that_loses_hermes("03-01T{change}"))
     notice = officer.post(release_path(officer), `{}`)
@@ -540,7 +552,7 @@ test "whenever the routes change, a draft can be released, and tells only of the
 }
 
 test "a draft that has changed since it was read isn't released" {
-  with_bank((engineer, officer) => {
+  with_bank(:two_routes, (engineer, officer) => {
     fault = add_fault(engineer, "atlas", "02-10T09:00", "02-10T10:00")
     path = release_path(officer)
     set_end(engineer, fault, "02-10T10:01")
@@ -549,7 +561,7 @@ test "a draft that has changed since it was read isn't released" {
 }
 
 test "a notice is amended and then withdrawn, and every version stays readable" {
-  with_bank((engineer, officer) => {
+  with_bank(:two_routes, (engineer, officer) => {
     fault = add_fault(engineer, "atlas", "02-10T09:00")
     notice = release(officer)
     original = anonymous().get(notice).body
@@ -570,7 +582,7 @@ test "a notice is amended and then withdrawn, and every version stays readable" 
 }
 
 test "a fault that joins two incidents merges their notices" {
-  with_bank((engineer, officer) => {
+  with_bank(:two_routes, (engineer, officer) => {
     _ = add_fault(engineer, "atlas", "02-10T09:00", "02-10T10:00")
     _ = add_fault(engineer, "atlas", "02-10T11:00", "02-10T12:00")
     (later, earlier) = (release(officer), release(officer))
@@ -592,7 +604,7 @@ fn take_ledgers_down(engineer: TestClient, start: Str, end: Str? = none) -> Text
 fn card_month(month: Str) -> Reply { anonymous().get("/availability/cards/2027-{month}") }
 
 test "overlapping faults are counted once, and a correction visibly amends the figure" {
-  with_bank((engineer, officer) => {
+  with_bank(:two_routes, (engineer, officer) => {
     _ = take_ledgers_down(engineer, "01-31T23:30", "02-01T00:40")
     fault = take_ledgers_down(engineer, "02-01T00:20", "02-01T01:00")
     notice = release(officer)
@@ -618,7 +630,7 @@ test "overlapping faults are counted once, and a correction visibly amends the f
 }
 
 test "an ongoing outage keeps counting, and its late end amends each month that it ran into" {
-  with_bank((engineer, officer) => {
+  with_bank(:two_routes, (engineer, officer) => {
     fault = take_ledgers_down(engineer, "02-28T23:00")
     _ = release(officer)
     wait(1h)
@@ -633,7 +645,7 @@ test "an ongoing outage keeps counting, and its late end amends each month that 
 }
 
 test "every amendment of a figure stays readable, newest first, in pages and after a restart" {
-  with_bank((engineer, officer) => {
+  with_bank(:two_routes, (engineer, officer) => {
     fault = take_ledgers_down(engineer, "02-10T09:00", "02-10T10:00")
     for length in 1..=11 {
       set_end(engineer, fault, "02-10T09:{length.zero_pad(2)}")
@@ -655,7 +667,7 @@ test "every amendment of a figure stays readable, newest first, in pages and aft
 }
 
 test "a release amends no figure that it leaves as it was" {
-  with_bank((engineer, officer) => {
+  with_bank(:two_routes, (engineer, officer) => {
     expect add_payment_type(officer, "card", "Prepaid").status() == 201
     fault = add_fault(engineer, "atlas", "02-10T09:00", "02-10T10:00")
     notice = release(officer)
@@ -668,20 +680,11 @@ test "a release amends no figure that it leaves as it was" {
 }
 
 test "there's no figure for a month that isn't tracked" {
-  with_bank((_, _) => {
+  with_bank(:two_routes, (_, _) => {
     for month in ["0000-01", "2026-12", "2027-04", "9999-12", "soon"] {
       expect anonymous().get("/availability/cards/{month}").status() == 404
     }
   })
-}
-
-// Returns the path of a new fault on 2026-12-10.
-fn add_december_fault(engineer: TestClient, system: Str, start: Str, end: Str) -> Text {
-  body = json.object()
-    .put("system", system)
-    .put("start", "2026-12-10T{start}:00Z")
-    .put("end", "2026-12-10T{end}:00Z")
-  "/faults/{engineer.post("/faults", body.finish()).text_at("id")}"
 }
 
 // December's unavailable and degraded minutes.
@@ -690,55 +693,49 @@ fn december_minutes() -> (Int, Int) {
   (month.int_at("figure.unavailable_minutes"), month.int_at("figure.degraded_minutes"))
 }
 
-fn is_not_unavailable(reply: Reply) -> Bool {
-  reply.status() == 422 and reply.text_at("error") == "not_unavailable"
-}
-
-// The bank of the tickets' cases, whose cards need only the ledger or its standby.
-fn set_up_small_bank(name: Str = "Cards") -> (TestClient, TestClient) {
-  (engineer, officer) = (hire("eve", "engineer"), hire("olga", "officer"))
-  expect add_payment_type(officer, "cards", name, "2026-12-01T00:00:00Z").status() == 201
-  for id in ["ledger", "standby"] { expect engineer.put("/systems/{id}", `{}`).status() == 200 }
-  map = `{"routes":[{"requires":[{"system":"ledger","backups":["standby"]}]}]}`
-  expect engineer.put("/maps/cards", map).status() == 200
-  (engineer, officer)
-}
-
 test "an original, an amendment or a withdrawal says unavailable only if its draft does" {
-  with_server(() => {
-    (engineer, officer) = set_up_small_bank()
-    ledger_fault = add_december_fault(engineer, "ledger", "09:00", "10:00")
+  with_bank(:one_route, (engineer, officer) => {
+    ledger_fault = add_fault(engineer, "ledger", "2026-12-10T09:00", "2026-12-10T10:00")
     path = release_path(officer)
     refusal = release_saying(officer, "Card payments were UNAVAILABLE.")
-    expect is_not_unavailable(refusal) and refusal.text_at("message").contains("Reword")
-    expect is_not_unavailable(release_saying(officer, "Cards were never unavailable."))
+    expect is_refused(refusal, 422, "not_unavailable")
+      and refusal.text_at("message").contains("Reword")
+    expect is_refused(
+      release_saying(officer, "Cards were never unavailable."),
+      422,
+      "not_unavailable",
+    )
     named = release_saying(officer, "The ledger was unavailable.")
     expect named.status() == 422 and named.text_at("error") == "internal_name"
     expect notice_count() == 0
     original = officer.post(path, `{"message":"Card payments were slow."}`)
     expect original.status() == 201
 
-    standby_fault = add_december_fault(engineer, "standby", "09:30", "09:40")
+    standby_fault = add_fault(engineer, "standby", "2026-12-10T09:30", "2026-12-10T09:40")
     amended = release_saying(officer, "Card payments were unavailable for ten minutes.")
     expect amended.status() == 201 and december_minutes() == (10, 50)
     expect anonymous().get("/availability/cards/2026-12").json_at("figure.percent_available")
       == "99.977"
 
     expect engineer.delete(standby_fault).status() == 204
-    expect is_not_unavailable(release_saying(officer, "We were wrong to say unavailable."))
+    expect is_refused(
+      release_saying(officer, "We were wrong to say unavailable."),
+      422,
+      "not_unavailable",
+    )
     expect december_minutes() == (10, 50)
     expect officer.post(release_path(officer), `{}`).status() == 201
     expect december_minutes() == (0, 60)
     expect anonymous().get("/notices/{original.text_at("id")}/versions/2").body == amended.body
 
     expect engineer.delete(ledger_fault).status() == 204
-    expect is_not_unavailable(release_saying(officer, "Nothing was unavailable."))
+    expect is_refused(release_saying(officer, "Nothing was unavailable."), 422, "not_unavailable")
     expect release_saying(officer, "There was no disruption.").status() == 201
   })
 }
 
 test "an officer may say unavailable of an outage that's merged into a degraded notice" {
-  with_bank((engineer, officer) => {
+  with_bank(:two_routes, (engineer, officer) => {
     _ = add_fault(engineer, "atlas", "02-10T09:00", "02-10T10:00")
     _ = take_ledgers_down(engineer, "02-10T11:00", "02-10T12:00")
     (later, earlier) = (release(officer), release(officer))
@@ -754,17 +751,17 @@ test "an officer may say unavailable of an outage that's merged into a degraded 
 
 test "the drafted message is released even if the payment type's name says unavailable" {
   body = each(`{}`, `{"message":null}`)
-  with_bank((engineer, officer) => {
+  with_bank(:two_routes, (engineer, officer) => {
     expect officer.patch("/payment-types/cards", `{"name":"Unavailable funds"}`).status() == 200
     _ = add_fault(engineer, "atlas", "02-10T09:00", "02-10T10:00")
     drafted = officer.get("/drafts").text_at("drafts.0.message")
-    expect is_not_unavailable(release_saying(officer, drafted))
+    expect is_refused(release_saying(officer, drafted), 422, "not_unavailable")
     expect officer.post(release_path(officer), body).text_at("message") == drafted
   })
 }
 
 test "every other refusal of a release comes before not_unavailable" {
-  with_bank((engineer, officer) => {
+  with_bank(:two_routes, (engineer, officer) => {
     fault = add_fault(engineer, "atlas", "03-01T08:00", "03-01T08:50")
     (stale, body) = (release_path(officer), `{"message":"Unavailable."}`)
     set_end(engineer, fault, "03-01T09:00")
@@ -773,7 +770,7 @@ test "every other refusal of a release comes before not_unavailable" {
     expect officer.post(stale, body).text_at("error") == "stale_draft"
     expect release_saying(officer, "unavailable".repeat(400)).status() == 400
     expect release_saying(officer, "\u{202e}unavailable").text_at("error") == "text_direction"
-    expect is_not_unavailable(officer.post(release_path(officer), body))
+    expect is_refused(officer.post(release_path(officer), body), 422, "not_unavailable")
 
     move_clock(-30m)  // The fault now ends in the future.
     early = officer.post(release_path(officer), body)
@@ -784,7 +781,7 @@ test "every other refusal of a release comes before not_unavailable" {
 }
 
 test "when two officers release a draft while it's corrected, at most one notice comes of it" {
-  with_bank((engineer, officer) => {
+  with_bank(:two_routes, (engineer, officer) => {
     officers = [officer, hire("otto", "officer")]
     fault = take_ledgers_down(engineer, "02-10T09:00", "02-10T10:00")
     path = release_path(officer)
@@ -803,7 +800,7 @@ test "when two officers release a draft while it's corrected, at most one notice
 }
 
 test "whatever fails, a notice and its figure's amendment are saved together, and once" {
-  with_bank((engineer, officer) => {
+  with_bank(:two_routes, (engineer, officer) => {
     _ = take_ledgers_down(engineer, "02-10T09:00", "02-10T10:00")
     path = release_path(officer)
     reply = simulate(() => officer.post(path, `{}`))
@@ -830,7 +827,7 @@ fn is_refused(reply: Reply, status: Int, code: Str) -> Bool {
 }
 
 test "work is planned, moved and removed, and isn't a fault" {
-  with_bank((engineer, _) => {
+  with_bank(:two_routes, (engineer, _) => {
     expect engineer.put("/systems/zeus", `{}`).status() == 200
     work = plan_work(engineer, "zeus", "03-07T02:00", "03-07T06:00")
     expect post_work(engineer, "atlas", "03-01T08:00", "03-01T09:01").status() == 201
@@ -848,7 +845,7 @@ test "work is planned, moved and removed, and isn't a fault" {
 }
 
 test "work is on a listed system, and has an end that's still to come and within 366 days" {
-  with_bank((engineer, _) => {
+  with_bank(:two_routes, (engineer, _) => {
     expect is_refused(
       post_work(engineer, "zeus", "03-07T02:00", "03-07T06:00"),
       400,
@@ -883,7 +880,7 @@ fn periods_at(reply: Reply, path: Str) -> List<Text> {
 }
 
 test "an announcement is never drafted, listed or read together with a notice" {
-  with_bank((engineer, officer) => {
+  with_bank(:two_routes, (engineer, officer) => {
     work = plan_work(engineer, "atlas", "03-01T09:01", "03-01T10:00")
     announcement = announce(officer)
     wait(5m)
@@ -912,7 +909,7 @@ test "an announcement is never drafted, listed or read together with a notice" {
 }
 
 test "time changes a draft of work that's under way, and then takes it away" {
-  with_bank((engineer, officer) => {
+  with_bank(:two_routes, (engineer, officer) => {
     _ = plan_work(engineer, "atlas", "03-01T08:00", "03-01T09:03")
     expect periods_at(officer.get("/drafts"), "drafts.0.periods") == ["degraded 09:01-09:03"]
     path = release_path(officer)
@@ -925,7 +922,7 @@ test "time changes a draft of work that's under way, and then takes it away" {
 }
 
 test "announcements are merged, and keep their minutes that have begun when the map is removed" {
-  with_bank((engineer, officer) => {
+  with_bank(:two_routes, (engineer, officer) => {
     _ = plan_work(engineer, "atlas", "03-01T09:02", "03-01T10:00")
     _ = plan_work(engineer, "atlas", "03-01T11:00", "03-01T12:00")
     (later, earlier) = (announce(officer), announce(officer))
@@ -963,11 +960,11 @@ fn announcement_count(query: Str = "") -> Int {
   anonymous().get("/announcements{query}").int_at("announcements.size")
 }
 
-// The cases of the ticket on planned maintenance follow, each going on from the one before.
+// The paths of March's planned work, and of its announcement.
 data MarchWork { ledger: Text, standby: Text, announcement: Text }
 
 fn plan_and_announce_march() -> MarchWork {
-  (engineer, officer) = set_up_small_bank()
+  (engineer, officer) = set_up_bank(:one_route)
   ledger = plan_work(engineer, "ledger", "03-07T02:00", "03-07T06:00")
   standby = plan_work(engineer, "standby", "03-07T03:00", "03-07T05:00")
   drafts = officer.get("/drafts")
@@ -1039,7 +1036,11 @@ fn correct_march(work: MarchWork, fault: Str) {
 
 fn cancel_work_under_way() {
   work = plan_work(log_in("eve"), "ledger", "04-10T02:00", "04-10T06:00")
-  expect is_not_unavailable(release_saying(log_in("olga"), "Cards will be unavailable."))
+  expect is_refused(
+    release_saying(log_in("olga"), "Cards will be unavailable."),
+    422,
+    "not_unavailable",
+  )
   announcement = announce(log_in("olga"))
 
   (engineer, officer) = go_to("04-10T03:00:30")
@@ -1072,6 +1073,7 @@ fn break_a_warning() {
   expect figure_at(card_month("04"), "figure").starts_with("60 0 0 ")
 }
 
+// Each of these steps goes on from where the one before it stopped.
 test "planned maintenance is announced, amended and cancelled, and counts only if it was in time" {
   with_server(() => {
     work = plan_and_announce_march()
@@ -1085,7 +1087,7 @@ test "planned maintenance is announced, amended and cancelled, and counts only i
 test "setting the clock back neither excuses a released outage nor withdraws its warning" {
   was_announced = each(false, true)
   with_server(() => {
-    staff = set_up_small_bank()
+    staff = set_up_bank(:one_route)
     work = if was_announced { announce_both(staff, "03-07T02:00", "03-07T03:00") } else { [] }
     (engineer, officer) = go_to("03-07T08:00:00")
     _ = take_ledgers_down(engineer, "03-07T02:00", "03-07T03:00")
@@ -1110,8 +1112,7 @@ test "setting the clock back neither excuses a released outage nor withdraws its
 }
 
 test "withdrawing an outage under a clock that's set back doesn't let it be announced" {
-  with_server(() => {
-    _ = set_up_small_bank()
+  with_bank(:one_route, (_, _) => {
     (engineer, officer) = go_to("03-07T08:00:00")
     fault = take_ledgers_down(engineer, "03-07T02:00", "03-07T03:00")
     _ = release(officer)
@@ -1125,7 +1126,7 @@ test "withdrawing an outage under a clock that's set back doesn't let it be anno
 }
 
 test "when two officers announce work while it's moved, at most one announcement comes of it" {
-  with_bank((engineer, officer) => {
+  with_bank(:two_routes, (engineer, officer) => {
     officers = [officer, hire("otto", "officer")]
     work = plan_work(engineer, "atlas", "03-07T02:00", "03-07T06:00")
     path = release_path(officer)
@@ -1148,7 +1149,6 @@ fn is_version(reply: Reply, version: Int, kind: Str) -> Bool {
   reply.status() == 200 and reply.int_at("version") == version and reply.text_at("kind") == kind
 }
 
-// The cases of the ticket on rewording follow, each going on from the one before.
 const progress = "We're still working on it. Next update at 14:00."
 
 // Returns the notice's path, and its faults'.
@@ -1221,9 +1221,9 @@ fn reword_announcements() -> (Text, Text) {
   (first, second)
 }
 
+// Each of these steps goes on from where the one before it stopped.
 test "a notice, an announcement and a withdrawal are reworded, and read the same after a restart" {
-  with_server(() => {
-    _ = set_up_small_bank()
+  with_bank(:one_route, (_, _) => {
     (notice, outage) = give_progress_update()
     repeat_progress_update(notice)
     end_reworded_outage(notice, outage)
@@ -1250,7 +1250,7 @@ fn publish_slowness(engineer: TestClient, officer: TestClient, is_planned: Bool)
 
 test "a rewording is refused in order, for its form, id, version and words, and saves nothing" {
   is_planned = each(false, true)
-  with_bank((engineer, officer) => {
+  with_bank(:two_routes, (engineer, officer) => {
     path = publish_slowness(engineer, officer, is_planned)
     (original, bad) = (anonymous().get(path), "Atlas was unavailable.")
     other_list = if is_planned { "/notices" } else { "/announcements" }
@@ -1265,7 +1265,11 @@ test "a rewording is refused in order, for its form, id, version and words, and 
     named = reword(officer, path, 1, bad)
     expect is_refused(named, 422, "internal_name") and named.json_at("names") == `["atlas"]`
     expect is_refused(reword(officer, path, 1, "\u{202e}salta"), 422, "text_direction")
-    expect is_not_unavailable(reword(officer, path, 1, "Cards were never UNAVAILABLE."))
+    expect is_refused(
+      reword(officer, path, 1, "Cards were never UNAVAILABLE."),
+      422,
+      "not_unavailable",
+    )
     expect anonymous().get(path).body == original.body
     expect is_version(reword(officer, path, 1, "é".repeat(2_000)), 2, "rewording")
   })
@@ -1273,7 +1277,7 @@ test "a rewording is refused in order, for its form, id, version and words, and 
 
 test "new words come with the present name, and the same words are neither saved nor screened" {
   is_planned = each(false, true)
-  with_bank((engineer, officer) => {
+  with_bank(:two_routes, (engineer, officer) => {
     path = publish_slowness(engineer, officer, is_planned)
     original = anonymous().get(path)
     expect officer.patch("/payment-types/cards", `{"name":"Debit cards"}`).status() == 200
@@ -1287,7 +1291,7 @@ test "new words come with the present name, and the same words are neither saved
 }
 
 test "a merger is reworded apart from the notice that it points to, and never to unavailable" {
-  with_bank((engineer, officer) => {
+  with_bank(:two_routes, (engineer, officer) => {
     _ = add_fault(engineer, "atlas", "02-10T09:00", "02-10T10:00")
     outage = take_ledgers_down(engineer, "02-10T11:00", "02-10T12:00")
     (later, earlier) = (release(officer), release(officer))
@@ -1297,20 +1301,24 @@ test "a merger is reworded apart from the notice that it points to, and never to
     merged = anonymous().get(later)
     joined = reword(officer, earlier, 2, "Cards were unavailable for an hour.")
     expect is_version(joined, 3, "rewording") and anonymous().get(later).body == merged.body
-    expect is_not_unavailable(reword(officer, later, 2, "Cards were unavailable."))
+    expect is_refused(reword(officer, later, 2, "Cards were unavailable."), 422, "not_unavailable")
     pointer = reword(officer, later, 2, "See the earlier notice.")
     expect is_version(pointer, 3, "merger") and pointer.int_at("periods.size") == 0
     expect pointer.text_at("merged_into") == joined.text_at("id")
     expect anonymous().get(earlier).body == joined.body
 
     expect engineer.delete(outage).status() == 204 and release(officer) == earlier
-    expect is_not_unavailable(reword(officer, later, 3, "Cards weren't unavailable."))
+    expect is_refused(
+      reword(officer, later, 3, "Cards weren't unavailable."),
+      422,
+      "not_unavailable",
+    )
   })
 }
 
 test "rewording an announcement at the last minute keeps its warning" {
   with_server(() => {
-    _ = announce_both(set_up_small_bank(), "03-07T02:00", "03-07T03:00")
+    _ = announce_both(set_up_bank(:one_route), "03-07T02:00", "03-07T03:00")
     path = "/announcements/{anonymous().get("/announcements").text_at("announcements.0.id")}"
     expect reword(go_to("03-07T01:59:00").1, path, 1, "Unavailable soon.").status() == 200
 
@@ -1325,7 +1333,7 @@ test "rewording an announcement at the last minute keeps its warning" {
 }
 
 test "a correction that's waiting is neither shown nor disturbed by a rewording" {
-  with_bank((engineer, officer) => {
+  with_bank(:two_routes, (engineer, officer) => {
     fault = add_fault(engineer, "atlas", "02-10T09:00", "02-10T10:00")
     notice = release(officer)
     set_end(engineer, fault, "02-10T09:30")
@@ -1349,8 +1357,7 @@ test "a correction that's waiting is neither shown nor disturbed by a rewording"
 }
 
 test "under a clock that's set back, a rewording still comes first, and reopens no minute" {
-  with_server(() => {
-    _ = set_up_small_bank()
+  with_bank(:one_route, (_, _) => {
     (engineer, officer) = go_to("03-07T08:00:00")
     _ = add_fault(engineer, "ledger", "02-10T09:00", "02-10T10:00")
     _ = take_ledgers_down(engineer, "03-07T02:00", "03-07T03:00")
@@ -1370,7 +1377,7 @@ test "under a clock that's set back, a rewording still comes first, and reopens 
 }
 
 test "a rewording that races a release never brings back the periods that it replaced" {
-  with_bank((engineer, officer) => {
+  with_bank(:two_routes, (engineer, officer) => {
     other = hire("otto", "officer")
     fault = add_fault(engineer, "atlas", "02-10T09:00", "02-10T10:00")
     notice = release(officer)
@@ -1390,7 +1397,7 @@ test "a rewording that races a release never brings back the periods that it rep
 
 test "when two officers reword the same version, just one of them does" {
   is_planned = each(false, true)
-  with_bank((engineer, officer) => {
+  with_bank(:two_routes, (engineer, officer) => {
     officers = [officer, hire("otto", "officer")]
     path = publish_slowness(engineer, officer, is_planned)
     replies = simulate(only: [], () => tasks.map_index(2, i => reword(officers[i], path, 1, "{i}")))
@@ -1403,31 +1410,20 @@ test "when two officers reword the same version, just one of them does" {
   })
 }
 
-fn with_card_payments(scene: fn(TestClient, TestClient)) {
-  with_server(() => {
-    (engineer, officer) = set_up_small_bank("Card payments")
-    scene(engineer, officer)
-  })
-}
-
 // Releases two outages, and enters an ongoing one that joins them. Returns the notices' paths, with
 // the earlier first.
 fn join_two_outages(engineer: TestClient, officer: TestClient) -> (Text, Text) {
   paths = [("09:00", "10:00"), ("11:00", "12:00")].map(((from, to)) => {
-    for system in ["ledger", "standby"] { _ = add_december_fault(engineer, system, from, to) }
+    _ = take_ledgers_down(engineer, "2026-12-10T{from}", "2026-12-10T{to}")
     release(officer)
   })
 
-  for system in ["ledger", "standby"] {
-    body = json.object().put("system", system).put("start", "2026-12-10T10:00:00Z")
-    expect engineer.post("/faults", body.finish()).status() == 201
-  }
-
+  _ = take_ledgers_down(engineer, "2026-12-10T10:00")
   (paths[0], paths[1])
 }
 
 test "a merger says only that it's part of another notice, and is never reworded to unavailable" {
-  with_card_payments((engineer, officer) => {
+  with_bank(:one_route, (engineer, officer) => {
     (earlier, later) = join_two_outages(engineer, officer)
     expect release_saying(officer, "Cards are unavailable.").status() == 201
     (amended, merged) = (anonymous().get(earlier), anonymous().get(later))
@@ -1436,13 +1432,13 @@ test "a merger says only that it's part of another notice, and is never reworded
     expect merged.text_at("message") == "Card payments: this notice is now part of another."
     expect anonymous().get("/notices").json_at("notices") == "[{amended.body},{merged.body}]"
 
-    expect is_not_unavailable(reword(officer, later, 2, "Still unavailable."))
+    expect is_refused(reword(officer, later, 2, "Still unavailable."), 422, "not_unavailable")
     expect is_version(reword(officer, later, 2, "See the earlier notice."), 3, "merger")
   })
 }
 
 test "a merger whose words would fail the screen has just its payment type's name" {
-  with_card_payments((engineer, officer) => {
+  with_bank(:one_route, (engineer, officer) => {
     expect engineer.put("/systems/art", `{}`).status() == 200
     (_, later) = join_two_outages(engineer, officer)
     expect release_saying(officer, "Cards are down.").status() == 201
@@ -1451,7 +1447,7 @@ test "a merger whose words would fail the screen has just its payment type's nam
 }
 
 test "notices are merged even if their payment type's name says unavailable" {
-  with_card_payments((engineer, officer) => {
+  with_bank(:one_route, (engineer, officer) => {
     (_, later) = join_two_outages(engineer, officer)
     expect officer.patch("/payment-types/cards", `{"name":"Unavailable funds"}`).status() == 200
     _ = release(officer)
@@ -1461,7 +1457,7 @@ test "notices are merged even if their payment type's name says unavailable" {
 }
 
 test "under a clock that's set back, a new outage is dated by the clock, and still comes first" {
-  with_card_payments((_, _) => {
+  with_bank(:one_route, (_, _) => {
     (engineer, officer) = go_to("03-07T08:00:00")
     _ = take_ledgers_down(engineer, "02-10T09:00", "02-10T10:00")
     february = release(officer)
@@ -1488,7 +1484,7 @@ test "under a clock that's set back, a new outage is dated by the clock, and sti
 }
 
 test "a withdrawal under a clock that's set back amends the figure, as far as it was counted" {
-  with_card_payments((_, _) => {
+  with_bank(:one_route, (_, _) => {
     (engineer, officer) = go_to("03-07T08:00:00")
     fault = take_ledgers_down(engineer, "03-07T07:00", "03-07T08:00")
     _ = release(officer)
@@ -1509,7 +1505,7 @@ test "a withdrawal under a clock that's set back amends the figure, as far as it
 }
 
 test "a month is amended even if the clock is set back to before it began" {
-  with_card_payments((engineer, officer) => {
+  with_bank(:one_route, (engineer, officer) => {
     fault = take_ledgers_down(engineer, "03-01T08:00")
     _ = release(officer)
     move_clock(-10h)
@@ -1526,7 +1522,7 @@ test "a month is amended even if the clock is set back to before it began" {
 
 test "moving an outage across the clock or the last amendment's time is an amendment" {
   shift = each(-75m, 1h)
-  with_card_payments((_, _) => {
+  with_bank(:one_route, (_, _) => {
     (engineer, officer) = go_to("03-07T08:00:00")
     _ = add_fault(engineer, "standby", "03-07T05:00")
     fault = add_fault(engineer, "ledger", "03-07T06:30", "03-07T07:30")
@@ -1552,7 +1548,9 @@ fn publish_twice(engineer: TestClient, officer: TestClient, message: Str) -> [Re
   [release_saying(officer, message), reword(officer, notice, 1, message)]
 }
 
-fn is_internal_name(reply: Reply) -> Bool { is_refused(reply, 422, "internal_name") }
+fn are_screened_out(replies: [Reply]) -> Bool {
+  replies.all(reply => is_refused(reply, 422, "internal_name"))
+}
 
 fn are_accepted(replies: [Reply], message: Str) -> Bool {
   replies.map(reply => reply.status()) == [201, 200]
@@ -1572,14 +1570,14 @@ test "a name isn't made public in another case and with a look-alike letter at o
     ("Renault dealers are affected.", false),
   )
 
-  with_card_payments((engineer, officer) => {
+  with_bank(:one_route, (engineer, officer) => {
     for id in ["payhub", "iris", "vault", "core"] {
       expect engineer.put("/systems/{id}", `{}`).status() == 200
     }
 
     expect engineer.put("/systems/ledger", `{"aliases":["Москва","Άτλας"]}`).status() == 200
     replies = publish_twice(engineer, officer, message)
-    expect if has_name { replies.all(is_internal_name) } else { are_accepted(replies, message) }
+    expect if has_name { are_screened_out(replies) } else { are_accepted(replies, message) }
   })
 }
 
@@ -1593,17 +1591,17 @@ test "a name in two words isn't made public in text that has no spaces round it"
     ("Back at midnight.", false),
   )
 
-  with_card_payments((engineer, officer) => {
+  with_bank(:one_route, (engineer, officer) => {
     for id in ["payhub", "atm"] { expect engineer.put("/systems/{id}", `{}`).status() == 200 }
     replies = publish_twice(engineer, officer, message)
-    expect if has_name { replies.all(is_internal_name) } else { are_accepted(replies, message) }
-    expect is_internal_name(add_payment_type(officer, "transfers", "Pay Hub決済"))
+    expect if has_name { are_screened_out(replies) } else { are_accepted(replies, message) }
+    expect is_refused(add_payment_type(officer, "transfers", "Pay Hub決済"), 422, "internal_name")
   })
 }
 
 test "a message that nobody can read is refused, and changes nothing" {
   message = each("\u{200b}", "\u{feff}", "\u{0}", "\u{200b} \u{2060}", "a\u{1b}b")
-  with_card_payments((engineer, officer) => {
+  with_bank(:one_route, (engineer, officer) => {
     expect publish_twice(engineer, officer, message).all(reply => reply.status() == 400)
     expect notice_count() == 1 and draft_count(officer) == 1
     expect anonymous().get("/notices").int_at("notices.0.version") == 1
@@ -1613,7 +1611,7 @@ test "a message that nobody can read is refused, and changes nothing" {
 
 test "a message with lines, a tab or a joined emoji is published as it was sent" {
   message = each("Cards are slow.\r\n\tWe're sorry.", "👩\u{200d}💻 We're on it.")
-  with_card_payments((engineer, officer) => {
+  with_bank(:one_route, (engineer, officer) => {
     expect are_accepted(publish_twice(engineer, officer, message), message)
   })
 }
@@ -1641,7 +1639,7 @@ test "each route takes public text just if it has something to see, and no contr
   set_time_limit(5m)
   text = pieces.map(piece => piece.text).join("")
   is_readable = pieces.any(piece => piece.is_visible) and not pieces.any(piece => piece.is_control)
-  with_card_payments((engineer, officer) => {
+  with_bank(:one_route, (engineer, officer) => {
     [released, reworded] = publish_twice(engineer, officer, text)
     _ = plan_work(engineer, "ledger", "03-07T02:00", "03-07T06:00")
     statuses = [
@@ -1658,7 +1656,7 @@ test "each route takes public text just if it has something to see, and no contr
 
 test "the public can't tell that a fault has been entered" {
   two_worlds.run(with_server, worlds => {
-    (engineer, officer) = set_up_bank()
+    (engineer, officer) = set_up_bank(:two_routes)
     _ = add_fault(engineer, "atlas", "02-10T09:00", "02-10T10:00")
     _ = release(officer)
     _ = worlds.secretly(
@@ -1701,7 +1699,7 @@ test "the public can't tell of any private change, even from a notice that's rel
   set_time_limit(5m)
   secret = each(Secret.all)
   two_worlds.run(with_server, worlds => {
-    (engineer, officer) = set_up_bank()
+    (engineer, officer) = set_up_bank(:two_routes)
     for id in ["cash", "wires"] { expect add_payment_type(officer, id, id).status() == 201 }
     expect engineer.put("/maps/cash", `{"routes":[{"requires":[{"system":"ledger"}]}]}`).status()
       == 200
@@ -1732,7 +1730,7 @@ test "the public can't tell of planned work, even from an announcement that's re
   set_time_limit(5m)
   secret = each(SecretWork.all)
   two_worlds.run(with_server, worlds => {
-    (engineer, officer) = set_up_bank()
+    (engineer, officer) = set_up_bank(:two_routes)
     work = plan_work(engineer, "atlas", "03-07T02:00", "03-07T06:00")
     first = announce(officer)
     _ = plan_work(engineer, "hermes", "03-20T02:00", "03-20T06:00")
