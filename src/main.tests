@@ -1,35 +1,21 @@
-// These tests run the real server on a simulated network, disk and clock. Each begins just after
-// 09:00 UTC on 2027-03-01.
+// Scenes that run the real server. Their shared helpers are in scenes/helpers.tests.
 import json
 import tasks
-import time
 import server/access_test { Customer }
 import server/request_search
 import server/scenarios { Reply, TestClient, anonymous, as_user, kill, move_clock, start, wait }
 import server/two_worlds
+import ./scenes/helpers {
+  Bank, add_fault, add_payment_type, add_staff, announce, announce_both, at, card_month,
+  draft_count, figure_at, go_to, hire, is_refused, is_version, log_in, map_with_change,
+  notice_count, periods_at, plan_work, post_fault, post_work, release, release_path, release_saying,
+  reword, set_end, set_up_bank, take_ledgers_down, try_login, with_bank,
+}
 
 with scenarios
 
-fn with_server(scene: fn()) {
+pub fn with_server(scene: fn()) {
   scenarios.run(main, settings: ["ADMIN_NAME=root", "ADMIN_PASSWORD=root password"], scene)
-}
-
-fn try_login(name: Str) -> Reply {
-  anonymous().post("/login", "name={name}&password={name}+password", :form)
-}
-
-fn log_in(name: Str) -> TestClient { as_user(name).with_login(try_login(name)) }
-
-fn add_staff(by: TestClient, name: Str, role: Str) -> Reply {
-  by.post(
-    "/staff",
-    json.object().put("name", name).put("password", "{name} password").put("role", role).finish(),
-  )
-}
-
-fn hire(name: Str, role: Str) -> TestClient {
-  expect add_staff(log_in("root"), name, role).status() == 201
-  log_in(name)
 }
 
 test "a new server has no payment types" {
@@ -239,49 +225,6 @@ test "a new password replaces the one that the admin chose" {
   })
 }
 
-fn add_payment_type(
-  by: TestClient,
-  id: Str,
-  name: Str,
-  tracked_from: Str = "2027-01-01T00:00:00Z",
-) -> Reply {
-  body = json.object().put("id", id).put("name", name).put("tracked_from", tracked_from)
-  by.post("/payment-types", body.finish())
-}
-
-// The two banks that the scenes use. In each, "cards" need the ledger, or else its standby. With
-// two routes, they also go through either atlas or hermes.
-table Bank   | tracked_from: Str      | systems: [Str]                           | routes: Str {
-  one_route  | "2026-12-01T00:00:00Z" | ["ledger", "standby"]                    | by_ledger_alone
-  two_routes | "2027-01-01T00:00:00Z" | ["ledger", "standby", "atlas", "hermes"] | by_atlas_or_hermes
-}
-
-const by_ledger_alone = `[{"requires":[{"system":"ledger","backups":["standby"]}]}]`
-
-const by_atlas_or_hermes = `[{"requires":[{"system":"atlas","backups":[]},`
-  + `{"system":"ledger","backups":["standby"]}]},`
-  + `{"requires":[{"system":"hermes","backups":[]},{"system":"ledger","backups":["standby"]}]}]`
-
-// Returns the bank's engineer and its officer.
-fn set_up_bank(bank: Bank) -> (TestClient, TestClient) {
-  (engineer, officer) = (hire("eve", "engineer"), hire("olga", "officer"))
-  expect add_payment_type(officer, "cards", "Card payments", bank.tracked_from).status() == 201
-  for system in bank.systems {
-    body = if system == "ledger" { `{"aliases":["Big Iron"]}` } else { `{}` }
-    expect engineer.put("/systems/{system}", body).status() == 200
-  }
-
-  expect engineer.put("/maps/cards", `{"routes":` + bank.routes + `}`).status() == 200
-  (engineer, officer)
-}
-
-fn with_bank(bank: Bank, scene: fn(TestClient, TestClient)) {
-  with_server(() => {
-    (engineer, officer) = set_up_bank(bank)
-    scene(engineer, officer)
-  })
-}
-
 test "a public name and an internal one can't clash, whichever comes first" {
   with_bank(:two_routes, (engineer, officer) => {
     expect add_payment_type(officer, "atlas-pay", "Transfers").status() == 422
@@ -316,15 +259,6 @@ test "a system or a payment type that was added by mistake can be removed" {
   })
 }
 
-// A map that has only the route through atlas until `from`.
-fn map_with_change(from: Str) -> Text {
-  `{"routes":[{"requires":[{"system":"atlas","backups":[]}]}],"changes":[{"from":"`
-    + from
-    + `","routes":`
-    + Bank.two_routes.routes
-    + `}]}`
-}
-
 test "a map reads back with its changes" {
   with_bank(:two_routes, (engineer, _) => {
     map = map_with_change("2027-02-01T00:00:00Z")
@@ -353,28 +287,6 @@ test "what a map refers to can't be removed" {
     expect engineer.delete("/maps/cards").status() == 204
     expect engineer.delete("/systems/standby").status() == 204
   })
-}
-
-// A time as the API writes it, from text such as "2026-12-10T09:30", or "02-10T09:30" for 2027.
-fn at(time: Str) -> Text {
-  if time[2] == '-' { "2027-{time}:00Z" } else { "{time}:00Z" }
-}
-
-fn post_fault(engineer: TestClient, system: Str, start: Str, end: Str? = none) -> Reply {
-  var body = json.object().put("system", system).put("start", at(start))
-  if end is some(time) { body = body.put("end", at(time)) }
-  engineer.post("/faults", body.finish())
-}
-
-// Returns the new fault's path.
-fn add_fault(engineer: TestClient, system: Str, start: Str, end: Str? = none) -> Text {
-  added = post_fault(engineer, system, start, end)
-  expect added.status() == 201
-  "/faults/{added.text_at("id")}"
-}
-
-fn set_end(engineer: TestClient, fault: Str, end: Str) {
-  expect engineer.patch(fault, json.object().put("end", at(end)).finish()).status() == 200
 }
 
 test "a fault is entered, ended, reopened and removed" {
@@ -460,22 +372,6 @@ test "one fault has a draft for each payment type, and they come in pages" {
       == engineer.get("/drafts?payment_type=cards").json_at("drafts.1")
   })
 }
-
-// The path that releases the newest draft.
-fn release_path(officer: TestClient) -> Text {
-  "/drafts/{officer.get("/drafts").text_at("drafts.0.id")}/release"
-}
-
-// Releases the newest draft as it's worded, and returns its notice's path.
-fn release(officer: TestClient) -> Text {
-  "/notices/{officer.post(release_path(officer), `{}`).text_at("id")}"
-}
-
-fn release_saying(officer: TestClient, message: Str) -> Reply {
-  officer.post(release_path(officer), json.object().put("message", message).finish())
-}
-
-fn notice_count() -> Int { anonymous().get("/notices").int_at("notices.size") }
 
 test "a notice is public only once an officer has released it" {
   with_bank(:two_routes, (engineer, officer) => {
@@ -595,13 +491,6 @@ test "a fault that joins two incidents merges their notices" {
     expect "/notices/{merged.text_at("merged_into")}" == earlier
   })
 }
-
-fn take_ledgers_down(engineer: TestClient, start: Str, end: Str? = none) -> Text {
-  _ = add_fault(engineer, "standby", start, end)
-  add_fault(engineer, "ledger", start, end)
-}
-
-fn card_month(month: Str) -> Reply { anonymous().get("/availability/cards/2027-{month}") }
 
 test "overlapping faults are counted once, and a correction visibly amends the figure" {
   with_bank(:two_routes, (engineer, officer) => {
@@ -812,20 +701,6 @@ test "whatever fails, a notice and its figure's amendment are saved together, an
   })
 }
 
-fn post_work(engineer: TestClient, system: Str, start: Str, end: Str) -> Reply {
-  body = json.object().put("system", system).put("start", at(start)).put("end", at(end))
-  engineer.post("/maintenance", body.finish())
-}
-
-// Returns the new work's path.
-fn plan_work(engineer: TestClient, system: Str, start: Str, end: Str) -> Text {
-  "/maintenance/{post_work(engineer, system, start, end).text_at("id")}"
-}
-
-fn is_refused(reply: Reply, status: Int, code: Str) -> Bool {
-  reply.status() == status and reply.text_at("error") == code
-}
-
 test "work is planned, moved and removed, and isn't a fault" {
   with_bank(:two_routes, (engineer, _) => {
     expect engineer.put("/systems/zeus", `{}`).status() == 200
@@ -863,19 +738,6 @@ test "work is on a listed system, and has an end that's still to come and within
     wait(1m)
     expect is_refused(engineer.patch(work, `{"system":"hermes"}`), 400, "in_past")
     expect engineer.patch(work, `{"end":"2028-03-01T09:01:00Z"}`).status() == 200
-  })
-}
-
-// Releases the newest draft as it's worded, and returns its announcement's path.
-fn announce(officer: TestClient) -> Text { release(officer).replace("notices", "announcements") }
-
-fn draft_count(officer: TestClient) -> Int { officer.get("/drafts").int_at("drafts.size") }
-
-// Each period at that place in the reply, as in "degraded 02:00-03:00".
-fn periods_at(reply: Reply, path: Str) -> List<Text> {
-  List.filled_by(reply.int_at("{path}.size"), i => {
-    (start, end) = (reply.text_at("{path}.{i}.start"), reply.text_at("{path}.{i}.end"))
-    "{reply.text_at("{path}.{i}.status")} {start[11..16]}-{end[11..16]}"
   })
 }
 
@@ -938,22 +800,6 @@ test "announcements are merged, and keep their minutes that have begun when the 
     expect periods_at(anonymous().get(earlier), "periods") == ["degraded 09:02-09:06"]
     expect is_refused(officer.delete("/payment-types/cards"), 409, "in_use")
   })
-}
-
-// Waits until a time such as "03-05T05:29:30", and signs the engineer and the officer in again.
-fn go_to(moment: Str) -> (TestClient, TestClient) {
-  wait((time.parse("2027-{moment}Z") else panic("it's a time")) - Clock.now(), jumps: 2)
-  (log_in("eve"), log_in("olga"))
-}
-
-// A figure's unavailable, degraded and planned minutes, and its two percentages.
-fn figure_at(reply: Reply, path: Str) -> Text {
-  [
-    "unavailable_minutes", "degraded_minutes", "planned_minutes", "percent_available",
-    "percent_excluding_planned",
-  ]
-    .map(field => reply.json_at("{path}.{field}"))
-    .join(" ")
 }
 
 fn announcement_count(query: Str = "") -> Int {
@@ -1053,13 +899,6 @@ fn cancel_work_under_way() {
   expect card_month("04").int_at("figure.degraded_minutes") == 0
 }
 
-// Returns the paths of the work.
-fn announce_both(staff: (TestClient, TestClient), start: Str, end: Str) -> List<Text> {
-  work = ["ledger", "standby"].map(system => plan_work(staff.0, system, start, end))
-  _ = announce(staff.1)
-  work
-}
-
 fn break_a_warning() {
   work = announce_both(go_to("04-11T09:00:00"), "04-20T02:00", "04-20T03:00")
   (engineer, officer) = go_to("04-12T09:00:00")
@@ -1139,14 +978,6 @@ test "when two officers announce work while it's moved, at most one announcement
     expect announcement_count() == statuses.count(status => status == 201)
     expect not anonymous().get("/announcements").contains("03:00")
   })
-}
-
-fn reword(officer: TestClient, path: Str, version: Int, message: Str) -> Reply {
-  officer.patch(path, json.object().put("version", version).put("message", message).finish())
-}
-
-fn is_version(reply: Reply, version: Int, kind: Str) -> Bool {
-  reply.status() == 200 and reply.int_at("version") == version and reply.text_at("kind") == kind
 }
 
 const progress = "We're still working on it. Next update at 14:00."
