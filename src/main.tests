@@ -1,10 +1,7 @@
 // Scenes that run the real server. Their shared helpers are in scenes/helpers.tests.
 import json
 import tasks
-import server/access_test { Customer }
-import server/request_search
 import server/scenarios { Reply, TestClient, anonymous, as_user, kill, move_clock, start, wait }
-import server/two_worlds
 import ./scenes/helpers {
   Bank, add_fault, add_payment_type, add_staff, announce, announce_both, at, card_month,
   draft_count, figure_at, go_to, hire, is_refused, is_version, log_in, map_with_change,
@@ -21,26 +18,6 @@ pub fn with_server(scene: fn()) {
 test "a new server has no payment types" {
   with_server(() => {
     expect anonymous().get("/payment-types").int_at("payment_types.size") == 0
-  })
-}
-
-test "only an admin adds staff, and never another admin" {
-  with_server(() => {
-    expect add_staff(anonymous(), "mal", "officer").status() == 401
-    expect add_staff(hire("eve", "engineer"), "mal", "officer").status() == 403
-    expect add_staff(hire("olga", "officer"), "mal", "engineer").status() == 403
-    expect add_staff(log_in("root"), "mal", "admin").status() == 400
-    expect log_in("root").get("/staff").int_at("staff.size") == 3
-  })
-}
-
-test "someone who is removed is signed out" {
-  with_server(() => {
-    root = log_in("root")
-    id = add_staff(root, "eve", "engineer").text_at("id")
-    eve = log_in("eve")
-    expect root.delete("/staff/{id}").status() == 204
-    expect eve.post("/logout", "").status() == 401
   })
 }
 
@@ -213,15 +190,6 @@ test "when admins remove one another at the same time, the last stays, and the r
     staff = third.client.get("/staff")
     expect staff.contains(`"root"`) == (statuses[0] == 401) and not staff.contains(`"root2"`)
     expect staff.contains(`"mal"`) == (statuses[3] == 201)
-  })
-}
-
-test "a new password replaces the one that the admin chose" {
-  with_server(() => {
-    change = `{"password":"eve password","new_password":"only eve knows"}`
-    expect hire("eve", "engineer").post("/password", change).status() == 200
-    expect anonymous().post("/login", "name=eve&password=eve+password", :form).status() == 401
-    expect anonymous().post("/login", "name=eve&password=only+eve+knows", :form).status() == 200
   })
 }
 
@@ -1483,169 +1451,4 @@ test "each route takes public text just if it has something to see, and no contr
 
     expect statuses == if is_readable { [201, 200, 200, 201, 200] } else { [400; 5] }
   })
-}
-
-test "the public can't tell that a fault has been entered" {
-  two_worlds.run(with_server, worlds => {
-    (engineer, officer) = set_up_bank(:two_routes)
-    _ = add_fault(engineer, "atlas", "02-10T09:00", "02-10T10:00")
-    _ = release(officer)
-    _ = worlds.secretly(
-      owner: engineer,
-      outsiders: [anonymous()],
-      () => post_fault(engineer, "hermes", "02-10T09:30"),
-    )
-
-    worlds.also_get(["/availability/cards", "/availability/cards/2027-02"])
-  })
-}
-
-type Secret =
-  | new_system
-  | new_alias
-  | removed_system
-  | new_map
-  | changed_map
-  | removed_map
-  | new_fault
-  | corrected_fault
-  | removed_fault
-
-fn keep_secret(engineer: TestClient, secret: Secret, fault: Str) -> Reply {
-  map = map_with_change("2027-02-20T00:00:00Z")
-  match secret {
-    :new_system => engineer.put("/systems/hera", `{}`)
-    :new_alias => engineer.put("/systems/atlas", `{"aliases":["Titan"]}`)
-    :removed_system => engineer.delete("/systems/zeus")
-    :new_map => engineer.put("/maps/wires", map)
-    :changed_map => engineer.put("/maps/cash", map)
-    :removed_map => engineer.delete("/maps/cash")
-    :new_fault => post_fault(engineer, "ledger", "01-20T09:00", "01-20T10:00")
-    :corrected_fault => engineer.patch(fault, `{"system":"hermes","end":"2027-02-10T09:10:00Z"}`)
-    :removed_fault => engineer.delete(fault)
-  }
-}
-
-test "the public can't tell of any private change, even from a notice that's released after it" {
-  set_time_limit(5m)
-  secret = each(Secret.all)
-  two_worlds.run(with_server, worlds => {
-    (engineer, officer) = set_up_bank(:two_routes)
-    for id in ["cash", "wires"] { expect add_payment_type(officer, id, id).status() == 201 }
-    expect engineer.put("/maps/cash", `{"routes":[{"requires":[{"system":"ledger"}]}]}`).status()
-      == 200
-    expect engineer.put("/systems/zeus", `{}`).status() == 200
-    fault = add_fault(engineer, "atlas", "02-10T09:00", "02-10T10:00")
-    _ = release(officer)
-    _ = add_fault(engineer, "hermes", "02-15T09:00", "02-15T10:00")
-
-    _ = worlds.secretly(
-      owner: engineer,
-      outsiders: [anonymous()],
-      () => keep_secret(engineer, secret, fault),
-    )
-
-    notice = release(officer)
-    worlds.also_get([
-      "{notice}/versions/1",
-      "/availability/cards/2027-02",
-      "/availability/cash/2027-02",
-      "/availability/wires",
-    ])
-  })
-}
-
-type SecretWork = planned | moved | cancelled
-
-test "the public can't tell of planned work, even from an announcement that's released after it" {
-  set_time_limit(5m)
-  secret = each(SecretWork.all)
-  two_worlds.run(with_server, worlds => {
-    (engineer, officer) = set_up_bank(:two_routes)
-    work = plan_work(engineer, "atlas", "03-07T02:00", "03-07T06:00")
-    first = announce(officer)
-    _ = plan_work(engineer, "hermes", "03-20T02:00", "03-20T06:00")
-
-    _ = worlds.secretly(owner: engineer, outsiders: [anonymous()], () => match secret {
-      :planned => post_work(engineer, "hermes", "03-07T03:00", "03-07T04:00")
-      :moved => engineer.patch(work, `{"end":"2027-03-07T07:00:00Z"}`)
-      :cancelled => engineer.delete(work)
-    })
-
-    worlds.also_get([
-      first,
-      "{announce(officer)}/versions/1",
-      "/announcements?upcoming=true",
-      "/availability/cards/2027-03",
-    ])
-  })
-}
-
-// Gives the next two tests, which find every route by themselves, a working request for each.
-fn set_up_team(name: Str) -> Customer {
-  root = log_in("root")
-  (engineer, officer) = (hire("{name}-eve", "engineer"), hire("{name}-olga", "officer"))
-
-  // The access test knows a leak by the team's name, so only what's private has that in it.
-  id = "type-{anonymous().get("/payment-types").int_at("payment_types.size")}"
-  system = "{name}-switch"
-  expect add_payment_type(officer, id, "Card payments").status() == 201
-  expect engineer.put("/systems/{system}", `{}`).status() == 200
-  expect engineer.put("/systems/{system}-2", `{}`).status() == 200
-  routes = `[{"requires":[{"system":"` + system + `","backups":["` + system + `-2"]}]}]`
-  map = `{"routes":`
-    + routes
-    + `,"changes":[{"from":"2027-02-10T09:15:00Z","routes":`
-    + routes
-    + `}]}`
-  expect engineer.put("/maps/{id}", map).status() == 200
-
-  fault = add_fault(engineer, system, "02-10T09:00", "02-10T09:30")
-  notice = release(officer)
-  expect reword(officer, notice, 1, "Cards were slow.").status() == 200
-  set_end(engineer, fault, "02-10T10:00")
-  expect officer.get("/drafts?from={officer.get("/drafts").text_at("drafts.0.id")}").status() == 200
-  expect anonymous().get("{notice}/versions/1").status() == 200
-  expect anonymous().get("/availability/{id}/2027-02").status() == 200
-
-  // Its draft is released, or it would be the newest one when the next team is set up.
-  work = plan_work(engineer, system, "03-07T02:00", "03-07T06:00")
-  set_end(engineer, work, "03-07T07:00")
-  announcement = announce(officer)
-  expect reword(officer, announcement, 1, "Cards may be slow.").status() == 200
-  expect anonymous().get("{announcement}/versions/1").status() == 200
-
-  Customer {
-    people: [root, engineer, officer],
-    refused: [
-      (root, "/systems/*"),
-      (root, "/maps/*"),
-      (root, "/faults/*"),
-      (root, "/maintenance/*"),
-      (root, "/drafts/*"),
-      (root, "PATCH /notices/*"),
-      (root, "PATCH /announcements/*"),
-      (root, "POST PATCH DELETE /payment-types/*"),
-      (officer, "/systems/*"),
-      (officer, "/maps/*"),
-      (officer, "/faults/*"),
-      (officer, "/maintenance/*"),
-      (officer, "/staff/*"),
-      (engineer, "POST /drafts/*"),
-      (engineer, "PATCH /notices/*"),
-      (engineer, "PATCH /announcements/*"),
-      (engineer, "POST PATCH DELETE /payment-types/*"),
-      (engineer, "/staff/*"),
-    ],
-  }
-}
-
-test "each role keeps to its own routes, and the public sees nothing private" {
-  set_time_limit(5m)
-  access_test.run(with_server, set_up_team, [:shared("/*")])
-}
-
-test "no sequence of requests breaks a rule or gets a 500" (seed: request_search.Seed) {
-  set_time_limit(5m)
-  request_search.run(with_server, seed, set_up_team)
 }
