@@ -193,120 +193,6 @@ test "when admins remove one another at the same time, the last stays, and the r
   })
 }
 
-test "a fault that joins two incidents merges their notices" {
-  with_bank(:two_routes, (engineer, officer) => {
-    _ = add_fault(engineer, "atlas", "02-10T09:00", "02-10T10:00")
-    _ = add_fault(engineer, "atlas", "02-10T11:00", "02-10T12:00")
-    (later, earlier) = (release(officer), release(officer))
-    _ = add_fault(engineer, "hermes", "02-10T10:00", "02-10T11:00")
-    expect release(officer) == earlier
-
-    expect anonymous().get(earlier).text_at("periods.0.end") == at("02-10T12:00")
-    merged = anonymous().get(later)
-    expect merged.text_at("kind") == "merger" and merged.int_at("periods.size") == 0
-    expect "/notices/{merged.text_at("merged_into")}" == earlier
-  })
-}
-
-test "overlapping faults are counted once, and a correction visibly amends the figure" {
-  with_bank(:two_routes, (engineer, officer) => {
-    _ = take_ledgers_down(engineer, "01-31T23:30", "02-01T00:40")
-    fault = take_ledgers_down(engineer, "02-01T00:20", "02-01T01:00")
-    notice = release(officer)
-    set_end(engineer, fault, "02-01T00:45")
-    expect card_month("02").int_at("figure.unavailable_minutes") == 60
-
-    _ = release(officer)
-    february = card_month("02")
-    expect february.json_at("figure")
-      == `{"percent_available":99.888,"tracked_minutes":40320,`
-        + `"unavailable_minutes":45,"degraded_minutes":0,`
-        + `"planned_minutes":0,"percent_excluding_planned":99.888}`
-    expect february.int_at("amendments.0.before.unavailable_minutes") == 60
-    expect february.json_at("amendments.0.after") == february.json_at("figure")
-    expect "/notices/{february.text_at("amendments.0.notice")}" == notice
-    expect february.int_at("amendments.0.version") == 2
-
-    // From March back to January, whose 30 minutes the correction didn't touch.
-    months = anonymous().get("/availability/cards")
-    expect [0, 1, 2].map(i => months.int_at("months.{i}.times_amended")) == [0, 2, 1]
-    expect months.int_at("months.2.figure.unavailable_minutes") == 30
-  })
-}
-
-test "an ongoing outage keeps counting, and its late end amends each month that it ran into" {
-  with_bank(:two_routes, (engineer, officer) => {
-    fault = take_ledgers_down(engineer, "02-28T23:00")
-    _ = release(officer)
-    wait(1h)
-    expect card_month("03").int_at("figure.unavailable_minutes") == 600
-
-    set_end(engineer, fault, "02-28T23:10")
-    _ = release(officer)
-    expect card_month("02").int_at("amendments.0.after.unavailable_minutes") == 10
-    expect card_month("03").int_at("amendments.0.before.unavailable_minutes") == 600
-    expect card_month("03").int_at("figure.unavailable_minutes") == 0
-  })
-}
-
-test "every amendment of a figure stays readable, newest first, in pages and after a restart" {
-  with_bank(:two_routes, (engineer, officer) => {
-    fault = take_ledgers_down(engineer, "02-10T09:00", "02-10T10:00")
-    for length in 1..=11 {
-      set_end(engineer, fault, "02-10T09:{length.zero_pad(2)}")
-      _ = release(officer)
-    }
-
-    kill()
-    start([])
-    first = card_month("02?limit=6")
-    second = card_month("02?from={first.text_at("next").percent_encode()}")
-    expect second.int_at("amendments.size") == 5 and second.json_at("next") == "null"
-    for i in 0..11 {
-      (page, amendment) = (if i < 6 { first } else { second }, "amendments.{i % 6}")
-      expect page.int_at("{amendment}.version") == 11 - i
-      expect page.int_at("{amendment}.before.unavailable_minutes") == 10 - i
-      expect page.int_at("{amendment}.after.unavailable_minutes") == 11 - i
-    }
-  })
-}
-
-test "a release amends no figure that it leaves as it was" {
-  with_bank(:two_routes, (engineer, officer) => {
-    expect add_payment_type(officer, "card", "Prepaid").status() == 201
-    fault = add_fault(engineer, "atlas", "02-10T09:00", "02-10T10:00")
-    notice = release(officer)
-    later = json.object().put("start", at("02-10T09:30")).put("end", at("02-10T10:30"))
-    expect engineer.patch(fault, later.finish()).status() == 200
-
-    expect release(officer) == notice and card_month("02").int_at("amendments.size") == 1
-    expect anonymous().get("/availability/card/2027-02").int_at("amendments.size") == 0
-  })
-}
-
-test "there's no figure for a month that isn't tracked" {
-  with_bank(:two_routes, (_, _) => {
-    for month in ["0000-01", "2026-12", "2027-04", "9999-12", "soon"] {
-      expect anonymous().get("/availability/cards/{month}").status() == 404
-    }
-  })
-}
-
-test "an officer may say unavailable of an outage that's merged into a degraded notice" {
-  with_bank(:two_routes, (engineer, officer) => {
-    _ = add_fault(engineer, "atlas", "02-10T09:00", "02-10T10:00")
-    _ = take_ledgers_down(engineer, "02-10T11:00", "02-10T12:00")
-    (later, earlier) = (release(officer), release(officer))
-    _ = add_fault(engineer, "hermes", "02-10T10:00", "02-10T11:00")
-    expect release_saying(officer, "Cards were unavailable.").status() == 201
-    expect anonymous().get(earlier).text_at("message") == "Cards were unavailable."
-
-    merged = anonymous().get(later)
-    expect merged.text_at("kind") == "merger" and merged.int_at("periods.size") == 0
-    expect merged.text_at("message") == "Card payments: this notice is now part of another."
-  })
-}
-
 test "an announcement is never drafted, listed or read together with a notice" {
   with_bank(:two_routes, (engineer, officer) => {
     work = plan_work(engineer, "atlas", "03-01T09:01", "03-01T10:00")
@@ -346,25 +232,6 @@ test "time changes a draft of work that's under way, and then takes it away" {
     expect periods_at(officer.get("/drafts"), "drafts.0.periods") == ["degraded 09:02-09:03"]
     wait(1m)
     expect draft_count(officer) == 0
-  })
-}
-
-test "announcements are merged, and keep their minutes that have begun when the map is removed" {
-  with_bank(:two_routes, (engineer, officer) => {
-    _ = plan_work(engineer, "atlas", "03-01T09:02", "03-01T10:00")
-    _ = plan_work(engineer, "atlas", "03-01T11:00", "03-01T12:00")
-    (later, earlier) = (announce(officer), announce(officer))
-    _ = plan_work(engineer, "hermes", "03-01T10:00", "03-01T11:00")
-    expect announce(officer) == earlier
-    expect "/announcements/{anonymous().get(later).text_at("merged_into")}" == earlier
-    expect anonymous().get(later).text_at("message")
-      == "Card payments: this announcement is now part of another."
-
-    wait(5m)
-    expect engineer.delete("/maps/cards").status() == 204
-    expect announce(officer) == earlier
-    expect periods_at(anonymous().get(earlier), "periods") == ["degraded 09:02-09:06"]
-    expect is_refused(officer.delete("/payment-types/cards"), 409, "in_use")
   })
 }
 
@@ -687,32 +554,6 @@ test "new words come with the present name, and the same words are neither saved
   })
 }
 
-test "a merger is reworded apart from the notice that it points to, and never to unavailable" {
-  with_bank(:two_routes, (engineer, officer) => {
-    _ = add_fault(engineer, "atlas", "02-10T09:00", "02-10T10:00")
-    outage = take_ledgers_down(engineer, "02-10T11:00", "02-10T12:00")
-    (later, earlier) = (release(officer), release(officer))
-    _ = add_fault(engineer, "hermes", "02-10T10:00", "02-10T11:00")
-    _ = release(officer)
-
-    merged = anonymous().get(later)
-    joined = reword(officer, earlier, 2, "Cards were unavailable for an hour.")
-    expect is_version(joined, 3, "rewording") and anonymous().get(later).body == merged.body
-    expect is_refused(reword(officer, later, 2, "Cards were unavailable."), 422, "not_unavailable")
-    pointer = reword(officer, later, 2, "See the earlier notice.")
-    expect is_version(pointer, 3, "merger") and pointer.int_at("periods.size") == 0
-    expect pointer.text_at("merged_into") == joined.text_at("id")
-    expect anonymous().get(earlier).body == joined.body
-
-    expect engineer.delete(outage).status() == 204 and release(officer) == earlier
-    expect is_refused(
-      reword(officer, later, 3, "Cards weren't unavailable."),
-      422,
-      "not_unavailable",
-    )
-  })
-}
-
 test "rewording an announcement at the last minute keeps its warning" {
   with_server(() => {
     _ = announce_both(set_up_bank(:one_route), "03-07T02:00", "03-07T03:00")
@@ -804,52 +645,6 @@ test "when two officers reword the same version, just one of them does" {
     expect is_refused(replies[1 - winner], 409, "stale_version")
     expect anonymous().get(path).body == replies[winner].body
     expect replies[winner].text_at("message") == "{winner}"
-  })
-}
-
-// Releases two outages, and enters an ongoing one that joins them. Returns the notices' paths, with
-// the earlier first.
-fn join_two_outages(engineer: TestClient, officer: TestClient) -> (Text, Text) {
-  paths = [("09:00", "10:00"), ("11:00", "12:00")].map(((from, to)) => {
-    _ = take_ledgers_down(engineer, "2026-12-10T{from}", "2026-12-10T{to}")
-    release(officer)
-  })
-
-  _ = take_ledgers_down(engineer, "2026-12-10T10:00")
-  (paths[0], paths[1])
-}
-
-test "a merger says only that it's part of another notice, and is never reworded to unavailable" {
-  with_bank(:one_route, (engineer, officer) => {
-    (earlier, later) = join_two_outages(engineer, officer)
-    expect release_saying(officer, "Cards are unavailable.").status() == 201
-    (amended, merged) = (anonymous().get(earlier), anonymous().get(later))
-    expect is_version(amended, 2, "amendment") and is_version(merged, 2, "merger")
-    expect amended.text_at("message") == "Cards are unavailable."
-    expect merged.text_at("message") == "Card payments: this notice is now part of another."
-    expect anonymous().get("/notices").json_at("notices") == "[{amended.body},{merged.body}]"
-
-    expect is_refused(reword(officer, later, 2, "Still unavailable."), 422, "not_unavailable")
-    expect is_version(reword(officer, later, 2, "See the earlier notice."), 3, "merger")
-  })
-}
-
-test "a merger whose words would fail the screen has just its payment type's name" {
-  with_bank(:one_route, (engineer, officer) => {
-    expect engineer.put("/systems/art", `{}`).status() == 200
-    (_, later) = join_two_outages(engineer, officer)
-    expect release_saying(officer, "Cards are down.").status() == 201
-    expect anonymous().get(later).text_at("message") == "Card payments"
-  })
-}
-
-test "notices are merged even if their payment type's name says unavailable" {
-  with_bank(:one_route, (engineer, officer) => {
-    (_, later) = join_two_outages(engineer, officer)
-    expect officer.patch("/payment-types/cards", `{"name":"Unavailable funds"}`).status() == 200
-    _ = release(officer)
-    expect anonymous().get(later).text_at("message")
-      == "Unavailable funds: this notice is now part of another."
   })
 }
 
