@@ -2,7 +2,8 @@
 import json
 import server/scenarios { anonymous, kill, start, wait }
 import ./helpers {
-  add_fault, add_payment_type, at, card_month, release, set_end, take_ledgers_down, with_bank,
+  add_fault, add_payment_type, amended_degraded_minutes, at, card_month, release, set_end,
+  take_ledgers_down, with_bank,
 }
 
 with scenarios
@@ -80,6 +81,25 @@ test "a release amends no figure that it leaves as it was" {
 
     expect release(officer) == notice and card_month("02").int_at("amendments.size") == 1
     expect anonymous().get("/availability/card/2027-02").int_at("amendments.size") == 0
+  })
+}
+
+test "a fault that moves clear of its notice amends the figure by an original and a withdrawal" {
+  with_bank(:one_route, (engineer, officer) => {
+    fault = add_fault(engineer, "ledger", "2026-12-10T09:00", "2026-12-10T10:00")
+    _ = release(officer)
+    later = json.object().put("start", at("2026-12-10T11:00")).put("end", at("2026-12-10T12:00"))
+    expect engineer.patch(fault, later.finish()).status() == 200
+
+    drafts = officer.get("/drafts")
+    expect drafts.int_at("drafts.size") == 2
+    for i, kind in ["original", "withdrawal"] {
+      expect drafts.text_at("drafts.{i}.kind") == kind
+      expect anonymous().get(release(officer)).text_at("kind") == kind
+    }
+
+    expect amended_degraded_minutes(anonymous().get("/availability/cards/2026-12")).reversed()
+      == [(0, 60), (60, 120), (120, 60)]
   })
 }
 

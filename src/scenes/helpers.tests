@@ -180,3 +180,14 @@ pub fn figure_at(reply: Reply, path: Str) -> Text {
     .map(field => reply.json_at("{path}.{field}"))
     .join(" ")
 }
+
+// The degraded minutes before and after each of a month's amendments, newest first.
+pub fn amended_degraded_minutes(month: Reply) -> List<(Int, Int)> {
+  List.filled_by(
+    month.int_at("amendments.size"),
+    i => (
+      month.int_at("amendments.{i}.before.degraded_minutes"),
+      month.int_at("amendments.{i}.after.degraded_minutes"),
+    ),
+  )
+}

@@ -1,8 +1,8 @@
 // What happens when a correction joins several notices or announcements into one.
 import server/scenarios { TestClient, anonymous, wait }
 import ./helpers {
-  add_fault, announce, at, is_refused, is_version, periods_at, plan_work, release, release_saying,
-  reword, take_ledgers_down, with_bank,
+  add_fault, amended_degraded_minutes, announce, at, is_refused, is_version, notice_count,
+  periods_at, plan_work, release, release_saying, reword, take_ledgers_down, with_bank,
 }
 
 with scenarios
@@ -125,5 +125,57 @@ test "a merger is reworded apart from the notice that it points to, and never to
       422,
       "not_unavailable",
     )
+  })
+}
+
+// The paths of what's in "notices" or "announcements", in the order that they're listed.
+fn listed_paths(list: Str) -> List<Text> {
+  page = anonymous().get("/{list}")
+  List.filled_by(page.int_at("{list}.size"), i => "/{list}/{page.text_at("{list}.{i}.id")}")
+}
+
+fn is_merged_into(path: Str, other: Str) -> Bool {
+  merger = anonymous().get(path)
+  merger.text_at("kind") == "merger" and other.ends_with("/{merger.text_at("merged_into")}")
+}
+
+test "a merger still points to its notice when that's merged in its turn" {
+  with_bank(:one_route, (engineer, officer) => {
+    hours = [("09", "10"), ("11", "12"), ("13", "14"), ("12", "13"), ("10", "11")]
+    paths = hours.map(((from, to)) => {
+      _ = add_fault(engineer, "ledger", "2026-12-10T{from}:00", "2026-12-10T{to}:00")
+      release(officer)
+    })
+
+    (a, b, c) = (paths[0], paths[1], paths[2])
+    expect listed_paths("notices") == [a, b, c]
+    expect is_version(anonymous().get(a), 2, "amendment")
+    expect is_version(anonymous().get(b), 3, "merger") and is_merged_into(b, a)
+    expect is_version(anonymous().get(c), 2, "merger") and is_merged_into(c, b)
+
+    december = anonymous().get("/availability/cards/2026-12")
+    expect december.json_at("figure.percent_available") == "100.000"
+    expect amended_degraded_minutes(december)
+      == [(240, 300), (180, 240), (120, 180), (60, 120), (0, 60)]
+  })
+}
+
+test "three announcements become one, which alone has the officer's words" {
+  with_bank(:one_route, (engineer, officer) => {
+    expect engineer.put("/systems/art", `{}`).status() == 200  // It's in a merger's fixed words.
+    paths = [("01", "02"), ("03", "04"), ("05", "06")].map(((from, to)) => {
+      _ = plan_work(engineer, "ledger", "03-08T{from}:00", "03-08T{to}:00")
+      announce(officer)
+    })
+
+    _ = plan_work(engineer, "ledger", "03-08T01:00", "03-08T06:00")
+    expect release_saying(officer, "Cards may be slow.").status() == 201
+
+    (a, b, c) = (paths[0], paths[1], paths[2])
+    expect listed_paths("announcements") == [a, c, b] and notice_count() == 0
+    expect anonymous().get(a).text_at("message") == "Cards may be slow."
+    for path in [b, c] {
+      expect is_merged_into(path, a) and anonymous().get(path).text_at("message") == "Card payments"
+    }
   })
 }

@@ -177,6 +177,21 @@ test "an original, an amendment or a withdrawal says unavailable only if its dra
   })
 }
 
+test "a release and a rewording each say how to mend a message that says unavailable" {
+  with_bank(:one_route, (engineer, officer) => {
+    _ = add_fault(engineer, "ledger", "2026-12-10T09:00", "2026-12-10T10:00")
+    released = release_saying(officer, "Unavailable.")
+    expect is_refused(released, 422, "not_unavailable")
+    expect released.text_at("message")
+      == `The draft has no unavailable period. Reword the message without "unavailable", or send none.`
+
+    reworded = reword(officer, release(officer), 1, "Unavailable.")
+    expect is_refused(reworded, 422, "not_unavailable")
+    expect reworded.text_at("message")
+      == `It has no unavailable period. Reword the message without "unavailable".`
+  })
+}
+
 test "the drafted message is released even if the payment type's name says unavailable" {
   body = each(`{}`, `{"message":null}`)
   with_bank(:two_routes, (engineer, officer) => {

@@ -172,3 +172,18 @@ test "whatever fails, a notice and its figure's amendment are saved together, an
     expect notice_count() == 1 and card_month("02").int_at("amendments.size") == 1
   })
 }
+
+// A draft that's read before an upgrade has to be releasable after it, so its id is spelled out.
+test "a draft has the id that earlier builds gave it, until its payment type is renamed" {
+  with_bank(:one_route, (engineer, officer) => {
+    _ = add_fault(engineer, "ledger", "2026-12-10T09:00", "2026-12-10T10:00")
+    path = release_path(officer)
+    expect path == "/drafts/cards.29948220.71529819a77b3aea0426c634/release"
+
+    expect officer.patch("/payment-types/cards", `{"name":"Debit cards"}`).status() == 200
+    expect is_refused(officer.post(path, `{}`), 409, "stale_draft")
+    expect anonymous().get(release(officer)).text_at("message")
+      == "Debit cards: degraded for 60 minutes in the period from 09:00 UTC on 2026-12-10"
+        + " to 10:00 UTC on 2026-12-10."
+  })
+}
