@@ -1,5 +1,7 @@
-// Plays any series of corrections, releases and rewordings, and compares the public record with a
-// model that goes minute by minute.
+// Plays any series of corrections, releases, rewordings and moves of the clock. Each test plays
+// them in its own setting, and compares the public record with a plain model: of the notices and
+// their figures, of the announcements and their warnings, or of what a clock that's set back
+// mustn't upset.
 import time { YearMonth }
 import server/saved_state
 import ./api/notices { Timing, Wanted }
@@ -12,14 +14,60 @@ import ./state { PaymentType, RouteMap }
 import ./spans { Span }
 
 type Gateway = north | south
-type FaultNumber = Int where 0 <= it < 6
+type EntryNumber = Int where 0 <= it < 6
+type HalfMinutes = Int where 1 <= it <= 12
+type ClockMinute = Int where 0 <= it <= horizon
 
+// An entry is a fault or a piece of planned work, as its topic says.
 type Step =
-  | enter(FaultNumber, Gateway, SmallSpan)
-  | remove(FaultNumber)
+  | enter(Topic, EntryNumber, Gateway, SmallSpan)
+  | enter_for_both(Topic, EntryNumber, SmallSpan)
+  | remove(Topic, EntryNumber)
   | release_one(u8)
   | release_all
   | reword_one(u8)
+  | wait(HalfMinutes)
+  | jump(ClockMinute)
+
+// A clock that only goes forward jumps no further than to its setting's `origin`.
+type Movement = still | forward | any_way
+
+data Setting {
+  only: Topic?,  // If there is one, it takes the place of each step's topic.
+  origin: Int,   // The steps count their minutes from this one.
+  clock_starts: Minute,
+  movement: Movement,
+  message: Text? = none,  // what the officer sends with each release
+}
+
+const past_faults = Setting {
+  only: :incident,
+  origin: 0,
+  clock_starts: horizon,
+  movement: :still,
+  message: "Sorry.",
+}
+
+// The work is two days after 1970 began, so the clock can be about 48 hours before it, or within
+// it.
+const the_day = 48 * 60
+
+const coming_work = Setting {
+  only: :maintenance,
+  origin: the_day,
+  clock_starts: 0,
+  movement: :forward,
+}
+
+// It's shortly before January 1970 ended, so the clock can go back into another month.
+const late_january = 31 * 24 * 60 - horizon / 2
+
+const any_clock = Setting {
+  only: none,
+  origin: late_january,
+  clock_starts: late_january + horizon,
+  movement: :any_way,
+}
 
 // Cards can go through either gateway.
 fn new_state() -> State {
@@ -30,32 +78,95 @@ fn new_state() -> State {
   state
 }
 
-// Returns false if there was no draft to release.
-fn release_one(edit state: State, edit tx: Tx, choice: Int) -> Bool {
-  waiting = pending(state, ["cards"], now: horizon, limit: horizon)
-  if waiting.is_empty() { return false }
-  chosen = find(state, waiting[choice % waiting.size].id(), now: horizon)
-  _ = release(edit state, edit tx, chosen, "Sorry.")
+// Gives `check` the states before and after each change, and the clock's time. Returns the last
+// state and time, once every draft that can be released has been.
+fn Setting.play(self, steps: [Step], check: fn(State, State, Moment)) -> (State, Moment) {
+  var state = new_state(), tx = tx_at(minutes.start_of(@clock_starts))
+  for at, step in steps + [Step.release_all] {
+    var before = copy state
+    match step {
+      :enter(topic, number, gateway, sample) => @enter(edit state, topic, number, gateway, sample)
+      :enter_for_both(topic, number, sample) => {
+        @enter(edit state, topic, number, :north, sample)
+        @enter(edit state, topic, (number + 1) % 6, :south, sample)
+      }
+      :remove(topic, number) => set_entry(edit state, @only else topic, number, none)
+      :release_one(choice) => _ = @release_one(edit state, edit tx, choice)
+      :release_all => while @release_one(edit state, edit tx, 0) {
+        check(before, state, tx.now)
+        before = copy state
+      }
+      :reword_one(choice) => reword_one(edit state, tx.now, choice)
+      :wait(halves) => if @movement is not :still { tx = tx_at(tx.now + 30s * halves) }
+      :jump(minute) => match @movement {
+        :still => {}
+        :forward => if tx.now < minutes.start_of(@origin) { tx = tx_at(minutes.start_of(@origin)) }
+        // A fake's ids depend only on its time, so each jump is given a millisecond of its own.
+        :any_way => tx = tx_at(minutes.start_of(@origin + minute) + 1ms * (at + 1))
+      }
+    }
+
+    check(before, state, tx.now)
+  }
+
+  (state, tx.now)
+}
+
+fn tx_at(clock: Moment) -> Tx { saved_state.fake_tx("olga", clock) }
+
+fn Setting.enter(
+  self,
+  edit state: State,
+  drawn: Topic,
+  number: Int,
+  gateway: Gateway,
+  sample: SmallSpan,
+) {
+  (topic, start) = (@only else drawn, @origin + sample.start)
+  end = match topic {
+    :incident => min(@origin + sample.span().end, no_end)
+    :maintenance => start + sample.length + 1  // Planned work always has an end.
+  }
+
+  set_entry(edit state, topic, number, Fault { system: gateway.name, span: between(start, end) })
+}
+
+fn set_entry(edit state: State, topic: Topic, number: Int, entry: Fault?) {
+  edit entries = if topic is :incident { state.faults } else { state.maintenance }
+  if entry is some(fault) { entries.put("{number}", fault) } else { entries.remove("{number}") }
+}
+
+fn waiting_at(state: State, clock: Moment) -> List<Pending> {
+  pending(state, ["cards"], state.last_begun(clock), limit: 2 * horizon)
+}
+
+// Returns false if there was no draft, other than those that give a time that hasn't come.
+fn Setting.release_one(self, edit state: State, edit tx: Tx, choice: Int) -> Bool {
+  (waiting, now) = (waiting_at(state, tx.now), minutes.containing(tx.now))
+  ready = waiting.filter(entry => {
+    entry.is_planned() or entry.draft.periods.all(period => period.span.is_known_at(now))
+  })
+
+  if ready.is_empty() { return false }
+  chosen = find(state, ready[choice % ready.size].id(), state.last_begun(tx.now))
+  _ = release(edit state, edit tx, chosen, @message)
 
   // A release settles its own draft, and leaves the others as they were.
-  expect pending(state, ["cards"], now: horizon, limit: horizon)
-    == waiting.filter(other => other != chosen)
+  expect waiting_at(state, tx.now) == waiting.filter(other => other != chosen)
   true
 }
 
 // Rewords any notice or announcement, whether or not it still stands.
-fn reword_one(edit state: State, now: Moment, choice: Int) {
+fn reword_one(edit state: State, clock: Moment, choice: Int) {
   rows = state.notices.all().to_list()
   if rows.is_empty() { return }
   (id, notice) = rows[choice % rows.size]
   before = copy state
-  rewording.reword(edit state, notice.topic, id, notice.version, "Update {notice.version}.", now)
+  rewording.reword(edit state, notice.topic, id, notice.version, "Update {notice.version}.", clock)
 
-  minute = minutes.containing(now)
   expect state.notices.get(id)?.version == notice.version + 1
   expect state.figure_amendments.size() == before.figure_amendments.size()
-  expect pending(state, ["cards"], minute, limit: horizon)
-    == pending(before, ["cards"], minute, limit: horizon)
+  expect waiting_at(state, clock) == waiting_at(before, clock)
 }
 
 fn statuses_by(entries: [Fault], minute: Int) -> List<Status> {
@@ -97,178 +208,65 @@ fn expect_consistent_record(state: State) {
 test "the public record is always consistent, and is true once every draft is released" (
   steps: List<Step>,
 ) {
-  var state = new_state(), tx = saved_state.fake_tx("olga", minutes.start_of(horizon))
-  for step in steps + [Step.release_all] {
-    match step {
-      :enter(number, gateway, sample) =>
-        state.faults.put("{number}", Fault { system: gateway.name, span: sample.span() })
-      :remove(number) => state.faults.remove("{number}")
-      :release_one(choice) => _ = release_one(edit state, edit tx, choice)
-      :release_all => while release_one(edit state, edit tx, 0) {}
-      :reword_one(choice) => reword_one(edit state, tx.now, choice)
-    }
-
-    expect_consistent_record(state)
-  }
-
+  (state, _) = past_faults.play(steps, (_, after, _) => expect_consistent_record(after))
   for minute in 0..horizon {
     expect told_statuses(state, minute) == statuses_by(state.faults.all().values(), minute)
   }
 }
 
-// A step in the life of some planned work. Its minutes are counted from two days after 1970 began,
-// so that the clock can be about 48 hours before them, or among them.
-type PlanStep =
-  | plan(FaultNumber, Gateway, SmallSpan)
-  | plan_for_both(FaultNumber, SmallSpan)
-  | cancel(FaultNumber)
-  | announce_one(u8)
-  | announce_all
-  | reword_one(u8)
-  | wait(HalfMinutes)
-  | skip_to_the_day
-
-type HalfMinutes = Int where 1 <= it <= 12
-const the_day = 48 * 60
-
-fn plan(edit state: State, id: Str, gateway: Gateway, sample: SmallSpan) {
-  span = between(the_day + sample.start, the_day + sample.start + sample.length + 1)
-  state.maintenance.put(id, Fault { system: gateway.name, span })
-}
-
 // What has been announced of one minute, and since when without a break.
 data Announced { statuses: List<Status> = [], since: Moment = Moment.epoch() }
 
-// Releases a draft, and returns false if there was none. `model` has each minute from `the_day`.
-fn announce_one(edit state: State, edit model: List<Announced>, edit tx: Tx, choice: Int) -> Bool {
-  now = minutes.containing(tx.now)
-  waiting = pending(state, ["cards"], now, limit: horizon)
-  if waiting.is_empty() { return false }
-  chosen = find(state, waiting[choice % waiting.size].id(), now)
-  _ = release(edit state, edit tx, chosen, none)
-  expect pending(state, ["cards"], now, limit: horizon) == waiting.filter(other => other != chosen)
-
+// Brings `model`, which has each minute from `the_day`, up to date with what's announced.
+fn expect_fair_warnings(state: State, edit model: List<Announced>, clock: Moment) {
   warned = warnings.warned_minutes(state.warnings_of("cards")).spans
   for at in 0..horizon {
     (minute, begins) = (the_day + at, minutes.start_of(the_day + at))
     told = told_statuses(state, minute)
     if told != model[at].statuses {
-      expect begins > tx.now and told == statuses_by(state.maintenance.all().values(), minute)
-      model[at] = Announced { statuses: told, since: tx.now }
+      expect begins > clock and told == statuses_by(state.maintenance.all().values(), minute)
+      model[at] = Announced { statuses: told, since: clock }
     }
 
     expect warned.any(span => span.has(minute))
       == (told == [:unavailable] and begins - model[at].since >= 48h)
   }
+}
 
-  true
+// Returns the last state.
+fn play_announcements(steps: [Step]) -> State {
+  var model = List.filled(horizon, Announced {})
+  (state, ended_at) =
+    coming_work.play(steps, (_, after, clock) => expect_fair_warnings(after, edit model, clock))
+
+  expect state.figure_amendments.size() == 0
+  for minute in max(the_day, minutes.containing(ended_at) + 1)..the_day + horizon {
+    expect told_statuses(state, minute) == statuses_by(state.maintenance.all().values(), minute)
+  }
+
+  state
 }
 
 test "only minutes to come are announced, and a warning takes 48 hours without a break" (
-  steps: List<PlanStep>,
+  steps: List<Step>,
 ) {
-  var state = new_state(), model = List.filled(horizon, Announced {})
-  var tx = saved_state.fake_tx("olga", Moment.epoch())
-  for step in steps + [PlanStep.announce_all] {
-    match step {
-      :plan(number, gateway, sample) => plan(edit state, "{number}", gateway, sample)
-      :plan_for_both(number, sample) => {
-        plan(edit state, "{number}", :north, sample)
-        plan(edit state, "{(number + 1) % 6}", :south, sample)
-      }
-      :cancel(number) => state.maintenance.remove("{number}")
-      :announce_one(choice) => _ = announce_one(edit state, edit model, edit tx, choice)
-      :announce_all => while announce_one(edit state, edit model, edit tx, 0) {}
-      :reword_one(choice) => reword_one(edit state, tx.now, choice)
-      :wait(halves) => tx = saved_state.fake_tx("olga", tx.now + 30s * halves)
-      :skip_to_the_day => if tx.now < minutes.start_of(the_day) {
-        tx = saved_state.fake_tx("olga", minutes.start_of(the_day))
-      }
-    }
-  }
-
-  expect state.figure_amendments.size() == 0
-  for minute in max(the_day, minutes.containing(tx.now) + 1)..the_day + horizon {
-    expect told_statuses(state, minute) == statuses_by(state.maintenance.all().values(), minute)
-  }
+  _ = play_announcements(steps)
 }
 
 test "exactly 48 hours is still enough after rewordings in the same instant" {
-  var state = new_state(), model = List.filled(horizon, Announced {})
-  var tx = saved_state.fake_tx("olga", minutes.start_of(1))
-  plan(edit state, "0", :north, SmallSpan { start: 1, length: 0 })
-  expect announce_one(edit state, edit model, edit tx, 0)
-  for _ in 0..2 { reword_one(edit state, tx.now, 0) }
+  one_minute = SmallSpan { start: 1, length: 0 }
+  state = play_announcements([
+    :wait(2),
+    :enter(:maintenance, 0, :north, one_minute),
+    :release_one(0),
+    :reword_one(0),
+    :reword_one(0),
+    :enter(:maintenance, 1, :south, one_minute),
+    :release_one(0),
+  ])
 
-  plan(edit state, "1", :south, SmallSpan { start: 1, length: 0 })
-  expect announce_one(edit state, edit model, edit tx, 0)
+  expect state.notices.all().values().map(notice => notice.version) == [4]
   expect warnings.warned_minutes(state.warnings_of("cards")).size() == 1
-}
-
-// A step under a clock that may stand still, or be set to any time. Its minutes are counted from
-// shortly before January 1970 ended, so that the clock can go back into another month.
-type ClockStep =
-  | enter(Topic, FaultNumber, Gateway, SmallSpan)
-  | remove(Topic, FaultNumber)
-  | release_one(u8)
-  | release_all
-  | reword_one(u8)
-  | set_clock(ClockMinute)
-
-type ClockMinute = Int where 0 <= it <= horizon
-const late_january = 31 * 24 * 60 - horizon / 2
-
-// A fake's ids depend only on its time, so each step is given a millisecond of its own.
-fn tx_at(minute: ClockMinute, step_number: Int) -> Tx {
-  saved_state.fake_tx("olga", minutes.start_of(late_january + minute) + 1ms * step_number)
-}
-
-fn set_entry(edit state: State, topic: Topic, number: Int, entry: Fault?) {
-  edit entries = if topic is :incident { state.faults } else { state.maintenance }
-  if entry is some(fault) { entries.put("{number}", fault) } else { entries.remove("{number}") }
-}
-
-// The drafts that aren't held back for giving a time that hasn't come.
-fn releasable(state: State, clock: Moment) -> List<Pending> {
-  pending(state, ["cards"], state.last_begun(clock), limit: horizon).filter(entry => {
-    entry.is_planned()
-      or entry.draft.periods.all(period => period.span.is_known_at(minutes.containing(clock)))
-  })
-}
-
-// Gives `check` the states before and after each release or rewording, and the clock's time.
-fn play(steps: [ClockStep], check: fn(State, State, Moment)) {
-  var state = new_state(), tx = tx_at(horizon, 0)
-  for at, step in steps {
-    match step {
-      :enter(topic, number, gateway, sample) => {
-        Span { start, end } = sample.span()
-        span = between(late_january + start, min(late_january + end, no_end))
-        if topic is :incident or end < no_end {
-          set_entry(edit state, topic, number, Fault { system: gateway.name, span })
-        }
-      }
-      :remove(topic, number) => set_entry(edit state, topic, number, none)
-      :release_one(choice) => {
-        waiting = releasable(state, tx.now)
-        if waiting.is_empty() { continue }
-        before = copy state
-        _ = release(edit state, edit tx, waiting[choice % waiting.size], none)
-        check(before, state, tx.now)
-      }
-      :release_all => while releasable(state, tx.now).first() is some(chosen) {
-        before = copy state
-        _ = release(edit state, edit tx, chosen, none)
-        check(before, state, tx.now)
-      }
-      :reword_one(choice) => {
-        before = copy state
-        reword_one(edit state, tx.now, choice)
-        check(before, state, tx.now)
-      }
-      :set_clock(minute) => tx = tx_at(minute, at + 1)
-    }
-  }
 }
 
 fn listed_ids(state: State, topic: Topic, payment_type: Str?) -> List<Text> {
@@ -282,9 +280,9 @@ fn listed_ids(state: State, topic: Topic, payment_type: Str?) -> List<Text> {
 }
 
 test "whatever the clock says, what was just saved comes first, and the rest keep their order" (
-  steps: List<ClockStep>,
+  steps: List<Step>,
 ) {
-  play(steps, (before, after, _) => {
+  _ = any_clock.play(steps, (before, after, _) => {
     for topic in Topic.all {
       listed = listed_ids(after, topic, none)
       saved = listed.filter(id => after.notices.get(id) != before.notices.get(id))
@@ -317,9 +315,9 @@ fn counts_in(figure: Figure) -> (Int, Int, Int) {
 }
 
 test "whatever the clock says, a figure that was shown or amended never changes in silence" (
-  steps: List<ClockStep>,
+  steps: List<Step>,
 ) {
-  play(steps, (before, after, clock) => {
+  _ = any_clock.play(steps, (before, after, clock) => {
     for (name, month) in [("1970-01", between(0, 44_640)), ("1970-02", between(44_640, 84_960))] {
       earlier = before.figure_amendments.all().under(("cards", name)).values()
       added = after.figure_amendments.all().under(("cards", name)).values()[earlier.size..]
@@ -340,7 +338,7 @@ test "whatever the clock says, a figure that was shown or amended never changes 
 
 test "a notice is released and reworded under a stored name that a new one couldn't have" {
   name = each("a\u{0}b", "\u{3164}")
-  var state = new_state(), tx = saved_state.fake_tx("olga", minutes.start_of(horizon))
+  var state = new_state(), tx = tx_at(minutes.start_of(horizon))
   state.payment_types.put("cards", PaymentType { name, tracked_from: 0 })
   state.faults.put("0", Fault { system: "north", span: between(0, 5) })
   id = release(edit state, edit tx, pending(state, ["cards"], horizon, limit: 1)[0], none)
