@@ -1,8 +1,9 @@
 // The record of how each release changed the monthly figures.
 import time { YearMonth }
 import server/store
+import ./clocks { has_begun }
 import ./figures { MonthPart, Published, Tally }
-import ./minutes { Minute }
+import ./minutes { Minute, minute_of }
 import ./months
 import ./outages { Status }
 import ./spans { Span }
@@ -35,7 +36,10 @@ spec fn is_accounted_for(
   from: Int,
   clock: Moment,
 ) -> Bool {
-  (month, now) = (counted.month, clock.ms().floor_div(60_000))
+  (month, now) = (counted.month, minute_of(clock))
+
+  // No amendment counts past the minutes that have begun, but a proof can't know that of the
+  // stored ones.
   is_unchanged = every until: Int {
     if (until == now or until == counted.until) and has_begun(before, clock, until) {
       before.tally(id, month, from, until) == after.tally(id, month, from, until)
@@ -51,13 +55,6 @@ spec fn is_accounted_for(
       before.tally(id, month, from, max(now, counted.until)),
       after.tally(id, month, from, max(now, counted.until)),
     )
-}
-
-// Whether the clock or the latest release has reached that minute. No amendment counts any further,
-// but a proof can't know that of the stored ones.
-spec fn has_begun(state: State, clock: Moment, minute: Int) -> Bool {
-  minute <= clock.ms().floor_div(60_000)
-    or if state.last_begun(clock) returns last { minute <= last }
 }
 
 spec fn is_added(
@@ -111,9 +108,9 @@ pub fn record(
   notice_id: Str,
   extent: Span,
   clock: Moment,
-  begun: Minute,
+  last_begun: Minute,
 ) {
-  proved require not has_begun(before, clock, begun + 1)
+  proved require not has_begun(before, clock, last_begun + 1)
   proved require state.notices.row(notice_id) is some(saved)
     and every id: Text, status: Status, minute: Int {
       (id == saved.payment_type and extent.has(minute))
@@ -131,7 +128,7 @@ pub fn record(
   (id, now) = (notice.payment_type, minutes.containing(clock))
   tracked_from = (state.payment_types.get(id) else panic("it has a draft")).tracked_from
   published_after = state.published(id)
-  touched = months.covering(extent.start, min(extent.end, begun))
+  touched = months.covering(extent.start, min(extent.end, last_begun))
   counted = touched.map(month => MonthPart {
     month,
     until: counted_to(state.figure_amendments, id, month, tracked_from),
@@ -181,7 +178,7 @@ pub fn record(
 
   // No other figure has moved, since it has none of the minutes that changed.
   prove every other: Text, month: YearMonth, from: Minute, until: Int {
-    if until <= begun and (other != id or not touched.has(month)) {
+    if until <= last_begun and (other != id or not touched.has(month)) {
       before.tally(other, month, from, until) == state.tally(other, month, from, until)
     }
   }

@@ -53,16 +53,17 @@ pub fn Figure.percent_excluding_planned(self) -> Percent? {
   }.percent_available()
 }
 
-// The figure for the part of `month` that's between `tracked_from` and `now`.
+// The figure for the part of `month` that's between `tracked_from` and `until`.
 pub fn for_month(
   published: Published,
   month: YearMonth,
   tracked_from: Minute,
-  now: Minute,
+  until: Minute,
 ) -> Figure {
-  claim result.tally() == tally_for(published.periods, published.warnings, month, tracked_from, now)
+  claim result.tally()
+    == tally_for(published.periods, published.warnings, month, tracked_from, until)
 
-  for_months(published, [MonthPart { month, until: now }], tracked_from)[0]
+  for_months(published, [MonthPart { month, until: until }], tracked_from)[0]
 }
 
 pub data MonthPart { month: YearMonth, until: Minute }
@@ -122,13 +123,13 @@ pub spec fn tally_for(
   given: [Warning],
   month: YearMonth,
   tracked_from: Int,
-  now: Int,
+  until: Int,
 ) -> Tally {
   Tally.of(
     periods,
     given,
     max(months.start_of(month), tracked_from),
-    min(months.end_of(month), now),
+    min(months.end_of(month), until),
   )
 }
 

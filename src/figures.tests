@@ -11,15 +11,15 @@ test "overlapping periods are counted once, and degraded time is still available
     unavailable(0, 20),
     degraded(40, 50),
   ]
-  figure = for_month(Published { periods }, january, tracked_from: 0, now: 100)
+  figure = for_month(Published { periods }, january, tracked_from: 0, until: 100)
   expect figure == Figure { tracked_minutes: 100, unavailable_minutes: 40, degraded_minutes: 10 }
   expect figure.percent_available() == 60
 }
 
 test "an outage over the end of a month is shared between the two" {
   periods: List<Period> = [unavailable(31 * day - 1, 31 * day + 20)]
-  first = for_month(Published { periods }, january, tracked_from: 0, now: 90 * day)
-  second = for_month(Published { periods }, february, tracked_from: 0, now: 90 * day)
+  first = for_month(Published { periods }, january, tracked_from: 0, until: 90 * day)
+  second = for_month(Published { periods }, february, tracked_from: 0, until: 90 * day)
   expect (first.unavailable_minutes, second.unavailable_minutes) == (1, 20)
   expect (first.tracked_minutes, second.tracked_minutes) == (31 * day, 28 * day)
   expect first.percent_available() == 99.997
@@ -27,7 +27,7 @@ test "an outage over the end of a month is shared between the two" {
 
 test "an ongoing outage counts only from when tracking began until now" {
   figure =
-    for_month(Published { periods: [unavailable(0, no_end)] }, january, tracked_from: 10, now: 25)
+    for_month(Published { periods: [unavailable(0, no_end)] }, january, tracked_from: 10, until: 25)
   expect figure.unavailable_minutes == 15 and figure.percent_available() == 0
 }
 
@@ -41,20 +41,20 @@ test "a minute is planned if it was both unavailable and warned of, and is count
     warnings: [warning(30, 70), warning(20, 35)],
   }
 
-  figure = for_month(published, january, tracked_from: 0, now: 100)
+  figure = for_month(published, january, tracked_from: 0, until: 100)
   expect (figure.unavailable_minutes, figure.planned_minutes) == (30, 20)
   expect figure.percent_available() == 70 and figure.percent_excluding_planned() == 87.5
 }
 
 test "a month that has all been planned downtime has no percentage without that" {
   published = Published { periods: [unavailable(0, no_end)], warnings: [warning(0, 50)] }
-  expect for_month(published, january, tracked_from: 10, now: 50).percent_excluding_planned()
+  expect for_month(published, january, tracked_from: 10, until: 50).percent_excluding_planned()
     is none
-  expect for_month(published, january, tracked_from: 10, now: 51).percent_excluding_planned() == 0
+  expect for_month(published, january, tracked_from: 10, until: 51).percent_excluding_planned() == 0
 }
 
 test "a month that has only just begun has no percentage" {
-  expect for_month(Published { periods: [] }, february, tracked_from: 0, now: 31 * day)
+  expect for_month(Published { periods: [] }, february, tracked_from: 0, until: 31 * day)
       .percent_available()
     is none
 }

@@ -10,6 +10,9 @@ pub type Minute = Int where 0 <= it <= no_end
 // The minute that `moment` falls in.
 pub fn containing(moment: Moment) -> Minute { moment.ms().floor_div(60_000) }
 
+// The same for claims, which may ask it of any moment.
+pub spec fn minute_of(moment: Moment) -> Int { moment.ms().floor_div(60_000) }
+
 pub fn start_of(minute: Minute) -> Moment { Moment.from_seconds(minute * 60) }
 
 // A minute in a request or a reply, as RFC 3339 text.

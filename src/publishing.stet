@@ -5,8 +5,9 @@ import sha256
 import time { YearMonth }
 import server/saved_state { Tx }
 import ./amendments
+import ./clocks
 import ./drafts { Draft, Standing, Topic }
-import ./minutes { Minute }
+import ./minutes { Minute, minute_of }
 import ./outages { Downtime, Period, Status, reports }
 import ./screening { is_clean }
 import ./state {
@@ -39,18 +40,18 @@ pub fn place_in(draft_id: Str) -> Place? {
 }
 
 // It says just what should be told of its extent, and replaces just the notices that speak of that.
-spec fn Pending.is_current(self, state: State, now: Int) -> Bool {
+spec fn Pending.is_current(self, state: State, last_begun: Int) -> Bool {
   state.payment_types.row(@payment_type) is some(row)
     and row.name == @name
-    and @is_true(state, now)
+    and @is_true(state, last_begun)
     and @replaces_its_extent(state)
 }
 
-spec fn Pending.is_true(self, state: State, now: Int) -> Bool {
+spec fn Pending.is_true(self, state: State, last_begun: Int) -> Bool {
   every status: Status, minute: Int {
     reports(@draft.periods, status, minute)
       == (@draft.extent.has(minute)
-        and should_tell(state, @topic, @payment_type, status, minute, now))
+        and should_tell(state, @topic, @payment_type, status, minute, last_begun))
   }
 }
 
@@ -104,12 +105,12 @@ pub fn is_full(page: [Pending], limit: Int) -> Bool {
 pub fn pending(
   state: State,
   payment_types: [Text],
-  now: Minute,
+  last_begun: Minute,
   limit: Size,
   from: Place? = none,
 ) -> List<Pending> {
   claim every entry in result {
-    entry.is_current(state, now) and payment_types.has(entry.payment_type)
+    entry.is_current(state, last_begun) and payment_types.has(entry.payment_type)
   }
 
   claim result.size <= limit and every entry in result { entry.is_from(from) }
@@ -122,7 +123,7 @@ pub fn pending(
   claim every topic: Topic {
     every id in payment_types {
       if timeline.downtime_of(state, topic) returns downtime {
-        if drafts_of(state, topic, id, downtime, now) returns all {
+        if drafts_of(state, topic, id, downtime, last_begun) returns all {
           every entry in all {
             if entry.is_from(from) and not result.has(entry) {
               fill_page(result.size, periods_in(result), limit)
@@ -134,8 +135,8 @@ pub fn pending(
     }
   }
 
-  incidents = newest_on(state, :incident, payment_types, now, limit, from)
-  planned = newest_on(state, :maintenance, payment_types, now, limit, from)
+  incidents = newest_on(state, :incident, payment_types, last_begun, limit, from)
+  planned = newest_on(state, :maintenance, payment_types, last_begun, limit, from)
   newest(newest_of_both(incidents, planned, limit), limit).reversed()
 }
 
@@ -144,16 +145,18 @@ fn newest_on(
   state: State,
   topic: Topic,
   payment_types: [Text],
-  now: Minute,
+  last_begun: Minute,
   limit: Size,
   from: Place?,
 ) -> List<Pending> {
   claim every entry in result {
-    entry.is_current(state, now) and payment_types.has(entry.payment_type) and entry.is_from(from)
+    entry.is_current(state, last_begun)
+      and payment_types.has(entry.payment_type)
+      and entry.is_from(from)
   }
 
   claim every id in payment_types {
-    every entry in drafts_of(state, topic, id, timeline.downtime_of(state, topic), now) {
+    every entry in drafts_of(state, topic, id, timeline.downtime_of(state, topic), last_begun) {
       if entry.is_from(from) { result.has(entry) or entry.is_outnumbered(result, limit) }
     }
   }
@@ -163,18 +166,20 @@ fn newest_on(
   for at, id in payment_types {
     // Only current drafts that were asked for are ever kept.
     invariant every entry in waiting {
-      entry.is_current(state, now) and payment_types.has(entry.payment_type) and entry.is_from(from)
+      entry.is_current(state, last_begun)
+        and payment_types.has(entry.payment_type)
+        and entry.is_from(from)
     }
 
     // A draft is dropped only once there are enough newer ones to fill the page.
     invariant every done in payment_types[..at] {
-      every entry in drafts_of(state, topic, done, downtime, now) {
+      every entry in drafts_of(state, topic, done, downtime, last_begun) {
         if entry.is_from(from) { waiting.has(entry) or entry.is_outnumbered(waiting, limit) }
       }
     }
 
     // Every payment type may have a draft for every fault, which is too many to hold at once.
-    wanted = drafts_of(state, topic, id, downtime, now).filter(entry => entry.is_from(from))
+    wanted = drafts_of(state, topic, id, downtime, last_begun).filter(entry => entry.is_from(from))
     waiting = newest_of_both(waiting, newest(wanted, limit), limit)
   }
 
@@ -264,22 +269,24 @@ fn drafts_of(
   topic: Topic,
   payment_type: Str,
   downtime: Downtime,
-  now: Minute,
+  last_begun: Minute,
 ) -> List<Pending> {
   proved require timeline.is_downtime_of(state, topic, downtime)
   claim every entry in result {
-    entry.topic == topic and entry.payment_type == payment_type and entry.is_current(state, now)
+    entry.topic == topic
+      and entry.payment_type == payment_type
+      and entry.is_current(state, last_begun)
   }
 
   // Each minute that the public hasn't been told the truth about is in a draft.
   claim every status: Status, minute: Int {
-    if is_told_wrongly(state, topic, payment_type, status, minute, now) {
+    if is_told_wrongly(state, topic, payment_type, status, minute, last_begun) {
       any entry in result { entry.draft.extent.has(minute) }
     }
   }
 
   name = (state.payment_types.get(payment_type) else return []).name
-  actual = timeline.periods(state, topic, payment_type, downtime, now)
+  actual = timeline.periods(state, topic, payment_type, downtime, last_begun)
   notices = standing_notices(state, topic, payment_type)
   needed = drafts.needed(actual, notices)
   entries = needed.map(draft => Pending { topic, payment_type, name, draft })
@@ -289,7 +296,7 @@ fn drafts_of(
       and entry.payment_type == payment_type
   }
 
-  prove every entry in entries { entry.is_true(state, now) }
+  prove every entry in entries { entry.is_true(state, last_begun) }
   prove every entry in entries { entry.replaces_its_extent(state) }
   entries
 }
@@ -300,11 +307,11 @@ spec fn is_told_wrongly(
   payment_type: Str,
   status: Status,
   minute: Int,
-  now: Int,
+  last_begun: Int,
 ) -> Bool {
   state.payment_types.row(payment_type) is not none
     and state.tells(topic, payment_type, status, minute)
-      != should_tell(state, topic, payment_type, status, minute, now)
+      != should_tell(state, topic, payment_type, status, minute, last_begun)
 }
 
 fn standing_notices(state: State, topic: Topic, payment_type: Str) -> List<Standing> {
@@ -326,12 +333,12 @@ fn standing_notices(state: State, topic: Topic, payment_type: Str) -> List<Stand
 }
 
 // Fails with 409 if the draft has changed or been released since it was given this id.
-pub fn find(state: State, draft_id: Str, now: Minute) -> Pending {
-  claim if succeeds { result.is_current(state, now) }
+pub fn find(state: State, draft_id: Str, last_begun: Minute) -> Pending {
+  claim if succeeds { result.is_current(state, last_begun) }
 
   place = error.found(place_in(draft_id))
   topic: Topic = if place.2 { :maintenance } else { :incident }
-  waiting = newest_on(state, topic, [place.1], now, limit: 1, from: place)
+  waiting = newest_on(state, topic, [place.1], last_begun, limit: 1, from: place)
   waiting.first_where(entry => entry.id() == draft_id)
     else fail error.conflict("That draft has changed or been released.", code: "stale_draft")
 }
@@ -347,8 +354,6 @@ fn Pending.merger_message(self, internal_names: [Text]) -> Text {
   if is_clean(internal_names, words) { words } else { @name }
 }
 
-spec fn minute_of(moment: Moment) -> Int { moment.ms().floor_div(60_000) }
-
 spec fn Pending.announces(self, payment_type: Str, minute: Int) -> Bool {
   @topic is :maintenance and @payment_type == payment_type and @draft.extent.has(minute)
 }
@@ -360,7 +365,7 @@ spec fn incident_notice(state: State, id: Str) -> Notice? {
 // Publishes a draft, with any message that was `sent`, and returns its notice's id. The earliest of
 // the notices that it replaces is amended, and any others are merged into that one.
 pub fn release(edit state: State, edit tx: Tx, chosen: Pending, sent: Str?) -> Text {
-  proved require chosen.is_current(state, minute_of(state.announcing_time(tx.now)))
+  proved require chosen.is_current(state, minute_of(clocks.reached(state, tx.now)))
 
   // It's refused just when its words don't pass the screen, a notice gives a time that hasn't come,
   // or the officer says "unavailable" and the draft doesn't.
@@ -398,7 +403,7 @@ pub fn release(edit state: State, edit tx: Tx, chosen: Pending, sent: Str?) -> T
                 id,
                 status,
                 minute,
-                minute_of((old state).announcing_time(old tx.now)),
+                minute_of(clocks.reached(old state, old tx.now)),
               )
             } else {
               (old state).tells(topic, id, status, minute)
@@ -414,7 +419,7 @@ pub fn release(edit state: State, edit tx: Tx, chosen: Pending, sent: Str?) -> T
         == if chosen.announces(id, minute) {
           reports(chosen.draft.periods, :unavailable, minute)
             and ((old state).warns(id, minute)
-              or is_48_hours_before((old state).announcing_time(old tx.now), minute))
+              or is_48_hours_before(clocks.reached(old state, old tx.now), minute))
         } else {
           (old state).warns(id, minute)
         }
@@ -462,8 +467,8 @@ pub fn release(edit state: State, edit tx: Tx, chosen: Pending, sent: Str?) -> T
 
   id = draft.replaces.first()?.id else tx.new_id()
   if draft.replaces.is_empty() and state.notices.has(id) { panic("a new id is never in use") }
-  announcing_time = state.announcing_time(tx.now)
-  released_at = if topic is :maintenance { announcing_time } else { tx.now }
+  spec reached = clocks.reached(state, tx.now)
+  released_at = clocks.release_date(state, topic, tx.now)
   notice = Notice {
     topic,
     payment_type,
@@ -487,26 +492,26 @@ pub fn release(edit state: State, edit tx: Tx, chosen: Pending, sent: Str?) -> T
   }
 
   spec before = state
-  begun = state.last_begun(tx.now)
+  last_begun = clocks.last_begun(state, tx.now)
   published_before = state.published(payment_type)
   save_notices(edit state, id, notice, draft.replaces, merger_message)
-  proof tells_after_saving(before, state, chosen, id, notice, merger_message, begun)
-  proof warns_after_saving(before, state, chosen, id, notice, merger_message, begun)
+  proof tells_after_saving(before, state, chosen, id, notice, merger_message, last_begun)
+  proof warns_after_saving(before, state, chosen, id, notice, merger_message, last_begun)
 
   prove every minute: Int {
-    (minute <= begun or minute * 60_000_000 > tx.now.micros())
-      and (minute > begun or not is_48_hours_before(announcing_time, minute))
+    (minute <= last_begun or minute * 60_000_000 > tx.now.micros())
+      and (minute > last_begun or not is_48_hours_before(reached, minute))
   }
 
   prove every other: Text, status: Status, minute: Int {
-    if minute <= begun {
+    if minute <= last_begun {
       state.tells(:maintenance, other, status, minute)
         == before.tells(:maintenance, other, status, minute)
     }
   }
 
   prove every other: Text, minute: Int {
-    if minute <= begun { state.warns(other, minute) == before.warns(other, minute) }
+    if minute <= last_begun { state.warns(other, minute) == before.warns(other, minute) }
   }
 
   // An announcement changes only minutes that haven't begun, and no figure has any of those.
@@ -518,10 +523,10 @@ pub fn release(edit state: State, edit tx: Tx, chosen: Pending, sent: Str?) -> T
       id,
       draft.extent,
       tx.now,
-      begun,
+      last_begun,
     )
   } else {
-    proof amendments.figures_stay(before, state, begun)
+    proof amendments.figures_stay(before, state, last_begun)
   }
 
   id
@@ -607,9 +612,9 @@ proof fn tells_after_saving(
   id: Str,
   notice: Notice,
   merger_message: Str,
-  now: Int,
+  last_begun: Int,
 ) {
-  require chosen.is_current(before, now),
+  require chosen.is_current(before, last_begun),
     are_saved(before, after, id, notice, chosen.draft.replaces, merger_message)
   require notice.is_about(chosen.topic, chosen.payment_type)
     and notice.periods == chosen.draft.periods
@@ -619,7 +624,7 @@ proof fn tells_after_saving(
       == if topic == chosen.topic
           and payment_type == chosen.payment_type
           and chosen.draft.extent.has(minute) {
-            should_tell(before, topic, payment_type, status, minute, now)
+            should_tell(before, topic, payment_type, status, minute, last_begun)
           } else {
             before.tells(topic, payment_type, status, minute)
           }
@@ -633,9 +638,9 @@ proof fn warns_after_saving(
   id: Str,
   notice: Notice,
   merger_message: Str,
-  now: Int,
+  last_begun: Int,
 ) {
-  require chosen.is_current(before, now),
+  require chosen.is_current(before, last_begun),
     are_saved(before, after, id, notice, chosen.draft.replaces, merger_message)
   require notice.is_about(chosen.topic, chosen.payment_type)
     and notice.periods == chosen.draft.periods

@@ -137,7 +137,7 @@ fn set_entry(edit state: State, topic: Topic, number: Int, entry: Fault?) {
 }
 
 fn waiting_at(state: State, clock: Moment) -> List<Pending> {
-  pending(state, ["cards"], state.last_begun(clock), limit: 2 * horizon)
+  pending(state, ["cards"], clocks.last_begun(state, clock), limit: 2 * horizon)
 }
 
 // Returns false if there was no draft, other than those that give a time that hasn't come.
@@ -148,7 +148,7 @@ fn Setting.release_one(self, edit state: State, edit tx: Tx, choice: Int) -> Boo
   })
 
   if ready.is_empty() { return false }
-  chosen = find(state, ready[choice % ready.size].id(), state.last_begun(tx.now))
+  chosen = find(state, ready[choice % ready.size].id(), clocks.last_begun(state, tx.now))
   _ = release(edit state, edit tx, chosen, @message)
 
   // A release settles its own draft, and leaves the others as they were.

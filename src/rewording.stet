@@ -2,6 +2,7 @@
 import error
 import time { YearMonth }
 import ./amendments
+import ./clocks
 import ./drafts { Kind, Topic }
 import ./minutes { Minute }
 import ./outages { Status }
@@ -13,7 +14,7 @@ import ./state {
 import ./wording
 
 // Saves `message` as the next version of the one that the officer read, unless it has those words.
-pub fn reword(edit state: State, topic: Topic, id: Str, version: Int, message: Str, now: Moment) {
+pub fn reword(edit state: State, topic: Topic, id: Str, version: Int, message: Str, clock: Moment) {
   // It follows only the version that was read. Beyond that, only new words are ever refused.
   claim succeeds
     == ((old state).notices.row(id) is some(seen)
@@ -27,7 +28,7 @@ pub fn reword(edit state: State, topic: Topic, id: Str, version: Int, message: S
       and saved.version == version + 1
       and saved.message == message
       and (old state).payment_types.row(seen.payment_type)?.name == saved.name
-      and saved.released_at >= now
+      and saved.released_at >= clock
       and saved.kind == match seen.kind {
         :withdrawal | :merger => seen.kind
         :original | :amendment | :rewording => Kind.rewording
@@ -65,8 +66,8 @@ pub fn reword(edit state: State, topic: Topic, id: Str, version: Int, message: S
   claim adds_no_contradiction(old state, state)
   claim overstates_nothing(old state, state)
   claim mergers_state_nothing(old state, state)
-  claim excuses_nothing_afterwards(old state, state, now)
-  claim amendments.are_complete(old state, state, now)
+  claim excuses_nothing_afterwards(old state, state, clock)
+  claim amendments.are_complete(old state, state, clock)
 
   latest = error.found(state.notices.get(id))
   if latest.topic != topic { fail error.not_found() }
@@ -96,7 +97,7 @@ pub fn reword(edit state: State, topic: Topic, id: Str, version: Int, message: S
     ..latest,
     name,
     kind,
-    released_at: state.rewording_time(now),
+    released_at: clocks.rewording_date(state, clock),
     message,
     times_reworded: latest.times_reworded + 1,
   })

@@ -211,28 +211,29 @@ spec fn State.told_warnings(self, payment_type: Str) -> [Warning] {
     .map(row => Warning { periods: row.1.periods, in_time: row.1.in_time })
 }
 
-// What a payment type's notices and announcements add up to, for the tracked part of a month.
+// What a payment type's notices and announcements add up to, for the part of a month that's between
+// `tracked_from` and `until`.
 pub spec fn State.tally(
   self,
   payment_type: Str,
   month: YearMonth,
   tracked_from: Int,
-  now: Int,
+  until: Int,
 ) -> Tally {
   figures.tally_for(
     @told_periods(payment_type),
     @told_warnings(payment_type),
     month,
     tracked_from,
-    now,
+    until,
   )
 }
 
 // Whether `published` gives each month the figure that the stored notices and announcements do.
 pub spec fn State.adds_up_as(self, payment_type: Str, published: Published) -> Bool {
-  every month: YearMonth, tracked_from: Minute, now: Minute {
-    figures.tally_for(published.periods, published.warnings, month, tracked_from, now)
-      == @tally(payment_type, month, tracked_from, now)
+  every month: YearMonth, tracked_from: Minute, until: Minute {
+    figures.tally_for(published.periods, published.warnings, month, tracked_from, until)
+      == @tally(payment_type, month, tracked_from, until)
   }
 }
 
@@ -272,46 +273,6 @@ pub fn State.warnings_of(self, payment_type: Str) -> List<Warning> {
 
   @notices_of(:maintenance, payment_type)
     .map(((_, notice)) => Warning { periods: notice.periods, in_time: notice.in_time })
-}
-
-// The latest time that any version of a notice or an announcement is dated.
-fn State.latest_release(self) -> Moment {
-  var latest = Moment.epoch()
-  for topic in Topic.all {
-    for row in @notices.all_by(it => it.released_at).under(topic.name).reversed().limit(1) {
-      latest = max(latest, row.value().released_at)
-    }
-  }
-
-  // The latest release may since have been replaced by one under the earlier clock.
-  for row in @earlier_versions.all_by(it => it.released_at).reversed().limit(1) {
-    latest = max(latest, row.value().released_at)
-  }
-
-  latest
-}
-
-// The time that announcements go by. It's the clock's, unless that has been set back to before a
-// release, which would let downtime that's already public be announced and excused.
-pub fn State.announcing_time(self, clock: Moment) -> Moment {
-  claim result >= clock
-
-  max(clock, @latest_release().round_down(1ms))
-}
-
-// The last minute that it's too late to announce.
-pub fn State.last_begun(self, clock: Moment) -> Minute {
-  minutes.containing(@announcing_time(clock))
-}
-
-// The time that a rewording is dated. It follows the latest release even if the clock doesn't. It
-// stays within that millisecond, so announcements go by the same time.
-pub fn State.rewording_time(self, clock: Moment) -> Moment {
-  claim result >= @announcing_time(clock) and result.ms() == @announcing_time(clock).ms()
-
-  latest = @latest_release()
-  next = latest + 1us
-  max(clock, if next.ms() == latest.ms() { next } else { latest })
 }
 
 fn State.top_position(self, topic: Topic) -> Int {
@@ -526,16 +487,18 @@ pub spec fn new_notices_are_fit(before: State, after: State) -> Bool {
 
 // A minute comes to be warned of only while it's at least 48 hours away. Once it has begun, neither
 // that nor what was announced of it can change.
-pub spec fn excuses_nothing_afterwards(before: State, after: State, now: Moment) -> Bool {
+pub spec fn excuses_nothing_afterwards(before: State, after: State, clock: Moment) -> Bool {
   opaque
 
   claim if identical(before.notices, after.notices) { result }
 
   (every id: Text, minute: Int {
-    if after.warns(id, minute) and not before.warns(id, minute) { is_48_hours_before(now, minute) }
+    if after.warns(id, minute) and not before.warns(id, minute) {
+      is_48_hours_before(clock, minute)
+    }
   })
     and every id: Text, status: Status, minute: Int {
-      if minute * 60_000_000 <= now.micros() {
+      if minute * 60_000_000 <= clock.micros() {
         after.warns(id, minute) == before.warns(id, minute)
           and after.tells(:maintenance, id, status, minute)
             == before.tells(:maintenance, id, status, minute)

@@ -6,7 +6,7 @@ import ./samples { between, degraded }
 
 const amendment_key: AmendmentKey = ("cards", "2027-01", 1)
 
-fn notice_saying(message: Str) -> Notice {
+pub fn notice_saying(message: Str) -> Notice {
   Notice {
     payment_type: "cards",
     name: "Cards",
@@ -141,17 +141,6 @@ test "a rewording may repeat a time that hasn't come, but can't give a new one" 
   notice = Notice { ..told, message: "Sorry", periods: [degraded(5, end)], times_reworded }
   expect is_allowed(:officer, state => state.add_version("m", notice), before)
     == (end == 11 and times_reworded == 1)
-}
-
-test "a rewording is dated just after the latest release, but never in a later millisecond" {
-  var state = sample_state()
-  released_at = minutes.start_of(10) - 2us
-  state.add_version("m", Notice { ..notice_saying("Slow"), released_at })
-  expect state.rewording_time(minutes.start_of(11)) == minutes.start_of(11)
-  expect state.rewording_time(each(released_at, Moment.epoch())) == released_at + 1us
-
-  state.add_version("m", Notice { ..notice_saying("Slow"), released_at: released_at + 1us })
-  expect state.rewording_time(Moment.epoch()) == released_at + 1us
 }
 
 fn announcement_saying(message: Str) -> Notice {

@@ -63,9 +63,9 @@ pub spec fn should_tell(
   payment_type: Str,
   status: Status,
   minute: Int,
-  now: Int,
+  last_begun: Int,
 ) -> Bool {
-  if topic is :maintenance and minute <= now {
+  if topic is :maintenance and minute <= last_begun {
     state.tells(topic, payment_type, status, minute)
   } else {
     implies(state, topic, payment_type, status, minute)
@@ -92,12 +92,13 @@ pub fn periods(
   topic: Topic,
   payment_type: Str,
   downtime: Downtime,
-  now: Minute,
+  last_begun: Minute,
 ) -> List<Period> {
   proved require is_downtime_of(state, topic, downtime)
   claim are_in_order(result)
   claim every status: Status, minute: Int {
-    reports(result, status, minute) == should_tell(state, topic, payment_type, status, minute, now)
+    reports(result, status, minute)
+      == should_tell(state, topic, payment_type, status, minute, last_begun)
   }
 
   derived = outages_of(state, topic, payment_type, downtime)
@@ -107,23 +108,27 @@ pub fn periods(
       announced = state.announced_periods(payment_type)
       Outages {
         unavailable: switch_after(
-          now,
+          last_begun,
           outages.minutes_with(announced, :unavailable),
           derived.unavailable,
         ),
-        degraded: switch_after(now, outages.minutes_with(announced, :degraded), derived.degraded),
+        degraded: switch_after(
+          last_begun,
+          outages.minutes_with(announced, :degraded),
+          derived.degraded,
+        ),
       }.periods()
     }
   }
 }
 
-// The minutes of `earlier` up to and including `now`, and then those of `later`.
-fn switch_after(now: Minute, earlier: MinuteSet, later: MinuteSet) -> MinuteSet {
+// The minutes of `earlier` up to and including `last_begun`, and then those of `later`.
+fn switch_after(last_begun: Minute, earlier: MinuteSet, later: MinuteSet) -> MinuteSet {
   claim every minute: Int {
-    result.has(minute) == if minute <= now { earlier.has(minute) } else { later.has(minute) }
+    result.has(minute) == if minute <= last_begun { earlier.has(minute) } else { later.has(minute) }
   }
 
-  begun = MinuteSet.of([Span { start: 0, end: now + 1 }])
+  begun = MinuteSet.of([Span { start: 0, end: last_begun + 1 }])
   earlier.intersection(begun).union(later.without(begun))
 }
 

@@ -27,15 +27,15 @@ pub fn warned_minutes(warnings: [Warning]) -> MinuteSet {
   }))
 }
 
-// The minutes of `extent` that a version which is released now is in time for: those that the
-// `standing` ones have warned of, and those that are still 48 hours away.
-pub fn in_time(standing: [Warning], extent: Span, now: Moment) -> MinuteSet {
+// The minutes of `extent` that a version which is dated `released_at` is in time for: those that
+// the `standing` ones have warned of, and those that are still 48 hours away.
+pub fn in_time(standing: [Warning], extent: Span, released_at: Moment) -> MinuteSet {
   claim every minute: Int {
     result.has(minute)
       == (extent.has(minute)
-        and (are_given_of(standing, minute) or is_48_hours_before(now, minute)))
+        and (are_given_of(standing, minute) or is_48_hours_before(released_at, minute)))
   }
 
-  far_off = Span { start: now.micros().ceil_div(60_000_000) + 48 * 60, end: no_end }
+  far_off = Span { start: released_at.micros().ceil_div(60_000_000) + 48 * 60, end: no_end }
   warned_minutes(standing).union(MinuteSet.of([far_off])).within(extent)
 }

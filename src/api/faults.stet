@@ -62,11 +62,11 @@ fn FaultForm.of(fault: Fault) -> FaultForm {
   }
 }
 
-fn FaultForm.checked(self, state: State, now: Moment) -> Fault {
+fn FaultForm.checked(self, state: State, clock: Moment) -> Fault {
   if not state.systems.has(@system) { fail refusals.unknown_system() }
   (start, end) = (@start.minute, @end?.minute else no_end)
   error.check(start < end, "A fault has to end after it starts.", code: "bad_order")
-  has_happened = (@end else @start).minute <= minutes.containing(now)
+  has_happened = (@end else @start).minute <= minutes.containing(clock)
   error.check(has_happened, "A fault can't start or end in the future.", code: "in_future")
   Fault { system: @system, span: Span { start, end } }
 }

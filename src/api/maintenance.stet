@@ -39,11 +39,11 @@ fn WorkForm.of(work: Fault) -> WorkForm {
   }
 }
 
-fn WorkForm.checked(self, state: State, now: Moment) -> Fault {
+fn WorkForm.checked(self, state: State, clock: Moment) -> Fault {
   if not state.systems.has(@system) { fail refusals.unknown_system() }
   (start, end) = (@start.minute, @end.minute)
   error.check(start < end, "Planned work has to end after it starts.", code: "bad_order")
-  time_left = minutes.start_of(end) - now
+  time_left = minutes.start_of(end) - clock
   error.check(time_left > 0s, "Planned work has to end in the future.", code: "in_past")
   error.check(time_left <= 24h * 366, "Planned work has to end within 366 days.", code: "too_far")
   Fault { system: @system, span: Span { start, end } }

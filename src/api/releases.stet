@@ -4,6 +4,7 @@ import json { Json }
 import server/http { Request, Response }
 import server/verbs { Verbs }
 import /src/access { Officer, Reviewer }
+import /src/clocks
 import /src/drafts { Kind, Topic }
 import /src/publishing { Pending }
 import /src/readable { is_readable }
@@ -67,7 +68,8 @@ fn list(_: Reviewer, request: Request, wanted: Wanted) -> DraftPage {
     ids = state.payment_types.all()
       .keys()
       .filter(id => wanted.payment_type is none or wanted.payment_type == id)
-    waiting = publishing.pending(state, ids, state.last_begun(clock), wanted.limit + 1, from)
+    waiting =
+      publishing.pending(state, ids, clocks.last_begun(state, clock), wanted.limit + 1, from)
 
     // The last draft of a full page is kept back, to begin the next.
     shown = waiting.size - Int(publishing.is_full(waiting, wanted.limit + 1))
@@ -84,7 +86,7 @@ data ReleaseForm is Json { message: Message? }
 
 fn release(officer: Officer, request: Request, id: Str, form: ReleaseForm) -> Response {
   database.write(request, officer.caller, (state, tx) => {
-    pending = publishing.find(state, id, state.last_begun(tx.now))
+    pending = publishing.find(state, id, clocks.last_begun(state, tx.now))
     notice_id = publishing.release(edit state, edit tx, pending, form.message)
     notice = state.notices.get(notice_id) else panic("it has just been saved")
     http.json_of(201, NoticeView.of(notice_id, notice))
