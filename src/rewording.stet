@@ -69,8 +69,7 @@ pub fn reword(edit state: State, topic: Topic, id: Str, version: Int, message: S
   claim excuses_nothing_afterwards(old state, state, clock)
   claim amendments.are_complete(old state, state, clock)
 
-  latest = error.found(state.notices.get(id))
-  if latest.topic != topic { fail error.not_found() }
+  latest = error.found(state.find_notice(topic, id))
   if latest.version != version {
     fail error.conflict("That isn't the latest version. Read it again.", code: "stale_version")
   }

@@ -96,9 +96,7 @@ fn show_announcement(_: Anyone, request: Request, id: Str) -> NoticeView {
 pub fn latest_view(state: State, topic: Topic, id: Str) -> NoticeView {
   claim succeeds == (state.notices.row(id) is some(current) and current.topic == topic)
 
-  latest = error.found(state.notices.get(id))
-  if latest.topic != topic { fail error.not_found() }
-  NoticeView.of(id, latest)
+  NoticeView.of(id, error.found(state.find_notice(topic, id)))
 }
 
 fn show_version(_: Anyone, request: Request, id: Str, version: Int) -> NoticeView {
@@ -121,8 +119,7 @@ pub fn version_view(state: State, topic: Topic, id: Str, version: Int) -> Notice
     state.notices.row(id) is some(current) and current.topic == topic
   }
 
-  latest = error.found(state.notices.get(id))
-  if latest.topic != topic { fail error.not_found() }
+  latest = error.found(state.find_notice(topic, id))
   if version == latest.version { return NoticeView.of(id, latest) }
   NoticeView.of(id, error.found(state.earlier_versions.get((id, version))))
 }

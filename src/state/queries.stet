@@ -77,6 +77,12 @@ pub spec fn Notice.is_about(self, topic: Topic, payment_type: Str) -> Bool {
   @topic == topic and @payment_type == payment_type
 }
 
+// The latest version under `id`, unless that's on the other topic.
+pub fn State.find_notice(self, topic: Topic, id: Str) -> Notice? {
+  latest = try @notices.get(id)
+  if latest.topic == topic { latest } else { none }
+}
+
 // The latest version of each of a payment type's notices on a topic, with its id.
 pub fn State.notices_of(self, topic: Topic, payment_type: Str) -> List<(Text, Notice)> {
   claim every (id, notice) in result {
