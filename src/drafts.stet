@@ -12,7 +12,8 @@ pub data Standing { id: Text, version: Int, periods: List<Period> }
   }
 
 // What the public should be told of the time in `extent`, in place of the notices that cover it
-// now. It takes in all of those at once, so two notices never speak of the same minute.
+// now. It takes in all of those at once, so two notices never speak of the same minute. Before you
+// change this or Standing, read about `Pending.id`.
 pub data Draft { extent: Span, periods: List<Period>, replaces: List<Standing> }
 
 // What a notice is about. One about planned maintenance is an announcement, and is never drafted,

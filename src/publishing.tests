@@ -137,7 +137,7 @@ fn set_entry(edit state: State, topic: Topic, number: Int, entry: Fault?) {
 }
 
 fn waiting_at(state: State, clock: Moment) -> List<Pending> {
-  pending(state, ["cards"], clocks.last_begun(state, clock), limit: 2 * horizon)
+  pending.page(state, ["cards"], clocks.last_begun(state, clock), limit: 2 * horizon)
 }
 
 // Returns false if there was no draft, other than those that give a time that hasn't come.
@@ -148,7 +148,7 @@ fn Setting.release_one(self, edit state: State, edit tx: Tx, choice: Int) -> Boo
   })
 
   if ready.is_empty() { return false }
-  chosen = find(state, ready[choice % ready.size].id(), clocks.last_begun(state, tx.now))
+  chosen = pending.find(state, ready[choice % ready.size].id(), clocks.last_begun(state, tx.now))
   _ = release(edit state, edit tx, chosen, @message)
 
   // A release settles its own draft, and leaves the others as they were.
@@ -341,7 +341,7 @@ test "a notice is released and reworded under a stored name that a new one could
   var state = new_state(), tx = tx_at(minutes.start_of(horizon))
   state.payment_types.put("cards", PaymentType { name, tracked_from: 0 })
   state.faults.put("0", Fault { system: "north", span: between(0, 5) })
-  id = release(edit state, edit tx, pending(state, ["cards"], horizon, limit: 1)[0], none)
+  id = release(edit state, edit tx, pending.page(state, ["cards"], horizon, limit: 1)[0], none)
   reword_one(edit state, tx.now, 0)
   expect state.notices.get(id)?.name == name
 }

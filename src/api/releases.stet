@@ -6,7 +6,8 @@ import server/verbs { Verbs }
 import /src/access { Officer, Reviewer }
 import /src/clocks
 import /src/drafts { Kind, Topic }
-import /src/publishing { Pending }
+import /src/pending { Pending }
+import /src/publishing
 import /src/readable { is_readable }
 import /src/rewording
 import /src/state { database }
@@ -43,13 +44,13 @@ data DraftView {
 data DraftPage { drafts: List<DraftView>, next: Text? }
 DraftPage is Json { writes_null = true }
 
-fn view_of(pending: Pending) -> DraftView {
-  Pending { topic, payment_type, name, draft } = pending
+fn view_of(entry: Pending) -> DraftView {
+  Pending { topic, payment_type, name, draft } = entry
   DraftView {
-    id: pending.id(),
+    id: entry.id(),
     payment_type,
     name,
-    planned: pending.is_planned(),
+    planned: entry.is_planned(),
     kind: draft.kind(),
     replaces: draft.replaces.map(notice => notice.id),
     message: wording.message(topic, name, draft.periods),
@@ -61,18 +62,17 @@ data Wanted is http.Query { payment_type: Text?, from: Text?, limit: PageSize = 
 
 fn list(_: Reviewer, request: Request, wanted: Wanted) -> DraftPage {
   from = wanted.from.map(
-    cursor => error.check_field("from", publishing.place_in(cursor), "must be a page's `next`")
+    cursor => error.check_field("from", pending.place_in(cursor), "must be a page's `next`")
   )
   clock = Clock.now()
   database.read(request, state => {
     ids = state.payment_types.all()
       .keys()
       .filter(id => wanted.payment_type is none or wanted.payment_type == id)
-    waiting =
-      publishing.pending(state, ids, clocks.last_begun(state, clock), wanted.limit + 1, from)
+    waiting = pending.page(state, ids, clocks.last_begun(state, clock), wanted.limit + 1, from)
 
     // The last draft of a full page is kept back, to begin the next.
-    shown = waiting.size - Int(publishing.is_full(waiting, wanted.limit + 1))
+    shown = waiting.size - Int(pending.is_full(waiting, wanted.limit + 1))
     DraftPage { drafts: waiting[..shown].map(view_of), next: waiting.get(shown)?.id() }
   })
 }
@@ -86,8 +86,8 @@ data ReleaseForm is Json { message: Message? }
 
 fn release(officer: Officer, request: Request, id: Str, form: ReleaseForm) -> Response {
   database.write(request, officer.caller, (state, tx) => {
-    pending = publishing.find(state, id, clocks.last_begun(state, tx.now))
-    notice_id = publishing.release(edit state, edit tx, pending, form.message)
+    chosen = pending.find(state, id, clocks.last_begun(state, tx.now))
+    notice_id = publishing.release(edit state, edit tx, chosen, form.message)
     notice = state.notices.get(notice_id) else panic("it has just been saved")
     http.json_of(201, NoticeView.of(notice_id, notice))
   })
