@@ -14,6 +14,7 @@ import ./state {
   mergers_state_nothing, new_notices_are_fit, overstates_nothing,
 }
 import ./timeline { should_tell }
+import ./vetting
 import ./warnings { is_48_hours_before }
 import ./wording
 
@@ -117,9 +118,7 @@ pub fn release(edit state: State, edit tx: Tx, chosen: Pending, sent: Str?) -> T
   Pending { topic, payment_type, name, draft } = chosen
   message = message_for(chosen, sent)
   internal_names = state.internal_names()
-  screening.check_public(internal_names, message)
-  screening.check_public(internal_names, name)
-  screening.check_public(internal_names, payment_type)
+  vetting.screen(internal_names, message, name, payment_type)
 
   // The store refuses this too, but only at the end, and it has to come before `not_unavailable`.
   now = minutes.containing(tx.now)
@@ -127,11 +126,11 @@ pub fn release(edit state: State, edit tx: Tx, chosen: Pending, sent: Str?) -> T
     fail error.conflict("{future_time_message}")
   }
 
-  if sent is some(text) and wording.overstates(text, draft.periods) {
-    fail error.new(
-      422,
+  if sent is some(text) {
+    vetting.check_not_overstated(
+      text,
+      draft.periods,
       "The draft has no unavailable period. Reword the message without \"unavailable\", or send none.",
-      code: "not_unavailable",
     )
   }
 

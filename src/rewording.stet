@@ -11,7 +11,7 @@ import ./state {
   Notice, State, adds_no_contradiction, excuses_nothing_afterwards, mergers_state_nothing,
   new_notices_are_fit, overstates_nothing,
 }
-import ./wording
+import ./vetting
 
 // Saves `message` as the next version of the one that the officer read, unless it has those words.
 pub fn reword(edit state: State, topic: Topic, id: Str, version: Int, message: Str, clock: Moment) {
@@ -77,18 +77,12 @@ pub fn reword(edit state: State, topic: Topic, id: Str, version: Int, message: S
   if latest.message == message { return }
 
   name = (state.payment_types.get(latest.payment_type) else panic("it has a notice")).name
-  internal_names = state.internal_names()
-  screening.check_public(internal_names, message)
-  screening.check_public(internal_names, name)
-  screening.check_public(internal_names, latest.payment_type)
-
-  if wording.overstates(message, latest.periods) {
-    fail error.new(
-      422,
-      "It has no unavailable period. Reword the message without \"unavailable\".",
-      code: "not_unavailable",
-    )
-  }
+  vetting.screen(state.internal_names(), message, name, latest.payment_type)
+  vetting.check_not_overstated(
+    message,
+    latest.periods,
+    "It has no unavailable period. Reword the message without \"unavailable\".",
+  )
 
   kind: Kind = if latest.kind is :withdrawal | :merger { latest.kind } else { :rewording }
   spec before = state
