@@ -2,7 +2,7 @@
 import time { YearMonth }
 import server/store
 import ./clocks { has_begun }
-import ./figures { MonthPart, Published, Tally }
+import ./figures { Counter, Figure, Published, Tally }
 import ./minutes { Minute, minute_of }
 import ./months
 import ./outages { Status }
@@ -10,6 +10,9 @@ import ./spans { Span }
 import ./state { AmendmentKey, FigureAmendment, State }
 
 type Amendments = store.Table<AmendmentKey, FigureAmendment>
+
+// A month, and the minute that its last amendment counted up to.
+data MonthPart { month: YearMonth, until: Minute }
 
 // A month has a new amendment if its figure differs between the two states, up to the clock or as
 // far as its last amendment counted. The new one counts to the later of those, on both sides.
@@ -67,7 +70,7 @@ spec fn is_added(
 ) -> Bool {
   any key: AmendmentKey {
     key.0 == payment_type
-      and key.1 == name_of(month)
+      and key.1 == month_key(month)
       and earlier.row(key) is none
       and later.row(key) is some(amendment)
       and amendment.before.tally() == before
@@ -77,12 +80,13 @@ spec fn is_added(
 
 // The minute that a month's last amendment counted up to, or 0 if it has none.
 fn counted_to(amendments: Amendments, id: Str, month: YearMonth, tracked_from: Minute) -> Minute {
-  number = amendments.count_under((id, name_of(month)))
-  last = amendments.get((id, name_of(month), number)) else return 0
+  number = amendments.count_under((id, month_key(month)))
+  last = amendments.get((id, month_key(month), number)) else return 0
   max(months.span_of(month).start, tracked_from) + last.after.tracked_minutes
 }
 
-fn name_of(month: YearMonth) -> Text { "{month}" }
+// How a month is written in an AmendmentKey, as in "2027-01".
+pub fn month_key(month: YearMonth) -> Text { "{month}" }
 
 // A figure has only minutes that are over, so a change to the warnings of later ones can't move it.
 pub proof fn figures_stay(before: State, after: State, end: Int) {
@@ -127,59 +131,89 @@ pub fn record(
   notice = state.notices.get(notice_id) else panic("it has just been saved")
   (id, now) = (notice.payment_type, minutes.containing(clock))
   tracked_from = (state.payment_types.get(id) else panic("it has a draft")).tracked_from
-  published_after = state.published(id)
-  touched = months.covering(extent.start, min(extent.end, last_begun))
-  counted = touched.map(month => MonthPart {
+  change = Change {
+    before: Counter.of(published_before),
+    after: Counter.of(state.published(id)),
+    tracked_from,
+  }
+
+  touched = months.covering(extent.start, min(extent.end, last_begun)).map(month => MonthPart {
     month,
     until: counted_to(state.figure_amendments, id, month, tracked_from),
   })
 
-  // A month is compared both up to the clock and as far as it was last counted, and is amended as
-  // of the later of those.
-  shorter = counted.map(part => MonthPart { ..part, until: min(now, part.until) })
-  longer = counted.map(part => MonthPart { ..part, until: max(now, part.until) })
-  shorter_before = figures.for_months(published_before, shorter, tracked_from)
-  shorter_after = figures.for_months(published_after, shorter, tracked_from)
-  figures_before = figures.for_months(published_before, longer, tracked_from)
-  figures_after = figures.for_months(published_after, longer, tracked_from)
-  for at, month in touched {
+  for at, counted in touched {
     invariant every key: AmendmentKey {
       if state.figure_amendments.row(key) is none { before.figure_amendments.row(key) is none }
     }
 
-    invariant every done in 0..at {
-      (figures_before[done] == figures_after[done] and shorter_before[done] == shorter_after[done])
-        or is_added(
-          before.figure_amendments,
-          state.figure_amendments,
-          id,
-          touched[done],
-          figures_before[done].tally(),
-          figures_after[done].tally(),
-        )
+    invariant every done in touched[..at] {
+      change.is_recorded(before.figure_amendments, state.figure_amendments, id, done, now)
     }
 
-    amendment = FigureAmendment {
+    (was, became) = change.amendment_of(counted, now) else continue
+    month = month_key(counted.month)
+    number = state.figure_amendments.count_under((id, month)) + 1
+    state.figure_amendments.insert((id, month, number), FigureAmendment {
       amended_at: notice.released_at,
       notice: notice_id,
       version: notice.version,
-      before: figures_before[at],
-      after: figures_after[at],
-    }
-
-    if amendment.before == amendment.after and shorter_before[at] == shorter_after[at] { continue }
-    number = state.figure_amendments.count_under((id, name_of(month))) + 1
-    state.figure_amendments.insert((id, name_of(month), number), amendment)
+      before: was,
+      after: became,
+    })
   }
 
-  prove every at in 0..touched.size {
-    is_accounted_for(before, state, id, counted[at], tracked_from, clock)
+  prove every counted in touched {
+    is_accounted_for(before, state, id, counted, tracked_from, clock)
   }
 
   // No other figure has moved, since it has none of the minutes that changed.
   prove every other: Text, month: YearMonth, from: Minute, until: Int {
-    if until <= last_begun and (other != id or not touched.has(month)) {
+    if until <= last_begun and (other != id or not touched.any(counted => counted.month == month)) {
       before.tally(other, month, from, until) == state.tally(other, month, from, until)
     }
   }
+}
+
+// What a payment type's figures count, on each side of a release.
+data Change { before: Counter, after: Counter, tracked_from: Minute }
+
+// A month's figure before and after the change, if it needs an amendment. The public may have seen
+// that figure counted to two times: to the clock, and as far as its last amendment went. It needs
+// one if either has moved, and that counts to the later time, so that it never has fewer minutes
+// than the last.
+fn Change.amendment_of(self, counted: MonthPart, now: Minute) -> (Figure, Figure)? {
+  (was, became) = @figures(counted.month, max(now, counted.until))
+  if was != became or @moves(counted.month, min(now, counted.until)) { (was, became) } else { none }
+}
+
+fn Change.moves(self, month: YearMonth, until: Minute) -> Bool {
+  (was, became) = @figures(month, until)
+  was != became
+}
+
+fn Change.figures(self, month: YearMonth, until: Minute) -> (Figure, Figure) {
+  (@before.figure(month, @tracked_from, until), @after.figure(month, @tracked_from, until))
+}
+
+// Whether the month's figure hasn't moved at either time, or `later` has a new amendment for it.
+spec fn Change.is_recorded(
+  self,
+  earlier: Amendments,
+  later: Amendments,
+  id: Str,
+  counted: MonthPart,
+  now: Int,
+) -> Bool {
+  (month, from, until) = (counted.month, @tracked_from, max(now, counted.until))
+  (@before.tally(month, from, now) == @after.tally(month, from, now)
+      and @before.tally(month, from, counted.until) == @after.tally(month, from, counted.until))
+    or is_added(
+      earlier,
+      later,
+      id,
+      month,
+      @before.tally(month, from, until),
+      @after.tally(month, from, until),
+    )
 }

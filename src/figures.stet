@@ -63,47 +63,57 @@ pub fn for_month(
   claim result.tally()
     == tally_for(published.periods, published.warnings, month, tracked_from, until)
 
-  for_months(published, [MonthPart { month, until: until }], tracked_from)[0]
+  Counter.of(published).figure(month, tracked_from, until)
 }
 
-pub data MonthPart { month: YearMonth, until: Minute }
-
-// The same for parts of many months, at little more than the cost of one.
-pub fn for_months(published: Published, wanted: [MonthPart], tracked_from: Minute) -> List<Figure> {
-  claim result.size == wanted.size and every at in 0..wanted.size {
-    result[at].tally() == tally_for(
-      published.periods,
-      published.warnings,
-      wanted[at].month,
-      tracked_from,
-      wanted[at].until,
-    )
+// Has the minutes that a payment type's figures count. Gathering them is nearly all of the work, so
+// the figures of many months cost little more than one.
+pub type Counter {
+  pub readonly source: ProofOnly<Published>,
+  unavailable: MinuteSet,
+  degraded: MinuteSet,
+  planned: MinuteSet,
+}
+  claim every minute: Int {
+    @unavailable.has(minute) == reports(@source.periods, :unavailable, minute)
+      and @degraded.has(minute) == reports(@source.periods, :degraded, minute)
+      and @planned.has(minute) == is_planned(@source.periods, @source.warnings, minute)
   }
 
-  periods = published.periods
-  unavailable = outages.minutes_with(periods, :unavailable)
-  degraded = outages.minutes_with(periods, :degraded)
-  planned = unavailable.intersection(warnings.warned_minutes(published.warnings))
-  wanted.map(part => {
-    whole = months.span_of(part.month)
-    (start, end) = (max(whole.start, tracked_from), min(whole.end, part.until))
-    if start >= end {
-      return Figure { tracked_minutes: 0, unavailable_minutes: 0, degraded_minutes: 0 }
-    }
+pub fn Counter.of(published: Published) -> Counter {
+  claim result.source == published
 
-    window = Span { start, end }
-    (down, slow, excused) =
-      (unavailable.within(window), degraded.within(window), planned.within(window))
-    proof counts_agree(down.spans, periods, :unavailable, window, no_end)
-    proof counts_agree(slow.spans, periods, :degraded, window, no_end)
-    proof planned_counts_agree(excused.spans, periods, published.warnings, window, no_end)
-    Figure {
-      tracked_minutes: end - start,
-      unavailable_minutes: down.size(),
-      degraded_minutes: slow.size(),
-      planned_minutes: excused.size(),
-    }
-  })
+  unavailable = outages.minutes_with(published.periods, :unavailable)
+  planned = unavailable.intersection(warnings.warned_minutes(published.warnings))
+  degraded = outages.minutes_with(published.periods, :degraded)
+  Counter { source: proof_only(published), unavailable, degraded, planned }
+}
+
+pub spec fn Counter.tally(self, month: YearMonth, tracked_from: Int, until: Int) -> Tally {
+  tally_for(@source.periods, @source.warnings, month, tracked_from, until)
+}
+
+pub fn Counter.figure(self, month: YearMonth, tracked_from: Minute, until: Minute) -> Figure {
+  claim result.tally() == @tally(month, tracked_from, until)
+
+  whole = months.span_of(month)
+  (start, end) = (max(whole.start, tracked_from), min(whole.end, until))
+  if start >= end {
+    return Figure { tracked_minutes: 0, unavailable_minutes: 0, degraded_minutes: 0 }
+  }
+
+  window = Span { start, end }
+  (down, slow, excused) =
+    (@unavailable.within(window), @degraded.within(window), @planned.within(window))
+  proof counts_agree(down.spans, @source.periods, :unavailable, window, no_end)
+  proof counts_agree(slow.spans, @source.periods, :degraded, window, no_end)
+  proof planned_counts_agree(excused.spans, @source.periods, @source.warnings, window, no_end)
+  Figure {
+    tracked_minutes: end - start,
+    unavailable_minutes: down.size(),
+    degraded_minutes: slow.size(),
+    planned_minutes: excused.size(),
+  }
 }
 
 // A figure's numbers, as the claims count them.

@@ -92,7 +92,7 @@ pub data FigureAmendment {
   after: Figure,
 }
 
-// A payment type, a month such as "2027-01", and which of that month's amendments it is.
+// A payment type, a month's `amendments.month_key`, and which of that month's amendments it is.
 pub type AmendmentKey = (Text, Text, Int)
 
 pub type State {

@@ -4,7 +4,8 @@ import json { Json }
 import time { YearMonth }
 import server/http { Anyone, Request }
 import server/verbs { Verbs }
-import /src/figures { Figure, MonthPart, Percent, Tally }
+import /src/amendments { month_key }
+import /src/figures { Counter, Figure, Percent, Tally }
 import /src/minutes { Minute }
 import /src/months
 import /src/state { FigureAmendment, State, database }
@@ -85,12 +86,11 @@ pub fn month_list(state: State, id: Str, now: Minute) -> MonthList {
 
   tracked_from = error.found(state.payment_types.get(id)).tracked_from
   tracked = months.covering(tracked_from, now).reversed()
-  parts = tracked.map(month => MonthPart { month, until: now })
-  totals = figures.for_months(state.published(id), parts, tracked_from)
-  summaries = List.filled_by(tracked.size, at => MonthSummary {
-    month: tracked[at],
-    figure: FigureView.of(totals[at]),
-    times_amended: state.figure_amendments.count_under((id, "{tracked[at]}")),
+  counter = Counter.of(state.published(id))
+  summaries = tracked.map(month => MonthSummary {
+    month,
+    figure: FigureView.of(counter.figure(month, tracked_from, now)),
+    times_amended: state.figure_amendments.count_under((id, month_key(month))),
   })
 
   MonthList { months: summaries }
@@ -155,7 +155,7 @@ pub fn month_view(
   if not months.covering(tracked_from, now).has(month) { fail error.not_found() }
 
   figure = figures.for_month(state.published(id), month, tracked_from, now)
-  rows = state.figure_amendments.all().under((id, "{month}")).reversed()
+  rows = state.figure_amendments.all().under((id, month_key(month))).reversed()
   page = rows.page(wanted.from, wanted.limit, (_, amendment) => AmendmentView.of(amendment))
   MonthView { month, figure: FigureView.of(figure), amendments: page.items, next: page.next }
 }
