@@ -1,8 +1,7 @@
 // Finds internal names in text that's meant for the public.
 import error
-import text_search
 import unicode
-import ./letters { Letter }
+import ./letters { Letter, fold, twin_lost_in_folding }
 
 // Fails with 422 unless the public may be shown `text`.
 pub fn check_public(names: [Text], text: Str) {
@@ -60,26 +59,26 @@ pub fn names_in(text: Str, names: [Text]) -> List<Text> {
     if text.contains(name) { result.has(name) }
   }
 
-  wordings = readings_of(text)
+  readings = readings_of(text)
   names.filter(name => {
     text.contains(name)
-      or readings_of(name).any(reading => wordings.any(wording => wording.mentions(reading)))
+      or readings_of(name).any(wanted => readings.any(reading => reading.mentions(wanted)))
   })
 }
 
 // Each way that a reader could take `text`. A sign may be meant as letters, as in "ⓐtlas", or be no
-// part of a word, as in "Big™ Iron". A lunate sigma may be meant as a sigma, which is what folding
-// makes of it, or pass for a c.
-fn readings_of(text: Str) -> List<Wording> {
+// part of a word, as in "Big™ Iron". A look-alike may be meant as the letter that folding makes of
+// it, or as the Latin one.
+fn readings_of(text: Str) -> List<Reading> {
   var spellings: List<Text> = [text]
   if not text.is_ascii() {
     spellings.push_unique(map_chars(text, c => if is_sign(c) { '-' } else { c }))
     for spelling in copy spellings {
-      spellings.push_unique(map_chars(spelling, c => if is_lunate_sigma(c) { 'c' } else { c }))
+      spellings.push_unique(map_chars(spelling, c => twin_lost_in_folding(c) else c))
     }
   }
 
-  spellings.map(spelling => Wording.of(spelling))
+  spellings.map(spelling => Reading.of(spelling))
 }
 
 fn map_chars(text: Str, replacement: fn(Char) -> Char) -> Text {
@@ -88,28 +87,26 @@ fn map_chars(text: Str, replacement: fn(Char) -> Char) -> Text {
   mapped
 }
 
-fn is_lunate_sigma(c: Char) -> Bool { c is '\u{3f2}' | '\u{3f9}' }
-
 // Whether it isn't a letter or a space, but folding may make it one. U+0345 is the one such accent.
 fn is_sign(c: Char) -> Bool {
   c > '\u{7f}' and (unicode.is_punctuation_or_symbol(c) or c == '\u{345}')
 }
 
-// A text's words, without their case, accents or invisible characters.
-type Wording {
+// One way to read a text: its words, without their case, accents or invisible characters.
+type Reading {
   letters: List<Letter>,  // and digits, with nothing between the words
   outline: Text,          // of each of those, which rules out most names at little cost
   breaks: Set<Int>,       // where in `letters` one word ends and another begins
   spaces: Set<Int>,       // those breaks that had white space in them
 }
 
-fn Wording.of(text: Str) -> Wording {
+fn Reading.of(text: Str) -> Reading {
   var visible = ""
   for c in text.chars {
     if not unicode.is_default_ignorable(c) { visible.push_char(c) }
   }
 
-  folded = text_search.fold(unicode.fold_full(unicode.nfkc(visible)))
+  folded = fold(visible)
   var letters = List<Letter>(), outline = "", breaks = Set<Int>(), spaces = Set<Int>()
   var previous = ' '
   for c in unicode.trim_where(folded, is_separator).chars {
@@ -126,7 +123,7 @@ fn Wording.of(text: Str) -> Wording {
     previous = c
   }
 
-  Wording { letters, outline, breaks, spaces }
+  Reading { letters, outline, breaks, spaces }
 }
 
 fn is_separator(c: Char) -> Bool { not unicode.is_letter(c) and not unicode.is_digit(c) }
@@ -140,7 +137,7 @@ fn changes_script(a: Char, b: Char) -> Bool {
     and [a, b].any(c => Letter.of(c).passes_for_latin())
 }
 
-fn Wording.mentions(self, name: Wording) -> Bool {
+fn Reading.mentions(self, name: Reading) -> Bool {
   if name.letters.is_empty() or not @outline.contains(name.outline) { return false }
   any at in 0..@letters.size {
     @has_at(at, name.letters)
@@ -148,14 +145,14 @@ fn Wording.mentions(self, name: Wording) -> Bool {
   }
 }
 
-fn Wording.has_at(self, start: Int, wanted: [Letter]) -> Bool {
+fn Reading.has_at(self, start: Int, wanted: [Letter]) -> Bool {
   start + wanted.size <= @letters.size
     and every at in 0..wanted.size { @letters[start + at].matches(wanted[at]) }
 }
 
 // Whether these letters only meet across the space between two words, and leave out a part of one,
 // as "atm" does in "at midnight". Ordinary sentences are full of those.
-fn Wording.is_coincidence(self, start: Int, end: Int) -> Bool {
+fn Reading.is_coincidence(self, start: Int, end: Int) -> Bool {
   inside = List.filled_by(end - start - 1, i => start + 1 + i)
   [gap] = inside.filter(at => @breaks.has(at)) else return false
   @spaces.has(gap) and not (@is_edge(start) and @ends_noun(end))
@@ -164,12 +161,12 @@ fn Wording.is_coincidence(self, start: Int, end: Int) -> Bool {
 const noun_endings: List<List<Letter>> = [[], [Letter.of('s')], [Letter.of('e'), Letter.of('s')]]
 
 // Whether a word ends here, or would but for its plural, as "hub" does in "Pay Hubs".
-fn Wording.ends_noun(self, at: Int) -> Bool {
+fn Reading.ends_noun(self, at: Int) -> Bool {
   noun_endings.any(ending => @has_at(at, ending) and @is_edge(at + ending.size))
 }
 
 // Whether a word or a number begins or ends here.
-fn Wording.is_edge(self, at: Int) -> Bool {
+fn Reading.is_edge(self, at: Int) -> Bool {
   at == 0
     or at == @letters.size
     or @breaks.has(at)
