@@ -155,6 +155,12 @@ fn mergers_for(chosen: Pending, id: Str, internal_names: [Text]) -> Mergers? {
       == (key != id and any other in chosen.draft.replaces { other.id == key })
   }
 
+  claim if result is some(mergers) {
+    mergers.message == chosen.name
+      or (mergers.message == wording.merger_message(chosen.topic, chosen.name)
+        and is_clean(internal_names, mergers.message))
+  }
+
   ids = chosen.draft.replaces.map(other => other.id).filter(other => other != id)
   if ids.is_empty() { return none }
 

@@ -2,11 +2,16 @@
 // since a release has a refusal of its own that comes between them.
 import error
 import ./outages { Period }
-import ./screening
+import ./screening { is_clean }
 import ./wording
 
 // Fails with 422 unless the public may be shown each text that the version has.
 pub fn screen(internal_names: [Text], message: Str, name: Str, payment_type: Str) {
+  claim succeeds
+    == (is_clean(internal_names, message)
+      and is_clean(internal_names, name)
+      and is_clean(internal_names, payment_type))
+
   screening.check_public(internal_names, message)
   screening.check_public(internal_names, name)
   screening.check_public(internal_names, payment_type)
