@@ -26,7 +26,7 @@
 - If a correction splits an incident, it keeps its one notice. An ongoing notice also takes in any later incident that's entered before its end is released. If an incident moves clear of its notice, that's withdrawn and a new one is drafted.
 - Announcements are grouped, amended, merged and withdrawn as notices are, but never together with a notice. Faults play no part in them, and planned work plays none in notices.
 - A minute has begun from its first instant, so at 03:00:00 the first that can be announced is 03:01. The 48 hours run from the instant of the release, and exactly 48 is enough.
-- If the server's clock is set back, announcements go by the time of the latest release until the clock has passed it again, so that rule 8 holds of all that was public by then. So after a release under a clock that was far ahead, nothing before that time can be announced or changed. A rewording counts as a release here, and until then is dated a microsecond after the latest one, unless that's in the next millisecond.
+- If the server's clock is set back, announcements go by the time of the latest release until the clock has passed it again, so that rule 8 holds of all that was public by then. So after a release under a clock that was far ahead, nothing before that time can be announced or changed. A rewording counts as a release here, and until then is dated a microsecond after the latest one, or the same as it if that would reach the next millisecond.
 - Only releases of drafts give or break a warning. Work that's deleted and entered again, with no release in between, keeps its warning.
 - Planned work that has ended stays listed, counts towards its quota and keeps its system in use until it's deleted. A `PATCH` of it gets `in_past`, unless that moves its end into the future.
 - Months are in UTC. A percentage is rounded down to three places. It covers the part of the month between `tracked_from` and now, and is null if that's empty.
