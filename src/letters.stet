@@ -37,6 +37,14 @@ const latin_twins: Map<Char, Char> = Map.of_pairs(
   )
 )
 
+// The same by each character's code, since the screen looks up every letter of every name.
+const twins_by_code: List<Char?> = List.filled_by(
+  Int(latin_twins.keys().max() else panic("some are listed")) + 1,
+  code => latin_twins.get(try Char.of(u32(code))),
+)
+
+fn latin_twin(c: Char) -> Char? { try twins_by_code.get(Int(c)) }
+
 // `text` without its case, its accents or its special forms of letters.
 pub fn fold(text: Str) -> Text { text_search.fold(unicode.fold_full(unicode.nfkc(text))) }
 
@@ -44,12 +52,12 @@ pub fn fold(text: Str) -> Text { text_search.fold(unicode.fold_full(unicode.nfkc
 // sigma into a plain one.
 const lost_in_folding: List<Char> = latin_twins.keys().filter(c => {
   not Letter.of(fold("{c}").char_list()[0])
-    .matches(Letter.of(latin_twins.get(c) else panic("it's a key")))
+    .matches(Letter.of(latin_twin(c) else panic("it's listed")))
 })
 
 // The Latin letter that `c` looks like, if that would no longer show once it's folded.
 pub fn twin_lost_in_folding(c: Char) -> Char? {
-  if lost_in_folding.has(c) { latin_twins.get(c) } else { none }
+  if lost_in_folding.has(c) { latin_twin(c) } else { none }
 }
 
 // What a letter or a digit passes for, as a capital and as a small letter. One wouldn't do: Greek
@@ -61,7 +69,7 @@ pub fn Letter.of(c: Char) -> Letter {
   if c < '\u{80}' { return Letter { as_capital: c, as_small: c } }
 
   bare = unicode.nfd("{c}").char_list()[0]  // Folding leaves the rarer accents.
-  (capital, small) = (latin_twins.get(unicode.upper_char(bare)), latin_twins.get(bare))
+  (capital, small) = (latin_twin(unicode.upper_char(bare)), latin_twin(bare))
   Letter { as_capital: capital else small else c, as_small: small else capital else c }
 }
 
